@@ -48,8 +48,8 @@ pub fn inner_radius(layer: Size) -> Int {
 // How hard a flat ring is to turn. It goes by the fourth power of the radius, so the outer layers
 // hold most of an egg's spin.
 pub fn ring_inertia(inner: Int, outer: Int) -> Int {
-  (outer * outer * outer * outer - inner * inner * inner * inner) / 100
+  outer * outer * outer * outer - inner * inner * inner * inner
 }
 
-expect ring_inertia(0, shell_radius) == 1_000_000
-expect ring_inertia(50, shell_radius) == 937_500
+expect ring_inertia(0, shell_radius) == 100_000_000
+expect ring_inertia(50, shell_radius) == 93_750_000
