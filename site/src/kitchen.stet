@@ -1,0 +1,65 @@
+// All of the eggs, and the moves between the basket, the spring and the board.
+import ./egg { Egg }
+import ./piece { Grip, Piece, Place, Spot }
+
+// A piece's position in the list is its nest, which is its own place in the basket.
+pub type Kitchen { pub readonly pieces: List<Piece>, next_spot: Spot = :left }
+  // No two eggs share a spot on the board.
+  claim every later in 0..@pieces.size {
+    every earlier in 0..later {
+      not @pieces[later].is_on_board() or @pieces[earlier].place != @pieces[later].place
+    }
+  }
+  claim every method {
+    @pieces.size == old @pieces.size
+      and every i, piece in @pieces { piece.egg.stays_set_since(old @pieces[i].egg) }
+  }
+
+// Three eggs on the board, and some raw ones in the basket.
+pub fn Kitchen.new(left: Egg, middle: Egg, right: Egg, spares: Size) -> Kitchen {
+  on_board: List<Piece> = [
+    Piece(left, :board(:left)),
+    Piece(middle, :board(:middle)),
+    Piece(right, :board(:right)),
+  ]
+  Kitchen { pieces: on_board + List.filled(spares, Piece(Egg.raw(), :basket)) }
+}
+
+pub fn Kitchen.nest_at(self, spot: Spot) -> Size? {
+  @pieces.find_where(piece => piece.place == :board(spot))
+}
+
+// An empty spot on the board. If it's full, the spots take turns to give up their eggs.
+pub fn Kitchen.spare_spot(self) -> Spot {
+  Spot.all.first_where(spot => @nest_at(spot) is none) else @next_spot
+}
+
+// An egg that's in the way on the board goes back to the basket.
+pub fn Kitchen.move(edit self, nest: Size, place: Place) {
+  claim @pieces[nest].place == place
+  claim every i, piece in @pieces { identical(piece.egg, old @pieces[i].egg) }
+  claim every i, was in old @pieces {
+    i == nest
+      or @pieces[i].place
+        == (if was.is_on_board() and was.place == place { Place.basket } else { was.place })
+  }
+
+  if place is :board(spot) {
+    if @nest_at(spot) is some(occupant) { @pieces[occupant].put(:basket) }
+    @next_spot = spot_after(spot)
+  }
+
+  @pieces[nest].put(place)
+}
+
+table spot_after(spot: Spot) -> Spot {
+  :left   => :middle
+  :middle => :right
+  :right  => :left
+}
+
+pub fn Kitchen.take_hold(edit self, nest: Size, grip: Grip) { @pieces[nest].take_hold(grip) }
+
+pub fn Kitchen.advance(edit self, ticks: Size) {
+  for edit piece in @pieces { piece.advance(ticks) }
+}

@@ -1,0 +1,67 @@
+import ./piece { fastest_spin, touch, twirl }
+import ./wheel { ticks_a_second }
+
+fn breakfast() -> Kitchen {
+  Kitchen(Egg.raw(), Egg.cooked_for(360), Egg.cooked_for(660), spares: 2)
+}
+
+fn places(kitchen: Kitchen) -> List<Place> { kitchen.pieces.map(piece => piece.place) }
+
+test "only the time in the spring counts, and two dips add up" {
+  var kitchen = breakfast()
+  for place in [Place.spring, :carried, :board(:left), :spring, :basket] {
+    kitchen.move(3, place)
+    kitchen.advance(2 * ticks_a_second)
+  }
+
+  expect kitchen.pieces.map(piece => piece.egg.seconds_cooked()) == [0, 360, 660, 120, 0]
+}
+
+test "an egg that's put on a taken spot sends the other to the basket" {
+  var kitchen = breakfast()
+  kitchen.move(4, :board(:middle))
+  expect places(kitchen) == [:board(:left), :basket, :board(:right), :basket, :board(:middle)]
+}
+
+test "eggs that come to a full board don't push each other off" {
+  var kitchen = breakfast()
+  for nest in [3, 4] { kitchen.move(nest, :board(kitchen.spare_spot())) }
+  expect places(kitchen) == [:basket, :basket, :board(:right), :board(:left), :board(:middle)]
+}
+
+test "an empty spot is used before a taken one" {
+  var kitchen = breakfast()
+  kitchen.move(2, :spring)
+  expect kitchen.spare_spot() == :right
+}
+
+test "an egg that's off the board can't be twirled" {
+  var kitchen = breakfast()
+  kitchen.take_hold(3, twirl)
+  kitchen.advance(10)
+  expect kitchen.pieces[3].egg == Egg.raw()
+}
+
+test "a twirl has a top speed, and lets go by itself" {
+  var kitchen = breakfast()
+  kitchen.take_hold(2, Grip { spin: -100 * fastest_spin, ticks_left: 5 })
+  kitchen.advance(5)
+  expect kitchen.pieces[2].egg.shell.spin() == -fastest_spin and kitchen.pieces[2].grip is none
+}
+
+test "creep is measured from the touch that stopped the egg, until the next twirl" {
+  var kitchen = breakfast()
+  kitchen.take_hold(1, touch)
+  expect kitchen.pieces[1].creep() is none
+
+  kitchen.take_hold(1, twirl)
+  kitchen.advance(ticks_a_second)
+  stopped_at = copy kitchen.pieces[1].egg.shell.angle
+  kitchen.take_hold(1, touch)
+  kitchen.advance(ticks_a_second)
+  expect kitchen.pieces[1].egg.shell.angle > stopped_at
+  expect kitchen.pieces[1].creep() == kitchen.pieces[1].egg.shell.angle - stopped_at
+
+  kitchen.take_hold(1, twirl)
+  expect kitchen.pieces[1].creep() is none
+}

@@ -1,0 +1,97 @@
+// An egg as a piece in the game: where it is, and whether a hand is on it.
+import ./egg { Egg }
+import ./wheel { ticks_a_second, turn_a_second }
+
+pub const fastest_spin = 6 * turn_a_second
+
+pub type Spot = left | middle | right
+pub type Place = basket | spring | board(Spot) | carried
+
+// A hand that turns the shell at `spin`, or holds it still if that's 0. It lets go by itself, so a
+// gesture that's interrupted can't leave an egg stuck.
+pub data Grip { spin: Int, ticks_left: Int } where ticks_left >= 1
+
+pub const twirl = Grip { spin: 4 * turn_a_second, ticks_left: ticks_a_second / 2 }
+pub const touch = Grip { spin: 0, ticks_left: ticks_a_second / 8 }
+
+pub type Piece {
+  pub readonly egg: Egg,
+  pub readonly place: Place,
+  pub readonly grip: Grip? = none,
+  // The shell's angle when a finger stopped it, until it's twirled or moved again.
+  pub readonly stopped_at: Int? = none,
+}
+  claim @grip is none or @is_on_board()
+  claim every method { @egg.stays_set_since(old @egg) }
+
+pub fn Piece.new(take egg: Egg, place: Place) -> Piece { Piece { egg, place } }
+
+pub fn Piece.is_on_board(self) -> Bool { @place is :board(_) }
+
+pub fn Piece.is_twirled(self) -> Bool { @grip is some(grip) and grip.spin != 0 }
+
+// The angle that the shell has turned through by itself since a finger stopped it.
+pub fn Piece.creep(self) -> Int? { @egg.shell.angle - (try @stopped_at) }
+
+pub fn Piece.put(edit self, place: Place) {
+  claim @place == place and identical(@egg, old @egg)
+
+  @grip = none
+  @stopped_at = none
+  @place = place
+}
+
+// Only an egg on the board can be twirled or touched.
+pub fn Piece.take_hold(edit self, grip: Grip) {
+  claim @place == old @place and identical(@egg, old @egg)
+
+  if not @is_on_board() { return }
+  @grip = Grip { ..grip, spin: grip.spin.clamp(-fastest_spin, fastest_spin) }
+  if grip.spin != 0 {
+    @stopped_at = none
+  } else if @egg.shell.momentum != 0 {
+    @stopped_at = @egg.shell.angle
+  }
+}
+
+pub fn Piece.tick(edit self) {
+  claim @place == old @place
+
+  // An egg cooks in the spring, and nowhere else.
+  claim @egg.ticks_cooked == old @egg.ticks_cooked + (if @place == :spring { 1 } else { 0 })
+
+  // Only a twirl adds spin to an egg, and a twirl never starts by itself.
+  claim old @is_twirled() or (@egg.held() <= old @egg.held() and not @is_twirled())
+  claim if @egg.shell.momentum == 0 { @egg.shell.angle == old @egg.shell.angle }
+
+  if @place == :spring { @egg.cook() }
+
+  if @grip is some(grip) {
+    @egg.drive(grip.spin)
+    @grip = if grip.ticks_left > 1 {
+      Grip { ..grip, ticks_left: grip.ticks_left - 1 }
+    } else {
+      none
+    }
+  } else if @is_on_board() {
+    @egg.coast()
+  } else {
+    // The straw, the net or the hand that's carrying it keeps the shell still.
+    @egg.drive(0)
+  }
+}
+
+pub fn Piece.advance(edit self, ticks: Size) {
+  claim @place == old @place
+  claim @egg.ticks_cooked == old @egg.ticks_cooked + (if @place == :spring { ticks } else { 0 })
+
+  // However long a stopped egg is left, it never has more spin than was in its liquid.
+  claim if old (@egg.shell.momentum == 0 and not @is_twirled()) {
+    @egg.held() <= old @egg.held_in_liquid()
+  }
+
+  // And if there was none, as in a hard egg, it doesn't turn at all.
+  claim if old (@egg.held() == 0 and not @is_twirled()) { @egg.shell.angle == old @egg.shell.angle }
+
+  for _ in 0..ticks { @tick() }
+}
