@@ -1,0 +1,40 @@
+// Where things are in the scene, which is seen from above.
+import math { tau }
+import ./piece { Place, Spot }
+import ./point { Point }
+
+pub const width = 760.0
+pub const height = 600.0
+
+pub const spring_center = Point { x: 256.0, y: 158.0 }
+pub const spring_half_width = 212.0
+pub const spring_half_height = 118.0
+
+pub const basket_center = Point { x: 626.0, y: 160.0 }
+pub const basket_radius = 108.0
+
+pub const board_top = 322.0
+
+// The ring that's cut into the board round each spot.
+pub const ring_radius = 98.0
+
+pub fn spot_center(spot: Spot) -> Point { Point { x: 148.0 + 232.0 * F64(Int(spot)), y: 438.0 } }
+
+// Where an egg is drawn, and half of its width.
+pub data Pose { center: Point, radius: F64 }
+
+// Each egg has a place of its own in the basket and in the spring.
+pub fn pose(place: Place, nest: Size, pointer: Point = Point {}) -> Pose {
+  match place {
+    :basket => Pose {
+      center: basket_center + Point.toward(tau * F64(nest) / 6.0, 60.0),
+      radius: 24.0,
+    }
+    :spring => {
+      offset = Point { x: 116.0 * F64(nest % 3 - 1), y: if nest < 3 { 38.0 } else { -58.0 } }
+      Pose { center: spring_center + offset, radius: 28.0 }
+    }
+    :board(spot) => Pose { center: spot_center(spot), radius: 58.0 }
+    :carried => Pose { center: pointer, radius: 46.0 }
+  }
+}

@@ -1,0 +1,24 @@
+// The scene, where the eggs are handled.
+import browser
+import ./draw/pen { prepare }
+import ./draw/scene { draw_scene }
+import ./layout
+
+pub view Stage() {
+  <div class="stage">
+    <canvas
+      id="scene"
+      role="img"
+      aria-label="A hot spring, a basket of eggs and a board"
+      on.mount={await animate(element)}
+    ></canvas>
+  </div>
+}
+
+fn animate(canvas: HTMLCanvasElement) {
+  pen = prepare(canvas, layout.width, layout.height) else return
+  loop {
+    draw_scene(pen)
+    _ = await Window.next_frame()
+  }
+}
