@@ -7,8 +7,12 @@
   --font-heading: "Iowan Old Style", "Palatino Linotype", Palatino, Georgia, serif;
 }
 
+html {
+  background: radial-gradient(90rem 50rem at 25% 0, #1c2c35, #0f151b) no-repeat #0f151b;
+}
+
 body {
-  background: radial-gradient(90rem 50rem at 25% 0, #1c2c35, #0f151b) fixed;
+  background: none;
 }
 
 .page {

@@ -22,3 +22,11 @@ test "the eggs are drawn upright, and turn when they're twirled" {
   wait(125ms)
   for x in [148.0, 380.0, 612.0] { expect scene_color(tab, x, 493.0) == towel_blue }
 }
+
+test "the spring is drawn as water, and the board as wood" {
+  tab = open_tab("/")
+  scale = tab.bounding_box(css("#backdrop")).width / 760.0
+  water = tab.color_at(css("#backdrop"), 256.0 * scale, 158.0 * scale)
+  wood = tab.color_at(css("#backdrop"), 264.0 * scale, 540.0 * scale)
+  expect water.b > water.r + 50 and wood.r > wood.b + 50
+}

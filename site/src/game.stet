@@ -9,6 +9,9 @@ const longest_frame_seconds = 0.25
 
 pub var kitchen = Kitchen(Egg.raw(), Egg.cooked_for(6 * 60), Egg.cooked_for(11 * 60), spares: 3)
 
+// How long the page has run, which moves the water and the steam.
+pub var seconds = 0.0
+
 task keep_time {
   var last_frame = await Window.next_frame()
 
@@ -16,10 +19,11 @@ task keep_time {
   var ticks_due = 0.5
   loop {
     now = await Window.next_frame()
-    seconds = ((now - last_frame) / 1000.0).clamp(0.0, longest_frame_seconds)
+    elapsed = ((now - last_frame) / 1000.0).clamp(0.0, longest_frame_seconds)
     last_frame = now
 
-    ticks_due += seconds * F64(ticks_a_second)
+    @seconds += elapsed
+    ticks_due += elapsed * F64(ticks_a_second)
     ticks = ticks_due.floor().to_int_clamped(0, ticks_a_second)
     ticks_due -= F64(ticks)
     @kitchen.advance(ticks)

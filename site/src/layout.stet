@@ -1,5 +1,4 @@
 // Where things are in the scene, which is seen from above.
-import math { tau }
 import ./piece { Place, Spot }
 import ./point { Point }
 
@@ -9,6 +8,7 @@ pub const height = 600.0
 pub const spring_center = Point { x: 256.0, y: 158.0 }
 pub const spring_half_width = 212.0
 pub const spring_half_height = 118.0
+pub const spout = Point { x: 92.0, y: 118.0 }
 
 pub const basket_center = Point { x: 626.0, y: 160.0 }
 pub const basket_radius = 108.0
@@ -23,16 +23,18 @@ pub fn spot_center(spot: Spot) -> Point { Point { x: 148.0 + 232.0 * F64(Int(spo
 // Where an egg is drawn, and half of its width.
 pub data Pose { center: Point, radius: F64 }
 
-// Each egg has a place of its own in the basket and in the spring.
+// Each egg has a place of its own in the basket and in the spring, in two rows of three.
 pub fn pose(place: Place, nest: Size, pointer: Point = Point {}) -> Pose {
+  column = F64(nest % 3 - 1)
+  is_near_row = nest < 3
   match place {
-    :basket => Pose {
-      center: basket_center + Point.toward(tau * F64(nest) / 6.0, 60.0),
-      radius: 24.0,
+    :basket => {
+      offset = Point { x: 58.0 * column, y: if is_near_row { 36.0 } else { -30.0 } }
+      Pose { center: basket_center + offset, radius: 25.0 }
     }
     :spring => {
-      offset = Point { x: 116.0 * F64(nest % 3 - 1), y: if nest < 3 { 38.0 } else { -58.0 } }
-      Pose { center: spring_center + offset, radius: 28.0 }
+      offset = Point { x: 104.0 * column + 10.0, y: if is_near_row { 42.0 } else { -52.0 } }
+      Pose { center: spring_center + offset, radius: 27.0 }
     }
     :board(spot) => Pose { center: spot_center(spot), radius: 58.0 }
     :carried => Pose { center: pointer, radius: 46.0 }

@@ -1,11 +1,13 @@
 // The scene, where the eggs are handled.
 import browser
+import ./draw/backdrop { draw_backdrop }
 import ./draw/pen { prepare }
 import ./draw/scene { draw_scene }
 import ./layout
 
 pub view Stage() {
   <div class="stage">
+    <canvas id="backdrop" aria-hidden="true" on.mount={paint(element)}></canvas>
     <canvas
       id="scene"
       role="img"
@@ -13,6 +15,11 @@ pub view Stage() {
       on.mount={await animate(element)}
     ></canvas>
   </div>
+}
+
+fn paint(canvas: HTMLCanvasElement) {
+  pen = prepare(canvas, layout.width, layout.height) else return
+  draw_backdrop(pen)
 }
 
 fn animate(canvas: HTMLCanvasElement) {

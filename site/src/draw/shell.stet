@@ -31,7 +31,7 @@ pub fn draw_shell(pen: Pen, piece: Piece, pose: Pose, color: Str) {
 
   // The light comes from the top left, however the egg has turned.
   lit = pose.center - Point { x: 0.35, y: 0.45 } * pose.radius
-  fill_glow(pen, lit, pose.radius * 1.9, "rgb(120 60 30 / 0)", "rgb(90 45 25 / 0.42)")
+  fill_glow(pen, lit, pose.radius * 1.9, "rgb(255 225 190 / 0)", "rgb(105 55 25 / 0.4)")
   fill_glow(pen, lit, pose.radius * 0.85, "rgb(255 255 255 / 0.7)", "rgb(255 255 255 / 0)")
 
   placed(pen, pose.center, angle, () => {
