@@ -17,11 +17,16 @@ body {
 
 .page {
   display: grid;
-  gap: 14px;
-  max-width: 48rem;
+  grid-template-columns: minmax(0, 10fr) minmax(26rem, 7fr);
+  gap: 12px 18px;
+  max-width: 80rem;
   margin: 0 auto;
   padding: 14px 20px;
   background: none;
+}
+
+.page > header {
+  grid-column: 1 / -1;
 }
 
 h1 {

@@ -1,5 +1,6 @@
 import icons { Icon }
 import ./game
+import ./panel { Panel }
 import ./piece { touch, twirl }
 import ./stage { Stage }
 
@@ -12,6 +13,7 @@ view Page() {
       <Stage/>
       <Toolbar/>
     </div>
+    <Panel/>
   </main>
 }
 

@@ -9,6 +9,10 @@ const longest_frame_seconds = 0.25
 
 pub var kitchen = Kitchen(Egg.raw(), Egg.cooked_for(6 * 60), Egg.cooked_for(11 * 60), spares: 3)
 
+// The nest of the egg that the panel shows.
+pub var chosen: Size = 1
+pub live chosen_piece = @kitchen.pieces[@chosen]
+
 // How long the page has run, which moves the water and the steam.
 pub var seconds = 0.0
 
@@ -33,3 +37,5 @@ task keep_time {
 pub fn grip_all(grip: Grip) {
   for nest in 0..@kitchen.pieces.size { @kitchen.take_hold(nest, grip) }
 }
+
+pub fn choose(nest: Size) { @chosen = nest }

@@ -1,12 +1,11 @@
 // Everything in the scene that moves.
 import browser
+import ../cast
 import ../game
 import ../layout
 import ./pen { Pen }
 import ./shell { draw_shadow, draw_shell }
 import ./water { draw_steam, draw_surface }
-
-const shell_colors: List<Text> = ["#fbf3e6", "#efc59a", "#d3e8df", "#f6dcc4", "#e2ad7e", "#f4ecd0"]
 
 pub fn draw_scene(pen: Pen) {
   pen.clear_rect(0, 0, layout.width, layout.height)
@@ -14,7 +13,7 @@ pub fn draw_scene(pen: Pen) {
   for nest, piece in game.kitchen.pieces {
     pose = layout.pose(piece.place, nest)
     draw_shadow(pen, piece, pose)
-    draw_shell(pen, piece, pose, shell_colors[nest])
+    draw_shell(pen, piece, pose, cast.shell_color(nest))
   }
 
   draw_steam(pen, game.seconds)

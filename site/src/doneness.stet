@@ -1,0 +1,34 @@
+// What a cook would call an egg.
+import ./egg { Egg }
+import ./layers { Part, layer_count, layers }
+
+pub table Doneness | label: Str  | inside: Str {
+  raw              | "Raw"       | "It's runny all the way through."
+  underdone        | "Underdone" | "Some of its white is still runny."
+  soft             | "Soft"      | "Its white is set, and all of its yolk is runny."
+  jammy            | "Jammy"     | "Only the middle of its yolk is runny."
+  hard             | "Hard"      | "It's set all the way through."
+}
+
+spec fn is_runny(egg: Egg, part: Part) -> Bool {
+  every i in 0..layer_count { layers[i].part != part or egg.state(i) == :runny }
+}
+
+spec fn is_set(egg: Egg, part: Part) -> Bool {
+  every i in 0..layer_count { layers[i].part != part or egg.state(i) == :set }
+}
+
+pub fn doneness(egg: Egg) -> Doneness {
+  claim (result == :raw) == (is_runny(egg, :white) and is_runny(egg, :yolk))
+  claim (result == :underdone) == (not is_runny(egg, :white) and not is_set(egg, :white))
+  claim (result == :soft) == (is_set(egg, :white) and is_runny(egg, :yolk))
+  claim (result == :hard) == (is_set(egg, :white) and is_set(egg, :yolk))
+
+  match egg.liquid.size {
+    0 => :hard
+    1..=3 => :jammy
+    4 => :soft
+    5..=9 => :underdone
+    else => :raw
+  }
+}

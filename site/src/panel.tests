@@ -1,0 +1,81 @@
+import math { tau }
+import test_tabs { BrowserTab, css, wait }
+import ./egg { Egg }
+import ./player {
+  Color, color_in, open_page, runny_white, runny_yolk, set_white, set_yolk, speeds, text_of,
+}
+import ./wheel { turn_a_second, turns }
+
+with test_tabs
+
+// The middle of each layer, from the center outward, as a share of the shell's half width.
+const middles = [0.16, 0.375, 0.475, 0.56, 0.63, 0.69, 0.75, 0.81, 0.87, 0.93]
+
+fn cutaway_color(tab: BrowserTab, angle: F64, share: F64) -> Color {
+  point = Point { x: 150.0, y: 150.0 } + Point.toward(angle, 106.0 * share)
+  color_in(tab, "#cutaway", 300.0, point.x, point.y)
+}
+
+// Reads an upright egg's layers along a line from its center to its left side.
+fn painted_layers(tab: BrowserTab) -> List<Color> {
+  wait(125ms)
+  middles.map(share => cutaway_color(tab, 0.75 * tau, share))
+}
+
+test "the cutaway and the list show which layers of each egg are set" {
+  tab = open_page()
+  expect text_of(tab, "#doneness") == "Soft · cooked for 6:00"
+  expect painted_layers(tab) == List.filled(4, runny_yolk) + List.filled(6, set_white)
+  names = tab.texts(css(".layers .name"))
+  expect names[0] == "shell" and names.size == 11
+  expect names[1..7].all(name => name == "set white")
+    and names[7..].all(name => name == "runny yolk")
+
+  tab.click("Choose Momo")
+  expect text_of(tab, "#doneness") == "Raw · cooked for 0:00"
+  expect painted_layers(tab) == List.filled(4, runny_yolk) + List.filled(6, runny_white)
+
+  tab.click("Choose Sora")
+  expect text_of(tab, "#doneness") == "Hard · cooked for 11:00"
+  expect painted_layers(tab) == List.filled(4, set_yolk) + List.filled(6, set_white)
+}
+
+test "a hard egg turns as one, and a touch stops it for good" {
+  tab = open_page()
+  tab.click("Choose Sora")
+  tab.click("Twirl all")
+
+  // The twirl lasts half a second, and a second of friction leaves 4 / e^0.3.
+  wait(1500ms)
+  expect speeds(tab) == List.filled(11, 2.96)
+  tab.click("Touch all")
+  wait(1s)
+  expect speeds(tab) == List.filled(11, 0.0)
+}
+
+test "a soft egg's yolk goes on under the finger, and starts the shell again" {
+  tab = open_page()
+  tab.click("Twirl all")
+  wait(1500ms)
+  tab.click("Touch all")
+  wait(125ms)
+  expect speeds(tab)[..7] == List.filled(7, 0.0) and speeds(tab)[7..].all(speed => speed > 1.0)
+  wait(1s)
+  expect speeds(tab)[0] > 0.1
+}
+
+test "the flecks and the speeds are those of the same egg, simulated apart from the page" {
+  tab = open_page()
+  tab.click("Twirl all")
+  wait(750ms)
+
+  var model = Egg.cooked_for(360)
+  for _ in 0..120 { model.drive(4 * turn_a_second) }
+  for _ in 0..60 { model.coast() }
+
+  for i, wheel in model.liquid {
+    expect speeds(tab)[10 - i].is_near(turns_a_second(wheel.spin()), 0.005)
+    fleck = turns(wheel.angle) * tau + 0.8 * F64(i)
+    expect cutaway_color(tab, fleck, middles[i]) == (255, 255, 255)
+  }
+}

@@ -1,0 +1,37 @@
+// What the page's tests share.
+import test_tabs { BrowserTab, css, open_tab, wait }
+
+// Eight frames a second is quick to test, and makes each frame just 30 ticks, the length of a
+// touch.
+pub fn open_page(frames_a_second: Int = 8) -> BrowserTab {
+  tab = open_tab("/")
+  tab.set_frame_rate(frames_a_second)
+  wait(1s)
+  tab
+}
+
+pub type Color = (Int, Int, Int)
+
+pub const runny_white: Color = (0x3f, 0x8f, 0xb0)
+pub const set_white: Color = (0xfa, 0xf6, 0xec)
+pub const runny_yolk: Color = (0xf2, 0x80, 0x0d)
+pub const set_yolk: Color = (0xf7, 0xdc, 0x82)
+pub const towel_blue: Color = (0x35, 0x55, 0x8f)
+
+// The color at a point in a drawing's own units, of which the canvas is `width` across.
+pub fn color_in(tab: BrowserTab, canvas: Str, width: F64, x: F64, y: F64) -> Color {
+  scale = tab.bounding_box(css(canvas)).width / width
+  color = tab.color_at(css(canvas), x * scale, y * scale)
+  (color.r, color.g, color.b)
+}
+
+pub fn scene_color(tab: BrowserTab, x: F64, y: F64) -> Color {
+  color_in(tab, "#scene", 760.0, x, y)
+}
+
+pub fn text_of(tab: BrowserTab, selector: Str) -> Text { tab.texts(css(selector)).join(" | ") }
+
+// The speeds in the list of layers, from the shell inward.
+pub fn speeds(tab: BrowserTab) -> List<F64> {
+  tab.texts(css(".speed")).map(text => text.replace("−", "-").to_float() else panic("not a speed"))
+}
