@@ -49,6 +49,7 @@ h1 {
 }
 
 .stage {
+  container-type: inline-size;
   position: relative;
   aspect-ratio: 760 / 600;
   overflow: hidden;

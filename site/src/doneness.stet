@@ -2,12 +2,12 @@
 import ./egg { Egg }
 import ./layers { Part, layer_count, layers }
 
-pub table Doneness | label: Str  | inside: Str {
-  raw              | "Raw"       | "It's runny all the way through."
-  underdone        | "Underdone" | "Some of its white is still runny."
-  soft             | "Soft"      | "Its white is set, and all of its yolk is runny."
-  jammy            | "Jammy"     | "Only the middle of its yolk is runny."
-  hard             | "Hard"      | "It's set all the way through."
+pub table Doneness | label: Str  | starts_at: Int | inside: Str {
+  raw              | "Raw"       | 0              | "It's runny all the way through."
+  underdone        | "Underdone" | 45             | "Some of its white is still runny."
+  soft             | "Soft"      | 300            | "Its white is set, and all of its yolk is runny."
+  jammy            | "Jammy"     | 420            | "Only the middle of its yolk is runny."
+  hard             | "Hard"      | 600            | "It's set all the way through."
 }
 
 spec fn is_runny(egg: Egg, part: Part) -> Bool {
@@ -23,6 +23,11 @@ pub fn doneness(egg: Egg) -> Doneness {
   claim (result == :underdone) == (not is_runny(egg, :white) and not is_set(egg, :white))
   claim (result == :soft) == (is_set(egg, :white) and is_runny(egg, :yolk))
   claim (result == :hard) == (is_set(egg, :white) and is_set(egg, :yolk))
+
+  // The egg timer's stages are right.
+  claim every stage: Doneness {
+    (Int(stage) <= Int(result)) == (stage.starts_at <= egg.seconds_cooked())
+  }
 
   match egg.liquid.size {
     0 => :hard

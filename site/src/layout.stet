@@ -22,6 +22,7 @@ pub fn spot_center(spot: Spot) -> Point { Point { x: 148.0 + 232.0 * F64(Int(spo
 
 // Where an egg is drawn, and half of its width.
 pub data Pose { center: Point, radius: F64 }
+pub Pose is vector
 
 // Each egg has a place of its own in the basket and in the spring, in two rows of three.
 pub fn pose(place: Place, nest: Size, pointer: Point = Point {}) -> Pose {

@@ -111,3 +111,13 @@ hgroup p {
   font-variant-numeric: tabular-nums;
   text-align: right;
 }
+
+.actions {
+  display: flex;
+  flex-wrap: wrap;
+  gap: 8px;
+}
+
+.dip {
+  min-width: 9.5rem;
+}

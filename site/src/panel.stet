@@ -1,5 +1,6 @@
 // The panel about the chosen egg.
 import browser
+import icons { Icon }
 import ./cast
 import ./cutaway { rings }
 import ./doneness { doneness }
@@ -7,7 +8,9 @@ import ./draw/inside { draw_inside }
 import ./draw/pen { prepare }
 import ./game
 import ./layout { Pose }
+import ./piece { touch, twirl }
 import ./point { Point }
+import ./timer { Timer }
 import ./wheel { turns_a_second }
 import ./words
 
@@ -39,7 +42,32 @@ pub view Panel() {
       ></canvas>
       <LayerList/>
     </div>
+    <Timer seconds={@egg.seconds_cooked()} reached={doneness(@egg)}/>
+    <Actions/>
   </aside>
+}
+
+// One button both lowers and lifts the egg, so that it's still under the pointer or has the focus
+// when the moment comes.
+view Actions() {
+  live is_bathing = game.chosen_piece.place == :spring
+  live is_on_board = game.chosen_piece.is_on_board()
+
+  <div class="actions">
+    <button class="dip" class.primary={@is_bathing} on.click={game.dip_or_lift(game.chosen)}>
+      if @is_bathing {
+        <Icon name={icons.arrow_up_from_line}/>"Lift out"
+      } else {
+        <Icon name={icons.arrow_down_to_line}/>"Into the spring"
+      }
+    </button>
+    if game.chosen_piece.place == :basket {
+      <button on.click={game.move_to_board(game.chosen)}>"Onto the board"</button>
+    } else {
+      <button disabled={not @is_on_board} on.click={game.grip_chosen(twirl)}>"Twirl"</button>
+      <button disabled={not @is_on_board} on.click={game.grip_chosen(touch)}>"Touch"</button>
+    }
+  </div>
 }
 
 view Picker() {

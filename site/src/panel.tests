@@ -79,3 +79,47 @@ test "the flecks and the speeds are those of the same egg, simulated apart from 
     expect cutaway_color(tab, fleck, middles[i]) == (255, 255, 255)
   }
 }
+
+test "an egg cooks in the spring at a minute in two seconds, and stops when it's lifted out" {
+  tab = open_page()
+  tab.click("Choose Yuzu")
+  tab.click("Into the spring")
+  expect tab.is_disabled("Twirl") and tab.is_disabled("Touch")
+  wait(5s)
+  expect text_of(tab, ".clock") == "2:30"
+  expect text_of(tab, "#doneness") == "Underdone · cooked for 2:30"
+  expect painted_layers(tab)
+    == List.filled(4, runny_yolk) + List.filled(3, runny_white) + List.filled(3, set_white)
+
+  wait(10875ms)
+  tab.click("Lift out")
+  wait(10s)
+  expect text_of(tab, "#doneness") == "Jammy · cooked for 8:00"
+  expect text_of(tab, ".timer .reached") == "Jammy"
+  expect painted_layers(tab)
+    == List.filled(2, runny_yolk) + List.filled(2, set_yolk) + List.filled(6, set_white)
+
+  // The board was full, so Momo made room.
+  expect text_of(tab, ".name-tag") == "Kuri soft | Sora hard | Yuzu jammy"
+}
+
+test "an egg can go straight from the basket to the board, and be twirled by itself" {
+  tab = open_page()
+  tab.click("Choose Maru")
+  tab.click("Onto the board")
+  tab.click("Twirl")
+  wait(250ms)
+  expect speeds(tab)[0] == 4.0
+  tab.click("Sora hard")
+  expect text_of(tab, "h2") == "Sora" and speeds(tab)[0] == 0.0
+}
+
+test "nothing cooks while the tab is hidden" {
+  tab = open_page()
+  tab.click("Into the spring")
+  tab.hide()
+  wait(1m)
+  tab.show()
+  wait(2s)
+  expect text_of(tab, ".clock") == "7:00"
+}

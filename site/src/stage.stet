@@ -4,6 +4,7 @@ import ./draw/backdrop { draw_backdrop }
 import ./draw/pen { prepare }
 import ./draw/scene { draw_scene }
 import ./layout
+import ./tags { Tags }
 
 pub view Stage() {
   <div class="stage">
@@ -14,6 +15,7 @@ pub view Stage() {
       aria-label="A hot spring, a basket of eggs and a board"
       on.mount={await animate(element)}
     ></canvas>
+    <Tags/>
   </div>
 }
 

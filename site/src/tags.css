@@ -1,0 +1,39 @@
+/* An anchor is a point at its egg's center. A cqw is a hundredth of the scene's width. */
+.anchor {
+  position: absolute;
+  font-size: max(11px, 1.85cqw);
+  line-height: 1.5;
+  white-space: nowrap;
+  pointer-events: none;
+}
+
+.anchor > * {
+  position: absolute;
+  width: max-content;
+  max-width: none;
+  padding: 0.1em 0.8em;
+  border-radius: 1em;
+  font-size: inherit;
+  translate: -50%;
+}
+
+.clock {
+  top: 3.7cqw;
+  padding: 0 0.5em;
+  background: rgb(10 45 55 / 0.85);
+  color: white;
+  font-variant-numeric: tabular-nums;
+}
+
+.name-tag {
+  top: 14.2cqw;
+  min-height: 0;
+  background: rgb(255 246 228 / 0.75);
+  color: #3b2620;
+  pointer-events: auto;
+}
+
+.name-tag[aria-pressed="true"] {
+  background: #3b2620;
+  color: #fbf0dc;
+}

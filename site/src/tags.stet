@@ -1,0 +1,29 @@
+// The labels that lie over the scene. They're markup, so that they stay readable on a small screen.
+import ./cast
+import ./doneness { doneness }
+import ./game
+import ./layout
+import ./piece { Piece }
+import ./words
+
+pub view Tags() {
+  for nest, piece in game.kitchen.pieces key nest {
+    center = layout.pose(piece.place, nest).center
+    left = 100.0 * center.x / layout.width
+    top = 100.0 * center.y / layout.height
+    <div class="anchor" style.left="{left}%" style.top="{top}%">
+      match piece.place {
+        :board(_) => <NameTag nest={nest} piece={piece}/>
+        :spring => <span class="clock">{words.clock_time(piece.egg.seconds_cooked())}</span>
+        :basket | :carried => {}
+      }
+    </div>
+  }
+}
+
+view NameTag(nest: Size, piece: Piece) {
+  <button class="plain name-tag" aria-pressed={nest == game.chosen} on.click={game.choose(nest)}>
+    <b>{cast.name(nest)}</b>
+    " {doneness(piece.egg).name}"
+  </button>
+}
