@@ -1,4 +1,5 @@
 // Where things are in the scene, which is seen from above.
+import ./kitchen { Kitchen }
 import ./piece { Place, Spot }
 import ./point { Point }
 
@@ -40,4 +41,32 @@ pub fn pose(place: Place, nest: Size, pointer: Point = Point {}) -> Pose {
     :board(spot) => Pose { center: spot_center(spot), radius: 58.0 }
     :carried => Pose { center: pointer, radius: 46.0 }
   }
+}
+
+// An egg on the board can be pressed anywhere in its ring, and the others a little outside their
+// shells, which are small for a finger.
+pub fn nest_under(kitchen: Kitchen, point: Point) -> Size? {
+  var nearest: Size? = none, nearest_distance = F64.infinity()
+  for nest, piece in kitchen.pieces {
+    distance = pose(piece.place, nest).center.distance_to(point)
+    limit = if piece.is_on_board() { ring_radius + 8.0 } else { 46.0 }
+    if piece.place != :carried and distance < min(limit, nearest_distance) {
+      nearest = nest
+      nearest_distance = distance
+    }
+  }
+
+  nearest
+}
+
+// Where an egg lands if it's let go at a point.
+pub fn place_under(point: Point) -> Place? {
+  if not (0.0 <= point.x <= width and 0.0 <= point.y <= height) { return none }
+  if point.y >= board_top {
+    return :board(try Spot.all.min_by(spot => (spot_center(spot).x - point.x).abs()))
+  }
+
+  if basket_center.distance_to(point) < basket_radius + 10.0 { return :basket }
+  offset = point - spring_center
+  if (offset.x / spring_half_width).hypot(offset.y / spring_half_height) < 1.1 { :spring } else { none }
 }

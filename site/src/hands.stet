@@ -1,0 +1,158 @@
+// What fingers, or a mouse, do to the eggs. Times are in milliseconds.
+import ./doneness { doneness }
+import ./kitchen { Kitchen }
+import ./layout
+import ./piece { Grip, Place, touch }
+import ./point { Point }
+import ./swirl { Swirl }
+import ./wheel { ticks_a_second }
+
+// A press that moves less than this is still a touch or a tap.
+const wobble = 9.0
+
+// A finger slips off an egg on the board when it's further than this from the center.
+const reach = layout.ring_radius + 26.0
+
+// A flick often ends over the spring, so a finger has to stay off the board for this long before
+// it counts as picking the egg up.
+const pick_up_delay = 200.0
+
+// A flick is over too soon to stir the liquid, so the shell is driven for a little longer.
+const follow_through_ticks = ticks_a_second * 3 / 10
+
+type Doing = pressing | twirling | slipped(left_board_at: F64?) | carrying
+
+data Finger {
+  id: Int,
+  nest: Size,
+  origin: Place,
+  at: Point,
+  doing: Doing = :pressing,
+  swirl: Swirl,
+}
+
+pub type Hands { fingers: List<Finger> }
+
+pub fn Hands.new() -> Hands { Hands { fingers: [] } }
+
+// Returns the nest of the egg that was pressed.
+pub fn Hands.press(edit self, edit kitchen: Kitchen, id: Int, at: Point) -> Size? {
+  // If this pointer is down already, its release was never reported.
+  @cancel(edit kitchen, id)
+  nest = try layout.nest_under(kitchen, at)
+  if @fingers.any(finger => finger.nest == nest) { return none }
+
+  @fingers.push(Finger { id, nest, origin: kitchen.pieces[nest].place, at, swirl: Swirl() })
+  kitchen.take_hold(nest, touch)
+  nest
+}
+
+pub fn Hands.slide(edit self, edit kitchen: Kitchen, id: Int, to: Point, now: F64) {
+  @drop_lost_eggs(kitchen)
+  for edit finger in @fingers {
+    if finger.id == id { finger.slide(edit kitchen, to, now) }
+  }
+}
+
+pub fn Hands.lift(edit self, edit kitchen: Kitchen, id: Int, now: F64) {
+  finger = @remove(kitchen, id) else return
+  match finger.doing {
+    :pressing => tap(edit kitchen, finger.nest)
+    :twirling => finger.let_fly(edit kitchen, now)
+    :slipped(_) => return
+    :carrying => kitchen.move(finger.nest, layout.place_under(finger.at) else finger.origin)
+  }
+}
+
+// An egg that was being carried goes back to where it came from.
+pub fn Hands.cancel(edit self, edit kitchen: Kitchen, id: Int) {
+  finger = @remove(kitchen, id) else return
+  if finger.doing is :carrying { kitchen.move(finger.nest, finger.origin) }
+}
+
+pub fn Hands.cancel_all(edit self, edit kitchen: Kitchen) {
+  for id in @fingers.map(finger => finger.id) { @cancel(edit kitchen, id) }
+}
+
+// Keeps hold of the eggs through a frame that's `ticks` long.
+pub fn Hands.hold(edit self, edit kitchen: Kitchen, now: F64, ticks: Size) {
+  @drop_lost_eggs(kitchen)
+  for edit finger in @fingers {
+    match finger.doing {
+      :pressing | :twirling => {
+        kitchen.take_hold(finger.nest, Grip {
+          spin: finger.swirl.spin(now),
+          ticks_left: max(ticks, 1),
+        })
+      }
+      :slipped(some(since)) if now - since >= pick_up_delay => finger.pick_up(edit kitchen)
+      else => continue
+    }
+  }
+}
+
+pub fn Hands.finger_on(self, nest: Size) -> Point? {
+  @fingers.first_where(finger => finger.nest == nest)?.at
+}
+
+fn Hands.remove(edit self, kitchen: Kitchen, id: Int) -> Finger? {
+  @drop_lost_eggs(kitchen)
+  @fingers.remove(try @fingers.find_where(finger => finger.id == id))
+}
+
+// A key or another finger can move an egg away from the finger that's on it.
+fn Hands.drop_lost_eggs(edit self, kitchen: Kitchen) {
+  @fingers.retain(finger => {
+    expected = if finger.doing is :carrying { Place.carried } else { finger.origin }
+    kitchen.pieces[finger.nest].place == expected
+  })
+}
+
+fn Finger.slide(edit self, edit kitchen: Kitchen, to: Point, now: F64) {
+  if @doing is :pressing and @at.distance_to(to) < wobble { return }
+
+  if @origin is :board(spot) and @doing is not :carrying {
+    @slide_on_board(edit kitchen, layout.spot_center(spot), to, now)
+  } else if @doing is :pressing {
+    @pick_up(edit kitchen)
+  }
+
+  @at = to
+}
+
+fn Finger.slide_on_board(edit self, edit kitchen: Kitchen, center: Point, to: Point, now: F64) {
+  is_in_reach = center.distance_to(to) <= reach
+  if is_in_reach or @doing is not :slipped(_) {
+    @swirl.add(@at - center, to - center, now)
+    @doing = :twirling
+    if is_in_reach { return }
+    @let_fly(edit kitchen, now)
+  }
+
+  if to.y >= layout.board_top {
+    @doing = :slipped(none)
+  } else if @doing is not :slipped(some(_)) {
+    @doing = :slipped(now)
+  }
+}
+
+fn Finger.let_fly(self, edit kitchen: Kitchen, now: F64) {
+  spin = @swirl.spin(now)
+  if spin != 0 {
+    kitchen.take_hold(@nest, Grip { spin, ticks_left: follow_through_ticks })
+  }
+}
+
+fn Finger.pick_up(edit self, edit kitchen: Kitchen) {
+  @doing = :carrying
+  kitchen.move(@nest, :carried)
+}
+
+// A tap sends an egg on to its next stop. Cooking can't be undone, so a tap never puts a cooked
+// egg back in the spring.
+fn tap(edit kitchen: Kitchen, nest: Size) {
+  if kitchen.pieces[nest].is_on_board() { return }
+  needs_cooking =
+    kitchen.pieces[nest].place == :basket and doneness(kitchen.pieces[nest].egg) == :raw
+  kitchen.move(nest, if needs_cooking { :spring } else { :board(kitchen.spare_spot()) })
+}

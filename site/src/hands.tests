@@ -1,0 +1,133 @@
+import ./egg { Egg }
+import ./piece { twirl }
+
+// A kitchen, and the hands and the clock that a page would give it.
+type Table { kitchen: Kitchen, hands: Hands, now: F64 = 0.0 }
+
+fn Table.new() -> Table {
+  kitchen = Kitchen(Egg.raw(), Egg.cooked_for(360), Egg.cooked_for(660), spares: 3)
+  Table { kitchen, hands: Hands() }
+}
+
+fn Table.press(edit self, at: Point, id: Int = 1) { _ = @hands.press(edit @kitchen, id, at) }
+fn Table.slide(edit self, to: Point, id: Int = 1) { @hands.slide(edit @kitchen, id, to, @now) }
+fn Table.lift(edit self, id: Int = 1) { @hands.lift(edit @kitchen, id, @now) }
+fn Table.place(self, nest: Size) -> Place { @kitchen.pieces[nest].place }
+fn Table.spin(self, nest: Size) -> Int { @kitchen.pieces[nest].egg.shell.spin() }
+
+// Each frame is 25 ms.
+fn Table.run(edit self, frames: Int) {
+  for _ in 0..frames {
+    @now += 25.0
+    @hands.hold(edit @kitchen, @now, 6)
+    @kitchen.advance(6)
+  }
+}
+
+const soft_egg = layout.spot_center(:middle)
+const spare_egg = layout.pose(:basket, 4).center
+const water = layout.spring_center
+const gravel = Point { x: 505.0, y: 30.0 }
+
+test "a flick that ends over the spring spins the egg, and doesn't cook it" {
+  var table = Table()
+  table.press(soft_egg + Point { x: 60.0 })
+  table.slide(water)
+  table.run(4)
+  table.lift()
+  table.run(20)
+  expect table.place(1) == :board(:middle) and table.spin(1) < -100_000
+}
+
+test "a drag that stays off the board carries the egg" {
+  var table = Table()
+  table.press(soft_egg)
+  table.slide(water)
+  table.run(8)
+  expect table.place(1) == :carried
+  table.lift()
+  expect table.place(1) == :spring
+}
+
+test "a shaky finger still holds an egg quite still, until it's lifted" {
+  var table = Table()
+  table.kitchen.take_hold(1, twirl)
+  table.run(40)
+  table.press(soft_egg)
+  for shake in [4.0, -5.0, 6.0] {
+    table.slide(soft_egg + Point { x: shake })
+    table.run(5)
+    expect table.spin(1) == 0
+  }
+
+  table.lift()
+  table.run(10)
+  expect table.spin(1) > 0
+}
+
+test "an egg that's dropped on the ground or outside the scene goes back" {
+  var table = Table()
+  table.press(spare_egg)
+  table.slide(each(gravel, Point { x: 300.0, y: 700.0 }))
+  table.lift()
+  expect table.place(4) == :basket
+}
+
+test "a tap cooks a raw egg, but takes a cooked one to the board" {
+  var table = Table()
+  table.kitchen.move(1, :basket)
+  for nest in [1, 4] {
+    table.press(layout.pose(:basket, nest).center)
+    table.lift()
+  }
+
+  expect table.place(1) == :board(:middle) and table.place(4) == :spring
+}
+
+test "a finger lets go of an egg that another egg pushes off the board" {
+  var table = Table()
+  table.press(soft_egg, id: 1)
+  table.press(spare_egg, id: 2)
+  table.slide(soft_egg, id: 2)
+  table.lift(id: 2)
+  table.lift(id: 1)
+  expect table.place(4) == :board(:middle) and table.place(1) == :basket
+}
+
+type Id = Int where 1 <= it <= 3
+type Target = left | middle | right | spare | bather | water | gravel
+type Step = press(Id, Target) | slide(Id, Target) | lift(Id) | cancel(Id) | key(Target) | run
+
+fn point_of(target: Target) -> Point {
+  match target {
+    :left => layout.spot_center(:left)
+    :middle => soft_egg
+    :right => layout.spot_center(:right)
+    :spare => spare_egg
+    :bather => layout.pose(:spring, 4).center
+    :water => water
+    :gravel => gravel
+  }
+}
+
+test "whatever three fingers and a keyboard do, no egg is left in the air" (steps: List<Step>) {
+  var table = Table()
+  for step in steps {
+    match step {
+      :press(id, target) => table.press(point_of(target), id: id)
+      :slide(id, target) => table.slide(point_of(target), id: id)
+      :lift(id) => table.lift(id: id)
+      :cancel(id) => table.hands.cancel(edit table.kitchen, id)
+      :key(target) => table.kitchen.move(4, layout.place_under(point_of(target)) else :basket)
+      :run => table.run(9)
+    }
+
+    for nest in 0..6 {
+      expect table.place(nest) != :carried or table.hands.finger_on(nest) is not none
+    }
+  }
+
+  table.hands.cancel_all(edit table.kitchen)
+  table.run(13)
+  expect table.kitchen.pieces.all(piece => piece.place != :carried and piece.grip is none)
+}
