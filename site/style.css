@@ -63,3 +63,16 @@ h1 {
   width: 100%;
   height: 100%;
 }
+
+#scene {
+  touch-action: none;
+  user-select: none;
+}
+
+#scene.over-egg {
+  cursor: grab;
+}
+
+#scene:active {
+  cursor: grabbing;
+}

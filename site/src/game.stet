@@ -1,21 +1,24 @@
 // The page's state, and the clock that drives it.
 import ./egg { Egg }
+import ./hands { Hands }
 import ./kitchen { Kitchen }
 import ./layout { Pose }
 import ./piece { Grip, Place }
+import ./point { Point }
 import ./wheel { ticks_a_second }
 
 // A hidden tab gets no frames, so a longer gap than this counts as a pause.
 const longest_frame_seconds = 0.5
 
 pub var kitchen = Kitchen(Egg.raw(), Egg.cooked_for(6 * 60), Egg.cooked_for(11 * 60), spares: 3)
+pub var hands = Hands()
 
 // The nest of the egg that the panel shows.
 pub var chosen: Size = 1
 pub live chosen_piece = @kitchen.pieces[@chosen]
 
 // Where each egg is drawn. It glides to where it belongs.
-pub var poses = resting_poses(@kitchen)
+pub var poses = goal_poses()
 
 // How long the page has run, which moves the water and the steam.
 pub var seconds = 0.0
@@ -35,18 +38,29 @@ task keep_time {
     ticks_due += elapsed * F64(ticks_a_second)
     ticks = ticks_due.floor().to_int_clamped(0, ticks_a_second)
     ticks_due -= F64(ticks)
+    @hands.hold(edit @kitchen, now, ticks)
     @kitchen.advance(ticks)
     glide(elapsed)
   }
 }
 
-fn resting_poses(of: Kitchen) -> List<Pose> {
-  List.filled_by(of.pieces.size, nest => layout.pose(of.pieces[nest].place, nest))
+// A button that's let go in another window is never reported.
+task let_go_on_blur {
+  loop {
+    await Window.wait_for(["blur"])
+    @hands.cancel_all(edit @kitchen)
+  }
+}
+
+fn goal_poses() -> List<Pose> {
+  List.filled_by(@kitchen.pieces.size, nest => {
+    layout.pose(@kitchen.pieces[nest].place, nest, pointer: @hands.finger_on(nest) else Point {})
+  })
 }
 
 fn glide(elapsed: F64) {
-  share = 1.0 - (-14.0 * elapsed).exp()
-  for nest, goal in resting_poses(@kitchen) { @poses[nest] += (goal - @poses[nest]) * share }
+  share = 1.0 - (-18.0 * elapsed).exp()
+  for nest, goal in goal_poses() { @poses[nest] += (goal - @poses[nest]) * share }
 }
 
 pub fn grip_chosen(grip: Grip) { @kitchen.take_hold(@chosen, grip) }
@@ -67,3 +81,13 @@ pub fn choose(nest: Size) { @chosen = nest }
 pub fn dip_or_lift(nest: Size) {
   if @kitchen.pieces[nest].place == :spring { move_to_board(nest) } else { move(nest, :spring) }
 }
+
+pub fn press(id: Int, at: Point) {
+  if @hands.press(edit @kitchen, id, at) is some(nest) { @chosen = nest }
+}
+
+pub fn slide(id: Int, to: Point, now: F64) { @hands.slide(edit @kitchen, id, to, now) }
+
+pub fn lift(id: Int, now: F64) { @hands.lift(edit @kitchen, id, now) }
+
+pub fn cancel(id: Int) { @hands.cancel(edit @kitchen, id) }

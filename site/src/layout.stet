@@ -68,5 +68,9 @@ pub fn place_under(point: Point) -> Place? {
 
   if basket_center.distance_to(point) < basket_radius + 10.0 { return :basket }
   offset = point - spring_center
-  if (offset.x / spring_half_width).hypot(offset.y / spring_half_height) < 1.1 { :spring } else { none }
+  if (offset.x / spring_half_width).hypot(offset.y / spring_half_height) < 1.1 {
+    :spring
+  } else {
+    none
+  }
 }

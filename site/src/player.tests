@@ -35,3 +35,22 @@ pub fn text_of(tab: BrowserTab, selector: Str) -> Text { tab.texts(css(selector)
 pub fn speeds(tab: BrowserTab) -> List<F64> {
   tab.texts(css(".speed")).map(text => text.replace("−", "-").to_float() else panic("not a speed"))
 }
+
+fn scene_scale(tab: BrowserTab) -> F64 { tab.bounding_box(css("#scene")).width / 760.0 }
+
+pub fn point_at(tab: BrowserTab, x: F64, y: F64) {
+  tab.point_at(css("#scene"), x * scene_scale(tab), y * scene_scale(tab))
+}
+
+pub fn press_at(tab: BrowserTab, x: F64, y: F64) {
+  point_at(tab, x, y)
+  tab.pointer_down()
+}
+
+pub fn finger_at(tab: BrowserTab, x: F64, y: F64, finger: Int = 1) {
+  tab.finger_down(css("#scene"), x * scene_scale(tab), y * scene_scale(tab), finger: finger)
+}
+
+pub fn slide_finger(tab: BrowserTab, x: F64, y: F64) {
+  tab.finger_move(css("#scene"), x * scene_scale(tab), y * scene_scale(tab))
+}

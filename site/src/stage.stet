@@ -3,20 +3,38 @@ import browser
 import ./draw/backdrop { draw_backdrop }
 import ./draw/pen { prepare }
 import ./draw/scene { draw_scene }
+import ./game
 import ./layout
+import ./point { Point }
 import ./tags { Tags }
 
 pub view Stage() {
+  var pointer = Point {}
+
   <div class="stage">
     <canvas id="backdrop" aria-hidden="true" on.mount={paint(element)}></canvas>
     <canvas
       id="scene"
       role="img"
       aria-label="A hot spring, a basket of eggs and a board"
+      class.over-egg={layout.nest_under(game.kitchen, @pointer) is not none}
       on.mount={await animate(element)}
+      on.pointerdown={if event.button == 0 { game.press(event.id, point_of(event)) }}
+      on.pointermove={
+        @pointer = point_of(event)
+        game.slide(event.id, @pointer, event.time_stamp)
+      }
+      on.pointerup={game.lift(event.id, event.time_stamp)}
+      on.pointercancel={game.cancel(event.id)}
+      // A long press holds an egg still, and mustn't open a menu.
+      on.contextmenu={event.prevent_default()}
     ></canvas>
     <Tags/>
   </div>
+}
+
+fn point_of(event: PointerEvent) -> Point {
+  Point { x: event.x, y: event.y } * (layout.width / event.width)
 }
 
 fn paint(canvas: HTMLCanvasElement) {

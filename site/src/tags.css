@@ -37,3 +37,13 @@
   background: #3b2620;
   color: #fbf0dc;
 }
+
+.creep {
+  margin-left: 0.3em;
+  color: #a5231b;
+  font-variant-numeric: tabular-nums;
+}
+
+[aria-pressed="true"] .creep {
+  color: #ffb3a3;
+}

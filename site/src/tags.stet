@@ -25,5 +25,8 @@ view NameTag(nest: Size, piece: Piece) {
   <button class="plain name-tag" aria-pressed={nest == game.chosen} on.click={game.choose(nest)}>
     <b>{cast.name(nest)}</b>
     " {doneness(piece.egg).name}"
+    if piece.creep() is some(angle) and piece.grip is none {
+      " " <span class="creep">{words.creep(angle)}</span>
+    }
   </button>
 }

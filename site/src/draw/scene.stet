@@ -9,6 +9,7 @@ import ../layout { Pose }
 import ../oval { Oval, radians }
 import ../piece { Piece }
 import ../point { Point }
+import ./marks { draw_creep, draw_fingertip, draw_landing, draw_streaks }
 import ./pen { Pen, fill, stroke, trace_oval }
 import ./shell { draw_shadow, draw_shell }
 import ./water { draw_ripples, draw_steam, draw_surface }
@@ -16,22 +17,51 @@ import ./water { draw_ripples, draw_steam, draw_surface }
 pub fn draw_scene(pen: Pen) {
   pen.clear_rect(0, 0, layout.width, layout.height)
   draw_surface(pen, game.seconds)
-  for nest, piece in game.kitchen.pieces { draw_piece(pen, nest, piece, game.poses[nest]) }
+  for nest, piece in game.kitchen.pieces {
+    match piece.place {
+      :basket => draw_egg(pen, nest, piece)
+      :spring => draw_bather(pen, nest, piece)
+      :board(_) => draw_spinner(pen, nest, piece)
+      :carried => continue
+    }
+  }
+
   draw_steam(pen, game.seconds)
+  for nest, piece in game.kitchen.pieces {
+    if piece.place == :carried { draw_carried(pen, nest, piece) }
+  }
 }
 
-fn draw_piece(pen: Pen, nest: Size, piece: Piece, pose: Pose) {
-  draw_shadow(pen, piece, pose)
-  if piece.place == :spring {
-    draw_ripples(pen, pose.center, pose.radius, game.seconds + F64(nest))
-    draw_set_count(pen, piece, pose)
-  }
+fn draw_egg(pen: Pen, nest: Size, piece: Piece) {
+  draw_shadow(pen, piece, game.poses[nest])
+  draw_shell(pen, piece, game.poses[nest], cast.shell_color(nest))
+}
 
-  draw_shell(pen, piece, pose, cast.shell_color(nest))
-  if piece.place == :spring {
-    trace_oval(pen, pose.center, Oval(pose.radius), radians(piece.egg.shell.angle))
-    fill(pen, "rgb(90 205 205 / 0.16)")
+fn draw_carried(pen: Pen, nest: Size, piece: Piece) {
+  finger = game.hands.finger_on(nest) else return
+  if layout.place_under(finger) is some(place) { draw_landing(pen, place) }
+  draw_egg(pen, nest, piece)
+}
+
+fn draw_spinner(pen: Pen, nest: Size, piece: Piece) {
+  pose = game.poses[nest]
+  draw_creep(pen, piece, pose)
+  draw_streaks(pen, piece, pose)
+  draw_egg(pen, nest, piece)
+  if piece.grip is some(grip) and grip.spin == 0 {
+    draw_fingertip(pen, game.hands.finger_on(nest) else pose.center)
   }
+}
+
+fn draw_bather(pen: Pen, nest: Size, piece: Piece) {
+  pose = game.poses[nest]
+  draw_ripples(pen, pose.center, pose.radius, game.seconds + F64(nest))
+  draw_set_count(pen, piece, pose)
+  draw_egg(pen, nest, piece)
+
+  // The water tints it.
+  trace_oval(pen, pose.center, Oval(pose.radius), radians(piece.egg.shell.angle))
+  fill(pen, "rgb(120 225 220 / 0.14)")
 }
 
 // A bathing egg has a dash over it for each layer, which lights up when that layer sets.

@@ -1,0 +1,96 @@
+import math { tau }
+import test_tabs { css, wait }
+import ./egg { Egg }
+import ./player {
+  finger_at, open_page, point_at, press_at, scene_color, slide_finger, speeds, text_of,
+}
+import ./wheel { turn_a_second, turns }
+
+with test_tabs
+
+test "a flick across the top of an egg spins it clockwise, and one back spins it the other way" {
+  tab = open_page()
+  for direction in [1.0, -1.0] {
+    press_at(tab, 612.0 - 60.0 * direction, 390.0)
+    point_at(tab, 612.0 + 60.0 * direction, 390.0)
+    tab.pointer_up()
+    wait(250ms)
+
+    // That's 120 units at a distance of 77, in a tenth of a second.
+    expect text_of(tab, "h2") == "Sora" and speeds(tab)[0].is_near(2.48 * direction, 0.05)
+  }
+}
+
+test "an egg can be dragged into the spring, and out to a spot on the board" {
+  tab = open_page()
+  press_at(tab, 626.0, 130.0)
+  point_at(tab, 250.0, 160.0)
+  tab.pointer_up()
+  wait(11s)
+
+  // It stops cooking as soon as it's out of the water.
+  press_at(tab, 266.0, 106.0)
+  point_at(tab, 600.0, 450.0)
+  wait(5s)
+  tab.pointer_up()
+  expect text_of(tab, "#doneness") == "Soft · cooked for 5:30"
+  expect text_of(tab, ".name-tag") == "Momo raw | Kuri soft | Maru soft"
+}
+
+test "a click lowers an egg, and another lifts it out" {
+  tab = open_page()
+  press_at(tab, 568.0, 130.0)
+  tab.pointer_up()
+  wait(2s)
+  press_at(tab, 162.0, 106.0)
+  tab.pointer_up()
+  expect text_of(tab, ".name-tag") == "Kuri soft | Sora hard | Yuzu underdone"
+}
+
+test "an egg goes back if the touch that's carrying it is interrupted" {
+  tab = open_page()
+  finger_at(tab, 626.0, 130.0)
+  slide_finger(tab, 250.0, 160.0)
+  tab.cancel_touch()
+  wait(2s)
+  expect text_of(tab, "#doneness") == "Raw · cooked for 0:00" and tab.is_visible("Onto the board")
+}
+
+test "two fingers hold two eggs, while the third spins on" {
+  tab = open_page()
+  tab.click("Twirl all")
+  wait(1500ms)
+  finger_at(tab, 148.0, 438.0, finger: 1)
+  finger_at(tab, 612.0, 438.0, finger: 2)
+  wait(250ms)
+  tab.finger_up(finger: 1)
+  tab.finger_up(finger: 2)
+  wait(1s)
+  tags = tab.texts(css(".name-tag"))
+  expect tags[0].starts_with("Momo raw crept ")
+  expect tags[1..] == ["Kuri soft", "Sora hard stayed still"]
+}
+
+test "the tag and the red line show how far a stopped egg has crept" {
+  tab = open_page()
+  tab.click("Twirl all")
+  wait(1500ms)
+  tab.click("Touch all")
+  wait(15s)
+
+  var model = Egg.cooked_for(360)
+  for _ in 0..120 { model.drive(4 * turn_a_second) }
+  for _ in 0..240 { model.coast() }
+  start = turns(model.shell.angle)
+  for _ in 0..30 { model.drive(0) }
+  for _ in 0..15 * 240 { model.coast() }
+  creep = turns(model.shell.angle) - start
+  expect 0.5 < creep < 0.9
+  expect tab.texts(css(".creep"))[1] == "crept {(creep * 360.0).to_fixed(0)}°"
+
+  // The line is there just before the end, and not just after it.
+  for (gone, is_red) in [(creep - 0.04, true), (creep + 0.04, false)] {
+    point = Point { x: 380.0, y: 438.0 } + Point.toward((start + gone) * tau, 95.0)
+    expect (scene_color(tab, point.x, point.y) == (0xc8, 0x37, 0x2d)) == is_red
+  }
+}
