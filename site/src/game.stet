@@ -1,6 +1,7 @@
 // The page's state, and the clock that drives it.
 import ./egg { Egg }
 import ./hands { Hands }
+import ./history { History }
 import ./kitchen { Kitchen }
 import ./layout { Pose }
 import ./piece { Grip, Place }
@@ -11,6 +12,7 @@ import ./wheel { ticks_a_second }
 const longest_frame_seconds = 0.5
 
 pub var kitchen = Kitchen(Egg.raw(), Egg.cooked_for(6 * 60), Egg.cooked_for(11 * 60), spares: 3)
+pub var histories = @kitchen.pieces.map(_ => History())
 pub var hands = Hands()
 
 // The nest of the egg that the panel shows.
@@ -39,6 +41,7 @@ task keep_time {
     ticks = ticks_due.floor().to_int_clamped(0, ticks_a_second)
     ticks_due -= F64(ticks)
     @hands.hold(edit @kitchen, now, ticks)
+    for nest, piece in @kitchen.pieces { @histories[nest].record(piece, ticks) }
     @kitchen.advance(ticks)
     glide(elapsed)
   }

@@ -46,7 +46,9 @@ test "a twirl has a top speed, and lets go by itself" {
   var kitchen = breakfast()
   kitchen.take_hold(2, Grip { spin: -100 * fastest_spin, ticks_left: 5 })
   kitchen.advance(5)
-  expect kitchen.pieces[2].egg.shell.spin() == -fastest_spin and kitchen.pieces[2].grip is none
+  expect kitchen.pieces[2].egg.shell.spin() == -fastest_spin
+  kitchen.advance(1)
+  expect kitchen.pieces[2].grip is none
 }
 
 test "creep is measured from the touch that stopped the egg, until the next twirl" {

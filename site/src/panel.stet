@@ -4,12 +4,14 @@ import icons { Icon }
 import ./cast
 import ./cutaway { rings }
 import ./doneness { doneness }
+import ./draw/chart
 import ./draw/inside { draw_inside }
 import ./draw/pen { prepare }
 import ./game
 import ./layout { Pose }
 import ./piece { touch, twirl }
 import ./point { Point }
+import ./story { story }
 import ./timer { Timer }
 import ./wheel { turns_a_second }
 import ./words
@@ -33,6 +35,7 @@ pub view Panel() {
       </hgroup>
       <Picker/>
     </header>
+    <Timer seconds={@egg.seconds_cooked()} reached={doneness(@egg)}/>
     <div class="anatomy">
       <canvas
         id="cutaway"
@@ -42,7 +45,8 @@ pub view Panel() {
       ></canvas>
       <LayerList/>
     </div>
-    <Timer seconds={@egg.seconds_cooked()} reached={doneness(@egg)}/>
+    <p class="story" role="status">{story(game.chosen_piece)}</p>
+    <Chart/>
     <Actions/>
   </aside>
 }
@@ -117,6 +121,32 @@ fn animate(canvas: HTMLCanvasElement) {
   loop {
     pen.clear_rect(0, 0, cutaway_size, cutaway_size)
     draw_inside(pen, @egg, cutaway_pose, cast.shell_color(game.chosen))
+    _ = await Window.next_frame()
+  }
+}
+
+view Chart() {
+  <figure>
+    <figcaption>
+      <span>"Speed since the last twirl"</span>
+      <span class="key key-shell">"shell"</span>
+      <span class="key key-white">"runny white"</span>
+      <span class="key key-yolk">"runny yolk"</span>
+      <span class="key key-touch">"touch"</span>
+    </figcaption>
+    <canvas
+      id="chart"
+      role="img"
+      aria-label="A chart of each layer's speed"
+      on.mount={await plot(element)}
+    ></canvas>
+  </figure>
+}
+
+fn plot(canvas: HTMLCanvasElement) {
+  pen = prepare(canvas, chart.width, chart.height) else return
+  loop {
+    chart.draw_chart(pen, game.histories[game.chosen].samples)
     _ = await Window.next_frame()
   }
 }

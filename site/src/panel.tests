@@ -123,3 +123,33 @@ test "nothing cooks while the tab is hidden" {
   wait(2s)
   expect text_of(tab, ".clock") == "7:00"
 }
+
+// The chart's color at a time and a speed, while it covers six seconds.
+fn chart_color(tab: BrowserTab, seconds: F64, speed: F64) -> Color {
+  color_in(tab, "#chart", 460.0, 22.0 + 430.0 * seconds / 6.0, 120.0 - 116.0 * (speed / 6.0).sqrt())
+}
+
+test "the chart plots the chosen egg's shell and liquid, and marks the touch" {
+  tab = open_page()
+  tab.click("Twirl all")
+  wait(2s)
+  before_touch = speeds(tab)
+  tab.click("Touch all")
+  wait(2s)
+  after_touch = speeds(tab)
+  wait(1s)
+
+  white = (255, 255, 255)
+  expect chart_color(tab, 2.0, before_touch[0]) == white
+  expect chart_color(tab, 4.0, after_touch[0]) == white
+  (red, _, blue) = chart_color(tab, 4.0, after_touch[10])
+  expect red > 230 and blue < 30
+  expect chart_color(tab, 2.06, 5.0).0 == 255 and chart_color(tab, 2.3, 5.0).0 == 0
+  expect text_of(tab, ".story").starts_with("It's off again!")
+
+  tab.click("Choose Sora")
+  wait(125ms)
+  expect chart_color(tab, 1.5, 2.96) == white
+  expect chart_color(tab, 4.0, after_touch[0]) == (0, 0, 0)
+  expect text_of(tab, ".story").starts_with("Stopped for good.")
+}

@@ -9,7 +9,7 @@ pub type Place = basket | spring | board(Spot) | carried
 
 // A hand that turns the shell at `spin`, or holds it still if that's 0. It lets go by itself, so a
 // gesture that's interrupted can't leave an egg stuck.
-pub data Grip { spin: Int, ticks_left: Int } where ticks_left >= 1
+pub data Grip { spin: Int, ticks_left: Int } where ticks_left >= 0
 
 pub const twirl = Grip { spin: 4 * turn_a_second, ticks_left: ticks_a_second / 2 }
 pub const touch = Grip { spin: 0, ticks_left: ticks_a_second / 8 }
@@ -66,13 +66,13 @@ pub fn Piece.tick(edit self) {
 
   if @place == :spring { @egg.cook() }
 
-  if @grip is some(grip) {
+  // A spent grip lasts until the next tick begins, so that between frames an egg is either seen to
+  // be held, or has had its chance to start again.
+  if @grip?.ticks_left == 0 { @grip = none }
+
+  if edit @grip is some(grip) {
     @egg.drive(grip.spin)
-    @grip = if grip.ticks_left > 1 {
-      Grip { ..grip, ticks_left: grip.ticks_left - 1 }
-    } else {
-      none
-    }
+    grip.ticks_left -= 1
   } else if @is_on_board() {
     @egg.coast()
   } else {

@@ -63,6 +63,7 @@ test "two fingers hold two eggs, while the third spins on" {
   finger_at(tab, 148.0, 438.0, finger: 1)
   finger_at(tab, 612.0, 438.0, finger: 2)
   wait(250ms)
+  expect text_of(tab, ".name-tag") == "Momo raw | Kuri soft | Sora hard"
   tab.finger_up(finger: 1)
   tab.finger_up(finger: 2)
   wait(1s)

@@ -1,0 +1,48 @@
+// The speeds of an egg's shell and liquid since its last twirl, for the chart.
+import ./piece { Piece }
+import ./wheel { ticks_a_second, turn_a_second }
+
+const ticks_between_samples = 8
+const longest = 20 * ticks_a_second
+
+// The record ends once the shell is still and the liquid is slower than this, so that it stays
+// there to be read.
+const too_slow_to_see = turn_a_second / 50
+
+pub type Hand = away | twirling | touching
+
+pub data Sample { tick: Int, hand: Hand, shell: Int, liquid: List<Int> }
+
+pub type History { pub readonly samples: List<Sample> = [], now: Int = 0, is_running: Bool = false }
+
+pub fn History.new() -> History { History {} }
+
+// Call this before each frame's ticks are run.
+pub fn History.record(edit self, piece: Piece, ticks: Size) {
+  hand = hand_on(piece)
+  is_new_hand = @samples.last()?.hand != hand
+  if hand == :twirling and (is_new_hand or not @is_running) { self = History { is_running: true } }
+  if not piece.is_on_board() { @is_running = false }
+  if not @is_running { return }
+
+  liquid = piece.egg.liquid.map(wheel => wheel.spin())
+  sample = Sample { tick: @now, hand, shell: piece.egg.shell.spin(), liquid }
+  is_due = @now - (@samples.last()?.tick else -longest) >= ticks_between_samples
+  if is_new_hand or is_due { @add(sample) }
+  @now += ticks
+}
+
+fn History.add(edit self, take sample: Sample) {
+  is_still = sample.shell == 0 and sample.liquid.all(spin => spin.abs() < too_slow_to_see)
+  if is_still and sample.hand == :away { @is_running = false }
+
+  oldest = sample.tick - longest
+  @samples.retain(earlier => earlier.tick >= oldest)
+  @samples.push(sample)
+}
+
+fn hand_on(piece: Piece) -> Hand {
+  grip = piece.grip else return :away
+  if grip.ticks_left == 0 { return :away }
+  if grip.spin == 0 { :touching } else { :twirling }
+}

@@ -1,0 +1,48 @@
+import ./piece { Grip, touch, twirl }
+
+// Twirls an egg, stops it for `hold_ticks` and lets it be. Returns the start of each sentence.
+fn stories(seconds_cooked: Int, hold_ticks: Int) -> List<Text> {
+  require hold_ticks >= 1
+
+  var piece = Piece(Egg.cooked_for(seconds_cooked), :board(:left))
+  var told = List<Text>()
+  for tick in 0..9000 {
+    if tick == 10 { piece.take_hold(twirl) }
+    if tick == 700 { piece.take_hold(Grip { ..touch, ticks_left: hold_ticks }) }
+    piece.tick()
+    start = story(piece).words().list()[..5].join(" ")
+    if told.last() != start { told.push(start) }
+  }
+
+  told
+}
+
+test "a soft egg's story" {
+  expect stories(360, hold_ticks: 30) == [
+    "Flick it round, and watch",
+    "The shell leads, and the",
+    "The liquid is still catching",
+    "The liquid has caught up.",
+    "The shell is held still,",
+    "It's off again! The liquid",
+    "It crept on until its",
+  ]
+}
+
+test "a hard egg's story" {
+  expect stories(600, hold_ticks: 30) == [
+    "Flick it round. With no",
+    "It's set right through, so",
+    "It turns as one solid",
+    "Stopped for good. Stopping the",
+  ]
+}
+
+test "an egg that's held until its liquid stops isn't said to creep" {
+  expect stories(360, hold_ticks: 3000)[4..]
+    == ["The shell is held still,", "Its liquid had too little"]
+}
+
+test "the count of set layers is told while an egg cooks" {
+  expect story(Piece(Egg.cooked_for(150), :spring)).ends_with(": 3 of 10 layers so far.")
+}
