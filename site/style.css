@@ -42,12 +42,6 @@ h1 {
   align-content: start;
 }
 
-.toolbar {
-  display: flex;
-  flex-wrap: wrap;
-  gap: 8px;
-}
-
 .stage {
   container-type: inline-size;
   position: relative;

@@ -1,27 +1,19 @@
-import icons { Icon }
-import ./game
+import ./keys { KeySheet }
 import ./panel { Panel }
-import ./piece { touch, twirl }
 import ./stage { Stage }
+import ./toolbar { HowToPlay, Toolbar }
 
 view Page() {
-  <main class="page dark">
+  <main class="page dark" on.keydown={keys.press(event)}>
     <header>
       <h1>"Spinning the Breakfast Eggs"</h1>
     </header>
     <div class="bench">
       <Stage/>
-      <Toolbar/>
+      <Toolbar on.keys={keys.open_sheet()}/>
+      <HowToPlay/>
     </div>
     <Panel/>
+    <KeySheet/>
   </main>
-}
-
-view Toolbar() {
-  <div class="toolbar">
-    <button class="primary" on.click={game.grip_all(twirl)}>
-      <Icon name={icons.rotate_cw}/>"Twirl all"
-    </button>
-    <button on.click={game.grip_all(touch)}><Icon name={icons.pointer}/>"Touch all"</button>
-  </div>
 }

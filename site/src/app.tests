@@ -1,5 +1,8 @@
-import test_tabs { wait }
-import ./player { color_in, open_page, scene_color, towel_blue }
+import test_tabs { css, wait }
+import ./player {
+  color_in, open_page, runny_white, runny_yolk, scene_color, set_white, set_yolk, speeds, text_of,
+  towel_blue,
+}
 
 with test_tabs
 
@@ -18,4 +21,56 @@ test "the spring is drawn as water, and the board as wood" {
   (water_red, _, water_blue) = color_in(tab, "#backdrop", 760.0, 256.0, 158.0)
   (wood_red, _, wood_blue) = color_in(tab, "#backdrop", 760.0, 264.0, 540.0)
   expect water_blue > water_red + 50 and wood_red > wood_blue + 50
+}
+
+test "See inside cuts all of the eggs open where they lie" {
+  tab = open_page()
+  tab.click("See inside")
+  wait(125ms)
+  spots = [148.0, 380.0, 612.0]
+  expect spots.map(x => scene_color(tab, x, 438.0)) == [runny_yolk, runny_yolk, set_yolk]
+  expect spots.map(x => scene_color(tab, x, 438.0 - 65.0)) == [runny_white, set_white, set_white]
+
+  tab.click("See inside")
+  wait(125ms)
+  expect scene_color(tab, 148.0, 383.0) == towel_blue
+}
+
+test "slow motion runs everything at a quarter of the speed" {
+  tab = open_page()
+  tab.click("Slow motion")
+  tab.click("Into the spring")
+  tab.click("Choose Sora")
+  tab.click("Twirl")
+  wait(6s)
+  expect speeds(tab)[0] == 2.96 and text_of(tab, ".clock") == "6:45"
+}
+
+test "an egg can be cooked, twirled and touched from the keyboard" {
+  tab = open_page()
+  for key in ["n", "n"] { tab.press(key) }
+  tab.key_down("d")
+  tab.key_repeat("d")
+  tab.key_up("d")
+  wait(20s)
+  for key in ["d", "t"] { tab.press(key) }
+  wait(1s)
+  tab.press("s")
+  wait(1s)
+  expect text_of(tab, ".name-tag") == "Kuri soft | Sora hard | Yuzu hard stayed still"
+
+  tab.press("shift+t")
+  wait(1s)
+  tab.press("shift+s")
+  wait(1s)
+  expect tab.texts(css(".creep")).size == 3
+}
+
+test "the keys are listed, and do nothing while the list is open" {
+  tab = open_page()
+  tab.click("Keys")
+  expect tab.is_visible("Twirl the chosen egg")
+  tab.press("d")
+  tab.click("Close")
+  expect not tab.is_visible("Twirl the chosen egg") and tab.is_visible("Into the spring")
 }

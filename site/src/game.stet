@@ -11,6 +11,8 @@ import ./wheel { ticks_a_second }
 // A hidden tab gets no frames, so a longer gap than this counts as a pause.
 const longest_frame_seconds = 0.5
 
+const slow_motion = 0.25
+
 pub var kitchen = Kitchen(Egg.raw(), Egg.cooked_for(6 * 60), Egg.cooked_for(11 * 60), spares: 3)
 pub var histories = @kitchen.pieces.map(_ => History())
 pub var hands = Hands()
@@ -21,6 +23,12 @@ pub live chosen_piece = @kitchen.pieces[@chosen]
 
 // Where each egg is drawn. It glides to where it belongs.
 pub var poses = goal_poses()
+
+pub var sees_inside = false
+pub var is_slow = false
+
+// Until the player has twirled an egg, an arrow shows how.
+pub var has_twirled = false
 
 // How long the page has run, which moves the water and the steam.
 pub var seconds = 0.0
@@ -36,15 +44,21 @@ task keep_time {
     last_frame = now
     if elapsed > longest_frame_seconds { continue }
 
-    @seconds += elapsed
-    ticks_due += elapsed * F64(ticks_a_second)
+    simulated = if @is_slow { elapsed * slow_motion } else { elapsed }
+    if not Window.matches_media("(prefers-reduced-motion: reduce)") { @seconds += simulated }
+    ticks_due += simulated * F64(ticks_a_second)
     ticks = ticks_due.floor().to_int_clamped(0, ticks_a_second)
     ticks_due -= F64(ticks)
-    @hands.hold(edit @kitchen, now, ticks)
-    for nest, piece in @kitchen.pieces { @histories[nest].record(piece, ticks) }
-    @kitchen.advance(ticks)
+    advance(now, ticks)
     glide(elapsed)
   }
+}
+
+fn advance(now: F64, ticks: Size) {
+  @hands.hold(edit @kitchen, now, ticks)
+  if @kitchen.pieces.any(piece => piece.is_twirled()) { @has_twirled = true }
+  for nest, piece in @kitchen.pieces { @histories[nest].record(piece, ticks) }
+  @kitchen.advance(ticks)
 }
 
 // A button that's let go in another window is never reported.
@@ -94,3 +108,7 @@ pub fn slide(id: Int, to: Point, now: F64) { @hands.slide(edit @kitchen, id, to,
 pub fn lift(id: Int, now: F64) { @hands.lift(edit @kitchen, id, now) }
 
 pub fn cancel(id: Int) { @hands.cancel(edit @kitchen, id) }
+
+pub fn toggle_inside() { @sees_inside = not @sees_inside }
+
+pub fn toggle_slow() { @is_slow = not @is_slow }

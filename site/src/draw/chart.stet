@@ -36,6 +36,9 @@ pub fn draw_chart(pen: Pen, samples: [Sample]) {
   pen.font = "11px system-ui, sans-serif"
   draw_axes(pen, span)
   draw_hands(pen, samples, span)
+  if samples.is_empty() {
+    pen.fill_text("Twirl this egg to chart its spin.", width / 2.0, 52)
+  }
 
   for i in 0..(samples.first()?.liquid.size else 0) {
     trace_line(pen, samples.map(sample => Point { x: span.x(sample.tick), y: y(sample.liquid[i]) }))

@@ -6,7 +6,7 @@ import ../oval { radians }
 import ../piece { Piece, Place }
 import ../point { Point }
 import ../wheel { turns }
-import ./pen { Pen, fill, stroke, trace_circle, trace_ellipse, trace_line }
+import ./pen { Pen, fill, placed, stroke, trace_circle, trace_ellipse, trace_line }
 
 const creep_red = "#c8372d"
 
@@ -69,4 +69,17 @@ pub fn draw_streaks(pen: Pen, piece: Piece, pose: Pose) {
     pen.arc(pose.center.x, pose.center.y, distance, head, head - 0.4 * speed, speed > 0.0)
     stroke(pen, "rgb(255 255 255 / {min(0.6, 0.3 * (speed.abs() - 0.5))})", 3.0)
   }
+}
+
+// An arrow sweeps round the egg, the way that a finger should.
+pub fn draw_hint(pen: Pen, pose: Pose, seconds: F64) {
+  radius = ring_radius - 9.0
+  placed(pen, pose.center, 1.2 + 0.45 * (seconds * 2.5).sin(), () => {
+    pen.begin_path()
+    pen.arc(0, 0, radius, -tau / 4.0 - 1.5, -tau / 4.0)
+    stroke(pen, creep_red, 5.0)
+    tip = Point { x: 14.0, y: 1.0 - radius }
+    trace_line(pen, [tip, tip + Point { x: -17.0, y: -11.0 }, tip + Point { x: -17.0, y: 9.0 }])
+    fill(pen, creep_red)
+  })
 }

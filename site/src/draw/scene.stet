@@ -9,7 +9,8 @@ import ../layout { Pose }
 import ../oval { Oval, radians }
 import ../piece { Piece }
 import ../point { Point }
-import ./marks { draw_creep, draw_fingertip, draw_landing, draw_streaks }
+import ./inside { draw_inside }
+import ./marks { draw_creep, draw_fingertip, draw_hint, draw_landing, draw_streaks }
 import ./pen { Pen, fill, stroke, trace_oval }
 import ./shell { draw_shadow, draw_shell }
 import ./water { draw_ripples, draw_steam, draw_surface }
@@ -34,7 +35,11 @@ pub fn draw_scene(pen: Pen) {
 
 fn draw_egg(pen: Pen, nest: Size, piece: Piece) {
   draw_shadow(pen, piece, game.poses[nest])
-  draw_shell(pen, piece, game.poses[nest], cast.shell_color(nest))
+  if game.sees_inside {
+    draw_inside(pen, piece.egg, game.poses[nest], cast.shell_color(nest))
+  } else {
+    draw_shell(pen, piece, game.poses[nest], cast.shell_color(nest))
+  }
 }
 
 fn draw_carried(pen: Pen, nest: Size, piece: Piece) {
@@ -48,6 +53,7 @@ fn draw_spinner(pen: Pen, nest: Size, piece: Piece) {
   draw_creep(pen, piece, pose)
   draw_streaks(pen, piece, pose)
   draw_egg(pen, nest, piece)
+  if nest == game.chosen and not game.has_twirled { draw_hint(pen, pose, game.seconds) }
   if piece.grip is some(grip) and grip.spin == 0 {
     draw_fingertip(pen, game.hands.finger_on(nest) else pose.center)
   }

@@ -1,0 +1,52 @@
+// The keyboard's shortcuts.
+import widgets/dialog
+import widgets/shortcuts { Command, Keys }
+import ./game
+import ./piece { touch, twirl }
+
+table Shortcut | keys: Keys | label: Str {
+  twirl        | "t"        | "Twirl the chosen egg"
+  touch        | "s"        | "Stop it with a quick touch"
+  twirl_all    | "shift+t"  | "Twirl all"
+  touch_all    | "shift+s"  | "Touch all"
+  next         | "n"        | "Choose the next egg"
+  dip          | "d"        | "Dip it in the spring, or lift it out"
+  inside       | "x"        | "See inside"
+  slow         | "m"        | "Slow motion"
+  help         | "?"        | "Show these keys"
+}
+
+live commands = Shortcut.all.map(id => Command { id, label: id.label, keys: id.keys })
+
+var listener = shortcuts.Listener()
+var is_sheet_open = false
+
+pub fn press(event: KeyEvent) {
+  // A key that's held down would dip and lift an egg many times a second.
+  if event.repeat { return }
+
+  shortcut = @listener.press(event, @commands) else return
+  match shortcut {
+    :twirl => game.grip_chosen(twirl)
+    :touch => game.grip_chosen(touch)
+    :twirl_all => game.grip_all(twirl)
+    :touch_all => game.grip_all(touch)
+    :next => game.choose((game.chosen + 1) % game.kitchen.pieces.size)
+    :dip => game.dip_or_lift(game.chosen)
+    :inside => game.toggle_inside()
+    :slow => game.toggle_slow()
+    :help => open_sheet()
+  }
+}
+
+pub fn open_sheet() { @is_sheet_open = true }
+
+pub view KeySheet() {
+  if @is_sheet_open {
+    <dialog.Dialog aria-label="Keys" on.close={@is_sheet_open = false}>
+      <h2>"Keys"</h2>
+      <shortcuts.Sheet commands={@commands}/>
+      <footer><button on.click={@is_sheet_open = false}>"Close"</button></footer>
+    </dialog.Dialog>
+  }
+}

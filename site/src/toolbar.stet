@@ -1,0 +1,30 @@
+// The controls under the scene, and how to play.
+import icons { Icon }
+import ./game
+import ./piece { touch, twirl }
+
+pub view Toolbar(on.keys) {
+  <div class="toolbar">
+    <button class="primary" on.click={game.grip_all(twirl)}>
+      <Icon name={icons.rotate_cw}/>"Twirl all"
+    </button>
+    <button on.click={game.grip_all(touch)}><Icon name={icons.pointer}/>"Touch all"</button>
+    <button class="ghost end" aria-pressed={game.sees_inside} on.click={game.toggle_inside()}>
+      <Icon name={icons.scan_eye}/>"See inside"
+    </button>
+    <button class="ghost" aria-pressed={game.is_slow} on.click={game.toggle_slow()}>
+      <Icon name={icons.snail}/>"Slow motion"
+    </button>
+    <button class="ghost icon wide-only" aria-label="Keys" title="Keys" on.click={on.keys()}>
+      <Icon name={icons.keyboard}/>
+    </button>
+  </div>
+}
+
+pub view HowToPlay() {
+  <ul class="how">
+    <li><b>"Twirl. "</b>"Flick an egg on the board, or circle it with your finger."</li>
+    <li><b>"Touch. "</b>"Stop it with a quick tap, and see whether it starts again."</li>
+    <li><b>"Cook. "</b>"Drag an egg into the spring, and lift it out whenever you like."</li>
+  </ul>
+}
