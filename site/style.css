@@ -70,3 +70,8 @@ h1 {
 #scene:active {
   cursor: grabbing;
 }
+
+/* In their usual corner, the toasts would cover the panel's buttons. */
+.toasts {
+  --toasts-inset: auto auto 1rem 1rem;
+}

@@ -1,3 +1,4 @@
+import widgets/toasts
 import ./keys { KeySheet }
 import ./panel { Panel }
 import ./stage { Stage }
@@ -15,5 +16,6 @@ view Page() {
     </div>
     <Panel/>
     <KeySheet/>
+    <toasts.ToastList/>
   </main>
 }

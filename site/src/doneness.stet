@@ -37,3 +37,11 @@ pub fn doneness(egg: Egg) -> Doneness {
     else => :raw
   }
 }
+
+pub table taste(stage: Doneness) -> Str {
+  :raw       => "Beaten into hot rice, with a little soy sauce."
+  :underdone => "A little slippery. It wanted five minutes at least."
+  :soft      => "A tender white and a golden, flowing yolk. Just right for toast."
+  :jammy     => "Sticky in the middle, and fit for a bowl of ramen."
+  :hard      => "Firm right through, and good with a pinch of salt."
+}

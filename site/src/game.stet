@@ -1,4 +1,5 @@
 // The page's state, and the clock that drives it.
+import ./cast
 import ./egg { Egg }
 import ./hands { Hands }
 import ./history { History }
@@ -15,6 +16,7 @@ const slow_motion = 0.25
 
 pub var kitchen = Kitchen(Egg.raw(), Egg.cooked_for(6 * 60), Egg.cooked_for(11 * 60), spares: 3)
 pub var histories = @kitchen.pieces.map(_ => History())
+var eaten_counts = List.filled(6, 0)
 pub var hands = Hands()
 
 // The nest of the egg that the panel shows.
@@ -112,3 +114,14 @@ pub fn cancel(id: Int) { @hands.cancel(edit @kitchen, id) }
 pub fn toggle_inside() { @sees_inside = not @sees_inside }
 
 pub fn toggle_slow() { @is_slow = not @is_slow }
+
+pub fn name(nest: Size) -> Text { cast.name(nest, @eaten_counts[nest]) }
+
+pub fn eat(nest: Size) {
+  // A finger that's on the old egg mustn't end up holding the new one.
+  @hands.cancel_all(edit @kitchen)
+  @kitchen.eat(nest)
+  @eaten_counts[nest] += 1
+  @histories[nest] = History()
+  @poses[nest] = Pose { ..layout.pose(:basket, nest), radius: 1.0 }
+}

@@ -10,7 +10,8 @@ pub type Kitchen { pub readonly pieces: List<Piece>, next_spot: Spot = :left }
       not @pieces[later].is_on_board() or @pieces[earlier].place != @pieces[later].place
     }
   }
-  claim every method {
+  // A set layer stays set until its egg is eaten.
+  claim every method except [eat] {
     @pieces.size == old @pieces.size
       and every i, piece in @pieces { piece.egg.stays_set_since(old @pieces[i].egg) }
   }
@@ -62,4 +63,13 @@ pub fn Kitchen.take_hold(edit self, nest: Size, grip: Grip) { @pieces[nest].take
 
 pub fn Kitchen.advance(edit self, ticks: Size) {
   for edit piece in @pieces { piece.advance(ticks) }
+}
+
+// A fresh egg takes its place in the basket.
+pub fn Kitchen.eat(edit self, nest: Size) {
+  claim @pieces.size == old @pieces.size
+  claim every i, piece in @pieces { i == nest or identical(piece, old @pieces[i]) }
+  claim @pieces[nest].place == :basket and @pieces[nest].egg.ticks_cooked == 0
+
+  @pieces[nest] = Piece(Egg.raw(), :basket)
 }

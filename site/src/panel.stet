@@ -1,9 +1,10 @@
 // The panel about the chosen egg.
 import browser
 import icons { Icon }
+import widgets/toasts
 import ./cast
 import ./cutaway { rings }
-import ./doneness { doneness }
+import ./doneness { doneness, taste }
 import ./draw/chart
 import ./draw/inside { draw_inside }
 import ./draw/pen { prepare }
@@ -28,7 +29,7 @@ pub view Panel() {
   <aside class="panel" aria-label="The chosen egg">
     <header>
       <hgroup>
-        <h2>{cast.name(game.chosen)}</h2>
+        <h2>{game.name(game.chosen)}</h2>
         <p id="doneness">
           "{doneness(@egg).label} · cooked for {words.clock_time(@egg.seconds_cooked())}"
         </p>
@@ -71,7 +72,18 @@ view Actions() {
       <button disabled={not @is_on_board} on.click={game.grip_chosen(twirl)}>"Twirl"</button>
       <button disabled={not @is_on_board} on.click={game.grip_chosen(touch)}>"Touch"</button>
     }
+    // The second half of a double click would eat the fresh egg too.
+    <button class="ghost end" on.click={if event.click_count <= 1 { eat() }}>
+      <Icon name={icons.utensils}/>"Eat it"
+    </button>
   </div>
+}
+
+fn eat() {
+  toasts.show(
+    "You ate {game.name(game.chosen)}. {taste(doneness(@egg))} There's a fresh egg in the basket."
+  )
+  game.eat(game.chosen)
 }
 
 view Picker() {
@@ -79,7 +91,7 @@ view Picker() {
     for nest in 0..game.kitchen.pieces.size {
       <button
         class="plain"
-        aria-label="Choose {cast.name(nest)}"
+        aria-label="Choose {game.name(nest)}"
         aria-pressed={nest == game.chosen}
         style.background-color={cast.shell_color(nest)}
         on.click={game.choose(nest)}

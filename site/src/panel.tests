@@ -153,3 +153,16 @@ test "the chart plots the chosen egg's shell and liquid, and marks the touch" {
   expect chart_color(tab, 4.0, after_touch[0]) == (0, 0, 0)
   expect text_of(tab, ".story").starts_with("Stopped for good.")
 }
+
+test "an egg that's eaten is replaced by a fresh one with a name of its own, once" {
+  tab = open_page()
+  tab.click("Twirl")
+  wait(1s)
+  tab.double_click("Eat it")
+  expect tab.count(css(".toast")) == 1
+    and tab.has_text(css(".toast"), "You ate Kuri. A tender white")
+  expect text_of(tab, "h2") == "Goma" and text_of(tab, "#doneness") == "Raw · cooked for 0:00"
+  expect text_of(tab, ".name-tag") == "Momo raw | Sora hard"
+  expect painted_layers(tab) == List.filled(4, runny_yolk) + List.filled(6, runny_white)
+  expect chart_color(tab, 0.75, 3.62) == (0, 0, 0)
+}

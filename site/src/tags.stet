@@ -1,5 +1,4 @@
 // The labels that lie over the scene. They're markup, so that they stay readable on a small screen.
-import ./cast
 import ./doneness { doneness }
 import ./game
 import ./layout
@@ -23,7 +22,7 @@ pub view Tags() {
 
 view NameTag(nest: Size, piece: Piece) {
   <button class="plain name-tag" aria-pressed={nest == game.chosen} on.click={game.choose(nest)}>
-    <b>{cast.name(nest)}</b>
+    <b>{game.name(nest)}</b>
     " {doneness(piece.egg).name}"
     if piece.creep() is some(angle) and piece.grip is none {
       " " <span class="creep">{words.creep(angle)}</span>
