@@ -47,7 +47,7 @@ test "slow motion runs everything at a quarter of the speed" {
 }
 
 test "an egg can be cooked, twirled and touched from the keyboard" {
-  tab = open_page()
+  tab = open_page(frames_a_second: 4)
   for key in ["n", "n"] { tab.press(key) }
   tab.key_down("d")
   tab.key_repeat("d")

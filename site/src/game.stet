@@ -1,4 +1,4 @@
-// The page's state, and the clock that drives it.
+// The page's state, and what the player can do to it.
 import ./cast
 import ./egg { Egg }
 import ./hands { Hands }
@@ -7,12 +7,6 @@ import ./kitchen { Kitchen }
 import ./layout { Pose }
 import ./piece { Grip, Place }
 import ./point { Point }
-import ./wheel { ticks_a_second }
-
-// A hidden tab gets no frames, so a longer gap than this counts as a pause.
-const longest_frame_seconds = 0.5
-
-const slow_motion = 0.25
 
 pub var kitchen = Kitchen(Egg.raw(), Egg.cooked_for(6 * 60), Egg.cooked_for(11 * 60), spares: 3)
 pub var histories = @kitchen.pieces.map(_ => History())
@@ -27,36 +21,11 @@ pub live chosen_piece = @kitchen.pieces[@chosen]
 pub var poses = goal_poses()
 
 pub var sees_inside = false
-pub var is_slow = false
 
 // Until the player has twirled an egg, an arrow shows how.
 pub var has_twirled = false
 
-// How long the page has run, which moves the water and the steam.
-pub var seconds = 0.0
-
-task keep_time {
-  var last_frame = await Window.next_frame()
-
-  // Starting at a half keeps a screen's small jitters from moving a tick to another frame.
-  var ticks_due = 0.5
-  loop {
-    now = await Window.next_frame()
-    elapsed = (now - last_frame) / 1000.0
-    last_frame = now
-    if elapsed > longest_frame_seconds { continue }
-
-    simulated = if @is_slow { elapsed * slow_motion } else { elapsed }
-    if not Window.matches_media("(prefers-reduced-motion: reduce)") { @seconds += simulated }
-    ticks_due += simulated * F64(ticks_a_second)
-    ticks = ticks_due.floor().to_int_clamped(0, ticks_a_second)
-    ticks_due -= F64(ticks)
-    advance(now, ticks)
-    glide(elapsed)
-  }
-}
-
-fn advance(now: F64, ticks: Size) {
+pub fn advance(now: F64, ticks: Size) {
   @hands.hold(edit @kitchen, now, ticks)
   if @kitchen.pieces.any(piece => piece.is_twirled()) { @has_twirled = true }
   for nest, piece in @kitchen.pieces { @histories[nest].record(piece, ticks) }
@@ -77,7 +46,7 @@ fn goal_poses() -> List<Pose> {
   })
 }
 
-fn glide(elapsed: F64) {
+pub fn glide(elapsed: F64) {
   share = 1.0 - (-18.0 * elapsed).exp()
   for nest, goal in goal_poses() { @poses[nest] += (goal - @poses[nest]) * share }
 }
@@ -112,8 +81,6 @@ pub fn lift(id: Int, now: F64) { @hands.lift(edit @kitchen, id, now) }
 pub fn cancel(id: Int) { @hands.cancel(edit @kitchen, id) }
 
 pub fn toggle_inside() { @sees_inside = not @sees_inside }
-
-pub fn toggle_slow() { @is_slow = not @is_slow }
 
 pub fn name(nest: Size) -> Text { cast.name(nest, @eaten_counts[nest]) }
 

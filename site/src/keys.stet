@@ -1,6 +1,7 @@
 // The keyboard's shortcuts.
 import widgets/dialog
 import widgets/shortcuts { Command, Keys }
+import ./clock
 import ./game
 import ./piece { touch, twirl }
 
@@ -34,7 +35,7 @@ pub fn press(event: KeyEvent) {
     :next => game.choose((game.chosen + 1) % game.kitchen.pieces.size)
     :dip => game.dip_or_lift(game.chosen)
     :inside => game.toggle_inside()
-    :slow => game.toggle_slow()
+    :slow => clock.toggle_slow()
     :help => open_sheet()
   }
 }

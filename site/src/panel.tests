@@ -4,7 +4,8 @@ import ./egg { Egg }
 import ./player {
   Color, color_in, open_page, runny_white, runny_yolk, set_white, set_yolk, speeds, text_of,
 }
-import ./wheel { turn_a_second, turns }
+import ./point { Point }
+import ./wheel { turn_a_second, turns, turns_a_second }
 
 with test_tabs
 

@@ -1,5 +1,6 @@
 // The controls under the scene, and how to play.
 import icons { Icon }
+import ./clock
 import ./game
 import ./piece { touch, twirl }
 
@@ -12,7 +13,7 @@ pub view Toolbar(on.keys) {
     <button class="ghost end" aria-pressed={game.sees_inside} on.click={game.toggle_inside()}>
       <Icon name={icons.scan_eye}/>"See inside"
     </button>
-    <button class="ghost" aria-pressed={game.is_slow} on.click={game.toggle_slow()}>
+    <button class="ghost" aria-pressed={clock.is_slow} on.click={clock.toggle_slow()}>
       <Icon name={icons.snail}/>"Slow motion"
     </button>
     <button class="ghost icon wide-only" aria-label="Keys" title="Keys" on.click={on.keys()}>

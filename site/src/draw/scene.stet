@@ -2,6 +2,7 @@
 import browser
 import math { tau }
 import ../cast
+import ../clock
 import ../cutaway
 import ../game
 import ../layers { layer_count }
@@ -17,7 +18,7 @@ import ./water { draw_ripples, draw_steam, draw_surface }
 
 pub fn draw_scene(pen: Pen) {
   pen.clear_rect(0, 0, layout.width, layout.height)
-  draw_surface(pen, game.seconds)
+  draw_surface(pen, clock.seconds)
   for nest, piece in game.kitchen.pieces {
     match piece.place {
       :basket => draw_egg(pen, nest, piece)
@@ -27,7 +28,7 @@ pub fn draw_scene(pen: Pen) {
     }
   }
 
-  draw_steam(pen, game.seconds)
+  draw_steam(pen, clock.seconds)
   for nest, piece in game.kitchen.pieces {
     if piece.place == :carried { draw_carried(pen, nest, piece) }
   }
@@ -53,7 +54,7 @@ fn draw_spinner(pen: Pen, nest: Size, piece: Piece) {
   draw_creep(pen, piece, pose)
   draw_streaks(pen, piece, pose)
   draw_egg(pen, nest, piece)
-  if nest == game.chosen and not game.has_twirled { draw_hint(pen, pose, game.seconds) }
+  if nest == game.chosen and not game.has_twirled { draw_hint(pen, pose, clock.seconds) }
   if piece.grip is some(grip) and grip.spin == 0 {
     draw_fingertip(pen, game.hands.finger_on(nest) else pose.center)
   }
@@ -61,7 +62,7 @@ fn draw_spinner(pen: Pen, nest: Size, piece: Piece) {
 
 fn draw_bather(pen: Pen, nest: Size, piece: Piece) {
   pose = game.poses[nest]
-  draw_ripples(pen, pose.center, pose.radius, game.seconds + F64(nest))
+  draw_ripples(pen, pose.center, pose.radius, clock.seconds + F64(nest))
   draw_set_count(pen, piece, pose)
   draw_egg(pen, nest, piece)
 

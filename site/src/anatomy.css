@@ -1,0 +1,57 @@
+.anatomy {
+  display: grid;
+  grid-template-columns: minmax(0, 3fr) minmax(10.5rem, 2fr);
+  gap: 10px;
+  align-items: center;
+}
+
+#cutaway {
+  width: 100%;
+  aspect-ratio: 1;
+  border-radius: 50%;
+  background: radial-gradient(#22333e, #101920);
+}
+
+.layers {
+  font-size: 0.78rem;
+}
+
+.layers .heading {
+  display: flex;
+  justify-content: space-between;
+  margin: 0 0 4px;
+  color: var(--muted-foreground);
+}
+
+.layers ol {
+  margin: 0;
+  padding: 0;
+  list-style: none;
+}
+
+.layers li {
+  display: grid;
+  grid-template-columns: 5.5em 1fr 2.7em;
+  gap: 4px;
+  align-items: center;
+  margin: 0;
+  line-height: 1.75;
+}
+
+.bar {
+  height: 9px;
+  border-radius: 5px;
+  background: rgb(255 255 255 / 0.07);
+}
+
+.bar span {
+  display: block;
+  min-width: 3px;
+  height: 100%;
+  border-radius: inherit;
+}
+
+.speed {
+  font-variant-numeric: tabular-nums;
+  text-align: right;
+}

@@ -1,0 +1,31 @@
+// The chart of the chosen egg's last twirl.
+import browser
+import ./draw/chart
+import ./draw/pen { prepare }
+import ./game
+
+pub view SpeedChart() {
+  <figure>
+    <figcaption>
+      <span>"Speed since the last twirl"</span>
+      <span class="key key-shell">"shell"</span>
+      <span class="key key-white">"runny white"</span>
+      <span class="key key-yolk">"runny yolk"</span>
+      <span class="key key-touch">"touch"</span>
+    </figcaption>
+    <canvas
+      id="chart"
+      role="img"
+      aria-label="A chart of each layer's speed"
+      on.mount={await plot(element)}
+    ></canvas>
+  </figure>
+}
+
+fn plot(canvas: HTMLCanvasElement) {
+  pen = prepare(canvas, chart.width, chart.height) else return
+  loop {
+    chart.draw_chart(pen, game.histories[game.chosen].samples)
+    _ = await Window.next_frame()
+  }
+}
