@@ -17,8 +17,7 @@ body {
 
 .page {
   display: grid;
-  grid-template-columns: minmax(0, 10fr) minmax(26rem, 7fr);
-  gap: 12px 18px;
+  gap: 12px;
   max-width: 80rem;
   margin: 0 auto;
   padding: 14px 20px;
@@ -26,7 +25,20 @@ body {
 }
 
 .page > header {
-  grid-column: 1 / -1;
+  display: flex;
+  flex-wrap: wrap;
+  gap: 4px 16px;
+  justify-content: space-between;
+  align-items: center;
+}
+
+.play {
+  display: grid;
+  grid-template-columns: minmax(0, 10fr) minmax(26rem, 7fr);
+  gap: 18px;
+  align-items: start;
+  margin: 0;
+  padding: 0;
 }
 
 h1 {
@@ -37,6 +49,8 @@ h1 {
 }
 
 .bench {
+  container-type: inline-size;
+  position: relative;
   display: grid;
   gap: 12px;
   align-content: start;

@@ -7,3 +7,7 @@
 .dip {
   min-width: 9.5rem;
 }
+
+.end {
+  margin-inline-start: auto;
+}

@@ -5,31 +5,38 @@ import ./doneness { doneness, taste }
 import ./game
 import ./piece { touch, twirl }
 
-// One button both lowers and lifts the egg, so that it's still under the pointer or has the focus
-// when the moment comes.
 pub view Actions() {
-  live is_bathing = game.chosen_piece.place == :spring
   live is_on_board = game.chosen_piece.is_on_board()
 
   <div class="actions">
-    <button class="dip" class.primary={@is_bathing} on.click={game.dip_or_lift(game.chosen)}>
-      if @is_bathing {
-        <Icon name={icons.arrow_up_from_line}/>"Lift out"
-      } else {
-        <Icon name={icons.arrow_down_to_line}/>"Into the spring"
-      }
-    </button>
+    if not game.is_mystery { <DipButton/> }
     if game.chosen_piece.place == :basket {
       <button on.click={game.move_to_board(game.chosen)}>"Onto the board"</button>
     } else {
       <button disabled={not @is_on_board} on.click={game.grip_chosen(twirl)}>"Twirl"</button>
       <button disabled={not @is_on_board} on.click={game.grip_chosen(touch)}>"Touch"</button>
     }
-    // The second half of a double click would eat the fresh egg too.
-    <button class="ghost end" on.click={if event.click_count <= 1 { eat() }}>
-      <Icon name={icons.utensils}/>"Eat it"
-    </button>
+    if not game.is_mystery {
+      // The second half of a double click would eat the fresh egg too.
+      <button class="ghost end" on.click={if event.click_count <= 1 { eat() }}>
+        <Icon name={icons.utensils}/>"Eat it"
+      </button>
+    }
   </div>
+}
+
+// One button both lowers and lifts the egg, so that it's still under the pointer or has the focus
+// when the moment comes.
+view DipButton() {
+  live is_bathing = game.chosen_piece.place == :spring
+
+  <button class="dip" class.primary={@is_bathing} on.click={game.dip_or_lift(game.chosen)}>
+    if @is_bathing {
+      <Icon name={icons.arrow_up_from_line}/>"Lift out"
+    } else {
+      <Icon name={icons.arrow_down_to_line}/>"Into the spring"
+    }
+  </button>
 }
 
 fn eat() {

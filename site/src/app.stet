@@ -1,20 +1,48 @@
+import widgets/tabs
 import widgets/toasts
+import ./game
+import ./guesses { Guesses }
 import ./keys { KeySheet }
+import ./mystery
 import ./panel { Panel }
 import ./stage { Stage }
 import ./toolbar { HowToPlay, Toolbar }
+
+table Mode | label: Str {
+  cook     | "Cook and spin"
+  guess    | "Mystery eggs"
+}
+
+live mode = if game.is_mystery { Mode.guess } else { Mode.cook }
+
+fn switch_to(wanted: Mode) {
+  if wanted == @mode { return }
+  if wanted == :guess { mystery.begin() } else { game.return_to_cooking() }
+}
 
 view Page() {
   <main class="page dark" on.keydown={keys.press(event)}>
     <header>
       <h1>"Spinning the Breakfast Eggs"</h1>
+      <tabs.Tabs
+        id="modes"
+        aria-label="Games"
+        items={Mode.all}
+        selected={@mode}
+        on.select={switch_to(value)}
+      >
+        view label(tab) { {tab.label} }
+      </tabs.Tabs>
     </header>
-    <div class="bench">
-      <Stage/>
-      <Toolbar on.keys={keys.open_sheet()}/>
-      <HowToPlay/>
-    </div>
-    <Panel/>
+    <tabs.Panel id="modes" class="play">
+      <div class="bench">
+        <Stage/>
+        <Toolbar on.keys={keys.open_sheet()}/>
+        if game.is_mystery { <Guesses/> }
+        <HowToPlay/>
+      </div>
+      <Panel/>
+    </tabs.Panel>
     <KeySheet/>
     <toasts.ToastList/>
   </main>

@@ -1,12 +1,13 @@
 // Who the eggs are. Each nest has its own color of shell, and its eggs take turns at its names.
 
+// A nest's names share an initial, which the panel's buttons show.
 const names: List<List<Text>> = [
-  ["Momo", "Hana", "Koko"],
-  ["Kuri", "Goma", "Taro"],
-  ["Sora", "Nami", "Kumo"],
-  ["Yuzu", "Ume", "Suzu"],
-  ["Maru", "Azuki", "Kuma"],
-  ["Mugi", "Mochi", "Tama"],
+  ["Momo", "Mochi", "Mugi"],
+  ["Kuri", "Koko", "Kumo"],
+  ["Sora", "Suzu", "Sumi"],
+  ["Yuzu", "Yuki", "Yomogi"],
+  ["Hana", "Hoshi", "Haru"],
+  ["Tama", "Taro", "Tofu"],
 ]
 
 const shell_colors: [Literal; 6] = [
@@ -14,5 +15,8 @@ const shell_colors: [Literal; 6] = [
 ]
 
 pub fn name(nest: Size, eaten_before: Int) -> Text { names[nest][eaten_before % names[nest].size] }
+
+// A mystery egg has only a letter.
+pub fn letter(nest: Size) -> Text { ["A", "B", "C"][nest] }
 
 pub fn shell_color(nest: Size) -> Literal { shell_colors[nest] }

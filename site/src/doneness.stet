@@ -45,3 +45,12 @@ pub table taste(stage: Doneness) -> Str {
   :jammy     => "Sticky in the middle, and fit for a bowl of ramen."
   :hard      => "Firm right through, and good with a pinch of salt."
 }
+
+// How each kind of egg behaves on the board.
+pub table clue(stage: Doneness) -> Str {
+  :raw       => "Slows the moment you let go. After a touch, it springs back and goes round and round."
+  :underdone => "Drags a little, and starts again briskly after a touch."
+  :soft      => "Spins well. After a touch, it creeps on for a good part of a turn."
+  :jammy     => "Spins well. After a touch, it gives only a small, slow nudge."
+  :hard      => "Keeps its speed best after a twirl. One touch stops it for good."
+}

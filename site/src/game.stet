@@ -13,6 +13,10 @@ pub var histories = @kitchen.pieces.map(_ => History())
 var eaten_counts = List.filled(6, 0)
 pub var hands = Hands()
 
+// The player's own eggs wait here, paused, while mystery eggs are on the board.
+var put_aside: Kitchen? = none
+pub live is_mystery = @put_aside is not none
+
 // The nest of the egg that the panel shows.
 pub var chosen: Size = 1
 pub live chosen_piece = @kitchen.pieces[@chosen]
@@ -82,7 +86,9 @@ pub fn cancel(id: Int) { @hands.cancel(edit @kitchen, id) }
 
 pub fn toggle_inside() { @sees_inside = not @sees_inside }
 
-pub fn name(nest: Size) -> Text { cast.name(nest, @eaten_counts[nest]) }
+pub fn name(nest: Size) -> Text {
+  if @is_mystery { "Egg {cast.letter(nest)}" } else { cast.name(nest, @eaten_counts[nest]) }
+}
 
 pub fn eat(nest: Size) {
   // A finger that's on the old egg mustn't end up holding the new one.
@@ -91,4 +97,20 @@ pub fn eat(nest: Size) {
   @eaten_counts[nest] += 1
   @histories[nest] = History()
   @poses[nest] = Pose { ..layout.pose(:basket, nest), radius: 1.0 }
+}
+
+pub fn lay_out_mystery(eggs: [Egg]) {
+  @hands.cancel_all(edit @kitchen)
+  if @put_aside is none { @put_aside = @kitchen }
+  lay_out(Kitchen(eggs[0], eggs[1], eggs[2], spares: 0), Hands(can_carry: false))
+}
+
+pub fn return_to_cooking() { lay_out(@put_aside.take() else return, Hands()) }
+
+fn lay_out(take next_kitchen: Kitchen, take next_hands: Hands) {
+  @chosen = 0
+  @kitchen = next_kitchen
+  @hands = next_hands
+  @histories = @kitchen.pieces.map(_ => History())
+  @poses = goal_poses().map(pose => Pose { ..pose, radius: pose.radius / 2.0 })
 }

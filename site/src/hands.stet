@@ -31,9 +31,9 @@ data Finger {
   swirl: Swirl,
 }
 
-pub type Hands { fingers: List<Finger> }
+pub type Hands { fingers: List<Finger>, can_carry: Bool }
 
-pub fn Hands.new() -> Hands { Hands { fingers: [] } }
+pub fn Hands.new(can_carry: Bool = true) -> Hands { Hands { fingers: [], can_carry } }
 
 // Returns the nest of the egg that was pressed.
 pub fn Hands.press(edit self, edit kitchen: Kitchen, id: Int, at: Point) -> Size? {
@@ -85,7 +85,8 @@ pub fn Hands.hold(edit self, edit kitchen: Kitchen, now: F64, ticks: Size) {
           ticks_left: max(ticks, 1),
         })
       }
-      :slipped(some(since)) if now - since >= pick_up_delay => finger.pick_up(edit kitchen)
+      :slipped(some(since)) if @can_carry and now - since >= pick_up_delay =>
+        finger.pick_up(edit kitchen)
       else => continue
     }
   }

@@ -17,7 +17,9 @@ table Shortcut | keys: Keys | label: Str {
   help         | "?"        | "Show these keys"
 }
 
-live commands = Shortcut.all.map(id => Command { id, label: id.label, keys: id.keys })
+// A mystery egg can't be cooked or looked into.
+live available = Shortcut.all.filter(id => not (game.is_mystery and id is :dip | :inside))
+live commands = @available.map(id => Command { id, label: id.label, keys: id.keys })
 
 var listener = shortcuts.Listener()
 var is_sheet_open = false

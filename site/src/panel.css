@@ -63,3 +63,33 @@ hgroup p {
   font-size: 1.12rem;
   line-height: 1.3;
 }
+
+.clues {
+  padding: 14px 16px;
+  border-radius: 12px;
+  background: rgb(255 255 255 / 0.04);
+}
+
+.clues h3 {
+  margin: 0 0 12px;
+  color: #fbf0dc;
+  font-size: 1.15rem;
+  font-weight: 500;
+}
+
+.clues dl {
+  display: grid;
+  grid-template-columns: 4rem 1fr;
+  gap: 14px 8px;
+  align-items: baseline;
+  margin: 0;
+}
+
+.clues dt {
+  color: #ffc861;
+  font-weight: 600;
+}
+
+.clues dd {
+  margin: 0;
+}

@@ -2,8 +2,9 @@
 import ./actions { Actions }
 import ./anatomy { Anatomy }
 import ./cast
-import ./doneness { doneness }
+import ./doneness { clue, doneness }
 import ./game
+import ./mystery
 import ./speed_chart { SpeedChart }
 import ./story { story }
 import ./timer { Timer }
@@ -11,23 +12,43 @@ import ./words
 
 live egg = game.chosen_piece.egg
 
+live summary = if mystery.is_secret {
+  "Only the cook knows what's inside."
+} else {
+  "{doneness(@egg).label} · cooked for {words.clock_time(@egg.seconds_cooked())}"
+}
+
 pub view Panel() {
   <aside class="panel" aria-label="The chosen egg">
     <header>
       <hgroup>
         <h2>{game.name(game.chosen)}</h2>
-        <p id="doneness">
-          "{doneness(@egg).label} · cooked for {words.clock_time(@egg.seconds_cooked())}"
-        </p>
+        <p id="doneness">{@summary}</p>
       </hgroup>
       <Picker/>
     </header>
-    <Timer seconds={@egg.seconds_cooked()} reached={doneness(@egg)}/>
-    <Anatomy/>
-    <p class="story" role="status">{story(game.chosen_piece)}</p>
+    if mystery.is_secret {
+      <Clues/>
+    } else {
+      <Timer seconds={@egg.seconds_cooked()} reached={doneness(@egg)}/>
+      <Anatomy/>
+      <p class="story" role="status">{story(game.chosen_piece)}</p>
+    }
     <SpeedChart/>
     <Actions/>
   </aside>
+}
+
+view Clues() {
+  <div class="clues">
+    <h3>"How a cook tells"</h3>
+    <dl>
+      for kind in mystery.round.choices {
+        <dt>{kind.label}</dt>
+        <dd>{clue(kind)}</dd>
+      }
+    </dl>
+  </div>
 }
 
 view Picker() {
@@ -40,8 +61,12 @@ view Picker() {
         style.background-color={cast.shell_color(nest)}
         on.click={game.choose(nest)}
       >
-        {nest + 1}
+        {initial(nest)}
       </button>
     }
   </div>
+}
+
+fn initial(nest: Size) -> Text {
+  if game.is_mystery { cast.letter(nest) } else { game.name(nest).first_bytes(1) }
 }

@@ -106,7 +106,7 @@ test "an egg cooks in the spring at a minute in two seconds, and stops when it's
 
 test "an egg can go straight from the basket to the board, and be twirled by itself" {
   tab = open_page()
-  tab.click("Choose Maru")
+  tab.click("Choose Hana")
   tab.click("Onto the board")
   tab.click("Twirl")
   wait(250ms)
@@ -162,7 +162,7 @@ test "an egg that's eaten is replaced by a fresh one with a name of its own, onc
   tab.double_click("Eat it")
   expect tab.count(css(".toast")) == 1
     and tab.has_text(css(".toast"), "You ate Kuri. A tender white")
-  expect text_of(tab, "h2") == "Goma" and text_of(tab, "#doneness") == "Raw · cooked for 0:00"
+  expect text_of(tab, "h2") == "Koko" and text_of(tab, "#doneness") == "Raw · cooked for 0:00"
   expect text_of(tab, ".name-tag") == "Momo raw | Sora hard"
   expect painted_layers(tab) == List.filled(4, runny_yolk) + List.filled(6, runny_white)
   expect chart_color(tab, 0.75, 3.62) == (0, 0, 0)

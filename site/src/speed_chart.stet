@@ -3,14 +3,17 @@ import browser
 import ./draw/chart
 import ./draw/pen { prepare }
 import ./game
+import ./mystery
 
 pub view SpeedChart() {
   <figure>
     <figcaption>
       <span>"Speed since the last twirl"</span>
       <span class="key key-shell">"shell"</span>
-      <span class="key key-white">"runny white"</span>
-      <span class="key key-yolk">"runny yolk"</span>
+      if not mystery.is_secret {
+        <span class="key key-white">"runny white"</span>
+        <span class="key key-yolk">"runny yolk"</span>
+      }
       <span class="key key-touch">"touch"</span>
     </figcaption>
     <canvas
@@ -25,7 +28,7 @@ pub view SpeedChart() {
 fn plot(canvas: HTMLCanvasElement) {
   pen = prepare(canvas, chart.width, chart.height) else return
   loop {
-    chart.draw_chart(pen, game.histories[game.chosen].samples)
+    chart.draw_chart(pen, game.histories[game.chosen].samples, shows_liquid: not mystery.is_secret)
     _ = await Window.next_frame()
   }
 }

@@ -34,7 +34,7 @@ test "an egg can be dragged into the spring, and out to a spot on the board" {
   wait(5s)
   tab.pointer_up()
   expect text_of(tab, "#doneness") == "Soft · cooked for 5:30"
-  expect text_of(tab, ".name-tag") == "Momo raw | Kuri soft | Maru soft"
+  expect text_of(tab, ".name-tag") == "Momo raw | Kuri soft | Hana soft"
 }
 
 test "a click lowers an egg, and another lifts it out" {

@@ -2,6 +2,7 @@
 import ./doneness { doneness }
 import ./game
 import ./layout
+import ./mystery
 import ./piece { Piece }
 import ./words
 
@@ -23,7 +24,7 @@ pub view Tags() {
 view NameTag(nest: Size, piece: Piece) {
   <button class="plain name-tag" aria-pressed={nest == game.chosen} on.click={game.choose(nest)}>
     <b>{game.name(nest)}</b>
-    " {doneness(piece.egg).name}"
+    if not mystery.is_secret { " {doneness(piece.egg).name}" }
     if piece.creep() is some(angle) and piece.grip is none {
       " " <span class="creep">{words.creep(angle)}</span>
     }

@@ -2,6 +2,7 @@
 import icons { Icon }
 import ./clock
 import ./game
+import ./mystery
 import ./piece { touch, twirl }
 
 pub view Toolbar(on.keys) {
@@ -10,7 +11,12 @@ pub view Toolbar(on.keys) {
       <Icon name={icons.rotate_cw}/>"Twirl all"
     </button>
     <button on.click={game.grip_all(touch)}><Icon name={icons.pointer}/>"Touch all"</button>
-    <button class="ghost end" aria-pressed={game.sees_inside} on.click={game.toggle_inside()}>
+    <button
+      class="ghost end"
+      aria-pressed={mystery.shows_insides}
+      disabled={game.is_mystery}
+      on.click={game.toggle_inside()}
+    >
       <Icon name={icons.scan_eye}/>"See inside"
     </button>
     <button class="ghost" aria-pressed={clock.is_slow} on.click={clock.toggle_slow()}>
@@ -26,6 +32,10 @@ pub view HowToPlay() {
   <ul class="how">
     <li><b>"Twirl. "</b>"Flick an egg on the board, or circle it with your finger."</li>
     <li><b>"Touch. "</b>"Stop it with a quick tap, and see whether it starts again."</li>
-    <li><b>"Cook. "</b>"Drag an egg into the spring, and lift it out whenever you like."</li>
+    if game.is_mystery {
+      <li><b>"Guess. "</b>"The further an egg creeps, the more of it is runny."</li>
+    } else {
+      <li><b>"Cook. "</b>"Drag an egg into the spring, and lift it out whenever you like."</li>
+    }
   </ul>
 }

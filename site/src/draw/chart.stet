@@ -28,7 +28,7 @@ fn y(spin: Int) -> F64 {
   bottom - (bottom - top) * (F64(spin.abs()) / F64(fastest_spin)).sqrt()
 }
 
-pub fn draw_chart(pen: Pen, samples: [Sample]) {
+pub fn draw_chart(pen: Pen, samples: [Sample], shows_liquid: Bool) {
   start = samples.first()?.tick else 0
   span = Span { start, length: max(6 * ticks_a_second, (samples.last()?.tick else 0) - start) }
 
@@ -40,7 +40,8 @@ pub fn draw_chart(pen: Pen, samples: [Sample]) {
     pen.fill_text("Twirl this egg to chart its spin.", width / 2.0, 52)
   }
 
-  for i in 0..(samples.first()?.liquid.size else 0) {
+  runny_count = if shows_liquid { samples.first()?.liquid.size else 0 } else { 0 }
+  for i in 0..runny_count {
     trace_line(pen, samples.map(sample => Point { x: span.x(sample.tick), y: y(sample.liquid[i]) }))
     stroke(pen, cutaway.color(layers[i].part, :runny), 1.4)
   }

@@ -7,6 +7,7 @@ import ../cutaway
 import ../game
 import ../layers { layer_count }
 import ../layout { Pose }
+import ../mystery
 import ../oval { Oval, radians }
 import ../piece { Piece }
 import ../point { Point }
@@ -36,7 +37,7 @@ pub fn draw_scene(pen: Pen) {
 
 fn draw_egg(pen: Pen, nest: Size, piece: Piece) {
   draw_shadow(pen, piece, game.poses[nest])
-  if game.sees_inside {
+  if mystery.shows_insides {
     draw_inside(pen, piece.egg, game.poses[nest], cast.shell_color(nest))
   } else {
     draw_shell(pen, piece, game.poses[nest], cast.shell_color(nest))

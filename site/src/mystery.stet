@@ -1,0 +1,35 @@
+// The state of the guessing game.
+import random
+import storage
+import ./doneness { Doneness }
+import ./game
+import ./quiz { Quiz }
+
+pub var round = deal(streak: 0)
+pub live best_streak = storage.slot("best-streak", 0)
+
+// While this is true, nothing on the page may show what's in an egg.
+pub live is_secret = game.is_mystery and not @round.is_revealed
+
+// Whether the scene's eggs are drawn cut open. Mystery eggs go by their round, and not the switch.
+pub live shows_insides = if game.is_mystery { @round.is_revealed } else { game.sees_inside }
+
+fn deal(streak: Int) -> Quiz {
+  var rng = random.new(Random.below(1 << 48))
+  Quiz.deal(edit rng, streak)
+}
+
+pub fn begin() { game.lay_out_mystery(@round.eggs) }
+
+pub fn guess(egg: Size, kind: Doneness) { @round.guess(egg, kind) }
+
+pub fn cut_open() {
+  @round.reveal()
+  streak = @round.streak
+  @best_streak.change(best => best = max(best, streak))
+}
+
+pub fn next_round() {
+  @round = deal(@round.streak)
+  begin()
+}
