@@ -18,7 +18,8 @@ body {
 .page {
   display: grid;
   gap: 12px;
-  max-width: 80rem;
+  /* The scene is as large as the window's height allows. */
+  max-width: clamp(70rem, 162vh, 104rem);
   margin: 0 auto;
   padding: 14px 20px;
   background: none;
@@ -35,10 +36,15 @@ body {
 .play {
   display: grid;
   grid-template-columns: minmax(0, 10fr) minmax(26rem, 7fr);
-  gap: 18px;
+  grid-template-rows: auto 1fr;
+  gap: 12px 18px;
   align-items: start;
   margin: 0;
   padding: 0;
+}
+
+.play > aside {
+  grid-row: span 2;
 }
 
 h1 {
@@ -88,4 +94,19 @@ h1 {
 /* In their usual corner, the toasts would cover the panel's buttons. */
 .toasts {
   --toasts-inset: auto auto 1rem 1rem;
+}
+
+@media (width < 900px) {
+  .page {
+    max-width: 44rem;
+    padding: 10px 8px 20px;
+  }
+
+  .play {
+    grid-template-columns: minmax(0, 1fr);
+  }
+
+  h1 {
+    font-size: 1.45rem;
+  }
 }

@@ -11,3 +11,17 @@
 .end {
   margin-inline-start: auto;
 }
+
+@media (width < 480px) {
+  .actions {
+    gap: 5px;
+  }
+
+  .actions button {
+    padding-inline: 9px;
+  }
+
+  .dip {
+    min-width: 8.6rem;
+  }
+}

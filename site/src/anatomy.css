@@ -55,3 +55,18 @@
   font-variant-numeric: tabular-nums;
   text-align: right;
 }
+
+@media (width < 480px) {
+  .anatomy {
+    grid-template-columns: minmax(0, 1fr) 9rem;
+    gap: 6px;
+  }
+
+  .layers {
+    font-size: 0.7rem;
+  }
+
+  .layers li {
+    line-height: 1.55;
+  }
+}

@@ -39,9 +39,9 @@ view Page() {
         <Stage/>
         <Toolbar on.keys={keys.open_sheet()}/>
         if game.is_mystery { <Guesses/> }
-        <HowToPlay/>
       </div>
       <Panel/>
+      <HowToPlay/>
     </tabs.Panel>
     <KeySheet/>
     <toasts.ToastList/>

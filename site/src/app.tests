@@ -74,3 +74,18 @@ test "the keys are listed, and do nothing while the list is open" {
   tab.click("Close")
   expect not tab.is_visible("Twirl the chosen egg") and tab.is_visible("Into the spring")
 }
+
+test "both games fit a phone, and the tags keep clear of each other" {
+  tab = open_page()
+  tab.resize(360, 740)
+  for game in ["Cook and spin", "Mystery eggs"] {
+    tab.click(game)
+    tab.click("Twirl all")
+    wait(1s)
+    tab.click("Touch all")
+    wait(1s)
+    expect not tab.overflows_horizontally(css("html"))
+    tags = tab.bounding_boxes(css(".name-tag"))
+    expect not tags[0].overlaps(tags[1]) and not tags[1].overlaps(tags[2])
+  }
+}

@@ -48,7 +48,7 @@ footer button {
 .eggs {
   display: grid;
   grid-template-columns: repeat(3, 1fr);
-  gap: 3cqw;
+  gap: 4cqw;
 }
 
 fieldset {
@@ -75,7 +75,7 @@ legend {
 label {
   position: relative;
   display: block;
-  flex: 1 0 3.3rem;
+  flex: 1 0 3.1rem;
   margin: 0;
   padding: 7px 0;
   text-align: center;

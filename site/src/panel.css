@@ -93,3 +93,27 @@ hgroup p {
 .clues dd {
   margin: 0;
 }
+
+@media (width < 480px) {
+  .panel {
+    padding: 12px;
+  }
+
+  /* The summary gets a row of its own, so that nothing moves as it grows. */
+  hgroup {
+    display: contents;
+  }
+
+  hgroup p {
+    order: 1;
+    width: 100%;
+  }
+
+  header {
+    row-gap: 0;
+  }
+
+  .story {
+    min-height: 3lh;
+  }
+}

@@ -34,3 +34,9 @@ figcaption > :first-child {
   width: 100%;
   aspect-ratio: 460 / 140;
 }
+
+@media (width < 480px) {
+  figcaption > :first-child {
+    width: 100%;
+  }
+}

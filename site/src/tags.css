@@ -47,3 +47,24 @@
 [aria-pressed="true"] .creep {
   color: #ffb3a3;
 }
+
+/* A small scene has no room for a long tag, so the creep goes above the egg. */
+@container (width < 560px) {
+  .name-tag {
+    top: 13.4cqw;
+  }
+
+  .name-tag .creep {
+    position: absolute;
+    bottom: calc(100% + 26.6cqw);
+    left: 50%;
+    width: max-content;
+    margin: 0;
+    padding: 0 0.6em;
+    border-radius: 1em;
+    background: #fff6e4;
+    color: #a5231b;
+    translate: -50%;
+    pointer-events: none;
+  }
+}

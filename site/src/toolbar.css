@@ -31,3 +31,22 @@
 .how b {
   color: #ffc861;
 }
+
+/* A narrow toolbar keeps to one row, and leaves these words for screen readers. */
+@container (width < 600px) {
+  .toolbar {
+    gap: 6px;
+  }
+
+  .toolbar .ghost {
+    padding-inline: 10px;
+  }
+
+  .label {
+    position: absolute;
+    width: 1px;
+    overflow: hidden;
+    clip-path: inset(50%);
+    white-space: nowrap;
+  }
+}

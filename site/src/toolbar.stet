@@ -17,10 +17,10 @@ pub view Toolbar(on.keys) {
       disabled={game.is_mystery}
       on.click={game.toggle_inside()}
     >
-      <Icon name={icons.scan_eye}/>"See inside"
+      <Icon name={icons.scan_eye}/><span class="label">"See inside"</span>
     </button>
     <button class="ghost" aria-pressed={clock.is_slow} on.click={clock.toggle_slow()}>
-      <Icon name={icons.snail}/>"Slow motion"
+      <Icon name={icons.snail}/><span class="label">"Slow motion"</span>
     </button>
     <button class="ghost icon wide-only" aria-label="Keys" title="Keys" on.click={on.keys()}>
       <Icon name={icons.keyboard}/>

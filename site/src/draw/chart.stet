@@ -33,7 +33,7 @@ pub fn draw_chart(pen: Pen, samples: [Sample], shows_liquid: Bool) {
   span = Span { start, length: max(6 * ticks_a_second, (samples.last()?.tick else 0) - start) }
 
   pen.clear_rect(0, 0, width, height)
-  pen.font = "11px system-ui, sans-serif"
+  pen.font = "12px system-ui, sans-serif"
   draw_axes(pen, span)
   draw_hands(pen, samples, span)
   if samples.is_empty() {
