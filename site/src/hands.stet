@@ -7,8 +7,9 @@ import ./point { Point }
 import ./swirl { Swirl }
 import ./wheel { ticks_a_second }
 
-// A press that moves less than this is still a touch or a tap.
-const wobble = 9.0
+// A press that moves less than this is still a touch or a tap. It's generous, because a tap that
+// counted as a twirl would look just like a hard egg starting again.
+const wobble = 20.0
 
 // A finger slips off an egg on the board when it's further than this from the center.
 const reach = layout.ring_radius + 26.0

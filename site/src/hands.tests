@@ -65,6 +65,20 @@ test "a shaky finger still holds an egg quite still, until it's lifted" {
   expect table.spin(1) > 0
 }
 
+test "a hasty tap that skids a little still stops a hard egg for good" {
+  var table = Table()
+  table.kitchen.take_hold(2, twirl)
+  table.run(40)
+  table.press(layout.spot_center(:right))
+  table.run(2)
+
+  // On a phone, this is eight pixels.
+  table.slide(layout.spot_center(:right) + Point { x: 16.0 })
+  table.lift()
+  table.run(10)
+  expect table.spin(2) == 0
+}
+
 test "an egg that's dropped on the ground or outside the scene goes back" {
   var table = Table()
   table.press(spare_egg)
