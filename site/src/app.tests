@@ -89,3 +89,15 @@ test "both games fit a phone, and the tags keep clear of each other" {
     expect not tags[0].overlaps(tags[1]) and not tags[1].overlaps(tags[2])
   }
 }
+
+test "the page plays on with the sound on, through a change of games" {
+  tab = open_page()
+  tab.click("Sound")
+  expect tab.attribute("Sound", "aria-pressed") == "true"
+  for button in ["Into the spring", "Twirl all", "Mystery eggs", "Cook and spin"] {
+    tab.click(button)
+    wait(1s)
+  }
+
+  expect text_of(tab, ".clock") == "7:30"
+}

@@ -33,13 +33,13 @@
 }
 
 /* A narrow toolbar keeps to one row, and leaves these words for screen readers. */
-@container (width < 600px) {
+@container (width < 620px) {
   .toolbar {
-    gap: 6px;
+    gap: 4px;
   }
 
-  .toolbar .ghost {
-    padding-inline: 10px;
+  .toolbar button:not(.icon) {
+    padding-inline: 9px;
   }
 
   .label {

@@ -4,6 +4,7 @@ import ./clock
 import ./game
 import ./mystery
 import ./piece { touch, twirl }
+import ./sound
 
 pub view Toolbar(on.keys) {
   <div class="toolbar">
@@ -21,6 +22,15 @@ pub view Toolbar(on.keys) {
     </button>
     <button class="ghost" aria-pressed={clock.is_slow} on.click={clock.toggle_slow()}>
       <Icon name={icons.snail}/><span class="label">"Slow motion"</span>
+    </button>
+    <button
+      class="ghost icon"
+      aria-label="Sound"
+      title="Sound"
+      aria-pressed={sound.is_on}
+      on.click={sound.toggle()}
+    >
+      <Icon name={if sound.is_on { icons.volume_2 } else { icons.volume_x }}/>
     </button>
     <button class="ghost icon wide-only" aria-label="Keys" title="Keys" on.click={on.keys()}>
       <Icon name={icons.keyboard}/>
