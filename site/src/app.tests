@@ -101,3 +101,9 @@ test "the page plays on with the sound on, through a change of games" {
 
   expect text_of(tab, ".clock") == "7:30"
 }
+
+test "the page survives a player who does things at random" {
+  set_time_limit(120s)
+  tab = open_page(frames_a_second: 4)
+  tab.run_random_steps(60)
+}

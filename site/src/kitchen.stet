@@ -59,9 +59,33 @@ table spot_after(spot: Spot) -> Spot {
   :right  => :left
 }
 
-pub fn Kitchen.take_hold(edit self, nest: Size, grip: Grip) { @pieces[nest].take_hold(grip) }
+pub fn Kitchen.take_hold(edit self, nest: Size, grip: Grip) {
+  claim every i, piece in @pieces { identical(piece.egg, old @pieces[i].egg) }
+
+  // A touch is never taken for a twirl, and no other egg feels it.
+  claim if grip.spin == 0 { not @pieces[nest].is_twirled() }
+  claim every i, piece in @pieces { i == nest or identical(piece, old @pieces[i]) }
+
+  @pieces[nest].take_hold(grip)
+}
 
 pub fn Kitchen.advance(edit self, ticks: Size) {
+  // Every egg in the spring cooks for the whole time, and no other cooks at all.
+  claim every i, was in old @pieces {
+    @pieces[i].egg.ticks_cooked
+      == was.egg.ticks_cooked + (if was.place == :spring { ticks } else { 0 })
+  }
+
+  // No egg gets spin from another, or from anything but a twirl.
+  claim every i, was in old @pieces { was.is_twirled() or @pieces[i].egg.held() <= was.egg.held() }
+
+  // The harm would be a hard egg that passes for a soft one, by moving after it's been stopped.
+  claim every i, was in old @pieces {
+    if was.egg.liquid.is_empty() and was.egg.shell.momentum == 0 and not was.is_twirled() {
+      @pieces[i].egg.shell.angle == was.egg.shell.angle
+    }
+  }
+
   for edit piece in @pieces { piece.advance(ticks) }
 }
 

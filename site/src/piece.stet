@@ -85,6 +85,8 @@ pub fn Piece.advance(edit self, ticks: Size) {
   claim @place == old @place
   claim @egg.ticks_cooked == old @egg.ticks_cooked + (if @place == :spring { ticks } else { 0 })
 
+  claim old @is_twirled() or @egg.held() <= old @egg.held()
+
   // However long a stopped egg is left, it never has more spin than was in its liquid.
   claim if old (@egg.shell.momentum == 0 and not @is_twirled()) {
     @egg.held() <= old @egg.held_in_liquid()
