@@ -1,6 +1,7 @@
 import math { tau }
 import test_tabs { BrowserTab, css, wait }
 import ./egg { Egg }
+import ./oval { Oval }
 import ./player {
   Color, color_in, open_page, runny_white, runny_yolk, set_white, set_yolk, speeds, text_of,
 }
@@ -166,4 +167,37 @@ test "an egg that's eaten is replaced by a fresh one with a name of its own, onc
   expect text_of(tab, ".name-tag") == "Momo raw | Sora hard"
   expect painted_layers(tab) == List.filled(4, runny_yolk) + List.filled(6, runny_white)
   expect chart_color(tab, 0.75, 3.62) == (0, 0, 0)
+}
+
+test "the layers of white turn with the shell, and their flecks keep to them" {
+  tab = open_page(frames_a_second: 20)
+  tab.click("Choose Momo")
+  tab.click("Twirl")
+
+  // One frame is twelve ticks, which is a fifth of a turn.
+  wait(50ms)
+  expect cutaway_color(tab, tau / 5.0, 1.27) == runny_white
+  expect cutaway_color(tab, 0.0, 1.1) == (0, 0, 0)
+
+  var model = Egg.raw()
+  for _ in 0..12 { model.drive(4 * turn_a_second) }
+  for i in 4..10 {
+    fleck = turns(model.liquid[i].angle) * tau + 0.8 * F64(i)
+    distance = Oval(1.0, share: middles[i]).reach(fleck - tau / 5.0)
+    expect cutaway_color(tab, fleck, distance) == (255, 255, 255)
+  }
+}
+
+test "the timer's mark and the layers' bars are drawn to scale" {
+  tab = open_page()
+  (strip, mark) = (tab.bounding_box(css(".timer")), tab.bounding_box(css(".timer i")))
+  expect (mark.x + mark.width / 2.0).is_near(strip.x + strip.width * 6.0 / 12.0, 1.0)
+  expect tab.bounding_box(css(".stage-hard")).x.is_near(strip.x + strip.width * 10.0 / 12.0, 1.0)
+
+  tab.click("Twirl")
+  wait(625ms)
+  full = tab.bounding_boxes(css(".bar"))[0].width
+  for i, bar in tab.bounding_boxes(css(".bar span")) {
+    expect bar.width.is_near(full * speeds(tab)[i] / 4.0, 1.0)
+  }
 }

@@ -95,3 +95,34 @@ test "the tag and the red line show how far a stopped egg has crept" {
     expect (scene_color(tab, point.x, point.y) == (0xc8, 0x37, 0x2d)) == is_red
   }
 }
+
+test "a bathing egg has a lit dash for each layer that has set" {
+  tab = open_page()
+  tab.click("Choose Hana")
+  tab.click("Into the spring")
+  wait(5s)
+  dashes = List.filled_by(10, i => {
+    point = Point { x: 266.0, y: 103.0 } + Point.toward(tau * (0.6625 + 0.075 * F64(i)), 42.7)
+    scene_color(tab, point.x, point.y)
+  })
+
+  // The steam tints them a little.
+  is_lit = dashes.map(((red, green, _)) => red > 240 and green > 240)
+  expect is_lit == List.filled(3, true) + List.filled(7, false)
+}
+
+test "an egg isn't left in the air by a change of games, or of windows" {
+  tab = open_page()
+  finger_at(tab, 626.0, 130.0)
+  slide_finger(tab, 250.0, 160.0)
+  expect text_of(tab, ".story").starts_with("Let it go")
+  if each(true, false) {
+    for game in ["Mystery eggs", "Cook and spin"] { tab.press_in(game, "enter") }
+    tab.click("Choose Hana")
+  } else {
+    tab.hide()
+    tab.show()
+  }
+
+  expect text_of(tab, ".story").starts_with("It's waiting in the basket.")
+}
