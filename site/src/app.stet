@@ -1,5 +1,6 @@
 import widgets/tabs
 import widgets/toasts
+import widgets/tooltips
 import ./game
 import ./guesses { Guesses }
 import ./keys { KeySheet }
@@ -45,5 +46,6 @@ view Page() {
     </tabs.Panel>
     <KeySheet/>
     <toasts.ToastList/>
+    <tooltips.Tooltips/>
   </main>
 }

@@ -8,7 +8,7 @@ import ./mystery
 pub view SpeedChart() {
   <figure>
     <figcaption>
-      <span>"Speed since the last twirl"</span>
+      <span>"Turns a second since the twirl"</span>
       <span class="key key-shell">"shell"</span>
       if not mystery.is_secret {
         <span class="key key-white">"runny white"</span>

@@ -26,13 +26,13 @@ pub view Toolbar(on.keys) {
     <button
       class="ghost icon"
       aria-label="Sound"
-      title="Sound"
+      data-tip="Sound"
       aria-pressed={sound.is_on}
       on.click={sound.toggle()}
     >
       <Icon name={if sound.is_on { icons.volume_2 } else { icons.volume_x }}/>
     </button>
-    <button class="ghost icon wide-only" aria-label="Keys" title="Keys" on.click={on.keys()}>
+    <button class="ghost icon wide-only" aria-label="Keys" data-tip="Keys" on.click={on.keys()}>
       <Icon name={icons.keyboard}/>
     </button>
   </div>
