@@ -10,6 +10,10 @@ pub type Kitchen { pub readonly pieces: List<Piece>, next_spot: Spot = :left }
       not @pieces[later].is_on_board() or @pieces[earlier].place != @pieces[later].place
     }
   }
+  // Only a hand starts a twirl.
+  claim every method except [take_hold] {
+    every i, piece in @pieces { not piece.is_twirled() or old @pieces[i].is_twirled() }
+  }
   // A set layer stays set until its egg is eaten.
   claim every method except [eat] {
     @pieces.size == old @pieces.size

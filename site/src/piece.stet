@@ -64,6 +64,12 @@ pub fn Piece.tick(edit self) {
   claim old @is_twirled() or (@egg.held() <= old @egg.held() and not @is_twirled())
   claim if @egg.shell.momentum == 0 { @egg.shell.angle == old @egg.shell.angle }
 
+  // Nothing holds back an egg on the board that has been let go.
+  claim if old (@is_on_board() and @grip is none and @egg.shell.momentum == 0)
+      and old @egg.liquid.last() is some(next) {
+    next.spin().abs() < turn_a_second or @egg.shell.spin() * next.spin() > 0
+  }
+
   if @place == :spring { @egg.cook() }
 
   // A spent grip lasts until the next tick begins, so that between frames an egg is either seen to

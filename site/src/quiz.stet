@@ -58,6 +58,7 @@ pub fn Quiz.right_count(self) -> Int {
 pub fn Quiz.guess(edit self, egg: Size, kind: Doneness) {
   // A guess can't be changed once the answers are out.
   claim if old @is_revealed { identical(self, old self) } else { @guesses[egg] == kind }
+  claim identical(self, Quiz { ..old self, guesses: @guesses })
 
   if not @is_revealed { @guesses[egg] = kind }
 }
