@@ -65,7 +65,7 @@ pub fn Piece.tick(edit self) {
   claim if @egg.shell.momentum == 0 { @egg.shell.angle == old @egg.shell.angle }
 
   // Nothing holds back an egg on the board that has been let go.
-  claim if old (@is_on_board() and @grip is none and @egg.shell.momentum == 0)
+  claim if old (@is_on_board() and (@grip?.ticks_left else 0) == 0 and @egg.shell.momentum == 0)
       and old @egg.liquid.last() is some(next) {
     next.spin().abs() < turn_a_second or @egg.shell.spin() * next.spin() > 0
   }
