@@ -74,10 +74,18 @@ pub spec fn Egg.is_at_rest(self) -> Bool {
   @shell.momentum == 0 and every wheel in @liquid { wheel.momentum == 0 }
 }
 
+// Each runny layer has moved on by one tick of its own spin, whatever the shell did.
+pub spec fn Egg.has_flowed_since(self, before: Egg) -> Bool {
+  every i, wheel in @liquid { wheel.angle == before.wheel(i).angle + wheel.spin() }
+}
+
 // One tick in the spring. A layer that sets brings its spin to the shell.
 pub fn Egg.cook(edit self) {
   claim @ticks_cooked == old @ticks_cooked + 1
   claim @held() <= old @held()
+
+  // Cooking turns nothing, and leaves alone the layers that are still runny.
+  claim @shell.angle == old @shell.angle and @liquid == (old @liquid)[..@liquid.size]
 
   @ticks_cooked += 1
   if @liquid.is_empty() { return }
@@ -92,6 +100,7 @@ pub fn Egg.cook(edit self) {
 // reach the liquid, which only follows by rubbing.
 pub fn Egg.drive(edit self, spin: Int) {
   claim @shell.spin() == spin and @shell.angle == old @shell.angle + spin
+  claim @has_flowed_since(old self)
   claim @ticks_cooked == old @ticks_cooked
   claim if spin == 0 { @shell.momentum == 0 and @held() <= old @held_in_liquid() }
 
@@ -117,8 +126,9 @@ pub fn Egg.coast(edit self) {
       and (next.spin() > -turn_a_second or @shell.spin() < 0)
   }
 
-  // The shell moves only by its own spin.
+  // The shell moves only by its own spin, and so does each runny layer.
   claim @shell.angle == old @shell.angle + @shell.spin()
+  claim @has_flowed_since(old self)
   claim @ticks_cooked == old @ticks_cooked
 
   rub_layers(edit @shell, edit @liquid)

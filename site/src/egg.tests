@@ -1,3 +1,4 @@
+import ./plain_egg { PlainEgg }
 import ./wheel { ticks_a_second, turns, turns_a_second }
 
 fn twirled(seconds_cooked: Int, spin: Int = 4 * turn_a_second) -> Egg {
@@ -77,4 +78,50 @@ test "a layer that sets while it's turning hands its spin to the shell" {
   before = egg.shell.momentum + egg.liquid[0].momentum
   for _ in 0..ticks_a_cooked_second { egg.cook() }
   expect egg.liquid.is_empty() and egg.shell.momentum == before
+}
+
+test "a runny layer falls behind a twirled shell, and runs on under a finger" {
+  // This egg's one runny layer makes up a hundredth of the gap in each tick. So after 120 ticks
+  // it has 1 - 0.99^120 of the shell's speed, which is 0.7006, and is 99 * 0.7006 / 60 turns
+  // behind.
+  var egg = twirled(540)
+  expect turns(egg.shell.angle) == 2.0
+  expect turns(egg.liquid[0].angle).is_near(2.0 - 1.156, 0.001)
+
+  // In 30 more it covers 0.7006 * 99 * (1 - 0.99^30) / 60 of a turn.
+  for _ in 0..30 { egg.drive(0) }
+  expect turns(egg.shell.angle) == 2.0
+  expect turns(egg.liquid[0].angle).is_near(2.0 - 1.156 + 0.301, 0.001)
+}
+
+type Minutes = Int where 0 <= it <= 11
+type Speed = Int where -6 <= it <= 6
+type Step = drive(speed: Speed, ticks: u8) | coast(ticks: u8) | cook_a_minute
+type Steps = List<Step> where it.size <= 12
+
+test "every layer's speed and angle agree with a plain model's" (minutes: Minutes, steps: Steps) {
+  var egg = Egg.cooked_for(60 * minutes), model = PlainEgg.cooked_for(60 * minutes)
+  for step in steps {
+    match step {
+      :drive(speed, ticks) => {
+        for _ in 0..ticks { egg.drive(speed * turn_a_second) }
+        model.drive(F64(speed), ticks)
+      }
+      :coast(ticks) => {
+        for _ in 0..ticks { egg.coast() }
+        model.coast(ticks)
+      }
+      :cook_a_minute => {
+        for _ in 0..60 * ticks_a_cooked_second { egg.cook() }
+        model.cook(60)
+      }
+    }
+
+    // The real egg rounds to whole numbers, which is all that these margins are for.
+    expect egg.liquid.size == model.runny_count()
+    for i, wheel in egg.liquid + [egg.shell] {
+      expect turns_a_second(wheel.spin()).is_near(model.bodies[i].speed, 0.001)
+      expect turns(wheel.angle).is_near(model.bodies[i].angle, 0.001)
+    }
+  }
 }

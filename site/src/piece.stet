@@ -64,6 +64,9 @@ pub fn Piece.tick(edit self) {
   claim old @is_twirled() or (@egg.held() <= old @egg.held() and not @is_twirled())
   claim if @egg.shell.momentum == 0 { @egg.shell.angle == old @egg.shell.angle }
 
+  // Wherever the egg is, its liquid goes its own way.
+  claim @egg.has_flowed_since(old @egg)
+
   // Nothing holds back an egg on the board that has been let go.
   claim if old (@is_on_board() and (@grip?.ticks_left else 0) == 0 and @egg.shell.momentum == 0)
       and old @egg.liquid.last() is some(next) {
