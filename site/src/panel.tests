@@ -1,22 +1,13 @@
 import math { tau }
 import test_tabs { BrowserTab, css, wait }
-import ./egg { Egg }
 import ./oval { Oval }
+import ./plain_egg { PlainEgg }
 import ./player {
-  Color, color_in, open_page, runny_white, runny_yolk, set_white, set_yolk, speeds, text_of,
+  Color, color_in, cutaway_color, middles, open_page, runny_white, runny_yolk, set_white, set_yolk,
+  speeds, text_of,
 }
-import ./point { Point }
-import ./wheel { turn_a_second, turns, turns_a_second }
 
 with test_tabs
-
-// The middle of each layer, from the center outward, as a share of the shell's half width.
-const middles = [0.16, 0.375, 0.475, 0.56, 0.63, 0.69, 0.75, 0.81, 0.87, 0.93]
-
-fn cutaway_color(tab: BrowserTab, angle: F64, share: F64) -> Color {
-  point = Point { x: 150.0, y: 150.0 } + Point.toward(angle, 106.0 * share)
-  color_in(tab, "#cutaway", 300.0, point.x, point.y)
-}
 
 // Reads an upright egg's layers along a line from its center to its left side.
 fn painted_layers(tab: BrowserTab) -> List<Color> {
@@ -71,13 +62,13 @@ test "the flecks and the speeds are those of the same egg, simulated apart from 
   tab.click("Twirl all")
   wait(750ms)
 
-  var model = Egg.cooked_for(360)
-  for _ in 0..120 { model.drive(4 * turn_a_second) }
-  for _ in 0..60 { model.coast() }
+  var model = PlainEgg.cooked_for(360)
+  model.drive(4.0, 120)
+  model.coast(60)
 
-  for i, wheel in model.liquid {
-    expect speeds(tab)[10 - i].is_near(turns_a_second(wheel.spin()), 0.005)
-    fleck = turns(wheel.angle) * tau + 0.8 * F64(i)
+  for i in 0..4 {
+    expect speeds(tab)[10 - i].is_near(model.layer(i).speed, 0.005)
+    fleck = model.layer(i).angle * tau + 0.8 * F64(i)
     expect cutaway_color(tab, fleck, middles[i]) == (255, 255, 255)
   }
 }
@@ -179,10 +170,10 @@ test "the layers of white turn with the shell, and their flecks keep to them" {
   expect cutaway_color(tab, tau / 5.0, 1.27) == runny_white
   expect cutaway_color(tab, 0.0, 1.1) == (0, 0, 0)
 
-  var model = Egg.raw()
-  for _ in 0..12 { model.drive(4 * turn_a_second) }
+  var model = PlainEgg.cooked_for(0)
+  model.drive(4.0, 12)
   for i in 4..10 {
-    fleck = turns(model.liquid[i].angle) * tau + 0.8 * F64(i)
+    fleck = model.layer(i).angle * tau + 0.8 * F64(i)
     distance = Oval(1.0, share: middles[i]).reach(fleck - tau / 5.0)
     expect cutaway_color(tab, fleck, distance) == (255, 255, 255)
   }

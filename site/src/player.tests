@@ -1,5 +1,6 @@
 // What the page's tests share.
 import test_tabs { BrowserTab, css, open_tab, wait }
+import ./point { Point }
 
 // Eight frames a second is quick to test, and makes each frame just 30 ticks, the length of a
 // touch.
@@ -27,6 +28,14 @@ pub fn color_in(tab: BrowserTab, canvas: Str, width: F64, x: F64, y: F64) -> Col
 
 pub fn scene_color(tab: BrowserTab, x: F64, y: F64) -> Color {
   color_in(tab, "#scene", 760.0, x, y)
+}
+
+// The middle of each layer, from the center outward, as a share of the shell's half width.
+pub const middles = [0.16, 0.375, 0.475, 0.56, 0.63, 0.69, 0.75, 0.81, 0.87, 0.93]
+
+pub fn cutaway_color(tab: BrowserTab, angle: F64, share: F64) -> Color {
+  point = Point { x: 150.0, y: 150.0 } + Point.toward(angle, 106.0 * share)
+  color_in(tab, "#cutaway", 300.0, point.x, point.y)
 }
 
 pub fn text_of(tab: BrowserTab, selector: Str) -> Text { tab.texts(css(selector)).join(" | ") }
