@@ -100,6 +100,7 @@ pub fn Egg.cook(edit self) {
 // reach the liquid, which only follows by rubbing.
 pub fn Egg.drive(edit self, spin: Int) {
   claim @shell.spin() == spin and @shell.angle == old @shell.angle + spin
+  claim @shell.momentum == spin * @shell.inertia
   claim @has_flowed_since(old self)
   claim @ticks_cooked == old @ticks_cooked
   claim if spin == 0 { @shell.momentum == 0 and @held() <= old @held_in_liquid() }

@@ -1,6 +1,6 @@
 // All of the eggs, and the moves between the basket, the spring and the board.
 import ./egg { Egg }
-import ./piece { Grip, Piece, Place, Spot }
+import ./piece { Grip, Piece, Place, Spot, touch }
 
 // A piece's position in the list is its nest, which is its own place in the basket.
 pub type Kitchen { pub readonly pieces: List<Piece>, next_spot: Spot = :left }
@@ -13,6 +13,10 @@ pub type Kitchen { pub readonly pieces: List<Piece>, next_spot: Spot = :left }
   // Only a hand starts a twirl.
   claim every method except [take_hold] {
     every i, piece in @pieces { not piece.is_twirled() or old @pieces[i].is_twirled() }
+  }
+  // Whatever is done in the kitchen, no egg gains spin unless it's being twirled.
+  claim every method {
+    every i, was in old @pieces { was.is_twirled() or @pieces[i].egg.held() <= was.egg.held() }
   }
   // A set layer stays set until its egg is eaten.
   claim every method except [eat] {
@@ -49,6 +53,11 @@ pub fn Kitchen.move(edit self, nest: Size, place: Place) {
         == (if was.is_on_board() and was.place == place { Place.basket } else { was.place })
   }
 
+  // An egg that stays where it was isn't disturbed, even if a hand is on it.
+  claim every i, was in old @pieces {
+    i == nest or @pieces[i].place != was.place or identical(@pieces[i], was)
+  }
+
   if place is :board(spot) {
     if @nest_at(spot) is some(occupant) { @pieces[occupant].put(:basket) }
     @next_spot = spot_after(spot)
@@ -66,6 +75,16 @@ table spot_after(spot: Spot) -> Spot {
 pub fn Kitchen.take_hold(edit self, nest: Size, grip: Grip) {
   claim every i, piece in @pieces { identical(piece.egg, old @pieces[i].egg) }
 
+  // Any egg on the board can be twirled or touched.
+  claim @pieces[nest].place == old @pieces[nest].place
+  claim if @pieces[nest].is_on_board() { @pieces[nest].has_grip(grip) }
+
+  // A quick touch is enough for a hard egg, however fast it's going.
+  claim if grip == touch
+      and old (@pieces[nest].is_on_board() and @pieces[nest].egg.liquid.is_empty()) {
+    @pieces[nest].is_stopped_for_good()
+  }
+
   // A touch is never taken for a twirl, and no other egg feels it.
   claim if grip.spin == 0 { not @pieces[nest].is_twirled() }
   claim every i, piece in @pieces { i == nest or identical(piece, old @pieces[i]) }
@@ -80,8 +99,19 @@ pub fn Kitchen.advance(edit self, ticks: Size) {
       == was.egg.ticks_cooked + (if was.place == :spring { ticks } else { 0 })
   }
 
-  // No egg gets spin from another, or from anything but a twirl.
-  claim every i, was in old @pieces { was.is_twirled() or @pieces[i].egg.held() <= was.egg.held() }
+  // Time moves no egg from its place, and a grip rules its shell until it runs out.
+  claim every i, was in old @pieces { @pieces[i].place == was.place }
+  claim every i, was in old @pieces { @pieces[i].obeys_grip(was, ticks) }
+
+  // An egg in the basket, in the spring or in the air doesn't turn.
+  claim every i, was in old @pieces { was.is_on_board() or @pieces[i].is_kept_still(was, ticks) }
+
+  // A hard egg that's been touched doesn't turn in this frame, and so not in any later one.
+  claim every i, was in old @pieces {
+    if was.is_stopped_for_good() {
+      @pieces[i].is_kept_still(was, ticks) and @pieces[i].is_stopped_for_good()
+    }
+  }
 
   // The harm would be a hard egg that passes for a soft one, by moving after it's been stopped.
   claim every i, was in old @pieces {

@@ -42,6 +42,19 @@ test "an egg that's off the board can't be twirled" {
   expect kitchen.pieces[3].egg == Egg.raw()
 }
 
+test "a spinning egg that's taken off the board stops turning, though its liquid goes on" {
+  var kitchen = breakfast()
+  kitchen.take_hold(1, twirl)
+  kitchen.advance(ticks_a_second)
+  before = copy kitchen.pieces[1].egg
+  kitchen.move(1, each(Place.basket, :spring, :carried))
+  kitchen.advance(30)
+
+  after = kitchen.pieces[1].egg
+  expect after.shell.spin() == 0 and after.shell.angle == before.shell.angle
+  expect after.liquid[0].angle > before.liquid[0].angle
+}
+
 test "a twirl has a top speed, and lets go by itself" {
   var kitchen = breakfast()
   kitchen.take_hold(2, Grip { spin: -100 * fastest_spin, ticks_left: 5 })

@@ -30,20 +30,56 @@ pub fn Piece.is_on_board(self) -> Bool { @place is :board(_) }
 
 pub fn Piece.is_twirled(self) -> Bool { @grip is some(grip) and grip.spin != 0 }
 
+// How many more ticks a hand will be on the egg.
+pub spec fn Piece.ticks_gripped(self) -> Int { @grip?.ticks_left else 0 }
+
+// A hard egg that's still, or that a finger will hold still for the next tick at least.
+pub spec fn Piece.is_stopped_for_good(self) -> Bool {
+  @egg.liquid.is_empty()
+    and not @is_twirled()
+    and (@egg.shell.momentum == 0 or @ticks_gripped() > 0)
+}
+
+// A grip counts down, and has gone a tick after it's spent. Until then the shell goes at just the
+// hand's speed, which is 0 for a touch.
+pub spec fn Piece.obeys_grip(self, before: Piece, ticks: Int) -> Bool {
+  if before.grip is some(grip) and ticks <= grip.ticks_left {
+    (@grip is some(left) and left.spin == grip.spin and left.ticks_left == grip.ticks_left - ticks)
+      and @egg.shell.angle == before.egg.shell.angle + grip.spin * ticks
+      and (ticks == 0 or @egg.shell.momentum == grip.spin * @egg.shell.inertia)
+  } else {
+    @grip is none
+  }
+}
+
+// The shell hasn't turned, and if any time has passed, it has no spin left.
+pub spec fn Piece.is_kept_still(self, before: Piece, ticks: Int) -> Bool {
+  @egg.shell.angle == before.egg.shell.angle and (ticks == 0 or @egg.shell.momentum == 0)
+}
+
 // The angle that the shell has turned through by itself since a finger stopped it.
 pub fn Piece.creep(self) -> Int? { @egg.shell.angle - (try @stopped_at) }
 
 pub fn Piece.put(edit self, place: Place) {
   claim @place == place and identical(@egg, old @egg)
+  claim @grip is none and @stopped_at is none
 
   @grip = none
   @stopped_at = none
   @place = place
 }
 
+// The hand has the egg for as long as it asked, and at its own speed, up to the fastest.
+pub spec fn Piece.has_grip(self, asked: Grip) -> Bool {
+  @grip is some(grip)
+    and grip.ticks_left == asked.ticks_left
+    and grip.spin == max(-fastest_spin, min(asked.spin, fastest_spin))
+}
+
 // Only an egg on the board can be twirled or touched.
 pub fn Piece.take_hold(edit self, grip: Grip) {
   claim @place == old @place and identical(@egg, old @egg)
+  claim if @is_on_board() { @has_grip(grip) } else { identical(self, old self) }
 
   if not @is_on_board() { return }
   @grip = Grip { ..grip, spin: grip.spin.clamp(-fastest_spin, fastest_spin) }
@@ -64,11 +100,14 @@ pub fn Piece.tick(edit self) {
   claim old @is_twirled() or (@egg.held() <= old @egg.held() and not @is_twirled())
   claim if @egg.shell.momentum == 0 { @egg.shell.angle == old @egg.shell.angle }
 
+  claim @obeys_grip(old self, 1)
+  claim if not @is_on_board() { @is_kept_still(old self, 1) }
+
   // Wherever the egg is, its liquid goes its own way.
   claim @egg.has_flowed_since(old @egg)
 
   // Nothing holds back an egg on the board that has been let go.
-  claim if old (@is_on_board() and (@grip?.ticks_left else 0) == 0 and @egg.shell.momentum == 0)
+  claim if old (@is_on_board() and @ticks_gripped() == 0 and @egg.shell.momentum == 0)
       and old @egg.liquid.last() is some(next) {
     next.spin().abs() < turn_a_second or @egg.shell.spin() * next.spin() > 0
   }
@@ -103,6 +142,12 @@ pub fn Piece.advance(edit self, ticks: Size) {
 
   // And if there was none, as in a hard egg, it doesn't turn at all.
   claim if old (@egg.held() == 0 and not @is_twirled()) { @egg.shell.angle == old @egg.shell.angle }
+
+  claim @obeys_grip(old self, ticks)
+  claim if not @is_on_board() { @is_kept_still(old self, ticks) }
+
+  // However fast a hard egg was going, a touch stops it, and it stays stopped after the touch ends.
+  claim if old @is_stopped_for_good() { @is_kept_still(old self, ticks) and @is_stopped_for_good() }
 
   for _ in 0..ticks { @tick() }
 }
