@@ -1,6 +1,6 @@
 // One egg: how it cooks, and how its layers turn. The page's rules are the claims here.
 import ./layers { inner_radius, layer_count, layers, ring_inertia, shell_radius }
-import ./wheel { Wheel, rub, turn_a_second }
+import ./wheel { Way, Wheel, rub, turn_a_second }
 
 // The spring's clock runs fast: a minute of cooking takes two seconds.
 pub const ticks_a_cooked_second = 8
@@ -74,6 +74,18 @@ pub spec fn Egg.is_at_rest(self) -> Bool {
   @shell.momentum == 0 and every wheel in @liquid { wheel.momentum == 0 }
 }
 
+// Nothing in the egg turns against `way`.
+pub spec fn Egg.only_turns(self, way: Way) -> Bool {
+  way.of(@shell.momentum) >= 0 and every wheel in @liquid { way.of(wheel.momentum) >= 0 }
+}
+
+// The liquid next to the solid part is going fast enough to start a stopped shell. The two
+// innermost layers are light, so they have to go faster.
+pub spec fn Egg.is_urged(self, way: Way) -> Bool {
+  enough = if @liquid.size > 2 { turn_a_second / 20 } else { turn_a_second / 2 }
+  @liquid.last() is some(next) and way.of(next.spin()) >= enough
+}
+
 // Each runny layer has moved on by one tick of its own spin, whatever the shell did.
 pub spec fn Egg.has_flowed_since(self, before: Egg) -> Bool {
   every i, wheel in @liquid { wheel.angle == before.wheel(i).angle + wheel.spin() }
@@ -122,9 +134,13 @@ pub fn Egg.coast(edit self) {
   }
 
   // And it does restart, the same way round, if the liquid next to it is going fast enough.
-  claim if old @shell.momentum == 0 and old @liquid.last() is some(next) {
-    (next.spin() < turn_a_second or @shell.spin() > 0)
-      and (next.spin() > -turn_a_second or @shell.spin() < 0)
+  claim every way: Way {
+    if old (@shell.momentum == 0 and @is_urged(way)) { way.of(@shell.spin()) > 0 }
+  }
+
+  // An egg never turns back, unless some of its liquid is going the other way.
+  claim every way: Way {
+    if old @only_turns(way) { @only_turns(way) }
   }
 
   // The shell moves only by its own spin, and so does each runny layer.

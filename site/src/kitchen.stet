@@ -1,6 +1,7 @@
 // All of the eggs, and the moves between the basket, the spring and the board.
 import ./egg { Egg }
 import ./piece { Grip, Piece, Place, Spot, touch }
+import ./wheel { Way }
 
 // A piece's position in the list is its nest, which is its own place in the basket.
 pub type Kitchen { pub readonly pieces: List<Piece>, next_spot: Spot = :left }
@@ -93,6 +94,9 @@ pub fn Kitchen.take_hold(edit self, nest: Size, grip: Grip) {
 }
 
 pub fn Kitchen.advance(edit self, ticks: Size) {
+  // Each egg goes tick by tick and on its own, so it doesn't matter how long the frames are.
+  claim every i, was in old @pieces { was.after(ticks) == @pieces[i] }
+
   // Every egg in the spring cooks for the whole time, and no other cooks at all.
   claim every i, was in old @pieces {
     @pieces[i].egg.ticks_cooked
@@ -111,6 +115,11 @@ pub fn Kitchen.advance(edit self, ticks: Size) {
     if was.is_stopped_for_good() {
       @pieces[i].is_kept_still(was, ticks) and @pieces[i].is_stopped_for_good()
     }
+  }
+
+  // A soft one starts again when it's let go, even in the middle of a frame.
+  claim every i, was in old @pieces {
+    every way: Way { @pieces[i].restarts(was, ticks, way) }
   }
 
   // The harm would be a hard egg that passes for a soft one, by moving after it's been stopped.

@@ -1,5 +1,5 @@
 import ./piece { fastest_spin, touch, twirl }
-import ./wheel { ticks_a_second }
+import ./wheel { ticks_a_second, turn_a_second }
 
 fn breakfast() -> Kitchen {
   Kitchen(Egg.raw(), Egg.cooked_for(360), Egg.cooked_for(660), spares: 2)
@@ -79,4 +79,29 @@ test "creep is measured from the touch that stopped the egg, until the next twir
 
   kitchen.take_hold(1, twirl)
   expect kitchen.pieces[1].creep() is none
+}
+
+type Seconds = Int where 0 <= it <= 660
+type TwirlSpeed = Int where 3 <= it <= 6
+type Pause = Int where 0 <= it <= 2 * ticks_a_second
+type FrameTicks = Int where 1 <= it <= ticks_a_second / 2
+
+// The proof starts from the spin that's left when the finger lifts. This shows that a quick touch
+// leaves enough.
+test "after a twirl and a quick touch, any egg creeps on unless it's hard" (
+  cooked: Seconds,
+  speed: TwirlSpeed,
+  way: Way,
+  pause: Pause,
+  frame: FrameTicks,
+) {
+  sign = if way == :clockwise { 1 } else { -1 }
+  var kitchen = Kitchen(Egg.cooked_for(cooked), Egg.raw(), Egg.raw(), spares: 0)
+  kitchen.take_hold(0, Grip { ..twirl, spin: sign * speed * turn_a_second })
+  kitchen.advance(twirl.ticks_left + pause)
+  kitchen.take_hold(0, touch)
+  for _ in 0..ticks_a_second / frame { kitchen.advance(frame) }
+
+  creep = sign * (kitchen.pieces[0].creep() else panic("the touch left no mark"))
+  expect if cooked >= 600 { creep == 0 } else { creep > 0 }
 }

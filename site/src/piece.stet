@@ -1,6 +1,6 @@
 // An egg as a piece in the game: where it is, and whether a hand is on it.
 import ./egg { Egg }
-import ./wheel { ticks_a_second, turn_a_second }
+import ./wheel { Way, ticks_a_second, turn_a_second }
 
 pub const fastest_spin = 6 * turn_a_second
 
@@ -30,33 +30,6 @@ pub fn Piece.is_on_board(self) -> Bool { @place is :board(_) }
 
 pub fn Piece.is_twirled(self) -> Bool { @grip is some(grip) and grip.spin != 0 }
 
-// How many more ticks a hand will be on the egg.
-pub spec fn Piece.ticks_gripped(self) -> Int { @grip?.ticks_left else 0 }
-
-// A hard egg that's still, or that a finger will hold still for the next tick at least.
-pub spec fn Piece.is_stopped_for_good(self) -> Bool {
-  @egg.liquid.is_empty()
-    and not @is_twirled()
-    and (@egg.shell.momentum == 0 or @ticks_gripped() > 0)
-}
-
-// A grip counts down, and has gone a tick after it's spent. Until then the shell goes at just the
-// hand's speed, which is 0 for a touch.
-pub spec fn Piece.obeys_grip(self, before: Piece, ticks: Int) -> Bool {
-  if before.grip is some(grip) and ticks <= grip.ticks_left {
-    (@grip is some(left) and left.spin == grip.spin and left.ticks_left == grip.ticks_left - ticks)
-      and @egg.shell.angle == before.egg.shell.angle + grip.spin * ticks
-      and (ticks == 0 or @egg.shell.momentum == grip.spin * @egg.shell.inertia)
-  } else {
-    @grip is none
-  }
-}
-
-// The shell hasn't turned, and if any time has passed, it has no spin left.
-pub spec fn Piece.is_kept_still(self, before: Piece, ticks: Int) -> Bool {
-  @egg.shell.angle == before.egg.shell.angle and (ticks == 0 or @egg.shell.momentum == 0)
-}
-
 // The angle that the shell has turned through by itself since a finger stopped it.
 pub fn Piece.creep(self) -> Int? { @egg.shell.angle - (try @stopped_at) }
 
@@ -67,13 +40,6 @@ pub fn Piece.put(edit self, place: Place) {
   @grip = none
   @stopped_at = none
   @place = place
-}
-
-// The hand has the egg for as long as it asked, and at its own speed, up to the fastest.
-pub spec fn Piece.has_grip(self, asked: Grip) -> Bool {
-  @grip is some(grip)
-    and grip.ticks_left == asked.ticks_left
-    and grip.spin == max(-fastest_spin, min(asked.spin, fastest_spin))
 }
 
 // Only an egg on the board can be twirled or touched.
@@ -100,16 +66,20 @@ pub fn Piece.tick(edit self) {
   claim old @is_twirled() or (@egg.held() <= old @egg.held() and not @is_twirled())
   claim if @egg.shell.momentum == 0 { @egg.shell.angle == old @egg.shell.angle }
 
+  // Wherever the egg is, its shell and each runny layer move by their own spins.
+  claim @egg.shell.angle == old @egg.shell.angle + @egg.shell.spin()
+  claim @egg.has_flowed_since(old @egg)
+
   claim @obeys_grip(old self, 1)
   claim if not @is_on_board() { @is_kept_still(old self, 1) }
 
-  // Wherever the egg is, its liquid goes its own way.
-  claim @egg.has_flowed_since(old @egg)
+  // Nothing holds back an egg on the board that has been let go, or turns it back.
+  claim every way: Way {
+    if old @is_due_to_restart(way) { way.of(@egg.shell.spin()) > 0 }
+  }
 
-  // Nothing holds back an egg on the board that has been let go.
-  claim if old (@is_on_board() and @ticks_gripped() == 0 and @egg.shell.momentum == 0)
-      and old @egg.liquid.last() is some(next) {
-    next.spin().abs() < turn_a_second or @egg.shell.spin() * next.spin() > 0
+  claim every way: Way {
+    if old (@is_free() and @egg.only_turns(way)) { @egg.only_turns(way) }
   }
 
   if @place == :spring { @egg.cook() }
@@ -149,5 +119,86 @@ pub fn Piece.advance(edit self, ticks: Size) {
   // However fast a hard egg was going, a touch stops it, and it stays stopped after the touch ends.
   claim if old @is_stopped_for_good() { @is_kept_still(old self, ticks) and @is_stopped_for_good() }
 
-  for _ in 0..ticks { @tick() }
+  // However the ticks are split into frames, an egg that's let go starts again.
+  claim (old self).after(ticks) == self
+  claim every way: Way { @restarts(old self, ticks, way) }
+
+  for done in 0..ticks {
+    invariant (old self).after(done) == self
+    invariant @obeys_grip(old self, done)
+    invariant every way: Way { @restarts(old self, done, way) }
+    invariant old @is_twirled() or @egg.held() <= old @egg.held()
+    invariant if old (@egg.held() == 0 and not @is_twirled()) { @is_kept_still(old self, done) }
+
+    @tick()
+  }
+}
+
+// The rest of this file defines the words that the claims use. The page runs none of it.
+
+// How many more ticks a hand will be on the egg.
+pub spec fn Piece.ticks_gripped(self) -> Int { @grip?.ticks_left else 0 }
+
+// The hand has the egg for as long as it asked, and at its own speed, up to the fastest.
+pub spec fn Piece.has_grip(self, asked: Grip) -> Bool {
+  @grip is some(grip)
+    and grip.ticks_left == asked.ticks_left
+    and grip.spin == max(-fastest_spin, min(asked.spin, fastest_spin))
+}
+
+// A grip counts down, and has gone a tick after it's spent. Until then the shell goes at just the
+// hand's speed, which is 0 for a touch.
+pub spec fn Piece.obeys_grip(self, before: Piece, ticks: Int) -> Bool {
+  if before.grip is some(grip) and ticks <= grip.ticks_left {
+    (@grip is some(left) and left.spin == grip.spin and left.ticks_left == grip.ticks_left - ticks)
+      and @egg.shell.angle == before.egg.shell.angle + grip.spin * ticks
+      and (ticks == 0 or @egg.shell.momentum == grip.spin * @egg.shell.inertia)
+  } else {
+    @grip is none
+  }
+}
+
+// The shell hasn't turned, and if any time has passed, it has no spin left.
+pub spec fn Piece.is_kept_still(self, before: Piece, ticks: Int) -> Bool {
+  @egg.shell.angle == before.egg.shell.angle and (ticks == 0 or @egg.shell.momentum == 0)
+}
+
+// A hard egg that's still, or that a finger will hold still for the next tick at least.
+pub spec fn Piece.is_stopped_for_good(self) -> Bool {
+  @egg.liquid.is_empty()
+    and not @is_twirled()
+    and (@egg.shell.momentum == 0 or @ticks_gripped() > 0)
+}
+
+// The egg is on the board, and no hand will be on it in the next tick.
+pub spec fn Piece.is_free(self) -> Bool { @is_on_board() and @ticks_gripped() == 0 }
+
+spec fn Piece.is_due_to_restart(self, way: Way) -> Bool {
+  @is_free() and @egg.shell.momentum == 0 and @egg.is_urged(way)
+}
+
+// What the piece will be after so many ticks, taken one at a time. It's none if a number overflows.
+pub spec fn Piece.after(self, ticks: Int) -> Piece? {
+  if ticks <= 0 { self } else { ticked(try @after(ticks - 1)) }
+}
+
+fn ticked(take piece: Piece) -> Piece? {
+  piece.tick()
+  piece
+}
+
+// If the egg was due to restart when it was let go, at whichever tick that was, it has moved on
+// since. Liquid that goes both ways can bring it back later, so then only the first tick counts.
+pub spec fn Piece.restarts(self, before: Piece, ticks: Int, way: Way) -> Bool {
+  free_ticks = ticks - before.ticks_gripped()
+  if free_ticks <= 0 { return true }
+  freed = before.after(before.ticks_gripped()) else return false
+  if not freed.is_due_to_restart(way) { return true }
+
+  has_moved_on = way.of(@egg.shell.angle - freed.egg.shell.angle) > 0
+  if freed.egg.only_turns(way) {
+    has_moved_on and @egg.only_turns(way)
+  } else {
+    has_moved_on or free_ticks > 1
+  }
 }

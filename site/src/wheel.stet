@@ -10,6 +10,13 @@ pub const turn_a_second = 100_000
 // An angle grows by the spin at each tick.
 pub const full_turn = turn_a_second * ticks_a_second
 
+pub type Way = clockwise | counterclockwise
+
+// A spin, a momentum or an angle, counted so that it's above 0 if it goes this way.
+pub spec fn Way.of(self, amount: Int) -> Int {
+  if self == :clockwise { amount } else { -amount }
+}
+
 pub type Inertia = Int where it >= 1
 
 // The angle counts whole turns too, so that the page can tell how far something has gone.
