@@ -33,11 +33,24 @@ data Finger {
 }
 
 pub type Hands { fingers: List<Finger>, can_carry: Bool }
+  // An egg has one finger on it at most.
+  claim every later in 0..@fingers.size {
+    every earlier in 0..later { @fingers[earlier].nest != @fingers[later].nest }
+  }
+  claim every finger in @fingers { finger.doing is not :pressing or finger.swirl.is_empty() }
 
 pub fn Hands.new(can_carry: Bool = true) -> Hands { Hands { fingers: [], can_carry } }
 
 // Returns the nest of the egg that was pressed.
 pub fn Hands.press(edit self, edit kitchen: Kitchen, id: Int, at: Point) -> Size? {
+  claim kitchen.has_same_eggs(old kitchen)
+  claim (old self).explains_twirls(old kitchen, kitchen)
+
+  // A press on the board is a touch, even if the finger lifts before the next frame.
+  claim if result is some(nest) and kitchen.pieces[nest].is_on_board() {
+    kitchen.pieces[nest].has_grip(touch)
+  }
+
   // If this pointer is down already, its release was never reported.
   @cancel(edit kitchen, id)
   nest = try layout.nest_under(kitchen, at)
@@ -49,6 +62,8 @@ pub fn Hands.press(edit self, edit kitchen: Kitchen, id: Int, at: Point) -> Size
 }
 
 pub fn Hands.slide(edit self, edit kitchen: Kitchen, id: Int, to: Point, now: F64) {
+  claim kitchen.has_same_eggs(old kitchen)
+
   @drop_lost_eggs(kitchen)
   for edit finger in @fingers {
     if finger.id == id { finger.slide(edit kitchen, to, now) }
@@ -56,6 +71,9 @@ pub fn Hands.slide(edit self, edit kitchen: Kitchen, id: Int, to: Point, now: F6
 }
 
 pub fn Hands.lift(edit self, edit kitchen: Kitchen, id: Int, now: F64) {
+  claim kitchen.has_same_eggs(old kitchen)
+  claim (old self).explains_twirls(old kitchen, kitchen)
+
   finger = @remove(kitchen, id) else return
   match finger.doing {
     :pressing => tap(edit kitchen, finger.nest)
@@ -67,18 +85,42 @@ pub fn Hands.lift(edit self, edit kitchen: Kitchen, id: Int, now: F64) {
 
 // An egg that was being carried goes back to where it came from.
 pub fn Hands.cancel(edit self, edit kitchen: Kitchen, id: Int) {
+  claim kitchen.has_same_eggs(old kitchen)
+  claim (old self).explains_twirls(old kitchen, kitchen)
+
   finger = @remove(kitchen, id) else return
   if finger.doing is :carrying { kitchen.move(finger.nest, finger.origin) }
 }
 
 pub fn Hands.cancel_all(edit self, edit kitchen: Kitchen) {
+  claim kitchen.has_same_eggs(old kitchen)
+  claim (old self).explains_twirls(old kitchen, kitchen)
+
   for id in @fingers.map(finger => finger.id) { @cancel(edit kitchen, id) }
 }
 
 // Keeps hold of the eggs through a frame that's `ticks` long.
 pub fn Hands.hold(edit self, edit kitchen: Kitchen, now: F64, ticks: Size) {
+  claim kitchen.has_same_eggs(old kitchen)
+  claim (old self).explains_twirls(old kitchen, kitchen)
+
+  // A finger that rests on an egg holds it still for the whole frame, and for a tick at least.
+  claim every finger in old @fingers {
+    if finger.rests_on_egg(old kitchen) { kitchen.pieces[finger.nest].has_grip(still_for(ticks)) }
+  }
+
   @drop_lost_eggs(kitchen)
-  for edit finger in @fingers {
+  spec fingers = @fingers
+  for done, edit finger in @fingers {
+    invariant every other in fingers[..done] {
+      if other.rests_on_egg(old kitchen) { kitchen.pieces[other.nest].has_grip(still_for(ticks)) }
+    }
+
+    invariant every nest, piece in old kitchen.pieces {
+      kitchen.pieces[nest].place == piece.place
+        or any other in fingers[..done] { other.nest == nest }
+    }
+
     match finger.doing {
       :pressing | :twirling => {
         kitchen.take_hold(finger.nest, Grip {
@@ -158,3 +200,21 @@ fn tap(edit kitchen: Kitchen, nest: Size) {
     kitchen.pieces[nest].place == :basket and doneness(kitchen.pieces[nest].egg) == :raw
   kitchen.move(nest, if needs_cooking { :spring } else { :board(kitchen.spare_spot()) })
 }
+
+// The rest of this file defines the words that the claims use. The page runs none of it.
+
+// Any new twirl is the work of a finger that had already slid across that egg. So a tap can't make
+// a hard egg seem to start again.
+spec fn Hands.explains_twirls(self, before: Kitchen, after: Kitchen) -> Bool {
+  every nest, was in before.pieces {
+    if after.pieces[nest].is_twirled() and not was.is_twirled() {
+      any finger in @fingers { finger.nest == nest and finger.doing is :twirling }
+    }
+  }
+}
+
+spec fn Finger.rests_on_egg(self, kitchen: Kitchen) -> Bool {
+  @doing is :pressing and @origin is :board(_) and kitchen.pieces.get(@nest)?.place == @origin
+}
+
+spec fn still_for(ticks: Size) -> Grip { Grip { spin: 0, ticks_left: max(ticks, 1) } }

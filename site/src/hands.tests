@@ -79,6 +79,23 @@ test "a hasty tap that skids a little still stops a hard egg for good" {
   expect table.spin(2) == 0
 }
 
+test "a tap stops a hard egg even if it's over before a tick has passed" {
+  var table = Table()
+  table.kitchen.take_hold(2, twirl)
+  table.run(40)
+  table.press(layout.spot_center(:right))
+
+  // In slow motion on a fast screen, many frames have no tick in them.
+  for _ in 0..each(0, 1) {
+    table.hands.hold(edit table.kitchen, table.now, 0)
+    table.kitchen.advance(0)
+  }
+
+  table.lift()
+  table.run(10)
+  expect table.spin(2) == 0 and table.kitchen.pieces[2].creep() == 0
+}
+
 test "an egg that's dropped on the ground or outside the scene goes back" {
   var table = Table()
   table.press(spare_egg)

@@ -35,6 +35,12 @@ pub fn Kitchen.new(left: Egg, middle: Egg, right: Egg, spares: Size) -> Kitchen 
   Kitchen { pieces: on_board + List.filled(spares, Piece(Egg.raw(), :basket)) }
 }
 
+// The eggs may be in other places or hands, but nothing in them has changed.
+pub spec fn Kitchen.has_same_eggs(self, before: Kitchen) -> Bool {
+  @pieces.size == before.pieces.size
+    and every i, piece in @pieces { identical(piece.egg, before.pieces[i].egg) }
+}
+
 pub fn Kitchen.nest_at(self, spot: Spot) -> Size? {
   @pieces.find_where(piece => piece.place == :board(spot))
 }
