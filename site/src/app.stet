@@ -1,13 +1,21 @@
 import widgets/tabs
 import widgets/toasts
 import widgets/tooltips
+import ./actions
 import ./game
 import ./guesses { Guesses }
 import ./keys { KeySheet }
+import ./kitchen { Kitchen }
 import ./mystery
 import ./panel { Panel }
 import ./stage { Stage }
 import ./toolbar { HowToPlay, Toolbar }
+
+// Eating makes an egg raw again, so nothing but the Eat it button may do that.
+claim never uses Kitchen.eat except [actions.eat]
+
+// Time reaches the eggs in one place.
+claim never uses Kitchen.advance except [game.advance]
 
 table Mode | label: Str {
   cook     | "Cook and spin"

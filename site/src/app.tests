@@ -1,7 +1,7 @@
 import test_tabs { css, wait }
 import ./player {
-  color_in, open_page, runny_white, runny_yolk, scene_color, set_white, set_yolk, speeds, text_of,
-  towel_blue,
+  color_in, open_page, point_at, press_at, runny_white, runny_yolk, scene_color, set_white,
+  set_yolk, speeds, text_of, towel_blue,
 }
 
 with test_tabs
@@ -34,6 +34,22 @@ test "See inside cuts all of the eggs open where they lie" {
   tab.click("See inside")
   wait(125ms)
   expect scene_color(tab, 148.0, 383.0) == towel_blue
+}
+
+test "See inside also shows an egg's layers in the basket, in the spring and in the air" {
+  tab = open_page()
+  tab.click("See inside")
+  tab.click("Choose Sora")
+  tab.click("Into the spring")
+  press_at(tab, 626.0, 130.0)
+  point_at(tab, 500.0, 290.0)
+  wait(1s)
+  expect scene_color(tab, 568.0, 130.0) == runny_yolk
+  expect scene_color(tab, 500.0, 290.0) == runny_yolk
+
+  // The water and the steam tint the hard egg's pale yellow a little.
+  (red, green, blue) = scene_color(tab, 370.0, 200.0)
+  expect red > 220 and green > 210 and 130 < blue < 175
 }
 
 test "slow motion runs everything at a quarter of the speed" {

@@ -30,6 +30,10 @@ pub var sees_inside = false
 pub var has_twirled = false
 
 pub fn advance(now: F64, ticks: Size) {
+  // The fingers take hold for just the ticks that the eggs are then given.
+  claim before Kitchen.advance(_, given) { given == ticks and Hands.hold(ticks: ticks) returned _ }
+  claim Kitchen.advance.calls.size == 1
+
   @hands.hold(edit @kitchen, now, ticks)
   if @kitchen.pieces.any(piece => piece.is_twirled()) { @has_twirled = true }
   for nest, piece in @kitchen.pieces { @histories[nest].record(piece, ticks) }

@@ -46,6 +46,16 @@ test "a hard egg turns as one, and a touch stops it for good" {
   expect speeds(tab) == List.filled(11, 0.0)
 }
 
+test "the Touch button and its key stop the chosen egg, and no other" {
+  tab = open_page()
+  tab.click("Choose Sora")
+  tab.click("Twirl all")
+  wait(1s)
+  if each(true, false) { tab.click("Touch") } else { tab.press("s") }
+  wait(1s)
+  expect text_of(tab, ".name-tag") == "Momo raw | Kuri soft | Sora hard stayed still"
+}
+
 test "a soft egg's yolk goes on under the finger, and starts the shell again" {
   tab = open_page()
   tab.click("Twirl all")
@@ -158,6 +168,13 @@ test "an egg that's eaten is replaced by a fresh one with a name of its own, onc
   expect text_of(tab, ".name-tag") == "Momo raw | Sora hard"
   expect painted_layers(tab) == List.filled(4, runny_yolk) + List.filled(6, runny_white)
   expect chart_color(tab, 0.75, 3.62) == (0, 0, 0)
+}
+
+test "eating an egg leaves the others as they were cooked" {
+  tab = open_page()
+  tab.click("Choose Sora")
+  tab.click("Eat it")
+  expect text_of(tab, ".name-tag") == "Momo raw | Kuri soft"
 }
 
 test "the layers of white turn with the shell, and their flecks keep to them" {

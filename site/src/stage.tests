@@ -1,6 +1,7 @@
 import math { tau }
 import test_tabs { css, wait }
 import ./egg { Egg }
+import ./plain_egg { PlainEgg }
 import ./player {
   finger_at, open_page, point_at, press_at, scene_color, slide_finger, speeds, text_of,
 }
@@ -70,6 +71,27 @@ test "two fingers hold two eggs, while the third spins on" {
   tags = tab.texts(css(".name-tag"))
   expect tags[0].starts_with("Momo raw crept ")
   expect tags[1..] == ["Kuri soft", "Sora hard stayed still"]
+}
+
+test "a finger that rests on a soft egg holds it quite still, for as long as it's there" {
+  tab = open_page()
+  tab.click("Twirl all")
+  wait(1500ms)
+  finger_at(tab, 380.0, 438.0)
+  for _ in 0..4 {
+    wait(125ms)
+    expect speeds(tab)[0] == 0.0 and speeds(tab)[10] > 1.0
+  }
+
+  tab.finger_up()
+  wait(500ms)
+
+  var model = PlainEgg.cooked_for(360)
+  model.drive(4.0, 120)
+  model.coast(240)
+  model.drive(0.0, 120)
+  model.coast(120)
+  expect speeds(tab)[0] > 0.0 and speeds(tab)[0].is_near(model.shell().speed, 0.005)
 }
 
 test "the tag and the red line show how far a stopped egg has crept" {
