@@ -53,6 +53,11 @@ test "spinning is enough to win, round after round, and the best streak is kept"
   tab.reload()
   tab.click("Mystery eggs")
   expect text_of(tab, "#streak") == "Streak 0 · best 3"
+
+  // A round that's lost doesn't take it away.
+  guess(tab, ["raw", "raw", "raw"])
+  tab.click("Cut them open")
+  expect text_of(tab, "#streak") == "Streak 0 · best 3"
 }
 
 test "wrong guesses are marked, and can't be changed afterward" {
@@ -133,4 +138,17 @@ test "your own eggs and your guesses both wait while you're at the other game" {
   expect text_of(tab, ".name-tag") == "Momo raw | Kuri soft | Sora hard"
   tab.click("Mystery eggs")
   expect tab.is_checked("Egg B is soft")
+}
+
+test "your own eggs come back as you cooked them, even after a second round" {
+  tab = open_page(frames_a_second: 4)
+  tab.click("Choose Momo")
+  tab.click("Into the spring")
+  wait(15s)
+  tab.click("Lift out")
+  tab.click("Mystery eggs")
+  guess(tab, ["raw", "raw", "raw"])
+  for button in ["Cut them open", "Three more eggs", "Cook and spin"] { tab.click(button) }
+  expect text_of(tab, ".name-tag") == "Momo jammy | Kuri soft | Sora hard"
+  expect text_of(tab, "#doneness") == "Jammy · cooked for 7:30"
 }

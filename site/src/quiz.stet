@@ -20,6 +20,8 @@ pub type Quiz {
 // A first round has a raw, a soft and a hard egg. Once that's been won, there may be jammy ones
 // too, and two eggs may be the same.
 pub fn Quiz.deal(edit rng: Rng, streak: Int) -> Quiz {
+  claim result.streak == streak and result.guesses.all(guess => guess is none)
+
   choices: List<Doneness> = if streak == 0 {
     [:raw, :soft, :hard]
   } else {
@@ -59,12 +61,16 @@ pub fn Quiz.guess(edit self, egg: Size, kind: Doneness) {
   // A guess can't be changed once the answers are out.
   claim if old @is_revealed { identical(self, old self) } else { @guesses[egg] == kind }
   claim identical(self, Quiz { ..old self, guesses: @guesses })
+  claim every other in 0..egg_count { other == egg or @guesses[other] == old @guesses[other] }
 
   if not @is_revealed { @guesses[egg] = kind }
 }
 
 pub fn Quiz.reveal(edit self) {
   claim @is_revealed == old @is_complete()
+
+  // What's judged is the eggs that were spun and the guesses that were made.
+  claim @eggs == old @eggs and @guesses == old @guesses
 
   // A round counts once, and adds to the streak only if every guess is right.
   claim if old @is_revealed or not @is_revealed {
