@@ -23,20 +23,30 @@ It's a toy, and not a measurement. The stickiness and the friction are tuned by 
 
 ## The rules
 
-These are **proved**, for every call that returns:
+These are **proved**, for every call that returns. Rules 1 and 2 are proved of the kitchen that the page holds, for frames of any length.
 
-1. **Every layer is either runny or set, and a set layer never turns runny again.** A layer is set just when its egg has had that layer's time in the spring, and outer layers set first. An egg cooks nowhere else. Eating an egg puts a new one in the basket, and changes no other.
-2. **A stopped egg restarts only from spin still held in its liquid.** Only a twirl adds to the spin in an egg, and all that a stopped shell gains, its liquid has lost. A stopped hard egg doesn't turn at all until it's twirled. A stopped egg on the board does start again once it's let go, the same way round, if the liquid next to its solid part is doing a turn a second or more.
-3. **The cutaway is given exactly the layers being simulated:** one ring for each, with no gaps, and with that layer's state, angle and speed. Painting those rings is only tested, by reading pixels and figures back from the page.
+1. **Every layer is either runny or set, and a set layer never turns runny again.** A layer is set just when its egg has had that layer's time in the spring, and outer layers set first. An egg cooks nowhere else. Eating an egg puts a new one in the basket and changes no other, and only the Eat it button eats one.
+2. **A stopped egg restarts only from spin still held in its liquid.**
+   - Only a twirl adds to the spin in an egg, and all that a stopped shell gains, its liquid has lost.
+   - A hand on an egg on the board turns the shell at just its own speed, or holds it still, and lets go when its time runs out. The shell of an egg in the basket, the spring or the air doesn't turn. Wherever an egg is, each runny layer moves by its own spin.
+   - A quick touch stops a hard egg on the board at the next tick, however fast it's going. A stopped hard egg doesn't turn at all until it's twirled.
+   - A stopped egg on the board starts again as soon as it's let go, the same way round as the liquid next to its solid part, if that's still doing a twentieth of a turn a second. With only one or two runny layers it takes half a turn. The egg doesn't turn back, unless some of its liquid is going the other way. That a quick touch leaves so much spin is only tested.
+   - A press on an egg on the board is a touch, and a resting finger holds its egg for the whole frame. No gesture changes what's in an egg, and only a finger that has slid can twirl one. Keeping track of which egg a finger is on, and whether it has slid, is only tested.
+3. **The cutaway is given exactly the layers being simulated:** one ring for each, with no gaps, and with that layer's state, angle and speed. Choosing the egg and painting its rings are only tested, by reading back each ring's color, edge, flecks and tails, and its figure in the list.
 
-It's also proved that no two eggs share a spot on the board, that an egg's name for its doneness fits its layers, and that a round of the guessing game counts once, and adds to the streak only if all three guesses are right.
+It's also proved that no two eggs share a spot on the board, that an egg's name for its doneness fits its layers, and that a round of the guessing game counts once, and adds to the streak only if all three guesses are right. Each frame's ticks reach the eggs once, after the fingers have taken hold. That proof rests on Stet's model of a page, which is experimental.
+
+Indexes, and numbers that could overflow, are **checked at run time** where the compiler couldn't prove them safe. Nothing proves that those checks never fail.
 
 These are **only tested**:
 
-- That the liquid lags and drags by a believable amount, that a runnier egg creeps further, and that every egg comes to rest.
+- How much the liquid lags and drags. Each layer's speed and angle are compared with a plain model's, in plain_egg.tests, which shares only the table of layers with the real one. The cutaway's flecks are compared with it too.
+- That a runnier egg creeps further, and that every egg comes to rest.
+- Turning the screen's frames into ticks, and what each button and key does.
 - Telling a tap from a flick or a carry, with several fingers and with interruptions.
 - The chart, the creep line, the timer, the sentences, and the layout on a phone.
-- That nothing gives a mystery egg away, and that your own eggs come back after that game.
+- That nothing gives a mystery egg away, that the eggs you spin are the ones that are judged, and that your best streak is kept.
+- That your own eggs come back from that game as you cooked them. It swaps the whole kitchen, which the proof of rule 1 doesn't cover.
 - Which sound goes with what. Nobody has listened to the sounds themselves.
 
 ## The code
@@ -45,8 +55,8 @@ It's all in site/src, and each file's tests are beside it.
 
 | | |
 |-|-|
-| The rules, with their claims | layers, wheel, egg, piece, kitchen, cutaway, doneness, quiz |
-| Other plain functions | hands, swirl, layout, oval, point, history, story, words, cues, cast |
+| The rules, with their claims | layers, wheel, egg, piece, kitchen, hands, swirl, cutaway, doneness, quiz |
+| Other plain functions | layout, oval, point, history, story, words, cues, cast |
 | The state | game, clock, mystery, sound, keys |
 | The views | app, stage, tags, toolbar, guesses, panel, anatomy, speed_chart, timer, actions |
 | The canvases | draw/ |
