@@ -25,6 +25,7 @@ fn Table.run(edit self, frames: Int) {
 }
 
 const soft_egg = layout.spot_center(:middle)
+const hard_egg = layout.spot_center(:right)
 const spare_egg = layout.pose(:basket, 4).center
 const water = layout.spring_center
 const gravel = Point { x: 505.0, y: 30.0 }
@@ -77,6 +78,21 @@ test "a hasty tap that skids a little still stops a hard egg for good" {
   table.lift()
   table.run(10)
   expect table.spin(2) == 0
+}
+
+test "a finger that drifts across a hard egg for two seconds doesn't flick it" {
+  var table = Table()
+  table.press(hard_egg)
+  for drift in 1..=20 {
+    table.run(4)
+    table.slide(hard_egg + Point { x: F64(drift) })
+  }
+
+  table.lift()
+  table.run(1)
+
+  // The finger's own pace is a unit in a tenth of a second, which is 0.035 turns a second.
+  expect table.spin(2).abs() < 3600
 }
 
 test "a tap stops a hard egg even if it's over before a tick has passed" {
