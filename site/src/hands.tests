@@ -1,5 +1,7 @@
+import math { tau }
 import ./egg { Egg }
 import ./piece { twirl }
+import ./wheel { turns_a_second }
 
 // A kitchen, and the hands and the clock that a page would give it.
 type Table { kitchen: Kitchen, hands: Hands, now: F64 = 0.0 }
@@ -93,6 +95,32 @@ test "a finger that drifts across a hard egg for two seconds doesn't flick it" {
 
   // The finger's own pace is a unit in a tenth of a second, which is 0.035 turns a second.
   expect table.spin(2).abs() < 3600
+}
+
+type Lever = Int where 50 <= it <= 100
+type Pace = Int where 15 <= it <= 300
+
+// The pace is in hundredths of a turn a second.
+test "an egg takes up the pace of a finger that circles it, and never outruns it" (
+  lever: Lever,
+  pace: Pace,
+  is_clockwise: Bool,
+) {
+  sign = if is_clockwise { 1.0 } else { -1.0 }
+  finger_speed = F64(pace) / 100.0
+  var table = Table()
+  table.press(hard_egg + Point.toward(0.0, F64(lever)))
+  for frame in 1..=30 {
+    angle = sign * tau * finger_speed * F64(frame) / 40.0
+    table.now += 25.0
+    table.slide(hard_egg + Point.toward(angle, F64(lever)))
+    table.hands.hold(edit table.kitchen, table.now, 6)
+    table.kitchen.advance(6)
+    expect 0.0 <= sign * turns_a_second(table.spin(2)) <= finger_speed
+  }
+
+  // A stroke is a chord, which is up to a hundredth shorter than the finger's arc.
+  expect sign * turns_a_second(table.spin(2)) >= 0.99 * finger_speed
 }
 
 test "a tap stops a hard egg even if it's over before a tick has passed" {
