@@ -21,23 +21,15 @@ const pick_up_delay = 200.0
 // A flick is over too soon to stir the liquid, so the shell is driven for a little longer.
 const follow_through_ticks = ticks_a_second * 3 / 10
 
-type Doing = pressing | twirling | slipped(left_board_at: F64?) | carrying
+type Doing = pressing(from: Point) | twirling | slipped(left_board_at: F64?) | carrying
 
-data Finger {
-  id: Int,
-  nest: Size,
-  origin: Place,
-  at: Point,
-  doing: Doing = :pressing,
-  swirl: Swirl,
-}
+data Finger { id: Int, nest: Size, origin: Place, at: Point, doing: Doing, swirl: Swirl }
 
 pub type Hands { fingers: List<Finger>, can_carry: Bool }
   // An egg has one finger on it at most.
   claim every later in 0..@fingers.size {
     every earlier in 0..later { @fingers[earlier].nest != @fingers[later].nest }
   }
-  claim every finger in @fingers { finger.doing is not :pressing or finger.swirl.is_empty() }
 
 pub fn Hands.new(can_carry: Bool = true) -> Hands { Hands { fingers: [], can_carry } }
 
@@ -56,7 +48,8 @@ pub fn Hands.press(edit self, edit kitchen: Kitchen, id: Int, at: Point) -> Size
   nest = try layout.nest_under(kitchen, at)
   if @fingers.any(finger => finger.nest == nest) { return none }
 
-  @fingers.push(Finger { id, nest, origin: kitchen.pieces[nest].place, at, swirl: Swirl() })
+  origin = kitchen.pieces[nest].place
+  @fingers.push(Finger { id, nest, origin, at, doing: :pressing(at), swirl: Swirl() })
   kitchen.take_hold(nest, touch)
   nest
 }
@@ -76,7 +69,7 @@ pub fn Hands.lift(edit self, edit kitchen: Kitchen, id: Int, now: F64) {
 
   finger = @remove(kitchen, id) else return
   match finger.doing {
-    :pressing => tap(edit kitchen, finger.nest)
+    :pressing(_) => tap(edit kitchen, finger.nest)
     :twirling => finger.let_fly(edit kitchen, now)
     :slipped(_) => return
     :carrying => kitchen.move(finger.nest, layout.place_under(finger.at) else finger.origin)
@@ -122,11 +115,9 @@ pub fn Hands.hold(edit self, edit kitchen: Kitchen, now: F64, ticks: Size) {
     }
 
     match finger.doing {
-      :pressing | :twirling => {
-        kitchen.take_hold(finger.nest, Grip {
-          spin: finger.swirl.spin(now),
-          ticks_left: max(ticks, 1),
-        })
+      :pressing(_) | :twirling => {
+        spin = if finger.doing is :twirling { finger.swirl.spin(now) } else { 0 }
+        kitchen.take_hold(finger.nest, Grip { spin, ticks_left: max(ticks, 1) })
       }
       :slipped(some(since)) if @can_carry and now - since >= pick_up_delay =>
         finger.pick_up(edit kitchen)
@@ -153,11 +144,9 @@ fn Hands.drop_lost_eggs(edit self, kitchen: Kitchen) {
 }
 
 fn Finger.slide(edit self, edit kitchen: Kitchen, to: Point, now: F64) {
-  if @doing is :pressing and @at.distance_to(to) < wobble { return }
-
   if @origin is :board(spot) and @doing is not :carrying {
     @slide_on_board(edit kitchen, layout.spot_center(spot), to, now)
-  } else if @doing is :pressing {
+  } else if @doing is :pressing(_) and not @only_wobbles(to) {
     @pick_up(edit kitchen)
   }
 
@@ -167,7 +156,9 @@ fn Finger.slide(edit self, edit kitchen: Kitchen, to: Point, now: F64) {
 fn Finger.slide_on_board(edit self, edit kitchen: Kitchen, center: Point, to: Point, now: F64) {
   is_in_reach = center.distance_to(to) <= reach
   if is_in_reach or @doing is not :slipped(_) {
+    // A wobble is timed too, or a slow drift would later count as one quick stroke.
     @swirl.add(@at - center, to - center, now)
+    if @only_wobbles(to) { return }
     @doing = :twirling
     if is_in_reach { return }
     @let_fly(edit kitchen, now)
@@ -178,6 +169,10 @@ fn Finger.slide_on_board(edit self, edit kitchen: Kitchen, center: Point, to: Po
   } else if @doing is not :slipped(some(_)) {
     @doing = :slipped(now)
   }
+}
+
+fn Finger.only_wobbles(self, to: Point) -> Bool {
+  @doing is :pressing(from) and from.distance_to(to) < wobble
 }
 
 fn Finger.let_fly(self, edit kitchen: Kitchen, now: F64) {
@@ -214,7 +209,7 @@ spec fn Hands.explains_twirls(self, before: Kitchen, after: Kitchen) -> Bool {
 }
 
 spec fn Finger.rests_on_egg(self, kitchen: Kitchen) -> Bool {
-  @doing is :pressing and @origin is :board(_) and kitchen.pieces.get(@nest)?.place == @origin
+  @doing is :pressing(_) and @origin is :board(_) and kitchen.pieces.get(@nest)?.place == @origin
 }
 
 spec fn still_for(ticks: Size) -> Grip { Grip { spin: 0, ticks_left: max(ticks, 1) } }

@@ -24,11 +24,7 @@ pub fn Swirl.add(edit self, from: Point, to: Point, time: F64) {
   @strokes.push(Stroke { time, radians, lean: from.x * to.y - from.y * to.x })
 }
 
-pub spec fn Swirl.is_empty(self) -> Bool { @strokes.is_empty() }
-
 pub fn Swirl.spin(self, now: F64) -> Int {
-  claim if @is_empty() { result == 0 }
-
   recent = @strokes.filter(stroke => now - stroke.time < window)
   turns_a_second = recent.sum(stroke => stroke.radians) / tau * 1000.0 / window
   size = (turns_a_second * F64(turn_a_second)).to_int_clamped(0)
