@@ -97,6 +97,19 @@ test "a finger that drifts across a hard egg for two seconds doesn't flick it" {
   expect table.spin(2).abs() < 3600
 }
 
+test "a hard egg that's twirled and stopped by one finger stays stopped if that skids as it lifts" {
+  var table = Table()
+  table.press(hard_egg + Point { y: -50.0 })
+  table.slide(hard_egg + Point { x: 50.0 })
+  table.run(20)
+  expect table.spin(2) == 0
+
+  table.slide(hard_egg + Point { x: 54.0, y: 3.0 })
+  table.lift()
+  table.run(10)
+  expect table.spin(2) == 0
+}
+
 type Lever = Int where 50 <= it <= 100
 type Pace = Int where 15 <= it <= 300
 
