@@ -136,6 +136,40 @@ test "an egg takes up the pace of a finger that circles it, and never outruns it
   expect sign * turns_a_second(table.spin(2)) >= 0.99 * finger_speed
 }
 
+type Offset = Int where -70 <= it <= 70
+type Path = List<(Offset, Offset)> where it.size <= 6
+type Skid = Int where -13 <= it <= 13
+
+test "wherever a finger has been, once it rests on an egg it's a touch, though it trembles" (
+  path: Path,
+  tremor: Bool,
+  skid: (Skid, Skid),
+  is_hard: Bool,
+) {
+  (nest, center) = if is_hard { (2, hard_egg) } else { (1, soft_egg) }
+  var table = Table(), at = center
+  table.kitchen.take_hold(nest, twirl)
+  table.run(40)
+  table.press(at)
+  for (x, y) in path {
+    at = center + Point { x: F64(x), y: F64(y) }
+    table.slide(at)
+    table.run(1)
+  }
+
+  for frame in 0..10 {
+    table.slide(at + Point { x: if tremor and frame % 2 == 1 { 0.5 } else { 0.0 } })
+    table.run(1)
+  }
+
+  expect table.spin(nest) == 0
+  table.slide(at + Point { x: F64(skid.0), y: F64(skid.1) })
+  table.lift()
+  table.run(20)
+  creep = table.kitchen.pieces[nest].creep() else panic("it wasn't taken for a touch")
+  expect (creep == 0) == is_hard
+}
+
 test "a tap stops a hard egg even if it's over before a tick has passed" {
   var table = Table()
   table.kitchen.take_hold(2, twirl)
