@@ -115,10 +115,8 @@ pub fn Hands.hold(edit self, edit kitchen: Kitchen, now: F64, ticks: Size) {
     }
 
     match finger.doing {
-      :pressing(_) | :twirling => {
-        spin = if finger.doing is :twirling { finger.swirl.spin(now) } else { 0 }
-        kitchen.take_hold(finger.nest, Grip { spin, ticks_left: max(ticks, 1) })
-      }
+      :pressing(_) | :twirling if finger.origin is :board(_) =>
+        finger.hold(edit kitchen, now, ticks)
       :slipped(some(since)) if @can_carry and now - since >= pick_up_delay =>
         finger.pick_up(edit kitchen)
       else => continue
@@ -143,6 +141,16 @@ fn Hands.drop_lost_eggs(edit self, kitchen: Kitchen) {
   })
 }
 
+fn Finger.hold(edit self, edit kitchen: Kitchen, now: F64, ticks: Size) {
+  pace = @swirl.spin(now)
+
+  // A finger that has come to rest is a fresh press, so it too may skid as it lifts.
+  if pace == 0 { @doing = :pressing(@at) }
+
+  spin = if @doing is :twirling { pace } else { 0 }
+  kitchen.take_hold(@nest, Grip { spin, ticks_left: max(ticks, 1) })
+}
+
 fn Finger.slide(edit self, edit kitchen: Kitchen, to: Point, now: F64) {
   if @origin is :board(spot) and @doing is not :carrying {
     @slide_on_board(edit kitchen, layout.spot_center(spot), to, now)
@@ -158,10 +166,9 @@ fn Finger.slide_on_board(edit self, edit kitchen: Kitchen, center: Point, to: Po
   if is_in_reach or @doing is not :slipped(_) {
     // A wobble is timed too, or a slow drift would later count as one quick stroke.
     @swirl.add(@at - center, to - center, now)
-    if @only_wobbles(to) { return }
-    @doing = :twirling
+    if not @only_wobbles(to) { @doing = :twirling }
     if is_in_reach { return }
-    @let_fly(edit kitchen, now)
+    if @doing is :twirling { @let_fly(edit kitchen, now) }
   }
 
   if to.y >= layout.board_top {

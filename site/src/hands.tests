@@ -52,6 +52,18 @@ test "a drag that stays off the board carries the egg" {
   expect table.place(1) == :spring
 }
 
+test "a drag carries an egg however slowly it goes" {
+  (nest, start) = each((1, soft_egg), (4, spare_egg))
+  var table = Table()
+  table.press(start)
+  for step in 1..=150 {
+    table.slide(start - Point { y: 0.9 * F64(step) })
+    table.run(2)
+  }
+
+  expect table.place(nest) == :carried
+}
+
 test "a shaky finger still holds an egg quite still, until it's lifted" {
   var table = Table()
   table.kitchen.take_hold(1, twirl)

@@ -9,6 +9,9 @@ const window = 100.0
 // A finger that's nearer to the center than this counts as this far out.
 const shortest_lever = 45.0
 
+// A finger that's slower than this is only trembling or drifting, and gives no spin.
+const slowest_spin = turn_a_second / 10
+
 // `lean` is above 0 for a stroke that goes clockwise round the egg.
 data Stroke { time: F64, radians: F64, lean: F64 }
 
@@ -28,5 +31,6 @@ pub fn Swirl.spin(self, now: F64) -> Int {
   recent = @strokes.filter(stroke => now - stroke.time < window)
   turns_a_second = recent.sum(stroke => stroke.radians) / tau * 1000.0 / window
   size = (turns_a_second * F64(turn_a_second)).to_int_clamped(0)
+  if size < slowest_spin { return 0 }
   if recent.sum(stroke => stroke.lean) < 0.0 { -size } else { size }
 }
