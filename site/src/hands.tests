@@ -218,6 +218,19 @@ test "a tap cooks a raw egg, but takes a cooked one to the board" {
   expect table.place(1) == :board(:middle) and table.place(4) == :spring
 }
 
+test "one finger can touch an egg while the one that flicked it is still on the board" {
+  var table = Table()
+  table.press(hard_egg + Point { y: -50.0 }, id: 1)
+  table.slide(hard_egg + Point { x: -150.0 }, id: 1)
+  table.run(20)
+  expect table.spin(2) != 0
+
+  table.press(hard_egg, id: 2)
+  table.lift(id: 2)
+  table.run(10)
+  expect table.spin(2) == 0
+}
+
 test "a finger lets go of an egg that another egg pushes off the board" {
   var table = Table()
   table.press(soft_egg, id: 1)
