@@ -43,6 +43,11 @@ pub fn Hands.press(edit self, edit kitchen: Kitchen, id: Int, at: Point) -> Size
     kitchen.pieces[nest].has_grip(touch)
   }
 
+  // No press on an egg is ignored, unless another finger is on that egg.
+  claim if result is none and layout.nest_under(kitchen, at) is some(nest) {
+    any finger in @fingers { finger.nest == nest and finger.doing is not :slipped(_) }
+  }
+
   // If this pointer is down already, its release was never reported.
   @cancel(edit kitchen, id)
   nest = try layout.nest_under(kitchen, at)
