@@ -51,6 +51,9 @@ pub fn Hands.press(edit self, edit kitchen: Kitchen, id: Int, at: Point) -> Size
   // If this pointer is down already, its release was never reported.
   @cancel(edit kitchen, id)
   nest = try layout.nest_under(kitchen, at)
+
+  // A finger that has slipped off the egg gives it up to one that's on it.
+  @fingers.retain(finger => finger.nest != nest or finger.doing is not :slipped(_))
   if @fingers.any(finger => finger.nest == nest) { return none }
 
   origin = kitchen.pieces[nest].place
