@@ -57,6 +57,17 @@ test "an egg goes back if the touch that's carrying it is interrupted" {
   expect text_of(tab, "#doneness") == "Raw · cooked for 0:00" and tab.is_visible("Onto the board")
 }
 
+test "an egg that's been dragged out of the spring doesn't fall back in and overcook" {
+  tab = open_page()
+  tab.click("Into the spring")
+  wait(1s)
+  finger_at(tab, 266.0, 200.0)
+  slide_finger(tab, 505.0, 30.0)
+  if each(true, false) { tab.finger_up() } else { tab.cancel_touch() }
+  wait(2s)
+  expect text_of(tab, "#doneness") == "Soft · cooked for 6:30" and tab.is_visible("Onto the board")
+}
+
 test "two fingers hold two eggs, while the third spins on" {
   tab = open_page()
   tab.click("Twirl all")
