@@ -2,7 +2,7 @@
 import ./doneness { doneness }
 import ./kitchen { Kitchen }
 import ./layout
-import ./piece { Grip, Place, touch }
+import ./piece { Grip, Piece, Place, touch }
 import ./point { Point }
 import ./swirl { Swirl }
 import ./wheel { ticks_a_second }
@@ -35,7 +35,7 @@ pub fn Hands.new(can_carry: Bool = true) -> Hands { Hands { fingers: [], can_car
 
 // Returns the nest of the egg that was pressed.
 pub fn Hands.press(edit self, edit kitchen: Kitchen, id: Int, at: Point) -> Size? {
-  claim kitchen.has_same_eggs(old kitchen)
+  claim kitchen.has_same_eggs(old kitchen) and no_egg_is_dipped(old kitchen, kitchen)
   claim (old self).explains_twirls(old kitchen, kitchen)
 
   // A press on the board is a touch, even if the finger lifts before the next frame.
@@ -63,7 +63,7 @@ pub fn Hands.press(edit self, edit kitchen: Kitchen, id: Int, at: Point) -> Size
 }
 
 pub fn Hands.slide(edit self, edit kitchen: Kitchen, id: Int, to: Point, now: F64) {
-  claim kitchen.has_same_eggs(old kitchen)
+  claim kitchen.has_same_eggs(old kitchen) and no_egg_is_dipped(old kitchen, kitchen)
 
   @drop_lost_eggs(kitchen)
   for edit finger in @fingers {
@@ -74,6 +74,13 @@ pub fn Hands.slide(edit self, edit kitchen: Kitchen, id: Int, to: Point, now: F6
 pub fn Hands.lift(edit self, edit kitchen: Kitchen, id: Int, now: F64) {
   claim kitchen.has_same_eggs(old kitchen)
   claim (old self).explains_twirls(old kitchen, kitchen)
+
+  // Cooking can't be undone, so an egg goes into the spring only if this finger asked for that.
+  claim every nest, was in old kitchen.pieces {
+    if kitchen.pieces[nest].place == :spring and was.place != :spring {
+      any finger in old @fingers { finger.id == id and finger.nest == nest and finger.dips(was) }
+    }
+  }
 
   finger = @remove(kitchen, id) else return
   match finger.doing {
@@ -86,7 +93,7 @@ pub fn Hands.lift(edit self, edit kitchen: Kitchen, id: Int, now: F64) {
 
 // An egg that was being carried goes back to where it came from.
 pub fn Hands.cancel(edit self, edit kitchen: Kitchen, id: Int) {
-  claim kitchen.has_same_eggs(old kitchen)
+  claim kitchen.has_same_eggs(old kitchen) and no_egg_is_dipped(old kitchen, kitchen)
   claim (old self).explains_twirls(old kitchen, kitchen)
 
   finger = @remove(kitchen, id) else return
@@ -94,7 +101,7 @@ pub fn Hands.cancel(edit self, edit kitchen: Kitchen, id: Int) {
 }
 
 pub fn Hands.cancel_all(edit self, edit kitchen: Kitchen) {
-  claim kitchen.has_same_eggs(old kitchen)
+  claim kitchen.has_same_eggs(old kitchen) and no_egg_is_dipped(old kitchen, kitchen)
   claim (old self).explains_twirls(old kitchen, kitchen)
 
   for id in @fingers.map(finger => finger.id) { @cancel(edit kitchen, id) }
@@ -102,7 +109,7 @@ pub fn Hands.cancel_all(edit self, edit kitchen: Kitchen) {
 
 // Keeps hold of the eggs through a frame that's `ticks` long.
 pub fn Hands.hold(edit self, edit kitchen: Kitchen, now: F64, ticks: Size) {
-  claim kitchen.has_same_eggs(old kitchen)
+  claim kitchen.has_same_eggs(old kitchen) and no_egg_is_dipped(old kitchen, kitchen)
   claim (old self).explains_twirls(old kitchen, kitchen)
 
   // A finger that rests on an egg holds it still for the whole frame, and for a tick at least.
@@ -220,6 +227,19 @@ spec fn Hands.explains_twirls(self, before: Kitchen, after: Kitchen) -> Bool {
     if after.pieces[nest].is_twirled() and not was.is_twirled() {
       any finger in @fingers { finger.nest == nest and finger.doing is :twirling }
     }
+  }
+}
+
+spec fn no_egg_is_dipped(before: Kitchen, after: Kitchen) -> Bool {
+  every nest, was in before.pieces { was.place == :spring or after.pieces[nest].place != :spring }
+}
+
+// The finger has carried its egg to the water, or is tapping a raw one in the basket.
+spec fn Finger.dips(self, piece: Piece) -> Bool {
+  if @doing is :carrying {
+    layout.place_under(@at) == Place.spring
+  } else {
+    @doing is :pressing(_) and piece.place == :basket and doneness(piece.egg) == :raw
   }
 }
 
