@@ -87,17 +87,16 @@ pub fn Hands.lift(edit self, edit kitchen: Kitchen, id: Int, now: F64) {
     :pressing(_) => tap(edit kitchen, finger.nest)
     :twirling => finger.let_fly(edit kitchen, now)
     :slipped(_) => return
-    :carrying => kitchen.move(finger.nest, layout.place_under(finger.at) else finger.origin)
+    :carrying => kitchen.move(finger.nest, layout.place_under(finger.at) else finger.fallback())
   }
 }
 
-// An egg that was being carried goes back to where it came from.
 pub fn Hands.cancel(edit self, edit kitchen: Kitchen, id: Int) {
   claim kitchen.has_same_eggs(old kitchen) and no_egg_is_dipped(old kitchen, kitchen)
   claim (old self).explains_twirls(old kitchen, kitchen)
 
   finger = @remove(kitchen, id) else return
-  if finger.doing is :carrying { kitchen.move(finger.nest, finger.origin) }
+  if finger.doing is :carrying { kitchen.move(finger.nest, finger.fallback()) }
 }
 
 pub fn Hands.cancel_all(edit self, edit kitchen: Kitchen) {
@@ -208,6 +207,9 @@ fn Finger.pick_up(edit self, edit kitchen: Kitchen) {
   @doing = :carrying
   kitchen.move(@nest, :carried)
 }
+
+// A carried egg that isn't put anywhere goes back to where it came from, unless it would cook there.
+fn Finger.fallback(self) -> Place { if @origin == :spring { :basket } else { @origin } }
 
 // A tap sends an egg on to its next stop. Cooking can't be undone, so a tap never puts a cooked
 // egg back in the spring.
