@@ -105,6 +105,16 @@ test "a finger that rests on a soft egg holds it quite still, for as long as it'
   expect speeds(tab)[0] > 0.0 and speeds(tab)[0].is_near(model.shell().speed, 0.005)
 }
 
+test "eating one egg doesn't make a finger let go of another" {
+  tab = open_page()
+  tab.click("Twirl all")
+  wait(1500ms)
+  finger_at(tab, 380.0, 438.0)
+  for button in ["Choose Sora", "Eat it", "Choose Kuri"] { tab.press_in(button, "enter") }
+  wait(500ms)
+  expect speeds(tab)[0] == 0.0 and speeds(tab)[10] > 1.0
+}
+
 test "the tag and the red line show how far a stopped egg has crept" {
   tab = open_page()
   tab.click("Twirl all")
