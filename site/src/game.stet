@@ -95,9 +95,7 @@ pub fn name(nest: Size) -> Text {
 }
 
 pub fn eat(nest: Size) {
-  // A finger that's on the old egg mustn't end up holding the new one.
-  @hands.cancel_all(edit @kitchen)
-  @kitchen.eat(nest)
+  @hands.eat(edit @kitchen, nest)
   @eaten_counts[nest] += 1
   @histories[nest] = History()
   @poses[nest] = Pose { ..layout.pose(:basket, nest), radius: 1.0 }

@@ -106,6 +106,21 @@ pub fn Hands.cancel_all(edit self, edit kitchen: Kitchen) {
   for id in @fingers.map(finger => finger.id) { @cancel(edit kitchen, id) }
 }
 
+// A finger that's on the old egg mustn't end up holding the new one.
+pub fn Hands.eat(edit self, edit kitchen: Kitchen, nest: Size) {
+  claim every finger in @fingers { finger.nest != nest }
+  claim kitchen.pieces[nest].place == :basket and kitchen.pieces[nest].egg.ticks_cooked == 0
+
+  // No other egg is disturbed, and nor is a finger that's on one.
+  claim every i, was in old kitchen.pieces { i == nest or identical(kitchen.pieces[i], was) }
+  claim every finger in old @fingers {
+    finger.nest == nest or any kept in @fingers { identical(kept, finger) }
+  }
+
+  @cancel_all(edit kitchen)
+  kitchen.eat(nest)
+}
+
 // Keeps hold of the eggs through a frame that's `ticks` long.
 pub fn Hands.hold(edit self, edit kitchen: Kitchen, now: F64, ticks: Size) {
   claim kitchen.has_same_eggs(old kitchen) and no_egg_is_dipped(old kitchen, kitchen)
@@ -208,8 +223,11 @@ fn Finger.pick_up(edit self, edit kitchen: Kitchen) {
   kitchen.move(@nest, :carried)
 }
 
-// A carried egg that isn't put anywhere goes back to where it came from, unless it would cook there.
-fn Finger.fallback(self) -> Place { if @origin == :spring { :basket } else { @origin } }
+// A carried egg that isn't put anywhere goes back to where it came from, unless it would cook
+// there.
+fn Finger.fallback(self) -> Place {
+  if @origin == :spring { :basket } else { @origin }
+}
 
 // A tap sends an egg on to its next stop. Cooking can't be undone, so a tap never puts a cooked
 // egg back in the spring.
