@@ -117,7 +117,7 @@ pub fn Hands.eat(edit self, edit kitchen: Kitchen, nest: Size) {
     finger.nest == nest or any kept in @fingers { identical(kept, finger) }
   }
 
-  @cancel_all(edit kitchen)
+  @fingers.retain(finger => finger.nest != nest)
   kitchen.eat(nest)
 }
 
