@@ -218,6 +218,16 @@ test "a tap cooks a raw egg, but takes a cooked one to the board" {
   expect table.place(1) == :board(:middle) and table.place(4) == :spring
 }
 
+test "a double click on an egg in the basket doesn't cook its neighbor too" {
+  var table = Table()
+  for _ in 0..2 {
+    table.press(spare_egg + Point { x: 16.0 })
+    table.lift()
+  }
+
+  expect table.place(4) == :spring and table.place(5) == :basket
+}
+
 test "one finger can touch an egg while the one that flicked it is still on the board" {
   var table = Table()
   table.press(hard_egg + Point { y: -50.0 }, id: 1)
