@@ -228,6 +228,25 @@ test "a double click on an egg in the basket doesn't cook its neighbor too" {
   expect table.place(4) == :spring and table.place(5) == :basket
 }
 
+type Nest = Int where 0 <= it <= 5
+type OnShell = Int where -25 <= it <= 25
+
+test "a click anywhere on an egg moves it, and a second click moves nothing" (
+  nest: Nest,
+  is_bathing: Bool,
+  offset: (OnShell, OnShell),
+) {
+  place = if is_bathing { Place.spring } else { Place.basket }
+  var table = Table()
+  for other in 0..6 { table.kitchen.move(other, place) }
+
+  for _ in 0..2 {
+    table.press(layout.pose(place, nest).center + Point { x: F64(offset.0), y: F64(offset.1) })
+    table.lift()
+    for other in 0..6 { expect (table.place(other) != place) == (other == nest) }
+  }
+}
+
 test "one finger can touch an egg while the one that flicked it is still on the board" {
   var table = Table()
   table.press(hard_egg + Point { y: -50.0 }, id: 1)
