@@ -48,6 +48,9 @@ pub fn pose(place: Place, nest: Size, pointer: Point = Point {}) -> Pose {
 pub fn nest_under(kitchen: Kitchen, point: Point) -> Size? {
   var nearest: Size? = none, nearest_distance = F64.infinity()
   for nest, piece in kitchen.pieces {
+    // A press on an empty nest isn't for its neighbor, or a double click would move two eggs.
+    if piece.place == :basket and nest != nearest_nest(kitchen, point) { continue }
+
     distance = pose(piece.place, nest).center.distance_to(point)
     limit = if piece.is_on_board() { ring_radius + 8.0 } else { 46.0 }
     if piece.place != :carried and distance < min(limit, nearest_distance) {
@@ -57,6 +60,11 @@ pub fn nest_under(kitchen: Kitchen, point: Point) -> Size? {
   }
 
   nearest
+}
+
+fn nearest_nest(kitchen: Kitchen, point: Point) -> Size? {
+  nests = List.filled_by(kitchen.pieces.size, nest => nest)
+  nests.min_by(nest => pose(:basket, nest).center.distance_to(point))
 }
 
 // Where an egg lands if it's let go at a point.
