@@ -199,6 +199,23 @@ test "a tap stops a hard egg even if it's over before a tick has passed" {
   expect table.spin(2) == 0 and table.kitchen.pieces[2].creep() == 0
 }
 
+test "a held egg's creep is still measured if Twirl all is pressed meanwhile" {
+  var table = Table()
+  table.kitchen.take_hold(1, twirl)
+  table.run(40)
+  table.press(soft_egg)
+  table.run(2)
+  stopped_at = copy table.kitchen.pieces[1].egg.shell.angle
+  table.kitchen.take_hold(1, twirl)
+  table.run(2)
+  expect table.spin(1) == 0
+
+  table.lift()
+  table.run(40)
+  expect table.spin(1) > 0
+  expect table.kitchen.pieces[1].creep() == table.kitchen.pieces[1].egg.shell.angle - stopped_at
+}
+
 test "an egg that's dropped on the ground or outside the scene goes back" {
   var table = Table()
   table.press(spare_egg)
