@@ -23,6 +23,10 @@ pub type Piece {
 }
   claim @grip is none or @is_on_board()
   claim every method { @egg.stays_set_since(old @egg) }
+  // The mark that a creep is measured from lasts until the egg is moved, or a hand has turned it.
+  claim every method except [put] {
+    old (@stopped_at is none or @is_twirled()) or @stopped_at is not none
+  }
 
 pub fn Piece.new(take egg: Egg, place: Place) -> Piece { Piece { egg, place } }
 
