@@ -35,7 +35,9 @@ pub fn Piece.is_on_board(self) -> Bool { @place is :board(_) }
 pub fn Piece.is_twirled(self) -> Bool { @grip is some(grip) and grip.spin != 0 }
 
 // The angle that the shell has turned through by itself since a finger stopped it.
-pub fn Piece.creep(self) -> Int? { @egg.shell.angle - (try @stopped_at) }
+pub fn Piece.creep(self) -> Int? {
+  if @is_twirled() { none } else { @egg.shell.angle - (try @stopped_at) }
+}
 
 pub fn Piece.put(edit self, place: Place) {
   claim @place == place and identical(@egg, old @egg)
@@ -53,11 +55,7 @@ pub fn Piece.take_hold(edit self, grip: Grip) {
 
   if not @is_on_board() { return }
   @grip = Grip { ..grip, spin: grip.spin.clamp(-fastest_spin, fastest_spin) }
-  if grip.spin != 0 {
-    @stopped_at = none
-  } else if @egg.shell.momentum != 0 {
-    @stopped_at = @egg.shell.angle
-  }
+  if grip.spin == 0 and @egg.shell.momentum != 0 { @stopped_at = @egg.shell.angle }
 }
 
 pub fn Piece.tick(edit self) {
@@ -91,6 +89,9 @@ pub fn Piece.tick(edit self) {
   // A spent grip lasts until the next tick begins, so that between frames an egg is either seen to
   // be held, or has had its chance to start again.
   if @grip?.ticks_left == 0 { @grip = none }
+
+  // The mark goes only now, since a resting finger can overrule a twirl before it has begun.
+  if @is_twirled() { @stopped_at = none }
 
   if edit @grip is some(grip) {
     @egg.drive(grip.spin)
