@@ -43,6 +43,16 @@ test "an egg that's held until its liquid stops isn't said to creep" {
     == ["The shell is held still,", "Its liquid had too little"]
 }
 
+test "liquid that's still going the other way isn't said to have caught up" {
+  var piece = Piece(Egg.cooked_for(360), :board(:left))
+  piece.take_hold(twirl)
+  piece.advance(400)
+  piece.take_hold(Grip { spin: -turn_a_second, ticks_left: 72 })
+  piece.advance(74)
+  expect piece.egg.shell.spin() < 0 < piece.egg.liquid[0].spin()
+  expect story(piece).starts_with("The liquid is still catching up")
+}
+
 test "the count of set layers is told while an egg cooks" {
   expect story(Piece(Egg.cooked_for(150), :spring)).ends_with(": 3 of 10 layers so far.")
 }
