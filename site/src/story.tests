@@ -53,6 +53,26 @@ test "liquid that's still going the other way isn't said to have caught up" {
   expect story(piece).starts_with("The liquid is still catching up")
 }
 
+type Minutes = Int where 0 <= it <= 9
+type Speed = Int where -6 <= it <= 6
+type Flicks = List<(Speed, u8)> where it.size <= 4
+
+test "the liquid is only said to have caught up while all of it goes the shell's way" (
+  minutes: Minutes,
+  flicks: Flicks,
+) {
+  var piece = Piece(Egg.cooked_for(60 * minutes), :board(:left))
+  for (speed, pause) in flicks {
+    piece.take_hold(Grip { spin: speed * turn_a_second, ticks_left: 72 })
+    for _ in 0..72 + Int(pause) {
+      piece.tick()
+      if story(piece).starts_with("The liquid has caught up") {
+        expect piece.egg.liquid.all(wheel => wheel.spin() * piece.egg.shell.spin() >= 0)
+      }
+    }
+  }
+}
+
 test "the count of set layers is told while an egg cooks" {
   expect story(Piece(Egg.cooked_for(150), :spring)).ends_with(": 3 of 10 layers so far.")
 }
