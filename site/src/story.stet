@@ -60,7 +60,7 @@ fn liquid_story(piece: Piece) -> Str {
     return "It's off again! The liquid kept its spin, and has handed some back to the shell."
   }
 
-  if piece.egg.liquid[0].spin().abs() < piece.egg.shell.spin().abs() {
+  if is_lagging(piece.egg) {
     "The liquid is still catching up, and drags on the shell as it does."
   } else {
     "The liquid has caught up. Now give the egg a quick touch, and let go."
@@ -73,6 +73,12 @@ fn resting_story(piece: Piece) -> Str {
     some(0) => "Its liquid had too little spin left to start it again. Try a quicker touch."
     some(_) => "It crept on until its liquid had too little spin left to push it."
   }
+}
+
+// The center is slower than the shell, or some layer is still going the other way.
+fn is_lagging(egg: Egg) -> Bool {
+  egg.liquid[0].spin().abs() < egg.shell.spin().abs()
+    or egg.liquid.any(wheel => wheel.spin() * egg.shell.spin() < 0)
 }
 
 fn is_swirling(egg: Egg) -> Bool {
