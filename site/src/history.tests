@@ -34,3 +34,18 @@ test "a twirl that goes on and on keeps only its last twenty seconds" {
   run(edit history, edit piece, 200)
   expect history.samples.size == 81
 }
+
+test "a jammy egg that's held until it can't restart has no longer a chart than a hard one" {
+  var ends = List<Int?>()
+  for seconds in [510, 660] {
+    var history = History(), piece = Piece(Egg.cooked_for(seconds), :board(:left))
+    piece.take_hold(twirl)
+    run(edit history, edit piece, 6)
+    piece.take_hold(Grip { ..touch, ticks_left: 2 * ticks_a_second })
+    run(edit history, edit piece, 40)
+    expect piece.creep() == 0
+    ends.push(history.samples.last()?.tick)
+  }
+
+  expect ends[0] == ends[1]
+}
