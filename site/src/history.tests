@@ -49,3 +49,44 @@ test "a jammy egg that's held until it can't restart has no longer a chart than 
 
   expect ends[0] == ends[1]
 }
+
+type Minutes = Int where 0 <= it <= 9
+type Speed = Int where -6 <= it <= 6
+type Frames = Int where 1 <= it <= 16
+
+// A hand has the egg for some frames, and then leaves it for some.
+data Move { speed: Speed, held: Frames, left: Frames }
+type Moves = List<Move> where it.size <= 3
+
+// A hard egg whose shell goes just as this one's does, in the same hand.
+fn solid_twin(piece: Piece, take hard: Egg) -> Piece {
+  hard.drive(piece.egg.shell.spin())
+  var twin = Piece(hard, piece.place)
+  if piece.grip is some(grip) and grip.ticks_left > 0 { twin.take_hold(grip) }
+  twin
+}
+
+fn seen_from_outside(history: History) -> List<Sample> {
+  history.samples.map(sample => Sample { ..sample, liquid: [] })
+}
+
+test "but for the liquid's own lines, a chart shows only what the shell and the hand did" (
+  minutes: Minutes,
+  moves: Moves,
+) {
+  hard = Egg.cooked_for(600)
+  var piece = Piece(Egg.cooked_for(60 * minutes), :board(:left))
+  var history = History(), twin_history = History()
+  for move in moves {
+    // Each twirl is followed by a touch.
+    for speed in [move.speed, 0] {
+      piece.take_hold(Grip { spin: speed * turn_a_second, ticks_left: 60 * move.held })
+      for _ in 0..move.held + move.left {
+        twin_history.record(solid_twin(piece, hard), 60)
+        run(edit history, edit piece, 1)
+      }
+
+      expect seen_from_outside(history) == seen_from_outside(twin_history)
+    }
+  }
+}
