@@ -1,13 +1,13 @@
 // The speeds of an egg's shell and liquid since its last twirl, for the chart.
 import ./piece { Piece }
-import ./wheel { ticks_a_second, turn_a_second }
+import ./wheel { ticks_a_second }
 
 const ticks_between_samples = 8
 const longest = 20 * ticks_a_second
 
-// The record ends once the shell is still and the liquid is slower than this, so that it stays
-// there to be read.
-const too_slow_to_see = turn_a_second / 50
+// The record ends once the shell has lain still for this long, so that it stays there to be read.
+// Any liquid has settled by then. Waiting for the liquid itself would give a mystery egg away.
+const settling_ticks = 2 * ticks_a_second
 
 pub type Hand = away | twirling | touching
 
@@ -33,12 +33,11 @@ pub fn History.record(edit self, piece: Piece, ticks: Size) {
 }
 
 fn History.add(edit self, take sample: Sample) {
-  is_still = sample.shell == 0 and sample.liquid.all(spin => spin.abs() < too_slow_to_see)
-  if is_still and sample.hand == :away { @is_running = false }
-
-  oldest = sample.tick - longest
+  (oldest, lately) = (sample.tick - longest, sample.tick - settling_ticks)
   @samples.retain(earlier => earlier.tick >= oldest)
   @samples.push(sample)
+  @is_running =
+    @samples.any(seen => seen.tick >= lately and (seen.shell != 0 or seen.hand != :away))
 }
 
 fn hand_on(piece: Piece) -> Hand {

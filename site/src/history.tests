@@ -1,5 +1,6 @@
 import ./egg { Egg }
 import ./piece { Grip, touch, twirl }
+import ./wheel { turn_a_second }
 
 // Runs frames of a quarter of a second.
 fn run(edit history: History, edit piece: Piece, frames: Int) {
@@ -9,7 +10,7 @@ fn run(edit history: History, edit piece: Piece, frames: Int) {
   }
 }
 
-test "the record runs from a twirl until the egg is still, and the next twirl starts it over" {
+test "the record runs until the egg has been still for two seconds, and a twirl starts it over" {
   var history = History(), piece = Piece(Egg.cooked_for(600), :board(:left))
   run(edit history, edit piece, 4)
   expect history.samples.is_empty()
@@ -19,8 +20,8 @@ test "the record runs from a twirl until the egg is still, and the next twirl st
   piece.take_hold(touch)
   run(edit history, edit piece, 20)
   expect history.samples.map(sample => sample.hand)
-    == [:twirling, :twirling, :away, :touching, :away]
-  expect history.samples.map(sample => sample.tick) == [0, 60, 120, 180, 240]
+    == [Hand.twirling, :twirling, :away, :touching] + List.filled(9, Hand.away)
+  expect history.samples.map(sample => sample.tick) == List.filled_by(13, frame => 60 * frame)
   expect history.samples[2].shell == twirl.spin and history.samples[4].shell == 0
 
   piece.take_hold(twirl)
@@ -57,6 +58,17 @@ type Frames = Int where 1 <= it <= 16
 // A hand has the egg for some frames, and then leaves it for some.
 data Move { speed: Speed, held: Frames, left: Frames }
 type Moves = List<Move> where it.size <= 3
+
+test "the record doesn't end until the liquid has settled" (minutes: Minutes, held: Frames) {
+  var history = History(), piece = Piece(Egg.cooked_for(60 * minutes), :board(:left))
+  piece.take_hold(twirl)
+  run(edit history, edit piece, 6)
+  piece.take_hold(Grip { ..touch, ticks_left: 60 * held })
+  run(edit history, edit piece, 80)
+
+  last = history.samples.last() else panic("nothing was recorded")
+  expect not history.is_running and last.liquid.all(spin => spin.abs() < turn_a_second / 50)
+}
 
 // A hard egg whose shell goes just as this one's does, in the same hand.
 fn solid_twin(piece: Piece, take hard: Egg) -> Piece {
