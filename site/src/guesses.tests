@@ -152,3 +152,13 @@ test "your own eggs come back as you cooked them, even after a second round" {
   expect text_of(tab, ".name-tag") == "Momo jammy | Kuri soft | Sora hard"
   expect text_of(tab, "#doneness") == "Jammy · cooked for 7:30"
 }
+
+test "the egg that you left cooking is still the one that the keys lift out" {
+  tab = open_page(frames_a_second: 4)
+  for button in ["Choose Tama", "Into the spring", "Mystery eggs", "Cook and spin"] {
+    tab.click(button)
+  }
+
+  tab.press("d")
+  expect tab.count(css(".clock")) == 0 and text_of(tab, "aside h2") == "Tama"
+}
