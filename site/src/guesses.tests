@@ -162,3 +162,35 @@ test "the egg that you left cooking is still the one that the keys lift out" {
   tab.press("d")
   expect tab.count(css(".clock")) == 0 and text_of(tab, "aside h2") == "Tama"
 }
+
+// Whether each egg's chart has the shell's white line at the top speed of a twirl.
+fn twirls_charted(tab: BrowserTab, names: [Str]) -> List<Bool> {
+  var charted = List<Bool>()
+  for name in names {
+    tab.click("Choose {name}")
+    wait(250ms)
+    charted.push(color_in(tab, "#chart", 460.0, 48.0, 25.3) == (255, 255, 255))
+  }
+
+  charted
+}
+
+test "either game is just as you left it after a visit to the other" {
+  set_time_limit(120s)
+  (here, there, names) = each(
+    ("Cook and spin", "Mystery eggs", ["Momo", "Kuri", "Sora"]),
+    ("Mystery eggs", "Cook and spin", ["Egg A", "Egg B", "Egg C"]),
+  )
+  tab = open_page(frames_a_second: 4)
+  for button in [here, "Choose {names[2]}", "Twirl"] { tab.click(button) }
+  wait(1s)
+  tab.click("Touch")
+  wait(1s)
+
+  before = tab.screen()
+  for button in [there, "Twirl all"] { tab.click(button) }
+  wait(1s)
+  tab.click(here)
+  expect tab.screen() == before
+  expect twirls_charted(tab, names) == [false, false, true]
+}
