@@ -13,9 +13,11 @@ pub var histories = @kitchen.pieces.map(_ => History())
 var eaten_counts = List.filled(6, 0)
 pub var hands = Hands()
 
-// The player's own eggs wait here, paused, while mystery eggs are on the board.
-var put_aside: Kitchen? = none
-pub live is_mystery = @put_aside is not none
+// A game's eggs wait, paused, while the other game is being played.
+data Bench { kitchen: Kitchen, histories: List<History>, chosen: Size }
+var own_bench: Bench? = none
+var mystery_bench: Bench? = none
+pub live is_mystery = @own_bench is not none
 
 // The nest of the egg that the panel shows.
 pub var chosen: Size = 1
@@ -101,18 +103,29 @@ pub fn eat(nest: Size) {
   @poses[nest] = Pose { ..layout.pose(:basket, nest), radius: 1.0 }
 }
 
+// A round that was left part way comes back as it was. Otherwise `eggs` are laid out afresh.
 pub fn lay_out_mystery(eggs: [Egg]) {
-  @hands.cancel_all(edit @kitchen)
-  if @put_aside is none { @put_aside = @kitchen }
-  lay_out(Kitchen(eggs[0], eggs[1], eggs[2], spares: 0), Hands(can_carry: false))
+  if @own_bench is none { @own_bench = put_aside() }
+  fresh = Kitchen(eggs[0], eggs[1], eggs[2], spares: 0)
+  bench = Bench { kitchen: fresh, histories: eggs.map(_ => History()), chosen: 0 }
+  lay_out(@mystery_bench.take() else bench, Hands(can_carry: false))
 }
 
-pub fn return_to_cooking() { lay_out(@put_aside.take() else return, Hands()) }
+pub fn return_to_cooking() {
+  bench = @own_bench.take() else return
+  @mystery_bench = put_aside()
+  lay_out(bench, Hands())
+}
 
-fn lay_out(take next_kitchen: Kitchen, take next_hands: Hands) {
-  @chosen = 0
-  @kitchen = next_kitchen
+fn put_aside() -> Bench {
+  @hands.cancel_all(edit @kitchen)
+  Bench { kitchen: @kitchen, histories: @histories, chosen: @chosen }
+}
+
+fn lay_out(take bench: Bench, take next_hands: Hands) {
+  @kitchen = bench.kitchen
+  @histories = bench.histories
+  @chosen = bench.chosen
   @hands = next_hands
-  @histories = @kitchen.pieces.map(_ => History())
   @poses = goal_poses().map(pose => Pose { ..pose, radius: pose.radius / 2.0 })
 }

@@ -169,7 +169,10 @@ fn twirls_charted(tab: BrowserTab, names: [Str]) -> List<Bool> {
   for name in names {
     tab.click("Choose {name}")
     wait(250ms)
-    charted.push(color_in(tab, "#chart", 460.0, 48.0, 25.3) == (255, 255, 255))
+
+    // The grid line there is white too, but faint.
+    scale = tab.bounding_box(css("#chart")).width / 460.0
+    charted.push(tab.color_at(css("#chart"), 48.0 * scale, 25.3 * scale).a == 255)
   }
 
   charted

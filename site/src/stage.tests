@@ -161,7 +161,6 @@ test "an egg isn't left in the air by a change of games, or of windows" {
   expect text_of(tab, ".story").starts_with("Let it go")
   if each(true, false) {
     for game in ["Mystery eggs", "Cook and spin"] { tab.press_in(game, "enter") }
-    tab.click("Choose Hana")
   } else {
     tab.hide()
     tab.show()
