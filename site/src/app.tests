@@ -82,6 +82,23 @@ test "an egg can be cooked, twirled and touched from the keyboard" {
   expect tab.texts(css(".creep")).size == 3
 }
 
+test "the keys can twirl an egg back, hold it for long and put it away, as a mouse can" {
+  tab = open_page(frames_a_second: 4)
+  tab.press("r")
+  wait(250ms)
+  expect speeds(tab)[0] == -4.0
+
+  wait(1s)
+  tab.press("h")
+  wait(3s)
+  expect speeds(tab)[0] == 0.0 and speeds(tab)[10] < 0.0
+  wait(2s)
+  expect text_of(tab, ".name-tag") == "Momo raw | Kuri soft stayed still | Sora hard"
+
+  tab.press("b")
+  expect text_of(tab, ".name-tag") == "Momo raw | Sora hard"
+}
+
 test "the keys are listed, and do nothing while the list is open" {
   tab = open_page()
   tab.click("Keys")
