@@ -1,4 +1,5 @@
-import test_tabs { css, wait }
+import test_tabs { BrowserTab, css, wait }
+import ./piece { Place }
 import ./player {
   color_in, open_page, point_at, press_at, runny_white, runny_yolk, scene_color, set_white,
   set_yolk, speeds, text_of, towel_blue,
@@ -97,6 +98,31 @@ test "the keys can twirl an egg back, hold it for long and put it away, as a mou
 
   tab.press("b")
   expect text_of(tab, ".name-tag") == "Momo raw | Sora hard"
+}
+
+// Moves the chosen egg without a pointer, and returns where the page then shows it.
+fn send_by_keys(tab: BrowserTab, from: Place, to: Place) -> Place {
+  match to {
+    :basket => tab.press("b")
+    :spring => tab.press("d")
+    :board(_) => if from == :spring {
+      tab.press("d")
+    } else {
+      tab.press_in("Onto the board", "enter")
+    }
+    :carried => panic("an egg doesn't stay in the air")
+  }
+
+  if tab.is_visible("Lift out") { return :spring }
+  if tab.is_visible("Onto the board") { :basket } else { :board(:middle) }
+}
+
+test "the keyboard takes an egg from any place to any other, and leaves the rest alone" {
+  tab = open_page(frames_a_second: 4)
+  board = Place.board(:middle)
+  tour = [board, :basket, :spring, board, :spring, :basket, board]
+  for i in 1..tour.size { expect send_by_keys(tab, tour[i - 1], tour[i]) == tour[i] }
+  expect text_of(tab, ".name-tag") == "Momo raw | Kuri soft | Sora hard"
 }
 
 test "the keys are listed, and do nothing while the list is open" {
