@@ -117,7 +117,7 @@ test "nothing gives a mystery egg away until it's cut open" {
 
 test "a mystery egg can't be taken off the board" {
   tab = open_mystery()
-  tab.press("d")
+  for key in ["d", "b"] { tab.press(key) }
   press_at(tab, 380.0, 438.0)
   point_at(tab, 250.0, 160.0)
   wait(1s)

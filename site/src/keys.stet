@@ -3,22 +3,25 @@ import widgets/dialog
 import widgets/shortcuts { Command, Keys }
 import ./clock
 import ./game
-import ./piece { touch, twirl }
+import ./piece { Grip, long_press, touch, twirl }
 
 table Shortcut | keys: Keys | label: Str {
   twirl        | "t"        | "Twirl the chosen egg"
+  twirl_back   | "r"        | "Twirl it the other way"
   touch        | "s"        | "Stop it with a quick touch"
+  hold         | "h"        | "Hold it still for four seconds"
   twirl_all    | "shift+t"  | "Twirl all"
   touch_all    | "shift+s"  | "Touch all"
   next         | "n"        | "Choose the next egg"
   dip          | "d"        | "Dip it in the spring, or lift it out"
+  basket       | "b"        | "Put it in the basket"
   inside       | "x"        | "See inside"
   slow         | "m"        | "Slow motion"
   help         | "?"        | "Show these keys"
 }
 
-// A mystery egg can't be cooked or looked into.
-live available = Shortcut.all.filter(id => not (game.is_mystery and id is :dip | :inside))
+// A mystery egg can't be moved or looked into.
+live available = Shortcut.all.filter(id => not (game.is_mystery and id is :dip | :basket | :inside))
 live commands = @available.map(id => Command { id, label: id.label, keys: id.keys })
 
 var listener = shortcuts.Listener()
@@ -31,11 +34,14 @@ pub fn press(event: KeyEvent) {
   shortcut = @listener.press(event, @commands) else return
   match shortcut {
     :twirl => game.grip_chosen(twirl)
+    :twirl_back => game.grip_chosen(Grip { ..twirl, spin: -twirl.spin })
     :touch => game.grip_chosen(touch)
+    :hold => game.grip_chosen(long_press)
     :twirl_all => game.grip_all(twirl)
     :touch_all => game.grip_all(touch)
     :next => game.choose((game.chosen + 1) % game.kitchen.pieces.size)
     :dip => game.dip_or_lift(game.chosen)
+    :basket => game.move(game.chosen, :basket)
     :inside => game.toggle_inside()
     :slow => clock.toggle_slow()
     :help => open_sheet()

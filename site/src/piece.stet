@@ -13,6 +13,7 @@ pub data Grip { spin: Int, ticks_left: Int } where ticks_left >= 0
 
 pub const twirl = Grip { spin: 4 * turn_a_second, ticks_left: ticks_a_second / 2 }
 pub const touch = Grip { spin: 0, ticks_left: ticks_a_second / 8 }
+pub const long_press = Grip { spin: 0, ticks_left: 4 * ticks_a_second }
 
 pub type Piece {
   pub readonly egg: Egg,
