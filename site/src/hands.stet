@@ -65,6 +65,15 @@ pub fn Hands.press(edit self, edit kitchen: Kitchen, id: Int, at: Point) -> Size
 pub fn Hands.slide(edit self, edit kitchen: Kitchen, id: Int, to: Point, now: F64) {
   claim kitchen.has_same_eggs(old kitchen) and no_egg_is_dipped(old kitchen, kitchen)
 
+  // A finger twirls no egg but its own, and not while it only wobbles.
+  claim every nest, was in old kitchen.pieces {
+    if kitchen.pieces[nest].is_twirled() and not was.is_twirled() {
+      any finger in old @fingers {
+        finger.id == id and finger.nest == nest and not finger.only_wobbles(to)
+      }
+    }
+  }
+
   @drop_lost_eggs(kitchen)
   for edit finger in @fingers {
     if finger.id == id { finger.slide(edit kitchen, to, now) }

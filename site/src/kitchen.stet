@@ -27,6 +27,10 @@ pub type Kitchen { pub readonly pieces: List<Piece>, next_spot: Spot = :left }
 
 // Three eggs on the board, and some raw ones in the basket.
 pub fn Kitchen.new(left: Egg, middle: Egg, right: Egg, spares: Size) -> Kitchen {
+  claim result.pieces[0].egg == left
+    and result.pieces[1].egg == middle
+    and result.pieces[2].egg == right
+
   on_board: List<Piece> = [
     Piece(left, :board(:left)),
     Piece(middle, :board(:middle)),

@@ -22,7 +22,11 @@ pub type Piece {
   // The shell's angle when a finger stopped it, until it's twirled or moved again.
   pub readonly stopped_at: Int? = none,
 }
-  claim @grip is none or @is_on_board()
+  claim @is_on_board() or (@grip is none and @stopped_at is none)
+  // A hard egg is never shown as having crept: it's on its mark, and about to stop if it hasn't.
+  claim if @egg.liquid.is_empty() and @stopped_at is some(mark) {
+    @egg.shell.angle == mark and (@egg.shell.momentum == 0 or @ticks_gripped() > 0)
+  }
   claim every method { @egg.stays_set_since(old @egg) }
   // The mark that a creep is measured from lasts until the egg is moved, or a hand has turned it.
   claim every method except [put] {
@@ -51,8 +55,12 @@ pub fn Piece.put(edit self, place: Place) {
 
 // Only an egg on the board can be twirled or touched.
 pub fn Piece.take_hold(edit self, grip: Grip) {
+  require grip.ticks_left > 0
   claim @place == old @place and identical(@egg, old @egg)
   claim if @is_on_board() { @has_grip(grip) } else { identical(self, old self) }
+
+  // A touch that stops an egg is where its creep is measured from.
+  claim if @is_on_board() and grip.spin == 0 and @egg.shell.momentum != 0 { @creep() == 0 }
 
   if not @is_on_board() { return }
   @grip = Grip { ..grip, spin: grip.spin.clamp(-fastest_spin, fastest_spin) }
