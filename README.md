@@ -2,10 +2,10 @@
 
 Cooks tell a raw egg from a boiled one by spinning it, stopping it for a moment and letting go. On this page you cook eggs in a hot spring and try that, while a cutaway and a chart show what each layer inside is doing.
 
-- **Twirl** an egg on the board by flicking or circling it. **Touch** it with a quick tap. A red line shows how far it creeps afterward.
-- **Cook** an egg by dragging it into the spring, where a minute takes two seconds. Drag or tap it out whenever you like. **Eat it** to get a fresh one.
+- **Twirl** an egg on the board by flicking or circling it. **Touch** it with a quick tap, or by resting your finger on it. Under a tenth of a turn a second counts as resting. A red line shows how far it creeps afterward.
+- **Cook** an egg by dragging it into the spring, where a minute takes two seconds. Drag or tap it out whenever you like. If you drop it on the way out, it goes to the basket. **Eat it** to get a fresh one.
 - **See inside** cuts every egg open where it lies, and **Slow motion** runs at a quarter of the speed.
-- **Mystery eggs** gives you three to tell apart by spinning alone. Your best streak is all that the page saves.
+- **Mystery eggs** gives you three to tell apart by spinning alone. Each game waits as you left it while you play the other. Your best streak is all that the page saves.
 
 You can play with the buttons or the keyboard instead, and `?` lists the keys.
 
@@ -14,6 +14,16 @@ It's written in Stet, whose pages are experimental. It has been tried only in Ch
     stet run --watch                    # serves it at http://127.0.0.1:8080
     stet prove --thorough               # proves the claims
     stet test --thorough --scripts      # needs Node 22.15 or later, and Chromium
+
+## Open questions
+
+The spec doesn't settle these.
+
+- **Should cooked eggs outlast a reload?** They don't, and nor does the streak in progress. An egg takes at most twenty seconds to cook again.
+- **Should a flick be able to cook an egg?** One that stays off the board for a fifth of a second becomes a carry, and letting go over the spring drops the egg in. A longer delay would make real carries feel sticky.
+- **Should a second finger on the same egg count?** It's ignored, so the egg is let go when the first one lifts.
+- **Should a nearly hard egg always creep?** With one runny layer, it creeps about 8° if it's touched a second after a twirl, and not at all after five. Less friction would widen that, and keep every egg spinning for longer. No mystery egg is that close to hard.
+- **Should the keys offer more than one speed?** They twirl at four turns a second, where a finger can choose up to six.
 
 ## The model
 
@@ -25,13 +35,13 @@ It's a toy, and not a measurement. The stickiness and the friction are tuned by 
 
 These are **proved**, for every call that returns. Rules 1 and 2 are proved of the kitchen that the page holds, for frames of any length.
 
-1. **Every layer is either runny or set, and a set layer never turns runny again.** A layer is set just when its egg has had that layer's time in the spring, and outer layers set first. An egg cooks nowhere else. Eating an egg puts a new one in the basket and changes no other, and only the Eat it button eats one.
+1. **Every layer is either runny or set, and a set layer never turns runny again.** A layer is set just when its egg has had that layer's time in the spring, and outer layers set first. An egg cooks nowhere else, and a finger puts one there only by dropping it there, or by tapping a raw one in the basket. Eating an egg puts a new one in the basket and disturbs no other egg or finger, and only the Eat it button eats one.
 2. **A stopped egg restarts only from spin still held in its liquid.**
    - Only a twirl adds to the spin in an egg, and all that a stopped shell gains, its liquid has lost.
    - A hand on an egg on the board turns the shell at just its own speed, or holds it still, and lets go when its time runs out. The shell of an egg in the basket, the spring or the air doesn't turn. Wherever an egg is, each runny layer moves by its own spin.
-   - A quick touch stops a hard egg on the board at the next tick, however fast it's going. A stopped hard egg doesn't turn at all until it's twirled.
+   - A quick touch stops a hard egg on the board at the next tick, however fast it's going. A stopped hard egg doesn't turn at all until it's twirled, and never leaves the mark that its creep is measured from.
    - A stopped egg on the board starts again as soon as it's let go, the same way round as the liquid next to its solid part, if that's still doing a twentieth of a turn a second. With only one or two runny layers it takes half a turn. The egg doesn't turn back, unless some of its liquid is going the other way. That a quick touch leaves so much spin is only tested.
-   - A press on an egg on the board is a touch, and a resting finger holds its egg for the whole frame. No gesture changes what's in an egg, and only a finger that has slid can twirl one. Keeping track of which egg a finger is on, and whether it has slid, is only tested.
+   - A press on an egg on the board is a touch, unless another finger is on that egg, and a resting finger holds its egg for the whole frame. No gesture changes what's in an egg, and a finger can twirl only its own egg, and only once it has slid. Working out what's under a finger, how fast it's going, and whether it has slid or come to rest, is only tested.
 3. **The cutaway is given exactly the layers being simulated:** one ring for each, with no gaps, and with that layer's state, angle and speed. Choosing the egg and painting its rings are only tested, by reading back each ring's color, edge, flecks and tails, and its figure in the list.
 
 It's also proved that no two eggs share a spot on the board, that an egg's name for its doneness fits its layers, and that a round of the guessing game counts once, and adds to the streak only if all three guesses are right. Each frame's ticks reach the eggs once, after the fingers have taken hold. That proof rests on Stet's model of a page, which is experimental.
@@ -41,12 +51,12 @@ Indexes, and numbers that could overflow, are **checked at run time** where the 
 These are **only tested**:
 
 - How much the liquid lags and drags. Each layer's speed and angle are compared with a plain model's, in plain_egg.tests, which shares only the table of layers with the real one. The cutaway's flecks are compared with it too.
-- That a runnier egg creeps further, and that every egg comes to rest.
+- That a runnier egg creeps further after the same twirl and touch, and that every egg comes to rest.
 - Turning the screen's frames into ticks, and what each button and key does.
 - Telling a tap from a flick or a carry, with several fingers and with interruptions.
 - The chart, the creep line, the timer, the sentences, and the layout on a phone.
 - That nothing gives a mystery egg away, that the eggs you spin are the ones that are judged, and that your best streak is kept.
-- That your own eggs come back from that game as you cooked them. It swaps the whole kitchen, which the proof of rule 1 doesn't cover.
+- That each game comes back as you left it, with your own eggs as you cooked them. That swaps the whole kitchen, which the proof of rule 1 doesn't cover.
 - Which sound goes with what. Nobody has listened to the sounds themselves.
 
 ## The code
