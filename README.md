@@ -15,15 +15,13 @@ It's written in Stet, whose pages are experimental. It has been tried only in Ch
     stet prove --thorough               # proves the claims
     stet test --thorough --scripts      # needs Node 22.15 or later, and Chromium
 
-## Open questions
+## The fine print
 
-The spec doesn't settle these.
-
-- **Should cooked eggs outlast a reload?** They don't, and nor does the streak in progress. An egg takes at most twenty seconds to cook again.
-- **Should a flick be able to cook an egg?** One that stays off the board for a fifth of a second becomes a carry, and letting go over the spring drops the egg in. A longer delay would make real carries feel sticky.
-- **Should a second finger on the same egg count?** It's ignored, so the egg is let go when the first one lifts.
-- **Should a nearly hard egg always creep?** With one runny layer, it creeps about 8° if it's touched a second after a twirl, and not at all after five. Less friction would widen that, and keep every egg spinning for longer. No mystery egg is that close to hard.
-- **Should the keys offer more than one speed?** They twirl at four turns a second, where a finger can choose up to six.
+- Neither the eggs nor the streak in progress outlast a reload.
+- A flick that stays off the board for a fifth of a second becomes a carry.
+- A second finger on the same egg is ignored.
+- A nearly hard egg needn't creep after a late touch.
+- The keys twirl at one speed, four turns a second.
 
 ## The model
 
