@@ -63,3 +63,13 @@ pub fn finger_at(tab: BrowserTab, x: F64, y: F64, finger: Int = 1) {
 pub fn slide_finger(tab: BrowserTab, x: F64, y: F64) {
   tab.finger_move(css("#scene"), x * scene_scale(tab), y * scene_scale(tab))
 }
+
+// Taps a point of the scene for a tenth of a second, with a finger that skids some CSS pixels.
+pub fn tap_and_skid(tab: BrowserTab, at: Point, skid: Point) {
+  start = at * scene_scale(tab)
+  tab.finger_down(css("#scene"), start.x, start.y)
+  wait(50ms)
+  tab.finger_move(css("#scene"), start.x + skid.x, start.y + skid.y)
+  wait(50ms)
+  tab.finger_up()
+}

@@ -3,7 +3,8 @@ import test_tabs { css, wait }
 import ./egg { Egg }
 import ./plain_egg { PlainEgg }
 import ./player {
-  finger_at, open_page, point_at, press_at, scene_color, slide_finger, speeds, text_of,
+  finger_at, open_page, point_at, press_at, scene_color, slide_finger, speeds, tap_and_skid,
+  text_of,
 }
 import ./wheel { turn_a_second, turns }
 
@@ -20,6 +21,33 @@ test "a flick across the top of an egg spins it clockwise, and one back spins it
     // That's 120 units at a distance of 77, in a tenth of a second.
     expect text_of(tab, "h2") == "Sora" and speeds(tab)[0].is_near(2.48 * direction, 0.05)
   }
+}
+
+test "a tap that skids stops a hard egg for good, on a phone as on a desk" {
+  (width, height, pixels) = each((390, 800, 15.0), (320, 640, 15.0), (1280, 800, 18.0))
+  tab = open_page(frames_a_second: 20)
+  tab.resize(width, height)
+  tab.click("Twirl all")
+  wait(1500ms)
+  tap_and_skid(tab, Point { x: 612.0, y: 438.0 }, Point { x: pixels })
+  wait(500ms)
+  expect speeds(tab)[0] == 0.0 and tab.texts(css(".name-tag"))[2] == "Sora hard stayed still"
+}
+
+test "a short flick on a phone still spins an egg" {
+  tab = open_page(frames_a_second: 20)
+  tab.resize(390, 800)
+
+  // The top of Sora is 301 pixels across the scene, and 192 down.
+  tab.finger_down(css("#scene"), 281.0, 192.0)
+  for x in [301.0, 321.0] {
+    wait(25ms)
+    tab.finger_move(css("#scene"), x, 192.0)
+  }
+
+  tab.finger_up()
+  wait(500ms)
+  expect text_of(tab, "h2") == "Sora" and speeds(tab)[0] > 2.0
 }
 
 test "an egg can be dragged into the spring, and out to a spot on the board" {
