@@ -80,8 +80,8 @@ pub fn dip_or_lift(nest: Size) {
   if @kitchen.pieces[nest].place == :spring { move_to_board(nest) } else { move(nest, :spring) }
 }
 
-pub fn press(id: Int, at: Point) {
-  if @hands.press(edit @kitchen, id, at) is some(nest) { @chosen = nest }
+pub fn press(id: Int, at: Point, pixel: F64) {
+  if @hands.press(edit @kitchen, id, at, pixel) is some(nest) { @chosen = nest }
 }
 
 pub fn slide(id: Int, to: Point, now: F64) { @hands.slide(edit @kitchen, id, to, now) }

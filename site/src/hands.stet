@@ -23,7 +23,15 @@ const follow_through_ticks = ticks_a_second * 3 / 10
 
 type Doing = pressing(from: Point) | twirling | slipped(left_board_at: F64?) | carrying
 
-data Finger { id: Int, nest: Size, origin: Place, at: Point, doing: Doing, swirl: Swirl }
+data Finger {
+  id: Int,
+  nest: Size,
+  origin: Place,
+  at: Point,
+  doing: Doing,
+  swirl: Swirl,
+  pixel: F64,
+}
 
 pub type Hands { fingers: List<Finger>, can_carry: Bool }
   // An egg has one finger on it at most.
@@ -33,8 +41,8 @@ pub type Hands { fingers: List<Finger>, can_carry: Bool }
 
 pub fn Hands.new(can_carry: Bool = true) -> Hands { Hands { fingers: [], can_carry } }
 
-// Returns the nest of the egg that was pressed.
-pub fn Hands.press(edit self, edit kitchen: Kitchen, id: Int, at: Point) -> Size? {
+// Returns the nest of the egg that was pressed. A CSS pixel is `pixel` of the scene's units.
+pub fn Hands.press(edit self, edit kitchen: Kitchen, id: Int, at: Point, pixel: F64) -> Size? {
   claim kitchen.has_same_eggs(old kitchen) and no_egg_is_dipped(old kitchen, kitchen)
   claim (old self).explains_twirls(old kitchen, kitchen)
 
@@ -57,7 +65,7 @@ pub fn Hands.press(edit self, edit kitchen: Kitchen, id: Int, at: Point) -> Size
   if @fingers.any(finger => finger.nest == nest) { return none }
 
   origin = kitchen.pieces[nest].place
-  @fingers.push(Finger { id, nest, origin, at, doing: :pressing(at), swirl: Swirl() })
+  @fingers.push(Finger { id, nest, origin, at, doing: :pressing(at), swirl: Swirl(), pixel })
   kitchen.take_hold(nest, touch)
   nest
 }
@@ -217,6 +225,11 @@ fn Finger.slide_on_board(edit self, edit kitchen: Kitchen, center: Point, to: Po
 }
 
 fn Finger.only_wobbles(self, to: Point) -> Bool {
+  // Any screen allows a skid of 16 pixels, and of 20 of the scene's units.
+  claim if @doing is :pressing(from) {
+    result or not (from.distance_to(to) < 16.0 * @pixel or from.distance_to(to) < 20.0)
+  }
+
   @doing is :pressing(from) and from.distance_to(to) < wobble
 }
 

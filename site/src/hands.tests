@@ -4,14 +4,17 @@ import ./piece { twirl }
 import ./wheel { turns_a_second }
 
 // A kitchen, and the hands and the clock that a page would give it.
-type Table { kitchen: Kitchen, hands: Hands, now: F64 = 0.0 }
+type Table { kitchen: Kitchen, hands: Hands, now: F64 = 0.0, pixel: F64 = 1.0 }
 
 fn Table.new() -> Table {
   kitchen = Kitchen(Egg.raw(), Egg.cooked_for(360), Egg.cooked_for(660), spares: 3)
   Table { kitchen, hands: Hands() }
 }
 
-fn Table.press(edit self, at: Point, id: Int = 1) { _ = @hands.press(edit @kitchen, id, at) }
+fn Table.press(edit self, at: Point, id: Int = 1) {
+  _ = @hands.press(edit @kitchen, id, at, @pixel)
+}
+
 fn Table.slide(edit self, to: Point, id: Int = 1) { @hands.slide(edit @kitchen, id, to, @now) }
 fn Table.lift(edit self, id: Int = 1) { @hands.lift(edit @kitchen, id, @now) }
 fn Table.place(self, nest: Size) -> Place { @kitchen.pieces[nest].place }
@@ -180,6 +183,83 @@ test "wherever a finger has been, once it rests on an egg it's a touch, though i
   table.run(20)
   creep = table.kitchen.pieces[nest].creep() else panic("it wasn't taken for a touch")
   expect (creep == 0) == is_hard
+}
+
+type SceneWidth = Int where 200 <= it <= 1000
+type Hour = Int where 0 <= it <= 11
+type Percent = Int where 0 <= it <= 99
+type Frames = Int where 0 <= it <= 10
+
+// A point in a circle, by its direction on a clock's face and how far in it is from the edge.
+data InCircle { hour: Hour, inset: Percent }
+
+fn InCircle.offset(self, radius: F64) -> Point {
+  Point.toward(tau * F64(@hour) / 12.0, radius * F64(99 - @inset) / 99.0)
+}
+
+// Each place that a finger skids to, and how long it stays there.
+type Skids = List<(InCircle, Frames)> where it.size <= 4
+
+// README.md's limit on a skid, in the scene's units.
+fn Table.skid_limit(self) -> F64 { max(16.0 * @pixel, 20.0) }
+
+test "on any screen, a press that stays within the limit is a touch, wherever it lands" (
+  scene_width: SceneWidth,
+  landing: InCircle,
+  skids: Skids,
+  is_hard: Bool,
+) {
+  (nest, center) = if is_hard { (2, hard_egg) } else { (1, soft_egg) }
+  var table = Table { ..Table(), pixel: 760.0 / F64(scene_width) }
+  table.kitchen.take_hold(nest, twirl)
+  table.run(40)
+  at = center + landing.offset(105.9)
+  table.press(at)
+  table.run(1)
+  for (skid, frames) in skids {
+    table.slide(at + skid.offset(table.skid_limit() - 0.01))
+    table.run(frames)
+    expect table.spin(nest) == 0 and table.place(nest) is :board(_)
+  }
+
+  table.lift()
+  table.run(20)
+  creep = table.kitchen.pieces[nest].creep() else panic("it wasn't taken for a touch")
+  expect (creep == 0) == is_hard
+}
+
+test "on any screen, a press that stays within the limit is a tap, in the basket or the spring" (
+  scene_width: SceneWidth,
+  skids: Skids,
+  is_bathing: Bool,
+) {
+  place = if is_bathing { Place.spring } else { Place.basket }
+  var table = Table { ..Table(), pixel: 760.0 / F64(scene_width) }
+  table.kitchen.move(4, place)
+  at = layout.pose(place, 4).center
+  table.press(at)
+  for (skid, frames) in skids {
+    table.slide(at + skid.offset(table.skid_limit() - 0.01))
+    table.run(frames)
+  }
+
+  table.lift()
+  expect table.place(4) == if is_bathing { Place.board(:left) } else { Place.spring }
+}
+
+test "on any screen, a stroke just past the limit is a flick or a carry" (
+  scene_width: SceneWidth,
+  hour: Hour,
+) {
+  var table = Table { ..Table(), pixel: 760.0 / F64(scene_width) }
+  stroke = InCircle { hour, inset: 0 }.offset(table.skid_limit() + 0.01)
+  for (id, at) in [(1, hard_egg), (2, spare_egg)] {
+    table.press(at, id: id)
+    table.slide(at + stroke, id: id)
+  }
+
+  table.run(1)
+  expect table.spin(2) != 0 and table.place(4) == :carried
 }
 
 test "a tap stops a hard egg even if it's over before a tick has passed" {

@@ -19,7 +19,7 @@ pub view Stage() {
       aria-label="A hot spring, a basket of eggs and a board"
       class.over-egg={layout.nest_under(game.kitchen, @pointer) is not none}
       on.mount={await animate(element)}
-      on.pointerdown={if event.button == 0 { game.press(event.id, point_of(event)) }}
+      on.pointerdown={if event.button == 0 { game.press(event.id, point_of(event), pixel_of(event)) }}
       on.pointermove={
         @pointer = point_of(event)
         game.slide(event.id, @pointer, event.time_stamp)
@@ -33,9 +33,10 @@ pub view Stage() {
   </div>
 }
 
-fn point_of(event: PointerEvent) -> Point {
-  Point { x: event.x, y: event.y } * (layout.width / event.width)
-}
+// How many of the scene's units a CSS pixel covers.
+fn pixel_of(event: PointerEvent) -> F64 { layout.width / event.width }
+
+fn point_of(event: PointerEvent) -> Point { Point { x: event.x, y: event.y } * pixel_of(event) }
 
 fn paint(canvas: HTMLCanvasElement) {
   pen = prepare(canvas, layout.width, layout.height) else return
