@@ -7,9 +7,11 @@ import ./point { Point }
 import ./swirl { Swirl }
 import ./wheel { ticks_a_second }
 
-// A press that moves less than this is still a touch or a tap. It's generous, because a tap that
-// counted as a twirl would look just like a hard egg starting again.
-const wobble = 20.0
+// A press that moves less than either of these is still a touch or a tap. They're generous, because
+// a tap that counted as a twirl would look just like a hard egg starting again. The scene's units
+// shrink with the screen, and a finger doesn't.
+const wobble_units = 20.0
+const wobble_pixels = 16.0
 
 // A finger slips off an egg on the board when it's further than this from the center.
 const reach = layout.ring_radius + 26.0
@@ -31,6 +33,8 @@ data Finger {
   doing: Doing,
   swirl: Swirl,
   pixel: F64,
+  // Where it landed, until it has done more than wobble about that point.
+  landed_at: Point?,
 }
 
 pub type Hands { fingers: List<Finger>, can_carry: Bool }
@@ -65,7 +69,17 @@ pub fn Hands.press(edit self, edit kitchen: Kitchen, id: Int, at: Point, pixel: 
   if @fingers.any(finger => finger.nest == nest) { return none }
 
   origin = kitchen.pieces[nest].place
-  @fingers.push(Finger { id, nest, origin, at, doing: :pressing(at), swirl: Swirl(), pixel })
+  @fingers.push(Finger {
+    id,
+    nest,
+    origin,
+    at,
+    doing: :pressing(at),
+    swirl: Swirl(),
+    pixel,
+    landed_at: at,
+  })
+
   kitchen.take_hold(nest, touch)
   nest
 }
@@ -80,6 +94,12 @@ pub fn Hands.slide(edit self, edit kitchen: Kitchen, id: Int, to: Point, now: F6
         finger.id == id and finger.nest == nest and not finger.only_wobbles(to)
       }
     }
+  }
+
+  // A press that only skids leaves every egg as it was, and is still a press.
+  claim if every finger in old @fingers { finger.id != id or finger.only_skids(to) } {
+    identical(kitchen, old kitchen)
+      and every finger in @fingers { finger.id != id or finger.only_skids(to) }
   }
 
   @drop_lost_eggs(kitchen)
@@ -198,6 +218,7 @@ fn Finger.hold(edit self, edit kitchen: Kitchen, now: F64, ticks: Size) {
 }
 
 fn Finger.slide(edit self, edit kitchen: Kitchen, to: Point, now: F64) {
+  if not @stays_put(to) { @landed_at = none }
   if @origin is :board(spot) and @doing is not :carrying {
     @slide_on_board(edit kitchen, layout.spot_center(spot), to, now)
   } else if @doing is :pressing(_) and not @only_wobbles(to) {
@@ -208,7 +229,8 @@ fn Finger.slide(edit self, edit kitchen: Kitchen, to: Point, now: F64) {
 }
 
 fn Finger.slide_on_board(edit self, edit kitchen: Kitchen, center: Point, to: Point, now: F64) {
-  is_in_reach = center.distance_to(to) <= reach
+  // A tap at the edge of the ring doesn't slip off by skidding.
+  is_in_reach = center.distance_to(to) <= reach or @stays_put(to)
   if is_in_reach or @doing is not :slipped(_) {
     // A wobble is timed too, or a slow drift would later count as one quick stroke.
     @swirl.add(@at - center, to - center, now)
@@ -230,7 +252,14 @@ fn Finger.only_wobbles(self, to: Point) -> Bool {
     result or not (from.distance_to(to) < 16.0 * @pixel or from.distance_to(to) < 20.0)
   }
 
-  @doing is :pressing(from) and from.distance_to(to) < wobble
+  @doing is :pressing(from) and (@is_near(from, to) or @stays_put(to))
+}
+
+fn Finger.stays_put(self, to: Point) -> Bool { @landed_at is some(from) and @is_near(from, to) }
+
+fn Finger.is_near(self, from: Point, to: Point) -> Bool {
+  distance = from.distance_to(to)
+  distance < wobble_units or distance < wobble_pixels * @pixel
 }
 
 fn Finger.let_fly(self, edit kitchen: Kitchen, now: F64) {
@@ -283,6 +312,10 @@ spec fn Finger.dips(self, piece: Piece) -> Bool {
   } else {
     @doing is :pressing(_) and piece.place == :basket and doneness(piece.egg) == :raw
   }
+}
+
+spec fn Finger.only_skids(self, to: Point) -> Bool {
+  @doing is :pressing(_) and @landed_at is some(from) and from.distance_to(to) < 16.0 * @pixel
 }
 
 spec fn Finger.rests_on_egg(self, kitchen: Kitchen) -> Bool {

@@ -90,7 +90,6 @@ test "a hasty tap that skids a little still stops a hard egg for good" {
   table.press(layout.spot_center(:right))
   table.run(2)
 
-  // On a phone, this is eight pixels.
   table.slide(layout.spot_center(:right) + Point { x: 16.0 })
   table.lift()
   table.run(10)

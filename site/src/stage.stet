@@ -19,7 +19,9 @@ pub view Stage() {
       aria-label="A hot spring, a basket of eggs and a board"
       class.over-egg={layout.nest_under(game.kitchen, @pointer) is not none}
       on.mount={await animate(element)}
-      on.pointerdown={if event.button == 0 { game.press(event.id, point_of(event), pixel_of(event)) }}
+      on.pointerdown={
+        if event.button == 0 { game.press(event.id, point_of(event), pixel_of(event)) }
+      }
       on.pointermove={
         @pointer = point_of(event)
         game.slide(event.id, @pointer, event.time_stamp)

@@ -25,7 +25,7 @@ test "a flick across the top of an egg spins it clockwise, and one back spins it
 
 test "a tap that skids stops a hard egg for good, on a phone as on a desk" {
   (width, height, pixels) = each((390, 800, 15.0), (320, 640, 15.0), (1280, 800, 18.0))
-  tab = open_page(frames_a_second: 20)
+  tab = open_page()
   tab.resize(width, height)
   tab.click("Twirl all")
   wait(1500ms)
