@@ -157,6 +157,72 @@ test "the chart plots the chosen egg's shell and liquid, and marks the touch" {
   expect text_of(tab, ".story").starts_with("Stopped for good.")
 }
 
+// Whether the chart asks for a twirl, in gray words where it has no label of its own.
+fn asks_for_twirl(tab: BrowserTab) -> Bool {
+  for x in 140..160 {
+    if color_in(tab, "#chart", 460.0, F64(x), 48.0).0 is 0x95..=0x9f { return true }
+  }
+
+  false
+}
+
+// Whether each of the first three eggs has a twirl on its chart, and not the words.
+fn charts_shown(tab: BrowserTab) -> List<Bool> {
+  var shown = List<Bool>()
+  for name in ["Momo", "Kuri", "Sora"] {
+    tab.click("Choose {name}")
+    wait(125ms)
+    shown.push(has_chart(tab))
+  }
+
+  shown
+}
+
+fn has_chart(tab: BrowserTab) -> Bool {
+  // The grid line at the speed of a twirl is white too, but faint.
+  scale = tab.bounding_box(css("#chart")).width / 460.0
+  has_line = tab.color_at(css("#chart"), 44.0 * scale, 25.3 * scale).a == 255
+  expect has_line != asks_for_twirl(tab)
+  has_line
+}
+
+// Counts the orange lines that cross the chart at a time.
+fn count_yolk_lines(tab: BrowserTab, seconds: F64) -> Int {
+  var count = 0, was_orange = false
+  for y in 28..118 {
+    (red, _, blue) = color_in(tab, "#chart", 460.0, 22.0 + 430.0 * seconds / 6.0, F64(y))
+    is_orange = red > blue + 100
+    if is_orange and not was_orange { count += 1 }
+    was_orange = is_orange
+  }
+
+  count
+}
+
+test "an egg's chart goes when another layer sets, and its next one has a line fewer" {
+  set_time_limit(120s)
+  tab = open_page()
+  tab.click("Twirl all")
+  wait(1500ms)
+  tab.click("Touch all")
+  wait(6s)
+  tab.click("Into the spring")
+  wait(1s)
+  expect text_of(tab, "#doneness") == "Soft · cooked for 6:30" and has_chart(tab)
+
+  // It has gone in the very frame in which the layer sets.
+  wait(1s)
+  expect text_of(tab, "#doneness") == "Jammy · cooked for 7:00" and not has_chart(tab)
+  wait(500ms)
+  expect text_of(tab, "#doneness") == "Jammy · cooked for 7:15" and not has_chart(tab)
+
+  tab.click("Lift out")
+  expect charts_shown(tab) == [true, false, true]
+  for button in ["Choose Kuri", "Twirl"] { tab.click(button) }
+  wait(1s)
+  expect has_chart(tab) and count_yolk_lines(tab, 0.375) == 3
+}
+
 test "an egg that's eaten is replaced by a fresh one with a name of its own, once" {
   tab = open_page()
   tab.click("Twirl")
