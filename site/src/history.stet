@@ -1,4 +1,5 @@
 // The speeds of an egg's shell and liquid since its last twirl, for the chart.
+import ./egg { Egg }
 import ./piece { Piece }
 import ./wheel { ticks_a_second }
 
@@ -13,9 +14,22 @@ pub type Hand = away | twirling | touching
 
 pub data Sample { tick: Int, hand: Hand, shell: Int, liquid: List<Int> }
 
-pub type History { pub readonly samples: List<Sample> = [], now: Int = 0, is_running: Bool = false }
+pub type History { samples: List<Sample> = [], now: Int = 0, is_running: Bool = false }
 
 pub fn History.new() -> History { History {} }
+
+// The samples to draw for the egg as it is now. The page has no other way to read them.
+pub fn History.chart(self, egg: Egg) -> [Sample] {
+  // A chart never shows a layer as runny that has set.
+  claim every sample in result {
+    every layer in 0..sample.liquid.size { egg.state(layer) == :runny }
+  }
+
+  // Until a layer sets, the whole record is shown.
+  claim if every sample in @samples { sample.liquid.size == egg.liquid.size } { result == @samples }
+
+  @samples
+}
 
 // Call this before each frame's ticks are run.
 pub fn History.record(edit self, piece: Piece, ticks: Size) {

@@ -1,5 +1,5 @@
 import ./egg { Egg }
-import ./piece { Grip, touch, twirl }
+import ./piece { Grip, Place, touch, twirl }
 import ./wheel { turn_a_second }
 
 // Runs frames of a quarter of a second.
@@ -68,6 +68,29 @@ test "the record doesn't end until the liquid has settled" (minutes: Minutes, he
 
   last = history.samples.last() else panic("nothing was recorded")
   expect not history.is_running and last.liquid.all(spin => spin.abs() < turn_a_second / 50)
+}
+
+type Dips = List<Frames> where it.size <= 5
+
+test "a chart lasts through any dips until a layer sets, and the next twirl makes a new one" (
+  minutes: Minutes,
+  dips: Dips,
+) {
+  var history = History(), piece = Piece(Egg.cooked_for(60 * minutes), :board(:left))
+  piece.take_hold(twirl)
+  run(edit history, edit piece, 4)
+  (charted, runny) = (copy history.samples, piece.egg.liquid.size)
+  for frames in dips {
+    for place in [Place.spring, :board(:left)] {
+      piece.put(place)
+      run(edit history, edit piece, frames)
+      expect history.chart(piece.egg) == if piece.egg.liquid.size == runny { charted } else { [] }
+    }
+  }
+
+  piece.take_hold(twirl)
+  run(edit history, edit piece, 1)
+  expect history.chart(piece.egg).map(sample => sample.liquid.size) == [piece.egg.liquid.size]
 }
 
 // A hard egg whose shell goes just as this one's does, in the same hand.

@@ -28,7 +28,8 @@ pub view SpeedChart() {
 fn plot(canvas: HTMLCanvasElement) {
   pen = prepare(canvas, chart.width, chart.height) else return
   loop {
-    chart.draw_chart(pen, game.histories[game.chosen].samples, shows_liquid: not mystery.is_secret)
+    samples = game.histories[game.chosen].chart(game.chosen_piece.egg)
+    chart.draw_chart(pen, samples, shows_liquid: not mystery.is_secret)
     _ = await Window.next_frame()
   }
 }
