@@ -3,7 +3,7 @@
 Cooks tell a raw egg from a boiled one by spinning it, stopping it for a moment and letting go. On this page you cook eggs in a hot spring and try that, while a cutaway and a chart show what each layer inside is doing.
 
 - **Twirl** an egg on the board by flicking or circling it. **Touch** it with a quick tap, or by resting your finger on it. On any screen, a press that moves less than 16 CSS pixels is a touch or a tap, and so is one that moves less than a 38th of the scene's width. Under a tenth of a turn a second counts as resting. A red line shows how far it creeps afterward.
-- **Cook** an egg by dragging it into the spring, where a minute takes two seconds. Drag or tap it out whenever you like. If you drop it on the way out, it goes to the basket. **Eat it** to get a fresh one.
+- **Cook** an egg by dragging it into the spring, where a minute takes two seconds. Drag or tap it out whenever you like. If you drop it on the way out, it goes to the basket. Once another layer sets, its chart is empty until you twirl it again. **Eat it** to get a fresh one.
 - **See inside** cuts every egg open where it lies, and **Slow motion** runs at a quarter of the speed.
 - **Mystery eggs** gives you three to tell apart by spinning alone. Each game waits as you left it while you play the other. Your best streak is all that the page saves.
 
@@ -42,7 +42,7 @@ These are **proved**, for every call that returns. Rules 1 and 2 are proved of t
    - A press on an egg on the board is a touch, unless another finger is on that egg, and a resting finger holds its egg for the whole frame. No gesture changes what's in an egg, and a finger can twirl only its own egg, and only once it has slid. Working out what's under a finger, how fast it's going, and whether it has slid or come to rest, is only tested.
 3. **The cutaway is given exactly the layers being simulated:** one ring for each, with no gaps, and with that layer's state, angle and speed. Choosing the egg and painting its rings are only tested, by reading back each ring's color, edge, flecks and tails, and its figure in the list.
 
-It's also proved that no two eggs share a spot on the board, that an egg's name for its doneness fits its layers, and that a round of the guessing game counts once, and adds to the streak only if all three guesses are right. Each frame's ticks reach the eggs once, after the fingers have taken hold. That proof rests on Stet's model of a page, which is experimental.
+It's also proved that a chart is never given a layer as runny that has set, and is given its whole record until one does, that no two eggs share a spot on the board, that an egg's name for its doneness fits its layers, and that a round of the guessing game counts once, and adds to the streak only if all three guesses are right. Each frame's ticks reach the eggs once, after the fingers have taken hold. That proof rests on Stet's model of a page, which is experimental.
 
 Indexes, and numbers that could overflow, are **checked at run time** where the compiler couldn't prove them safe. Nothing proves that those checks never fail.
 
@@ -52,7 +52,7 @@ These are **only tested**:
 - That a runnier egg creeps further after the same twirl and touch, and that every egg comes to rest.
 - Turning the screen's frames into ticks, and what each button and key does.
 - Telling a tap from a flick or a carry, with several fingers and with interruptions.
-- The chart, the creep line, the timer, the sentences, and the layout on a phone.
+- Recording and drawing the chart, the creep line, the timer, the sentences, and the layout on a phone.
 - That nothing gives a mystery egg away, that the eggs you spin are the ones that are judged, and that your best streak is kept.
 - That each game comes back as you left it, with your own eggs as you cooked them. That swaps the whole kitchen, which the proof of rule 1 doesn't cover.
 - Which sound goes with what. Nobody has listened to the sounds themselves.

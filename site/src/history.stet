@@ -28,7 +28,7 @@ pub fn History.chart(self, egg: Egg) -> [Sample] {
   // Until a layer sets, the whole record is shown.
   claim if every sample in @samples { sample.liquid.size == egg.liquid.size } { result == @samples }
 
-  @samples
+  if @samples.any(sample => sample.liquid.size > egg.liquid.size) { [] } else { @samples }
 }
 
 // Call this before each frame's ticks are run.
