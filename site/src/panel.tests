@@ -223,6 +223,20 @@ test "an egg's chart goes when another layer sets, and its next one has a line f
   expect has_chart(tab) and count_yolk_lines(tab, 0.375) == 3
 }
 
+test "an egg that starts turning when it's put down is said to be started by its liquid" {
+  tab = open_page(frames_a_second: 20)
+  tab.click("Twirl")
+  wait(1500ms)
+  tab.click("Into the spring")
+  wait(150ms)
+  tab.click("Lift out")
+  wait(1s)
+  expect speeds(tab)[0] > 0.1 and text_of(tab, ".story").starts_with("Its liquid started it")
+
+  // Nothing touched it, so it has no creep to show.
+  expect text_of(tab, ".name-tag") == "Momo raw | Kuri soft | Sora hard"
+}
+
 test "an egg that's eaten is replaced by a fresh one with a name of its own, once" {
   tab = open_page()
   tab.click("Twirl")
