@@ -1,4 +1,4 @@
-import ./piece { Grip, touch, twirl }
+import ./piece { Grip, Place, touch, twirl }
 
 // Twirls an egg, stops it for `hold_ticks` and lets it be. Returns the start of each sentence.
 fn stories(seconds_cooked: Int, hold_ticks: Int) -> List<Text> {
@@ -71,6 +71,61 @@ test "the liquid is only said to have caught up while all of it goes the shell's
       }
     }
   }
+}
+
+type Away = basket | spring | carried
+type Handling = twirl(Speed) | touch | take_off(Away, ticks: u8) | leave(ticks: u8)
+type Handlings = List<Handling> where it.size <= 8
+
+fn Away.place(self) -> Place {
+  match self {
+    :basket => :basket
+    :spring => :spring
+    :carried => :carried
+  }
+}
+
+// Watches an egg from outside, as a player would, and checks what's said of it after each tick.
+type Watcher { piece: Piece, has_seen_it_stopped: Bool = false }
+
+fn Watcher.watch(edit self, ticks: Int) {
+  for _ in 0..ticks {
+    @piece.tick()
+    is_turning = @piece.egg.shell.spin() != 0
+    is_free = @piece.is_on_board() and @piece.grip is none
+    if not is_free { @has_seen_it_stopped = not is_turning }
+
+    told = story(@piece)
+    credits_liquid =
+      told.starts_with("Its liquid started it") or told.starts_with("It's off again!")
+    expect credits_liquid == (is_free and is_turning and @has_seen_it_stopped)
+  }
+}
+
+test "the liquid is said to have started an egg just when it has, however the egg was stopped" (
+  minutes: Minutes,
+  handlings: Handlings,
+) {
+  var watcher = Watcher { piece: Piece(Egg.cooked_for(60 * minutes), :board(:left)) }
+  watcher.piece.take_hold(twirl)
+  watcher.watch(200)
+  for handling in handlings {
+    match handling {
+      :twirl(speed) => watcher.piece.take_hold(Grip { spin: speed * turn_a_second, ticks_left: 72 })
+      :touch => watcher.piece.take_hold(touch)
+      :take_off(away, ticks) => {
+        watcher.piece.put(away.place())
+        watcher.watch(ticks)
+        watcher.piece.put(:board(:left))
+        expect watcher.piece.creep() is none
+      }
+      :leave(ticks) => watcher.watch(ticks)
+    }
+
+    watcher.watch(1)
+  }
+
+  watcher.watch(100)
 }
 
 test "the count of set layers is told while an egg cooks" {
