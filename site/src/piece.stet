@@ -21,6 +21,8 @@ pub type Piece {
   pub readonly grip: Grip? = none,
   // The shell's angle when a finger stopped it, until it's twirled or moved again.
   pub readonly stopped_at: Int? = none,
+  // Whatever last had hold of the shell kept it still, so any spin since then is from the liquid.
+  pub readonly was_held_still: Bool = false,
 }
   claim @is_on_board() or (@grip is none and @stopped_at is none)
   // A hard egg is never shown as having crept: it's on its mark, and about to stop if it hasn't.
@@ -104,12 +106,14 @@ pub fn Piece.tick(edit self) {
 
   if edit @grip is some(grip) {
     @egg.drive(grip.spin)
+    @was_held_still = grip.spin == 0
     grip.ticks_left -= 1
   } else if @is_on_board() {
     @egg.coast()
   } else {
     // The straw, the net or the hand that's carrying it keeps the shell still.
     @egg.drive(0)
+    @was_held_still = true
   }
 }
 

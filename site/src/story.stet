@@ -60,6 +60,10 @@ fn liquid_story(piece: Piece) -> Str {
     return "It's off again! The liquid kept its spin, and has handed some back to the shell."
   }
 
+  if piece.was_held_still {
+    return "Its liquid started it from a standstill, with spin left over from the last twirl."
+  }
+
   if is_lagging(piece.egg) {
     "The liquid is still catching up, and drags on the shell as it does."
   } else {
