@@ -45,3 +45,63 @@ test "on a phone held sideways, an egg is flicked, tapped and cooked without scr
   expect text_of(tab, ".clock") == "6:30"
   expect_on_first_screen(tab, "#scene, .name-tag, .clock, #cutaway", width, height)
 }
+
+// Phones held sideways. The last two have lost some height to the browser's bars.
+const sideways = [
+  (640, 360), (667, 375), (740, 360), (844, 390), (896, 414), (932, 430), (667, 331), (844, 340),
+]
+
+const tags = ".name-tag, .creep, .clock"
+
+// Leaves three eggs with long tags on the board, and one in the spring.
+fn crowd_the_scene(tab: BrowserTab) {
+  names = ["Momo", "Yuzu", "Hana"]
+  for name in names[..] + ["Tama"] {
+    for button in ["Choose {name}", "Into the spring"] { tab.click(button) }
+  }
+
+  wait(2s)
+  for name in names {
+    for button in ["Choose {name}", "Lift out"] { tab.click(button) }
+  }
+
+  expect text_of(tab, ".name-tag") == "Momo underdone | Yuzu underdone | Hana underdone"
+}
+
+fn expect_readable_tags(tab: BrowserTab) {
+  boxes = tab.bounding_boxes(css(tags))
+  for i, box in boxes {
+    // That's a line of 11-pixel text.
+    expect box.height >= 16.0 and is_inside(box, tab.bounding_box(css("#scene")))
+    expect not boxes[..i].any(earlier => earlier.overlaps(box))
+  }
+}
+
+test "any phone held sideways shows either game's scene, with its tags apart" {
+  set_time_limit(120s)
+  is_cooking = each(true, false)
+  tab = open_page(frames_a_second: 4)
+  if is_cooking { crowd_the_scene(tab) } else { tab.click("Mystery eggs") }
+  for button in ["Twirl all", "Touch all"] {
+    tab.click(button)
+    wait(1s)
+  }
+
+  expect tab.count(css(".creep")) == 3
+  for (width, height) in sideways {
+    tab.resize(width, height)
+    expect_on_first_screen(tab, "#scene, #cutaway, [role=tab]", width, height)
+    expect_readable_tags(tab)
+    expect tab.bounding_box(css("#scene")).height >= 0.8 * F64(height)
+    if is_cooking { expect tab.bounding_box(css("#cutaway")).width >= 170.0 }
+  }
+}
+
+test "a desk has the panel beside the scene, and an upright phone has it below" {
+  tab = open_page(frames_a_second: 4)
+  for (width, scene_width, panel_x) in [(1280, 719.0, 757.0), (390, 374.0, 8.0)] {
+    tab.resize(width, 800)
+    expect tab.bounding_box(css("#scene")).width.round() == scene_width
+    expect tab.bounding_box(css(".panel")).x.round() == panel_x
+  }
+}
