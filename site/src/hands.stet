@@ -11,7 +11,7 @@ import ./wheel { ticks_a_second }
 // a tap that counted as a twirl would look just like a hard egg starting again. The scene's units
 // shrink with the screen, and a finger doesn't.
 const wobble_units = 20.0
-const wobble_pixels = 16.0
+const wobble_pixels = 19.0
 
 // A finger slips off an egg on the board when it's further than this from the center.
 const reach = layout.ring_radius + 26.0
@@ -247,9 +247,9 @@ fn Finger.slide_on_board(edit self, edit kitchen: Kitchen, center: Point, to: Po
 }
 
 fn Finger.only_wobbles(self, to: Point) -> Bool {
-  // Any screen allows a skid of 16 pixels, and of 20 of the scene's units.
+  // Any screen allows a skid of 19 pixels, and of 20 of the scene's units.
   claim if @doing is :pressing(from) {
-    result or not (from.distance_to(to) < 16.0 * @pixel or from.distance_to(to) < 20.0)
+    result or not (from.distance_to(to) < 19.0 * @pixel or from.distance_to(to) < 20.0)
   }
 
   @doing is :pressing(from) and (@is_near(from, to) or @stays_put(to))
@@ -315,7 +315,7 @@ spec fn Finger.dips(self, piece: Piece) -> Bool {
 }
 
 spec fn Finger.only_skids(self, to: Point) -> Bool {
-  @doing is :pressing(_) and @landed_at is some(from) and from.distance_to(to) < 16.0 * @pixel
+  @doing is :pressing(_) and @landed_at is some(from) and from.distance_to(to) < 19.0 * @pixel
 }
 
 spec fn Finger.rests_on_egg(self, kitchen: Kitchen) -> Bool {

@@ -200,7 +200,7 @@ fn InCircle.offset(self, radius: F64) -> Point {
 type Skids = List<(InCircle, Frames)> where it.size <= 4
 
 // README.md's limit on a skid, in the scene's units.
-fn Table.skid_limit(self) -> F64 { max(16.0 * @pixel, 20.0) }
+fn Table.skid_limit(self) -> F64 { max(19.0 * @pixel, 20.0) }
 
 test "on any screen, a press that stays within the limit is a touch, wherever it lands" (
   scene_width: SceneWidth,

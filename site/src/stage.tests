@@ -23,8 +23,7 @@ test "a flick across the top of an egg spins it clockwise, and one back spins it
   }
 }
 
-test "a tap that skids stops a hard egg for good, on a phone as on a desk" {
-  (width, height, pixels) = each((390, 800, 15.0), (320, 640, 15.0), (1280, 800, 18.0))
+fn expect_skid_stops_sora(width: Int, height: Int, pixels: F64) {
   tab = open_page()
   tab.resize(width, height)
   tab.click("Twirl all")
@@ -32,6 +31,17 @@ test "a tap that skids stops a hard egg for good, on a phone as on a desk" {
   tap_and_skid(tab, Point { x: 612.0, y: 438.0 }, Point { x: pixels })
   wait(500ms)
   expect speeds(tab)[0] == 0.0 and tab.texts(css(".name-tag"))[2] == "Sora hard stayed still"
+}
+
+test "a tap that skids stops a hard egg for good, on a phone as on a desk" {
+  (width, height, pixels) = each((390, 800, 15.0), (320, 640, 15.0), (1280, 800, 18.0))
+  expect_skid_stops_sora(width, height, pixels)
+}
+
+// Until these screens had a layout of their own, they allowed 18.1 and 17.1 pixels.
+test "a phone held sideways allows as long a skid as it ever did" {
+  (width, height, pixels) = each((844, 390, 18.1), (667, 375, 17.1))
+  expect_skid_stops_sora(width, height, pixels)
 }
 
 test "a short flick on a phone still spins an egg" {
