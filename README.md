@@ -7,7 +7,7 @@ Cooks tell a raw egg from a boiled one by spinning it, stopping it for a moment 
 - **See inside** cuts every egg open where it lies, and **Slow motion** runs at a quarter of the speed.
 - **Mystery eggs** gives you three to tell apart by spinning alone. Each game waits as you left it while you play the other. Your best streak is all that the page saves.
 
-You can play with the buttons or the keyboard instead, and `?` lists the keys.
+On a phone held sideways, the whole scene and the cutaway are on the first screen, and the rest scrolls. You can play with the buttons or the keyboard instead, and `?` lists the keys.
 
 It's written in Stet, whose pages are experimental. It has been tried only in Chromium.
 

@@ -110,3 +110,21 @@ h1 {
     font-size: 1.45rem;
   }
 }
+
+/* On a phone held sideways, the scene is as tall as the window allows, with the panel beside it. */
+@media (width >= 560px) and (height < 500px) {
+  .page {
+    gap: 4px;
+    max-width: none;
+    padding: 0 8px 20px;
+  }
+
+  .play {
+    grid-template-columns: min((100svh - 46px) * 760 / 600, 100% - 16rem) minmax(0, 1fr);
+    column-gap: 8px;
+  }
+
+  h1 {
+    font-size: 1.2rem;
+  }
+}

@@ -56,7 +56,7 @@
   text-align: right;
 }
 
-@media (width < 480px) {
+@media (width < 480px), (width >= 560px) and (height < 500px) {
   .anatomy {
     grid-template-columns: minmax(0, 1fr) 9rem;
     gap: 6px;
@@ -68,5 +68,25 @@
 
   .layers li {
     line-height: 1.55;
+  }
+}
+
+/* On a phone held sideways, the list goes below the cutaway unless there's room beside it. */
+@media (width >= 560px) and (height < 500px) {
+  .anatomy {
+    display: flex;
+    flex-wrap: wrap;
+    justify-content: center;
+    align-items: start;
+  }
+
+  #cutaway {
+    flex: 1 1 11rem;
+    min-width: 0;
+    max-width: calc(100svh - 146px);
+  }
+
+  .layers {
+    flex: 1 1 9rem;
   }
 }

@@ -94,7 +94,7 @@ hgroup p {
   margin: 0;
 }
 
-@media (width < 480px) {
+@media (width < 480px), (width >= 560px) and (height < 500px) {
   .panel {
     padding: 12px;
   }
@@ -115,5 +115,40 @@ hgroup p {
 
   .story {
     min-height: 3lh;
+  }
+}
+
+/* On a phone held sideways, what's above the cutaway leaves it room on the first screen. */
+@media (width >= 560px) and (height < 500px) {
+  .panel {
+    gap: 6px;
+    padding: 8px;
+  }
+
+  header {
+    display: grid;
+    grid-template-columns: minmax(0, 1fr) auto;
+  }
+
+  h2 {
+    font-size: 1.1rem;
+  }
+
+  hgroup p {
+    grid-column: span 2;
+    font-size: 0.8rem;
+  }
+
+  .picker {
+    gap: 4px;
+  }
+
+  .picker button {
+    width: 24px;
+    height: 30px;
+  }
+
+  .story {
+    font-size: 1rem;
   }
 }

@@ -34,3 +34,8 @@ i {
   background: white;
   translate: -50%;
 }
+
+/* On a phone held sideways, the strip is so short that "Raw" runs into the next stage. */
+@media (width >= 560px) and (height < 500px) {
+  .stage-underdone { padding-left: 13px }
+}
