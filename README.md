@@ -53,7 +53,8 @@ These are **only tested**:
 - Turning the screen's frames into ticks, and what each button and key does.
 - Telling a tap from a flick or a carry, with several fingers and with interruptions.
 - Recording and drawing the chart, the creep line, the timer, the sentences, and the layout on a phone.
-- That nothing gives a mystery egg away, that the eggs you spin are the ones that are judged, and that your best streak is kept.
+- That nothing gives a mystery egg away, and that your best streak is kept.
+- That the mystery eggs that are judged are the ones on the board, whatever you did before. Every page test checks that after each event.
 - That each game comes back as you left it, with your own eggs as you cooked them. That swaps the whole kitchen, which the proof of rule 1 doesn't cover.
 - Which sound goes with what. Nobody has listened to the sounds themselves.
 

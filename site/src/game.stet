@@ -105,6 +105,13 @@ pub fn eat(nest: Size) {
 
 // A round that was left part way comes back as it was. Otherwise `eggs` are laid out afresh.
 pub fn lay_out_mystery(eggs: [Egg]) {
+  // A round that's in play isn't put aside too, where it could come back in place of a later one.
+  claim @own_bench is not none and @mystery_bench is none
+  claim if old @mystery_bench is none {
+    @kitchen.pieces.size == 3
+      and every i, piece in @kitchen.pieces { piece.egg == eggs[i] and piece.is_on_board() }
+  }
+
   if @own_bench is none { @own_bench = put_aside() }
   fresh = Kitchen(eggs[0], eggs[1], eggs[2], spares: 0)
   bench = Bench { kitchen: fresh, histories: eggs.map(_ => History()), chosen: 0 }

@@ -125,6 +125,35 @@ test "a mystery egg can't be taken off the board" {
   expect text_of(tab, ".name-tag") == "Egg A | Egg B | Egg C"
 }
 
+fn visit_own_eggs(tab: BrowserTab) {
+  for game in ["Cook and spin", "Mystery eggs"] { tab.click(game) }
+}
+
+type Visit = at_the_start | before_each_cut | after_each_cut
+
+test "the eggs on the board are the ones that are judged, whenever you visit the other game" {
+  set_time_limit(120s)
+  visit = each(Visit.at_the_start, :before_each_cut, :after_each_cut)
+  tab = open_mystery()
+  if visit == :at_the_start { visit_own_eggs(tab) }
+  var rounds = Set<List<Text>>()
+  for _ in 0..3 {
+    guess(tab, ["raw", "raw", "raw"])
+    if visit == :before_each_cut { visit_own_eggs(tab) }
+    tab.click("Cut them open")
+    if visit == :after_each_cut { visit_own_eggs(tab) }
+
+    kinds = tab.texts(css(".name-tag")).map(tag => Text(tag.words().list()[2]))
+    expect tab.texts(css(".answer"))
+      == kinds.map(kind => if kind == "raw" { "✓ Yes, it's raw." } else { "✗ No, it's {kind}." })
+    rounds.add(kinds)
+    tab.click("Three more eggs")
+  }
+
+  // If every round were dealt alike, old eggs would pass for new ones.
+  expect rounds.size > 1
+}
+
 test "your own eggs and your guesses both wait while you're at the other game" {
   tab = open_page()
   tab.click("Choose Tama")

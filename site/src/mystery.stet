@@ -3,10 +3,18 @@ import random
 import storage
 import ./doneness { Doneness }
 import ./game
+import ./piece { Spot }
 import ./quiz { Quiz }
 
 pub var round = deal(streak: 0)
 pub live best_streak = storage.slot("best-streak", 0)
+
+// The eggs that are judged are the ones on the board, from left to right, whatever the player did.
+tested claim if game.is_mystery {
+  game.kitchen.pieces.size == @round.eggs.size and every i, piece in game.kitchen.pieces {
+    piece.place == :board(Spot.all[i]) and piece.egg.ticks_cooked == @round.eggs[i].ticks_cooked
+  }
+}
 
 // While this is true, nothing on the page may show what's in an egg.
 pub live is_secret = game.is_mystery and not @round.is_revealed
