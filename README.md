@@ -44,6 +44,8 @@ These are **proved**, for every call that returns. Rules 1 and 2 are proved of t
 
 It's also proved that a chart is never given a layer as runny that has set, and is given its whole record until one does, that no two eggs share a spot on the board, that an egg's name for its doneness fits its layers, and that a round of the guessing game counts once, and adds to the streak only if all three guesses are right. Each frame's ticks reach the eggs once, after the fingers have taken hold. That proof rests on Stet's model of a page, which is experimental.
 
+A swap of games is proved on that model too. It puts aside the eggs, the charts and the chosen egg as they are, and brings the other game's back as they were put aside. If an egg is in the air, where the eggs end up is only tested. Your own eggs can be carried afterward, and mystery eggs can't. A round that comes back is no longer aside, and when none is aside, the eggs that are given are the ones laid out. Calling the swaps at the right times, and with the round's eggs, is only tested.
+
 Indexes, and numbers that could overflow, are **checked at run time** where the compiler couldn't prove them safe. Nothing proves that those checks never fail.
 
 These are **only tested**:
@@ -55,7 +57,7 @@ These are **only tested**:
 - Recording and drawing the chart, the creep line, the timer, the sentences, and the layout on a phone.
 - That nothing gives a mystery egg away, and that your best streak is kept.
 - That the mystery eggs that are judged are the ones on the board, whatever you did before. Every page test checks that after each event.
-- That each game comes back as you left it, with your own eggs as you cooked them. That swaps the whole kitchen, which the proof of rule 1 doesn't cover.
+- That each game looks and plays as it did after a visit to the other.
 - Which sound goes with what. Nobody has listened to the sounds themselves.
 
 ## The code

@@ -110,7 +110,19 @@ pub fn lay_out_mystery(eggs: [Egg]) {
   claim if old @mystery_bench is none {
     @kitchen.pieces.size == 3
       and every i, piece in @kitchen.pieces { piece.egg == eggs[i] and piece.is_on_board() }
+      and every history in @histories { identical(history, History()) }
   }
+
+  // Your own eggs wait as they are, through any number of rounds.
+  claim if old @own_bench is some(own) {
+    @own_bench is some(kept) and identical(kept, own)
+  } else {
+    @own_bench is some(kept) and kept.keeps(old @kitchen, old @histories, old @chosen)
+  }
+
+  // A round comes back as it was put aside, and its eggs can't be carried.
+  claim if old @mystery_bench is some(left) { left.holds(@kitchen, @histories, @chosen) }
+  claim identical(@hands, Hands(can_carry: false))
 
   if @own_bench is none { @own_bench = put_aside() }
   fresh = Kitchen(eggs[0], eggs[1], eggs[2], spares: 0)
@@ -119,6 +131,15 @@ pub fn lay_out_mystery(eggs: [Egg]) {
 }
 
 pub fn return_to_cooking() {
+  // Your own eggs come back as they were put aside, and can be carried again. The round waits.
+  claim @own_bench is none
+  claim if old @own_bench is some(left) {
+    left.holds(@kitchen, @histories, @chosen)
+      and identical(@hands, Hands(can_carry: true))
+      and @mystery_bench is some(kept)
+      and kept.keeps(old @kitchen, old @histories, old @chosen)
+  }
+
   bench = @own_bench.take() else return
   @mystery_bench = put_aside()
   lay_out(bench, Hands())
@@ -135,4 +156,17 @@ fn lay_out(take bench: Bench, take next_hands: Hands) {
   @chosen = bench.chosen
   @hands = next_hands
   @poses = goal_poses().map(pose => Pose { ..pose, radius: pose.radius / 2.0 })
+}
+
+// The rest of this file defines the words that the claims use. The page runs none of it.
+
+spec fn Bench.holds(self, eggs: Kitchen, charts: List<History>, nest: Size) -> Bool {
+  identical(@kitchen, eggs) and identical(@histories, charts) and @chosen == nest
+}
+
+// The bench has the game as it was, except that an egg that was in the air has been put down.
+spec fn Bench.keeps(self, eggs: Kitchen, charts: List<History>, nest: Size) -> Bool {
+  @holds(@kitchen, charts, nest)
+    and @kitchen.has_same_eggs(eggs)
+    and (identical(@kitchen, eggs) or any piece in eggs.pieces { piece.place == :carried })
 }

@@ -1,6 +1,8 @@
 import test_tabs { BrowserTab, css, wait }
 import ./egg { Egg }
+import ./layout
 import ./player { color_in, open_page, point_at, press_at, scene_color, text_of, towel_blue }
+import ./point { Point }
 import ./wheel { turn_a_second, turns_a_second }
 
 with test_tabs
@@ -117,6 +119,7 @@ test "nothing gives a mystery egg away until it's cut open" {
 
 test "a mystery egg can't be taken off the board" {
   tab = open_mystery()
+  if each(false, true) { visit_own_eggs(tab) }
   for key in ["d", "b"] { tab.press(key) }
   press_at(tab, 380.0, 438.0)
   point_at(tab, 250.0, 160.0)
@@ -225,4 +228,61 @@ test "either game is just as you left it after a visit to the other" {
   tab.click(here)
   expect tab.screen() == before
   expect twirls_charted(tab, names) == [false, false, true]
+}
+
+fn drag(tab: BrowserTab, from: Point, to: Point, held_for: Duration) {
+  press_at(tab, from.x, from.y)
+  point_at(tab, to.x, to.y)
+  wait(held_for)
+  tab.pointer_up()
+}
+
+test "an egg can be dragged into the spring after a visit to the mystery eggs" {
+  tab = open_mystery()
+  tab.click("Cook and spin")
+  drag(tab, layout.spot_center(:middle), layout.spring_center, held_for: 500ms)
+  wait(1s)
+  expect text_of(tab, ".clock") == "6:30" and text_of(tab, "#doneness") == "Soft · cooked for 6:30"
+}
+
+// Each way of handling an egg, in an order in which each has something to do.
+type Move = flick | touch | carry_off | tap_in | tap_out | carry_on | dip | lift | put_away | eat
+
+fn play(tab: BrowserTab, move: Move) {
+  middle = layout.spot_center(:middle)
+  (spare, bather) = (layout.pose(:basket, 4).center, layout.pose(:spring, 4).center)
+  match move {
+    :flick => drag(tab, middle - Point { x: 60.0, y: 48.0 }, middle - Point { y: 48.0 }, 0ms)
+    :touch => drag(tab, middle, middle, 0ms)
+    :carry_off => drag(tab, middle, layout.spring_center, 500ms)
+    :tap_in => drag(tab, spare, spare, 0ms)
+    :tap_out => drag(tab, bather, bather, 0ms)
+    :carry_on => drag(tab, layout.pose(:basket, 5).center, layout.spot_center(:left), 0ms)
+    :dip | :lift => tab.press("d")
+    :put_away => tab.press("b")
+    :eat => tab.press_in("Eat it", "enter")
+  }
+
+  wait(500ms)
+}
+
+// What a fresh page shows after each move, with or without a visit to the other game before it.
+fn screens_of_play(here: Str, visited: Str, moves: [Move]) -> List<Text> {
+  tab = open_page(frames_a_second: 4)
+  var screens = List<Text>()
+  for move in moves {
+    for game in [visited, here] { tab.click(game) }
+    play(tab, move)
+    screens.push(tab.screen())
+  }
+
+  tab.close()
+  screens
+}
+
+test "your own eggs play just the same with a visit to the mystery eggs before every move" {
+  set_time_limit(120s)
+  at_home = screens_of_play("Cook and spin", visited: "Cook and spin", Move.all)
+  expect Set.of(at_home).size == Move.all.size
+  expect screens_of_play("Cook and spin", visited: "Mystery eggs", Move.all) == at_home
 }

@@ -140,6 +140,10 @@ pub fn Hands.cancel_all(edit self, edit kitchen: Kitchen) {
   claim kitchen.has_same_eggs(old kitchen) and no_egg_is_dipped(old kitchen, kitchen)
   claim (old self).explains_twirls(old kitchen, kitchen)
 
+  // Only an egg that's in the air has to be moved.
+  claim identical(kitchen, old kitchen)
+    or any piece in old kitchen.pieces { piece.place == :carried }
+
   for id in @fingers.map(finger => finger.id) { @cancel(edit kitchen, id) }
 }
 
