@@ -2,7 +2,7 @@
 
 Cooks tell a raw egg from a boiled one by spinning it, stopping it for a moment and letting go. On this page you cook eggs in a hot spring and try that, while a cutaway and a chart show what each layer inside is doing.
 
-- **Twirl** an egg on the board by flicking or circling it. **Touch** it with a quick tap, or by resting your finger on it. On any screen, a press that moves less than 19 CSS pixels is a touch or a tap, and so is one that moves less than a 38th of the scene's width. Under a tenth of a turn a second counts as resting. A red line shows how far it creeps after a touch. An egg that's put down with its liquid still going round starts by itself, and the page says so, with no red line.
+- **Twirl** an egg on the board by flicking or circling it. **Touch** it with a quick tap, or by resting your finger on it. On any screen, a press that moves less than 19 CSS pixels is a touch or a tap. On a large one, the limit grows to a 38th of the scene's width. Under a tenth of a turn a second counts as resting. A red line shows how far it creeps after a touch. An egg that's put down with its liquid still going round starts by itself, and the page says so, with no red line.
 - **Cook** an egg by dragging it into the spring, where a minute takes two seconds. Drag or tap it out whenever you like. If you drop it on the way out, it goes to the basket. Once another layer sets, its chart is empty until you twirl it again. **Eat it** to get a fresh one.
 - **See inside** cuts every egg open where it lies, and **Slow motion** runs at a quarter of the speed.
 - **Mystery eggs** gives you three to tell apart by spinning alone. Each game waits as you left it while you play the other. Your best streak is all that the page saves.
@@ -39,10 +39,11 @@ These are **proved**, for every call that returns. Rules 1 and 2 are proved of t
    - A hand on an egg on the board turns the shell at just its own speed, or holds it still, and lets go when its time runs out. The shell of an egg in the basket, the spring or the air doesn't turn. Wherever an egg is, each runny layer moves by its own spin.
    - A quick touch stops a hard egg on the board at the next tick, however fast it's going. A stopped hard egg doesn't turn at all until it's twirled, and never leaves the mark that its creep is measured from.
    - A stopped egg on the board starts again as soon as it's let go, the same way round as the liquid next to its solid part, if that's still doing a twentieth of a turn a second. With only one or two runny layers it takes half a turn. The egg doesn't turn back, unless some of its liquid is going the other way. That a quick touch leaves so much spin is only tested.
-   - A press on an egg on the board is a touch, unless another finger is on that egg, and a resting finger holds its egg for the whole frame. No gesture changes what's in an egg, and a finger can twirl only its own egg, and only once it has slid. Working out what's under a finger, how fast it's going, and whether it has slid or come to rest, is only tested.
+   - A press on an egg on the board is a touch, unless another finger is on that egg, and a resting finger holds its egg for the whole frame. No gesture changes what's in an egg, and a finger can twirl only its own egg, and only once it has slid. A skid within the limit above isn't a slide. Working out what's under a finger, how large a pixel is, how fast the finger is going, and where it landed or came to rest, is only tested.
 3. **The cutaway is given exactly the layers being simulated:** one ring for each, with no gaps, and with that layer's state, angle and speed. Choosing the egg and painting its rings are only tested, by reading back each ring's color, edge, flecks and tails, and its figure in the list.
+4. **An egg's chart is never given a layer as runny that has set,** and is given the whole of its record until one does. Pairing the record with its egg is only tested.
 
-It's also proved that a chart is never given a layer as runny that has set, and is given its whole record until one does, that no two eggs share a spot on the board, that an egg's name for its doneness fits its layers, and that a round of the guessing game counts once, and adds to the streak only if all three guesses are right. Each frame's ticks reach the eggs once, after the fingers have taken hold. That proof rests on Stet's model of a page, which is experimental.
+It's also proved that no two eggs share a spot on the board, that an egg's name for its doneness fits its layers, and that a round of the guessing game counts once, and adds to the streak only if all three guesses are right. Each frame's ticks reach the eggs once, after the fingers have taken hold. That proof rests on Stet's model of a page, which is experimental.
 
 A swap of games is proved on that model too. It puts aside the eggs, the charts and the chosen egg as they are, and brings the other game's back as they were put aside. If an egg is in the air, where the eggs end up is only tested. Your own eggs can be carried afterward, and mystery eggs can't. A round that comes back is no longer aside, and when none is aside, the eggs that are given are the ones laid out. Calling the swaps at the right times, and with the round's eggs, is only tested.
 
@@ -54,7 +55,7 @@ These are **only tested**:
 - That a runnier egg creeps further after the same twirl and touch, and that every egg comes to rest.
 - Turning the screen's frames into ticks, and what each button and key does.
 - Telling a tap from a flick or a carry, with several fingers and with interruptions.
-- Recording and drawing the chart, the creep line, the timer, the sentences, and the layout on a phone.
+- Recording and drawing the chart, the creep line, the timer, the sentences, and the layout on a phone, upright or sideways.
 - That nothing gives a mystery egg away, and that your best streak is kept.
 - That the mystery eggs that are judged are the ones on the board, whatever you did before. Every page test checks that after each event.
 - That each game looks and plays as it did after a visit to the other.
@@ -62,12 +63,12 @@ These are **only tested**:
 
 ## The code
 
-It's all in site/src, and each file's tests are beside it.
+It's all in site/src, and each file's tests are beside it. The layouts' tests are in screens.tests.
 
 | | |
 |-|-|
-| The rules, with their claims | layers, wheel, egg, piece, kitchen, hands, swirl, cutaway, doneness, quiz |
-| Other plain functions | layout, oval, point, history, story, words, cues, cast |
+| The rules, with their claims | layers, wheel, egg, piece, kitchen, hands, swirl, cutaway, doneness, history, quiz |
+| Other plain functions | layout, oval, point, story, words, cues, cast |
 | The state | game, clock, mystery, sound, keys |
 | The views | app, stage, tags, toolbar, guesses, panel, anatomy, speed_chart, timer, actions |
 | The canvases | draw/ |
