@@ -2,7 +2,7 @@
 
 Cooks tell a raw egg from a boiled one by spinning it, stopping it for a moment and letting go. On this page you cook eggs in a hot spring and try that, while a cutaway and a chart show what each layer inside is doing.
 
-- **Twirl** an egg on the board by flicking or circling it. **Touch** it with a quick tap, or by resting your finger on it. On any screen, a press that moves less than 19 CSS pixels is a touch or a tap. On a large one, the limit grows to a 38th of the scene's width. Under a tenth of a turn a second counts as resting. A red line shows how far it creeps after a touch. An egg that's put down with its liquid still going round starts by itself, and the page says so, with no red line.
+- **Twirl** an egg on the board by flicking or circling it. **Touch** it with a quick tap, or by resting your finger on it. On any screen, a press that moves less than 19 CSS pixels is a touch or a tap. On a large one, the limit grows to a 38th of the scene's width. Under a tenth of a turn a second counts as resting. A red line shows how far it creeps after a touch. An egg that's put down with enough spin left in its liquid starts by itself, and the page says so, with no red line.
 - **Cook** an egg by dragging it into the spring, where a minute takes two seconds. Drag or tap it out whenever you like. If you drop it on the way out, it goes to the basket. Once another layer sets, its chart is empty until you twirl it again. **Eat it** to get a fresh one.
 - **See inside** cuts every egg open where it lies, and **Slow motion** runs at a quarter of the speed.
 - **Mystery eggs** gives you three to tell apart by spinning alone. Each game waits as you left it while you play the other. Your best streak is all that the page saves.
@@ -45,7 +45,7 @@ These are **proved**, for every call that returns. Rules 1 and 2 are proved of t
 
 It's also proved that no two eggs share a spot on the board, that an egg's name for its doneness fits its layers, and that a round of the guessing game counts once, and adds to the streak only if all three guesses are right. Each frame's ticks reach the eggs once, after the fingers have taken hold. That proof rests on Stet's model of a page, which is experimental.
 
-A swap of games is proved on that model too. It puts aside the eggs, the charts and the chosen egg as they are, and brings the other game's back as they were put aside. If an egg is in the air, where the eggs end up is only tested. Your own eggs can be carried afterward, and mystery eggs can't. A round that comes back is no longer aside, and when none is aside, the eggs that are given are the ones laid out. Calling the swaps at the right times, and with the round's eggs, is only tested.
+A swap of games is proved on that model too. It puts aside the eggs, the charts and the chosen egg as they are, and brings the other game's back as they were put aside. If an egg is in the air, where the eggs end up is only tested. Carrying is turned on for your own eggs, and off for mystery eggs. A round that comes back is no longer aside, and when none is aside, the eggs that are given are the ones laid out. Calling the swaps at the right times, and with the round's eggs, is only tested.
 
 Indexes, and numbers that could overflow, are **checked at run time** where the compiler couldn't prove them safe. Nothing proves that those checks never fail.
 
