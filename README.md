@@ -5,7 +5,11 @@ Cooks tell a raw egg from a boiled one by spinning it, stopping it for a moment 
 - **Twirl** an egg on the board by flicking or circling it. **Touch** it with a quick tap, or by resting your finger on it. On any screen, a press that moves less than 19 CSS pixels is a touch or a tap. On a large one, the limit grows to a 38th of the scene's width. Under a tenth of a turn a second counts as resting. A red line shows how far it creeps after a touch. An egg that's put down with enough spin left in its liquid starts by itself, and the page says so, with no red line.
 - **Cook** an egg by dragging it into the spring, where a minute takes two seconds. Drag or tap it out whenever you like. If you drop it on the way out, it goes to the basket. Once another layer sets, its chart is empty until you twirl it again. **Eat it** to get a fresh one.
 - **See inside** cuts every egg open where it lies, and **Slow motion** runs at a quarter of the speed.
-- **Mystery eggs** gives you three to tell apart by spinning alone. Each game waits as you left it while you play the other. Your best streak is all that the page saves.
+- **Test** spins the chosen egg the same way every time, in Cook and spin and in Breakfast. It twirls it, lets go for a second and touches it. The reading is its creep two seconds after the touch ends, to the nearest degree. Any other twirl, touch or move cancels the test. An egg's latest reading is listed until it's dipped, eaten or served.
+- **Mystery eggs** gives you three to tell apart by spinning alone.
+- **Breakfast** gives you six eggs, each already cooked for a secret time, and dishes to fill. Rice wants a raw egg, toast a soft one, ramen a jammy one and a lunch box a hard one. Test an egg, cook it longer if it needs that, and drag it to a dish, or use the dish's button or number key. A wrong egg is lost, and the dish stays open. You win by filling every dish, and lose when there are fewer eggs than open dishes. There are three dishes, and one more for each win in a row, up to six. Every deal can be won, and none without the spring.
+
+Each game waits as you left it, tests included, while you play another. The page saves only your best streak at Mystery eggs, and your best at Breakfast.
 
 On a phone held sideways, the whole scene and the cutaway are on the first screen, and the rest scrolls. You can play with the buttons or the keyboard instead, and `?` lists the keys.
 
@@ -22,6 +26,15 @@ It's written in Stet, whose pages are experimental. It has been tried only in Ch
 - A second finger on the same egg is ignored.
 - A nearly hard egg needn't creep after a late touch.
 - The keys twirl at one speed, four turns a second.
+- Testing an egg again starts its test over, and its last reading stays until there's a new one.
+
+In Breakfast:
+
+- An egg's clock shows only the time that you've added. Its chart shows only the shell, and any dip empties it. No chime or dash tells of a layer setting, and a tap in the basket always puts it on the board.
+- Outside the scene counts as off the board, so an egg can be carried straight from the board to a dish. A flick that ends over a dish serves nothing.
+- An egg that's dropped on a filled dish goes back, as from bare ground.
+- A served egg stays chosen, so that the panel shows it cut open, and a second press serves nothing.
+- Once a breakfast is over, its leftover eggs can still be spun and cooked, and are shown as they are now.
 
 ## The model
 
