@@ -11,8 +11,8 @@ pub type Kitchen { pub readonly pieces: List<Piece>, next_spot: Spot = :left }
       not @pieces[later].is_on_board() or @pieces[earlier].place != @pieces[later].place
     }
   }
-  // Only a hand starts a twirl.
-  claim every method except [take_hold] {
+  // Only a hand or a test starts a twirl.
+  claim every method except [take_hold, start_test] {
     every i, piece in @pieces { not piece.is_twirled() or old @pieces[i].is_twirled() }
   }
   // Whatever is done in the kitchen, no egg gains spin unless it's being twirled.
@@ -103,6 +103,16 @@ pub fn Kitchen.take_hold(edit self, nest: Size, grip: Grip) {
   @pieces[nest].take_hold(grip)
 }
 
+pub fn Kitchen.start_test(edit self, nest: Size) {
+  claim @has_same_eggs(old self)
+  claim (@pieces[nest].ticks_tested == 0) == old @pieces[nest].is_on_board()
+
+  // Any other egg's test goes on.
+  claim every i, piece in @pieces { i == nest or identical(piece, old @pieces[i]) }
+
+  @pieces[nest].start_test()
+}
+
 pub fn Kitchen.advance(edit self, ticks: Size) {
   // Each egg goes tick by tick and on its own, so it doesn't matter how long the frames are.
   claim every i, was in old @pieces { was.after(ticks) == @pieces[i] }
@@ -116,6 +126,7 @@ pub fn Kitchen.advance(edit self, ticks: Size) {
   // Time moves no egg from its place, and a grip rules its shell until it runs out.
   claim every i, was in old @pieces { @pieces[i].place == was.place }
   claim every i, was in old @pieces { @pieces[i].obeys_grip(was, ticks) }
+  claim every i, was in old @pieces { @pieces[i].follows_test(was, ticks) }
 
   // An egg in the basket, in the spring or in the air doesn't turn.
   claim every i, was in old @pieces { was.is_on_board() or @pieces[i].is_kept_still(was, ticks) }

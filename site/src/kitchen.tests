@@ -105,3 +105,15 @@ test "after a twirl and a quick touch, any egg creeps on unless it's hard" (
   creep = sign * (kitchen.pieces[0].creep() else panic("the touch left no mark"))
   expect if cooked >= 600 { creep == 0 } else { creep > 0 }
 }
+
+test "three eggs are tested at once, and only the one that's pushed off the board has no reading" {
+  var kitchen = breakfast()
+  for nest in 0..3 {
+    kitchen.start_test(nest)
+    kitchen.advance(100)
+  }
+
+  kitchen.move(3, :board(:middle))
+  kitchen.advance(4 * ticks_a_second)
+  expect kitchen.pieces.map(piece => piece.reading) == [some(515), none, some(0), none, none]
+}

@@ -1,6 +1,6 @@
 // An egg as a piece in the game: where it is, and whether a hand is on it.
 import ./egg { Egg }
-import ./wheel { Way, ticks_a_second, turn_a_second }
+import ./wheel { Way, degrees, ticks_a_second, turn_a_second }
 
 pub const fastest_spin = 6 * turn_a_second
 
@@ -15,6 +15,11 @@ pub const twirl = Grip { spin: 4 * turn_a_second, ticks_left: ticks_a_second / 2
 pub const touch = Grip { spin: 0, ticks_left: ticks_a_second / 8 }
 pub const long_press = Grip { spin: 0, ticks_left: 4 * ticks_a_second }
 
+// A test is a twirl, a second of spinning freely, a touch and two seconds of creeping. These are
+// counted in ticks from its start.
+const test_touches_at = twirl.ticks_left + ticks_a_second
+pub const test_length = test_touches_at + touch.ticks_left + 2 * ticks_a_second
+
 pub type Piece {
   pub readonly egg: Egg,
   pub readonly place: Place,
@@ -23,8 +28,16 @@ pub type Piece {
   pub readonly stopped_at: Int? = none,
   // Whatever last had hold of the shell kept it still, so any spin since then is from the liquid.
   pub readonly was_held_still: Bool = false,
+  // How long the egg has been under test, if it is.
+  pub readonly ticks_tested: Int? = none,
+  // How many degrees it crept in the last test that it finished.
+  pub readonly reading: Int? = none,
 }
-  claim @is_on_board() or (@grip is none and @stopped_at is none)
+  claim @is_on_board() or (@grip is none and @stopped_at is none and @ticks_tested is none)
+  // No hand but the test's own is ever on an egg that's under test.
+  claim if @ticks_tested is some(done) { @is_at_tick_of_test(done) }
+  // A reading never outlasts any cooking, which would make it a lie.
+  claim @place != :spring or @reading is none
   // A hard egg is never shown as having crept: it's on its mark, and about to stop if it hasn't.
   claim if @egg.liquid.is_empty() and @stopped_at is some(mark) {
     @egg.shell.angle == mark and (@egg.shell.momentum == 0 or @ticks_gripped() > 0)
@@ -48,10 +61,13 @@ pub fn Piece.creep(self) -> Int? {
 
 pub fn Piece.put(edit self, place: Place) {
   claim @place == place and identical(@egg, old @egg)
-  claim @grip is none and @stopped_at is none
+  claim @grip is none and @stopped_at is none and @ticks_tested is none
+  claim if place == :spring { @reading is none } else { @reading == old @reading }
 
   @grip = none
   @stopped_at = none
+  @ticks_tested = none
+  if place == :spring { @reading = none }
   @place = place
 }
 
@@ -64,9 +80,22 @@ pub fn Piece.take_hold(edit self, grip: Grip) {
   // A touch that stops an egg is where its creep is measured from.
   claim if @is_on_board() and grip.spin == 0 and @egg.shell.momentum != 0 { @creep() == 0 }
 
+  // It cancels a test, with no new reading.
+  claim @ticks_tested is none and @reading == old @reading
+
   if not @is_on_board() { return }
+  @ticks_tested = none
   @grip = Grip { ..grip, spin: grip.spin.clamp(-fastest_spin, fastest_spin) }
   if grip.spin == 0 and @egg.shell.momentum != 0 { @stopped_at = @egg.shell.angle }
+}
+
+pub fn Piece.start_test(edit self) {
+  claim @place == old @place and identical(@egg, old @egg) and @reading == old @reading
+  claim if @is_on_board() { @ticks_tested == 0 } else { identical(self, old self) }
+
+  if not @is_on_board() { return }
+  @take_hold(twirl)
+  @ticks_tested = 0
 }
 
 pub fn Piece.tick(edit self) {
@@ -95,6 +124,17 @@ pub fn Piece.tick(edit self) {
     if old (@is_free() and @egg.only_turns(way)) { @egg.only_turns(way) }
   }
 
+  // A test's creep is measured from where its touch stopped the shell, and read at its last tick.
+  claim @follows_test(old self, 1)
+  claim if @ticks_tested == test_touches_at { @creep() == 0 }
+  claim if old @ticks_tested is some(done) and done >= test_touches_at {
+    @stopped_at == old @stopped_at
+  }
+
+  claim if old @ticks_tested == test_length - 1 {
+    @creep() is some(angle) and @reading == degrees(angle)
+  }
+
   if @place == :spring { @egg.cook() }
 
   // A spent grip lasts until the next tick begins, so that between frames an egg is either seen to
@@ -115,6 +155,15 @@ pub fn Piece.tick(edit self) {
     @egg.drive(0)
     @was_held_still = true
   }
+
+  done = 1 + (@ticks_tested else return)
+  @ticks_tested = if done < test_length { done } else { none }
+  if done == test_touches_at {
+    @grip = touch
+    @stopped_at = @egg.shell.angle
+  } else if done == test_length {
+    @reading = degrees(@egg.shell.angle - (@stopped_at else panic("the test's touch left no mark")))
+  }
 }
 
 pub fn Piece.advance(edit self, ticks: Size) {
@@ -131,7 +180,7 @@ pub fn Piece.advance(edit self, ticks: Size) {
   // And if there was none, as in a hard egg, it doesn't turn at all.
   claim if old (@egg.held() == 0 and not @is_twirled()) { @egg.shell.angle == old @egg.shell.angle }
 
-  claim @obeys_grip(old self, ticks)
+  claim @obeys_grip(old self, ticks) and @follows_test(old self, ticks)
   claim if not @is_on_board() { @is_kept_still(old self, ticks) }
 
   // However fast a hard egg was going, a touch stops it, and it stays stopped after the touch ends.
@@ -143,7 +192,7 @@ pub fn Piece.advance(edit self, ticks: Size) {
 
   for done in 0..ticks {
     invariant (old self).after(done) == self
-    invariant @obeys_grip(old self, done)
+    invariant @obeys_grip(old self, done) and @follows_test(old self, done)
     invariant every way: Way { @restarts(old self, done, way) }
     invariant old @is_twirled() or @egg.held() <= old @egg.held()
     invariant if old (@egg.held() == 0 and not @is_twirled()) { @is_kept_still(old self, done) }
@@ -165,14 +214,38 @@ pub spec fn Piece.has_grip(self, asked: Grip) -> Bool {
 }
 
 // A grip counts down, and has gone a tick after it's spent. Until then the shell goes at just the
-// hand's speed, which is 0 for a touch.
+// hand's speed, which is 0 for a touch. The only grip that comes by itself is a test's touch.
 pub spec fn Piece.obeys_grip(self, before: Piece, ticks: Int) -> Bool {
   if before.grip is some(grip) and ticks <= grip.ticks_left {
     (@grip is some(left) and left.spin == grip.spin and left.ticks_left == grip.ticks_left - ticks)
       and @egg.shell.angle == before.egg.shell.angle + grip.spin * ticks
       and (ticks == 0 or @egg.shell.momentum == grip.spin * @egg.shell.inertia)
   } else {
-    @grip is none
+    @grip is none or (@ticks_tested is some(done) and 360 <= done <= 390 and done - ticks < 360)
+  }
+}
+
+// At 240 ticks a second, a test has Twirl's grip until 120, and Touch's from 360 until 390.
+spec fn Piece.is_at_tick_of_test(self, done: Int) -> Bool {
+  if 0 <= done <= 120 {
+    @grip is some(grip) and grip.spin == twirl.spin and grip.ticks_left == twirl.ticks_left - done
+  } else if 360 <= done <= 390 {
+    @grip is some(grip)
+      and grip.spin == touch.spin
+      and grip.ticks_left == touch.ticks_left - (done - 360)
+      and @stopped_at is not none
+  } else {
+    @grip is none and (120 < done < 360 or (390 < done < 870 and @stopped_at is not none))
+  }
+}
+
+// A test keeps time, and ends with a reading after 870 ticks. Nothing else gives a new one.
+pub spec fn Piece.follows_test(self, before: Piece, ticks: Int) -> Bool {
+  done = before.ticks_tested else return @ticks_tested is none and @reading == before.reading
+  if done + ticks < 870 {
+    @ticks_tested is some(now) and now == done + ticks and @reading == before.reading
+  } else {
+    @ticks_tested is none and @reading is not none
   }
 }
 

@@ -58,3 +58,10 @@ pub fn rub(edit inner: Wheel, edit outer: Wheel, stickiness: Stickiness) {
 
 pub fn turns(angle: Int) -> F64 { F64(angle) / F64(full_turn) }
 pub fn turns_a_second(spin: Int) -> F64 { F64(spin) / F64(turn_a_second) }
+
+// The size of an angle, to the nearest degree.
+pub fn degrees(angle: Int) -> Int {
+  claim 2 * (result * full_turn - 360 * angle.abs()).abs() <= full_turn
+
+  (360 * angle.abs() + full_turn / 2) / full_turn
+}
