@@ -15,6 +15,9 @@ pub view Actions() {
     } else {
       <button disabled={not @is_on_board} on.click={game.grip_chosen(twirl)}>"Twirl"</button>
       <button disabled={not @is_on_board} on.click={game.grip_chosen(touch)}>"Touch"</button>
+      if not game.is_mystery {
+        <button disabled={not @is_on_board} on.click={game.test_chosen()}>"Test"</button>
+      }
     }
     if not game.is_mystery {
       // The second half of a double click would eat the fresh egg too.

@@ -63,6 +63,8 @@ pub fn glide(elapsed: F64) {
 
 pub fn grip_chosen(grip: Grip) { @kitchen.take_hold(@chosen, grip) }
 
+pub fn test_chosen() { @kitchen.start_test(@chosen) }
+
 pub fn move(nest: Size, place: Place) {
   @chosen = nest
   @kitchen.move(nest, place)

@@ -10,6 +10,7 @@ table Shortcut | keys: Keys | label: Str {
   twirl_back   | "r"        | "Twirl it the other way"
   touch        | "s"        | "Stop it with a quick touch"
   hold         | "h"        | "Hold it still for four seconds"
+  fair_test    | "f"        | "Give it a fair test"
   twirl_all    | "shift+t"  | "Twirl all"
   touch_all    | "shift+s"  | "Touch all"
   next         | "n"        | "Choose the next egg"
@@ -20,8 +21,10 @@ table Shortcut | keys: Keys | label: Str {
   help         | "?"        | "Show these keys"
 }
 
-// A mystery egg can't be moved or looked into.
-live available = Shortcut.all.filter(id => not (game.is_mystery and id is :dip | :basket | :inside))
+// A mystery egg can't be moved, tested or looked into.
+live available =
+  Shortcut.all.filter(id => not (game.is_mystery and id is :fair_test | :dip | :basket | :inside))
+
 live commands = @available.map(id => Command { id, label: id.label, keys: id.keys })
 
 var listener = shortcuts.Listener()
@@ -37,6 +40,7 @@ pub fn press(event: KeyEvent) {
     :twirl_back => game.grip_chosen(Grip { ..twirl, spin: -twirl.spin })
     :touch => game.grip_chosen(touch)
     :hold => game.grip_chosen(long_press)
+    :fair_test => game.test_chosen()
     :twirl_all => game.grip_all(twirl)
     :touch_all => game.grip_all(touch)
     :next => game.choose((game.chosen + 1) % game.kitchen.pieces.size)

@@ -5,6 +5,7 @@ import ./cast
 import ./doneness { clue, doneness }
 import ./game
 import ./mystery
+import ./readings { Readings }
 import ./speed_chart { SpeedChart }
 import ./story { story }
 import ./timer { Timer }
@@ -36,6 +37,7 @@ pub view Panel() {
     }
     <SpeedChart/>
     <Actions/>
+    if not game.is_mystery { <Readings/> }
   </aside>
 }
 

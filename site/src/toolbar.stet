@@ -46,6 +46,7 @@ pub view HowToPlay() {
       <li><b>"Guess. "</b>"The further an egg creeps, the more of it is runny."</li>
     } else {
       <li><b>"Cook. "</b>"Drag an egg into the spring, and lift it out whenever you like."</li>
+      <li><b>"Test. "</b>"Have an egg twirled and touched the same way every time."</li>
     }
   </ul>
 }
