@@ -110,7 +110,7 @@ fn send_by_keys(tab: BrowserTab, from: Place, to: Place) -> Place {
     } else {
       tab.press_in("Onto the board", "enter")
     }
-    :carried => panic("an egg doesn't stay in the air")
+    :carried | :served => panic("no key leaves an egg there")
   }
 
   if tab.is_visible("Lift out") { return :spring }

@@ -45,6 +45,8 @@ pub fn Egg.raw() -> Egg {
 }
 
 pub fn Egg.cooked_for(seconds: Int) -> Egg {
+  claim result.ticks_cooked == max(seconds, 0) * ticks_a_cooked_second
+
   var egg = Egg.raw()
   for _ in 0..seconds * ticks_a_cooked_second { egg.cook() }
   egg

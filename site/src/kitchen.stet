@@ -24,6 +24,13 @@ pub type Kitchen { pub readonly pieces: List<Piece>, next_spot: Spot = :left }
     @pieces.size == old @pieces.size
       and every i, piece in @pieces { piece.egg.stays_set_since(old @pieces[i].egg) }
   }
+  // An egg that has been served is out of play, and cooks no more.
+  claim every method except [eat] {
+    every i, was in old @pieces {
+      was.place != :served
+        or (@pieces[i].place == :served and @pieces[i].egg.ticks_cooked == was.egg.ticks_cooked)
+    }
+  }
 
 // Three eggs on the board, and some raw ones in the basket.
 pub fn Kitchen.new(left: Egg, middle: Egg, right: Egg, spares: Size) -> Kitchen {
@@ -37,6 +44,16 @@ pub fn Kitchen.new(left: Egg, middle: Egg, right: Egg, spares: Size) -> Kitchen 
     Piece(right, :board(:right)),
   ]
   Kitchen { pieces: on_board + List.filled(spares, Piece(Egg.raw(), :basket)) }
+}
+
+// An egg in the basket for each of the times that it's been cooked for.
+pub fn Kitchen.in_basket(seconds: [Int]) -> Kitchen {
+  claim result.pieces.size == seconds.size
+  claim every i, piece in result.pieces {
+    piece.place == :basket and piece.egg.seconds_cooked() == max(seconds[i], 0)
+  }
+
+  Kitchen { pieces: seconds.map(time => Piece(Egg.cooked_for(time), :basket)) }
 }
 
 // The eggs may be in other places or hands, but nothing in them has changed.
@@ -54,12 +71,14 @@ pub fn Kitchen.spare_spot(self) -> Spot {
   Spot.all.first_where(spot => @nest_at(spot) is none) else @next_spot
 }
 
-// An egg that's in the way on the board goes back to the basket.
+// An egg that's in the way on the board goes back to the basket. A served egg can't be moved.
 pub fn Kitchen.move(edit self, nest: Size, place: Place) {
-  claim @pieces[nest].place == place
+  spec is_served = old @pieces[nest].place == :served
+  claim if is_served { identical(self, old self) } else { @pieces[nest].place == place }
   claim every i, piece in @pieces { identical(piece.egg, old @pieces[i].egg) }
   claim every i, was in old @pieces {
     i == nest
+      or is_served
       or @pieces[i].place
         == (if was.is_on_board() and was.place == place { Place.basket } else { was.place })
   }
@@ -69,6 +88,7 @@ pub fn Kitchen.move(edit self, nest: Size, place: Place) {
     i == nest or @pieces[i].place != was.place or identical(@pieces[i], was)
   }
 
+  if @pieces[nest].place == :served { return }
   if place is :board(spot) {
     if @nest_at(spot) is some(occupant) { @pieces[occupant].put(:basket) }
     @next_spot = spot_after(spot)

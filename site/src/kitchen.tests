@@ -117,3 +117,13 @@ test "three eggs are tested at once, and only the one that's pushed off the boar
   kitchen.advance(4 * ticks_a_second)
   expect kitchen.pieces.map(piece => piece.reading) == [some(515), none, some(0), none, none]
 }
+
+test "a served egg stays served, and takes no other egg's spot" {
+  var kitchen = breakfast()
+  kitchen.move(3, :spring)
+  kitchen.move(3, :served)
+  kitchen.move(3, each(Place.basket, :spring, :board(:left), :carried))
+  kitchen.advance(ticks_a_second)
+  expect places(kitchen) == [:board(:left), :board(:middle), :board(:right), :served, :basket]
+  expect kitchen.pieces[3].egg == Egg.raw()
+}

@@ -25,12 +25,13 @@ pub fn spot_center(spot: Spot) -> Point { Point { x: 148.0 + 232.0 * F64(Int(spo
 pub data Pose { center: Point, radius: F64 }
 pub Pose is vector
 
-// Each egg has a place of its own in the basket and in the spring, in two rows of three.
+// Each egg has a place of its own in the basket and in the spring, in two rows of three. A served
+// egg isn't in the scene at all.
 pub fn pose(place: Place, nest: Size, pointer: Point = Point {}) -> Pose {
   column = F64(nest % 3 - 1)
   is_near_row = nest < 3
   match place {
-    :basket => {
+    :basket | :served => {
       offset = Point { x: 58.0 * column, y: if is_near_row { 36.0 } else { -30.0 } }
       Pose { center: basket_center + offset, radius: 25.0 }
     }
@@ -53,7 +54,7 @@ pub fn nest_under(kitchen: Kitchen, point: Point) -> Size? {
 
     distance = pose(piece.place, nest).center.distance_to(point)
     limit = if piece.is_on_board() { ring_radius + 8.0 } else { 46.0 }
-    if piece.place != :carried and distance < min(limit, nearest_distance) {
+    if piece.place is not :carried | :served and distance < min(limit, nearest_distance) {
       nearest = nest
       nearest_distance = distance
     }

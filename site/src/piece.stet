@@ -5,7 +5,7 @@ import ./wheel { Way, degrees, ticks_a_second, turn_a_second }
 pub const fastest_spin = 6 * turn_a_second
 
 pub type Spot = left | middle | right
-pub type Place = basket | spring | board(Spot) | carried
+pub type Place = basket | spring | board(Spot) | carried | served
 
 // A hand that turns the shell at `spin`, or holds it still if that's 0. It lets go by itself, so a
 // gesture that's interrupted can't leave an egg stuck.
@@ -36,8 +36,8 @@ pub type Piece {
   claim @is_on_board() or (@grip is none and @stopped_at is none and @ticks_tested is none)
   // No hand but the test's own is ever on an egg that's under test.
   claim if @ticks_tested is some(done) { @is_at_tick_of_test(done) }
-  // A reading never outlasts any cooking, which would make it a lie.
-  claim @place != :spring or @reading is none
+  // A reading never outlasts any cooking, which would make it a lie, or its egg's time in play.
+  claim @place is not :spring | :served or @reading is none
   // A hard egg is never shown as having crept: it's on its mark, and about to stop if it hasn't.
   claim if @egg.liquid.is_empty() and @stopped_at is some(mark) {
     @egg.shell.angle == mark and (@egg.shell.momentum == 0 or @ticks_gripped() > 0)
@@ -62,12 +62,12 @@ pub fn Piece.creep(self) -> Int? {
 pub fn Piece.put(edit self, place: Place) {
   claim @place == place and identical(@egg, old @egg)
   claim @grip is none and @stopped_at is none and @ticks_tested is none
-  claim if place == :spring { @reading is none } else { @reading == old @reading }
+  claim if place is :spring | :served { @reading is none } else { @reading == old @reading }
 
   @grip = none
   @stopped_at = none
   @ticks_tested = none
-  if place == :spring { @reading = none }
+  if place is :spring | :served { @reading = none }
   @place = place
 }
 

@@ -9,6 +9,7 @@ pub fn story(piece: Piece) -> Text {
   match piece.place {
     :basket => "It's waiting in the basket. {doneness(piece.egg).inside}"
     :carried => "Let it go over the spring, the board or the basket."
+    :served => "It has been served. {doneness(piece.egg).inside}"
     :spring => cooking_story(layer_count - piece.egg.liquid.size)
     :board(_) => if piece.egg.liquid.is_empty() { solid_story(piece) } else { liquid_story(piece) }
   }

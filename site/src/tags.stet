@@ -15,7 +15,7 @@ pub view Tags() {
       match piece.place {
         :board(_) => <NameTag nest={nest} piece={piece}/>
         :spring => <span class="clock">{words.clock_time(piece.egg.seconds_cooked())}</span>
-        :basket | :carried => {}
+        :basket | :carried | :served => {}
       }
     </div>
   }

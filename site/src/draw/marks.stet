@@ -21,7 +21,7 @@ pub fn draw_landing(pen: Pen, place: Place) {
       layout.spring_half_height - 18.0,
     )
     :board(spot) => trace_circle(pen, layout.spot_center(spot), ring_radius)
-    :carried => return
+    :carried | :served => return
   }
 
   fill(pen, "rgb(255 250 225 / 0.2)")

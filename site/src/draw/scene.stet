@@ -25,7 +25,7 @@ pub fn draw_scene(pen: Pen) {
       :basket => draw_egg(pen, nest, piece)
       :spring => draw_bather(pen, nest, piece)
       :board(_) => draw_spinner(pen, nest, piece)
-      :carried => continue
+      :carried | :served => continue
     }
   }
 
