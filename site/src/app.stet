@@ -6,6 +6,7 @@ import ./game
 import ./guesses { Guesses }
 import ./keys { KeySheet }
 import ./kitchen { Kitchen }
+import ./mode { Mode }
 import ./mystery
 import ./panel { Panel }
 import ./stage { Stage }
@@ -17,16 +18,12 @@ claim never uses Kitchen.eat except [actions.eat]
 // Time reaches the eggs in one place.
 claim never uses Kitchen.advance except [game.advance]
 
-table Mode | label: Str {
-  cook     | "Cook and spin"
-  guess    | "Mystery eggs"
-}
-
-live mode = if game.is_mystery { Mode.guess } else { Mode.cook }
-
 fn switch_to(wanted: Mode) {
-  if wanted == @mode { return }
-  if wanted == :guess { mystery.begin() } else { game.return_to_cooking() }
+  if wanted == game.mode { return }
+  match wanted {
+    :cook => game.return_to_cooking()
+    :guess => mystery.begin()
+  }
 }
 
 view Page() {
@@ -37,7 +34,7 @@ view Page() {
         id="modes"
         aria-label="Games"
         items={Mode.all}
-        selected={@mode}
+        selected={game.mode}
         on.select={switch_to(value)}
       >
         view label(tab) { {tab.label} }

@@ -5,19 +5,21 @@ import ./hands { Hands }
 import ./history { History }
 import ./kitchen { Kitchen }
 import ./layout { Pose }
+import ./mode { Mode }
 import ./piece { Grip, Place }
 import ./point { Point }
 
-pub var kitchen = Kitchen(Egg.raw(), Egg.cooked_for(6 * 60), Egg.cooked_for(11 * 60), spares: 3)
+pub var mode = Mode.cook
+pub live is_mystery = @mode == :guess
+
+pub var kitchen = first_kitchen()
 pub var histories = @kitchen.pieces.map(_ => History())
 var eaten_counts = List.filled(6, 0)
 pub var hands = Hands()
 
-// A game's eggs wait, paused, while the other game is being played.
+// A game's eggs wait, paused, while another game is being played.
 data Bench { kitchen: Kitchen, histories: List<History>, chosen: Size }
-var own_bench: Bench? = none
-var mystery_bench: Bench? = none
-pub live is_mystery = @own_bench is not none
+var benches = Map<Mode, Bench>()
 
 // The nest of the egg that the panel shows.
 pub var chosen: Size = 1
@@ -30,6 +32,10 @@ pub var sees_inside = false
 
 // Until the player has twirled an egg, an arrow shows how.
 pub var has_twirled = false
+
+fn first_kitchen() -> Kitchen {
+  Kitchen(Egg.raw(), Egg.cooked_for(6 * 60), Egg.cooked_for(11 * 60), spares: 3)
+}
 
 pub fn advance(now: F64, ticks: Size) {
   // The fingers take hold for just the ticks that the eggs are then given.
@@ -105,58 +111,55 @@ pub fn eat(nest: Size) {
   @poses[nest] = Pose { ..layout.pose(:basket, nest), radius: 1.0 }
 }
 
+pub fn return_to_cooking() { lay_out(:cook, first_kitchen()) }
+
 // A round that was left part way comes back as it was. Otherwise `eggs` are laid out afresh.
 pub fn lay_out_mystery(eggs: [Egg]) {
-  // A round that's in play isn't put aside too, where it could come back in place of a later one.
-  claim @own_bench is not none and @mystery_bench is none
-  claim if old @mystery_bench is none {
+  claim @mode == :guess
+  claim if not old @benches.has(:guess) {
     @kitchen.pieces.size == 3
       and every i, piece in @kitchen.pieces { piece.egg == eggs[i] and piece.is_on_board() }
-      and every history in @histories { identical(history, History()) }
   }
 
-  // Your own eggs wait as they are, through any number of rounds.
-  claim if old @own_bench is some(own) {
-    @own_bench is some(kept) and identical(kept, own)
-  } else {
-    @own_bench is some(kept) and kept.keeps(old @kitchen, old @histories, old @chosen)
-  }
-
-  // A round comes back as it was put aside, and its eggs can't be carried.
-  claim if old @mystery_bench is some(left) { left.holds(@kitchen, @histories, @chosen) }
-  claim identical(@hands, Hands(can_carry: false))
-
-  if @own_bench is none { @own_bench = put_aside() }
-  fresh = Kitchen(eggs[0], eggs[1], eggs[2], spares: 0)
-  bench = Bench { kitchen: fresh, histories: eggs.map(_ => History()), chosen: 0 }
-  lay_out(@mystery_bench.take() else bench, Hands(can_carry: false))
+  lay_out(:guess, Kitchen(eggs[0], eggs[1], eggs[2], spares: 0))
 }
 
-pub fn return_to_cooking() {
-  // Your own eggs come back as they were put aside, and can be carried again. The round waits.
-  claim @own_bench is none
-  claim if old @own_bench is some(left) {
+// Brings back the game that's wanted, or if it wasn't put aside, starts a round of it with `fresh`.
+fn lay_out(wanted: Mode, take fresh: Kitchen) {
+  // A round that's in play isn't put aside too, where it could come back in place of a later one.
+  claim @mode == wanted and not @benches.has(wanted)
+
+  // A game comes back as it was put aside, and its eggs are handled by its own rules.
+  claim identical(@hands, Hands(mode: wanted))
+  claim if old @benches.get(wanted) is some(left) {
     left.holds(@kitchen, @histories, @chosen)
-      and identical(@hands, Hands(can_carry: true))
-      and @mystery_bench is some(kept)
-      and kept.keeps(old @kitchen, old @histories, old @chosen)
+  } else {
+    identical(@kitchen, fresh) and every history in @histories { identical(history, History()) }
   }
 
-  bench = @own_bench.take() else return
-  @mystery_bench = put_aside()
-  lay_out(bench, Hands())
-}
+  // The game that you leave waits as it is, through any number of rounds of the others.
+  claim if wanted != old @mode {
+    @benches.get(old @mode) is some(kept) and kept.keeps(old @kitchen, old @histories, old @chosen)
+  }
 
-fn put_aside() -> Bench {
-  @hands.cancel_all(edit @kitchen)
-  Bench { kitchen: @kitchen, histories: @histories, chosen: @chosen }
-}
+  claim every other, waiting in old @benches {
+    other == wanted
+      or other == old @mode
+      or (@benches.get(other) is some(kept) and identical(kept, waiting))
+  }
 
-fn lay_out(take bench: Bench, take next_hands: Hands) {
+  if wanted != @mode {
+    @hands.cancel_all(edit @kitchen)
+    @benches[@mode] = Bench { kitchen: @kitchen, histories: @histories, chosen: @chosen }
+  }
+
+  blank_charts = fresh.pieces.map(_ => History())
+  bench = @benches.swap_remove(wanted) else Bench { kitchen: fresh, histories: blank_charts, chosen: 0 }
+  @mode = wanted
   @kitchen = bench.kitchen
   @histories = bench.histories
   @chosen = bench.chosen
-  @hands = next_hands
+  @hands = Hands(mode: wanted)
   @poses = goal_poses().map(pose => Pose { ..pose, radius: pose.radius / 2.0 })
 }
 

@@ -2,6 +2,7 @@
 import ./doneness { doneness }
 import ./kitchen { Kitchen }
 import ./layout
+import ./mode { Mode }
 import ./piece { Grip, Piece, Place, touch }
 import ./point { Point }
 import ./swirl { Swirl }
@@ -37,13 +38,13 @@ data Finger {
   landed_at: Point?,
 }
 
-pub type Hands { fingers: List<Finger>, can_carry: Bool }
+pub type Hands { fingers: List<Finger>, mode: Mode }
   // An egg has one finger on it at most.
   claim every later in 0..@fingers.size {
     every earlier in 0..later { @fingers[earlier].nest != @fingers[later].nest }
   }
 
-pub fn Hands.new(can_carry: Bool = true) -> Hands { Hands { fingers: [], can_carry } }
+pub fn Hands.new(mode: Mode = :cook) -> Hands { Hands { fingers: [], mode } }
 
 // Returns the nest of the egg that was pressed. A CSS pixel is `pixel` of the scene's units.
 pub fn Hands.press(edit self, edit kitchen: Kitchen, id: Int, at: Point, pixel: F64) -> Size? {
@@ -187,7 +188,7 @@ pub fn Hands.hold(edit self, edit kitchen: Kitchen, now: F64, ticks: Size) {
     match finger.doing {
       :pressing(_) | :twirling if finger.origin is :board(_) =>
         finger.hold(edit kitchen, now, ticks)
-      :slipped(some(since)) if @can_carry and now - since >= pick_up_delay =>
+      :slipped(some(since)) if @mode != :guess and now - since >= pick_up_delay =>
         finger.pick_up(edit kitchen)
       else => continue
     }

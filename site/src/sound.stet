@@ -19,7 +19,7 @@ pub fn toggle() {
 
 task listen {
   run while @is_on
-  restart on game.is_mystery
+  restart on game.mode
 
   loop {
     before = copy game.kitchen.pieces
