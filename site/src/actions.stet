@@ -19,7 +19,7 @@ pub view Actions() {
         <button disabled={not @is_on_board} on.click={game.test_chosen()}>"Test"</button>
       }
     }
-    if not game.is_mystery {
+    if game.mode == :cook {
       // The second half of a double click would eat the fresh egg too.
       <button class="ghost end" on.click={if event.click_count <= 1 { eat() }}>
         <Icon name={icons.utensils}/>"Eat it"

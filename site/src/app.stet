@@ -8,9 +8,12 @@ import ./keys { KeySheet }
 import ./kitchen { Kitchen }
 import ./mode { Mode }
 import ./mystery
+import ./orders { Dealer, Shuffler }
 import ./panel { Panel }
 import ./stage { Stage }
 import ./toolbar { HowToPlay, Toolbar }
+
+with Dealer = Shuffler {}
 
 // Eating makes an egg raw again, so nothing but the Eat it button may do that.
 claim never uses Kitchen.eat except [actions.eat]
@@ -23,6 +26,7 @@ fn switch_to(wanted: Mode) {
   match wanted {
     :cook => game.return_to_cooking()
     :guess => mystery.begin()
+    :breakfast => orders.begin()
   }
 }
 

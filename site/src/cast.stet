@@ -19,4 +19,7 @@ pub fn name(nest: Size, eaten_before: Int) -> Text { names[nest][eaten_before % 
 // A mystery egg has only a letter.
 pub fn letter(nest: Size) -> Text { ["A", "B", "C"][nest] }
 
+// Breakfast's eggs have names of their own, so that nobody takes one for an egg that they know.
+pub const breakfast_names: List<Text> = ["Anko", "Beni", "Chiyo", "Dango", "Ebi", "Fuku"]
+
 pub fn shell_color(nest: Size) -> Literal { shell_colors[nest] }

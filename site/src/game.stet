@@ -74,6 +74,15 @@ pub fn test_chosen() { @kitchen.start_test(@chosen) }
 pub fn move(nest: Size, place: Place) {
   @chosen = nest
   @kitchen.move(nest, place)
+  empty_dipped_charts()
+}
+
+// If a breakfast egg's chart lasted until a layer set, its going would give that moment away.
+fn empty_dipped_charts() {
+  if @mode != :breakfast { return }
+  for nest, piece in @kitchen.pieces {
+    if piece.place == :spring { @histories[nest] = History() }
+  }
 }
 
 pub fn move_to_board(nest: Size) { move(nest, :board(@kitchen.spare_spot())) }
@@ -94,14 +103,21 @@ pub fn press(id: Int, at: Point, pixel: F64) {
 
 pub fn slide(id: Int, to: Point, now: F64) { @hands.slide(edit @kitchen, id, to, now) }
 
-pub fn lift(id: Int, now: F64) { @hands.lift(edit @kitchen, id, now) }
+pub fn lift(id: Int, now: F64) {
+  @hands.lift(edit @kitchen, id, now)
+  empty_dipped_charts()
+}
 
 pub fn cancel(id: Int) { @hands.cancel(edit @kitchen, id) }
 
 pub fn toggle_inside() { @sees_inside = not @sees_inside }
 
 pub fn name(nest: Size) -> Text {
-  if @is_mystery { "Egg {cast.letter(nest)}" } else { cast.name(nest, @eaten_counts[nest]) }
+  match @mode {
+    :cook => cast.name(nest, @eaten_counts[nest])
+    :guess => "Egg {cast.letter(nest)}"
+    :breakfast => cast.breakfast_names[nest]
+  }
 }
 
 pub fn eat(nest: Size) {
@@ -122,6 +138,18 @@ pub fn lay_out_mystery(eggs: [Egg]) {
   }
 
   lay_out(:guess, Kitchen(eggs[0], eggs[1], eggs[2], spares: 0))
+}
+
+// The same goes for a breakfast, whose eggs have been cooked for these times.
+pub fn lay_out_breakfast(seconds: [Int]) {
+  claim @mode == :breakfast
+  claim if not old @benches.has(:breakfast) {
+    @kitchen.pieces.size == seconds.size and every i, piece in @kitchen.pieces {
+      piece.egg.seconds_cooked() == max(seconds[i], 0) and piece.place == :basket
+    }
+  }
+
+  lay_out(:breakfast, Kitchen.in_basket(seconds))
 }
 
 // Brings back the game that's wanted, or if it wasn't put aside, starts a round of it with `fresh`.

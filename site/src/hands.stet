@@ -116,13 +116,13 @@ pub fn Hands.lift(edit self, edit kitchen: Kitchen, id: Int, now: F64) {
   // Cooking can't be undone, so an egg goes into the spring only if this finger asked for that.
   claim every nest, was in old kitchen.pieces {
     if kitchen.pieces[nest].place == :spring and was.place != :spring {
-      any finger in old @fingers { finger.id == id and finger.nest == nest and finger.dips(was) }
+      any finger in old @fingers { finger.id == id and finger.nest == nest and finger.dips(was, @mode) }
     }
   }
 
   finger = @remove(kitchen, id) else return
   match finger.doing {
-    :pressing(_) => tap(edit kitchen, finger.nest)
+    :pressing(_) => tap(edit kitchen, finger.nest, @mode)
     :twirling => finger.let_fly(edit kitchen, now)
     :slipped(_) => return
     :carrying => kitchen.move(finger.nest, layout.place_under(finger.at) else finger.fallback())
@@ -286,11 +286,15 @@ fn Finger.fallback(self) -> Place {
 }
 
 // A tap sends an egg on to its next stop. Cooking can't be undone, so a tap never puts a cooked
-// egg back in the spring.
-fn tap(edit kitchen: Kitchen, nest: Size) {
+// egg back in the spring. In Breakfast that would tell which eggs are raw, so it dips none.
+fn tap(edit kitchen: Kitchen, nest: Size, mode: Mode) {
+  claim if mode == :breakfast and old kitchen.pieces[nest].place == :basket {
+    kitchen.pieces[nest].place == :board((old kitchen).spare_spot())
+  }
+
   if kitchen.pieces[nest].is_on_board() { return }
   needs_cooking =
-    kitchen.pieces[nest].place == :basket and doneness(kitchen.pieces[nest].egg) == :raw
+    mode == :cook and kitchen.pieces[nest].place == :basket and doneness(kitchen.pieces[nest].egg) == :raw
   kitchen.move(nest, if needs_cooking { :spring } else { :board(kitchen.spare_spot()) })
 }
 
@@ -310,12 +314,12 @@ spec fn no_egg_is_dipped(before: Kitchen, after: Kitchen) -> Bool {
   every nest, was in before.pieces { was.place == :spring or after.pieces[nest].place != :spring }
 }
 
-// The finger has carried its egg to the water, or is tapping a raw one in the basket.
-spec fn Finger.dips(self, piece: Piece) -> Bool {
+// The finger has carried its egg to the water, or is tapping a raw one of your own in the basket.
+spec fn Finger.dips(self, piece: Piece, mode: Mode) -> Bool {
   if @doing is :carrying {
     layout.place_under(@at) == Place.spring
   } else {
-    @doing is :pressing(_) and piece.place == :basket and doneness(piece.egg) == :raw
+    mode == :cook and @doing is :pressing(_) and piece.place == :basket and doneness(piece.egg) == :raw
   }
 }
 

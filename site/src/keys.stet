@@ -3,6 +3,7 @@ import widgets/dialog
 import widgets/shortcuts { Command, Keys }
 import ./clock
 import ./game
+import ./mode { Mode }
 import ./piece { Grip, long_press, touch, twirl }
 
 table Shortcut | keys: Keys | label: Str {
@@ -21,10 +22,14 @@ table Shortcut | keys: Keys | label: Str {
   help         | "?"        | "Show these keys"
 }
 
-// A mystery egg can't be moved, tested or looked into.
-live available =
-  Shortcut.all.filter(id => not (game.is_mystery and id is :fair_test | :dip | :basket | :inside))
+// A mystery egg can't be moved or tested, and only your own can be looked into.
+table is_offered(shortcut: Shortcut, mode: Mode) -> Bool {
+  :fair_test or :dip or :basket | :guess => false
+  :inside | :guess or :breakfast => false
+  _ | _ => true
+}
 
+live available = Shortcut.all.filter(id => is_offered(id, game.mode))
 live commands = @available.map(id => Command { id, label: id.label, keys: id.keys })
 
 var listener = shortcuts.Listener()

@@ -3,4 +3,5 @@
 pub table Mode | label: Str {
   cook         | "Cook and spin"
   guess        | "Mystery eggs"
+  breakfast    | "Breakfast"
 }

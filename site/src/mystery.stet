@@ -16,12 +16,6 @@ tested claim if game.is_mystery {
   }
 }
 
-// While this is true, nothing on the page may show what's in an egg.
-pub live is_secret = game.is_mystery and not @round.is_revealed
-
-// Whether the scene's eggs are drawn cut open. Mystery eggs go by their round, and not the switch.
-pub live shows_insides = if game.is_mystery { @round.is_revealed } else { game.sees_inside }
-
 fn deal(streak: Int) -> Quiz {
   var rng = random.new(Random.below(1 << 48))
   Quiz.deal(edit rng, streak)

@@ -5,18 +5,22 @@ import ./cast
 import ./doneness { clue, doneness }
 import ./game
 import ./mystery
-import ./readings { Readings }
+import ./readings { ReadingGuide, Readings }
+import ./secrets
 import ./speed_chart { SpeedChart }
 import ./story { story }
 import ./timer { Timer }
 import ./words
 
 live egg = game.chosen_piece.egg
+live is_secret = secrets.is_secret(game.chosen)
 
-live summary = if mystery.is_secret {
+live summary = if not @is_secret {
+  "{doneness(@egg).label} · cooked for {words.clock_time(@egg.seconds_cooked())}"
+} else if game.is_mystery {
   "Only the cook knows what's inside."
 } else {
-  "{doneness(@egg).label} · cooked for {words.clock_time(@egg.seconds_cooked())}"
+  "Cooked for a secret time {secrets.clock_time(game.chosen)}"
 }
 
 pub view Panel() {
@@ -28,16 +32,22 @@ pub view Panel() {
       </hgroup>
       <Picker/>
     </header>
-    if mystery.is_secret {
-      <Clues/>
-    } else {
+    // In Breakfast the buttons come first, to be near the scene and the dishes.
+    if game.mode == :breakfast {
+      <Actions/>
+      <Readings/>
+      <ReadingGuide/>
+    }
+    if not @is_secret {
       <Timer seconds={@egg.seconds_cooked()} reached={doneness(@egg)}/>
       <Anatomy/>
       <p class="story" role="status">{story(game.chosen_piece)}</p>
+    } else if game.is_mystery {
+      <Clues/>
     }
     <SpeedChart/>
-    <Actions/>
-    if not game.is_mystery { <Readings/> }
+    if game.mode != :breakfast { <Actions/> }
+    if game.mode == :cook { <Readings/> }
   </aside>
 }
 

@@ -1,5 +1,9 @@
 // What the page's tests share.
 import test_tabs { BrowserTab, css, open_tab, wait }
+import ./deal { DishCount }
+import ./dish { Dish }
+import ./layout
+import ./orders { Dealer, Dealt, Shuffler }
 import ./point { Point }
 
 // Eight frames a second is quick to test, and makes each frame just 30 ticks, the length of a
@@ -40,6 +44,8 @@ pub fn cutaway_color(tab: BrowserTab, angle: F64, share: F64) -> Color {
 
 pub fn text_of(tab: BrowserTab, selector: Str) -> Text { tab.texts(css(selector)).join(" | ") }
 
+pub fn readings(tab: BrowserTab) -> Text { tab.texts(css(".reading")).join(" ") }
+
 // The speeds in the list of layers, from the shell inward.
 pub fn speeds(tab: BrowserTab) -> List<F64> {
   tab.texts(css(".speed")).map(text => text.replace("−", "-").to_float() else panic("not a speed"))
@@ -72,4 +78,30 @@ pub fn tap_and_skid(tab: BrowserTab, at: Point, skid: Point) {
   tab.finger_move(css("#scene"), start.x + skid.x, start.y + skid.y)
   wait(50ms)
   tab.finger_up()
+}
+
+pub const ticket_times: List<Int> = [0, 120, 270, 360, 510, 660]
+
+// Deals these eggs and dishes whenever that many dishes are wanted.
+pub data StackedDeck {
+  seconds: List<Int> = ticket_times,
+  dishes: List<Dish> = [:toast, :toast, :ramen],
+}
+
+pub StackedDeck is Dealer {
+  fn deal(self, dish_count: DishCount) -> Dealt {
+    if dish_count != @dishes.size { return Shuffler {}.deal(dish_count) }
+    Dealt { seconds: @seconds, dishes: @dishes }
+  }
+}
+
+pub fn open_breakfast(frames_a_second: Int = 4) -> BrowserTab {
+  tab = open_page(frames_a_second: frames_a_second)
+  tab.click("Breakfast")
+  tab
+}
+
+pub fn press_in_basket(tab: BrowserTab, nest: Size) {
+  center = layout.pose(:basket, nest).center
+  press_at(tab, center.x, center.y)
 }

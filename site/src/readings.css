@@ -36,3 +36,36 @@ li {
   height: 3px;
   background: var(--primary);
 }
+
+h3 {
+  margin: 0 0 4px;
+  color: var(--muted-foreground);
+  font-family: var(--font-sans);
+  font-size: 0.78rem;
+  font-weight: 400;
+}
+
+dl {
+  display: flex;
+  flex-wrap: wrap;
+  gap: 4px 10px;
+  justify-content: space-between;
+  margin: 0;
+  font-size: 0.85rem;
+  line-height: 1.3;
+}
+
+dt {
+  color: #ffc861;
+  font-size: inherit;
+  font-weight: 600;
+}
+
+dd {
+  margin: 0;
+}
+
+.from {
+  color: var(--muted-foreground);
+  font-size: 0.72rem;
+}

@@ -1,7 +1,9 @@
-// Every egg's latest reading, side by side.
+// Every egg's latest reading, side by side, and what to make of one.
 import ./cast
 import ./game
+import ./gauge { spans }
 import ./piece { Piece, test_length }
+import ./words
 
 pub view Readings() {
   <ul class="readings" aria-label="Test readings" aria-live="polite">
@@ -21,4 +23,22 @@ view Reading(nest: Size, piece: Piece) {
       <span class="testing" style.width="{@percent}%"><span class="sr-only">" testing"</span></span>
     }
   </li>
+}
+
+pub view ReadingGuide() {
+  <section class="guide">
+    <h3>"What an egg reads when it's tested from rest"</h3>
+    <dl>
+      for span in spans key span.stage {
+        <div>
+          <dt>{span.stage.label}</dt>
+          <dd class="span">
+            "{span.least}°"
+            if span.most > span.least { " to {span.most}°" }
+          </dd>
+          <dd class="from">"from {words.clock_time(span.stage.starts_at)}"</dd>
+        </div>
+      }
+    </dl>
+  </section>
 }

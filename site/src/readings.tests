@@ -1,9 +1,7 @@
-import test_tabs { BrowserTab, css, wait }
-import ./player { finger_at, open_page, text_of }
+import test_tabs { css, wait }
+import ./player { finger_at, open_page, readings, text_of }
 
 with test_tabs
-
-fn readings(tab: BrowserTab) -> Text { tab.texts(css(".reading")).join(" ") }
 
 test "three eggs read the same at any frame rate and in slow motion, until one is dipped" {
   set_time_limit(120s)
@@ -49,7 +47,7 @@ test "a test waits while you're at another game" {
   tab = open_page(frames_a_second: 20)
   tab.click("Test")
   wait(1s)
-  tab.click("Mystery eggs")
+  tab.click(each("Breakfast", "Mystery eggs"))
   wait(5s)
   tab.click("Cook and spin")
   wait(2500ms)

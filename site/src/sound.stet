@@ -3,6 +3,7 @@ import browser
 import ./cues { Cue, cue }
 import ./game
 import ./layers { layer_count }
+import ./secrets { is_secret }
 
 // A pentatonic scale in semitones, which the chimes climb as the layers set.
 const scale = [0, 2, 4, 7, 9, 12, 14, 16, 19, 24]
@@ -25,7 +26,8 @@ task listen {
     before = copy game.kitchen.pieces
     _ = await Window.next_frame()
     for nest, piece in game.kitchen.pieces {
-      if cue(before.get(nest) else continue, piece) is some(sound) { play(sound, nest) }
+      was = before.get(nest) else continue
+      if cue(was, piece, is_secret: is_secret(nest)) is some(sound) { play(sound, nest) }
     }
   }
 }

@@ -3,14 +3,14 @@ import browser
 import ./draw/chart
 import ./draw/pen { prepare }
 import ./game
-import ./mystery
+import ./secrets { is_secret }
 
 pub view SpeedChart() {
   <figure>
     <figcaption>
       <span>"Turns a second since the twirl"</span>
       <span class="key key-shell">"shell"</span>
-      if not mystery.is_secret {
+      if not is_secret(game.chosen) {
         <span class="key key-white">"runny white"</span>
         <span class="key key-yolk">"runny yolk"</span>
       }
@@ -29,7 +29,7 @@ fn plot(canvas: HTMLCanvasElement) {
   pen = prepare(canvas, chart.width, chart.height) else return
   loop {
     samples = game.histories[game.chosen].chart(game.chosen_piece.egg)
-    chart.draw_chart(pen, samples, shows_liquid: not mystery.is_secret)
+    chart.draw_chart(pen, samples, shows_liquid: not is_secret(game.chosen))
     _ = await Window.next_frame()
   }
 }

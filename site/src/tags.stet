@@ -2,8 +2,8 @@
 import ./doneness { doneness }
 import ./game
 import ./layout
-import ./mystery
 import ./piece { Piece }
+import ./secrets { is_secret }
 import ./words
 
 pub view Tags() {
@@ -14,7 +14,7 @@ pub view Tags() {
     <div class="anchor" style.left="{left}%" style.top="{top}%">
       match piece.place {
         :board(_) => <NameTag nest={nest} piece={piece}/>
-        :spring => <span class="clock">{words.clock_time(piece.egg.seconds_cooked())}</span>
+        :spring => <span class="clock">{secrets.clock_time(nest)}</span>
         :basket | :carried | :served => {}
       }
     </div>
@@ -24,7 +24,7 @@ pub view Tags() {
 view NameTag(nest: Size, piece: Piece) {
   <button class="plain name-tag" aria-pressed={nest == game.chosen} on.click={game.choose(nest)}>
     <b>{game.name(nest)}</b>
-    if not mystery.is_secret { " {doneness(piece.egg).name}" }
+    if not is_secret(nest) { " {doneness(piece.egg).name}" }
     if piece.creep() is some(angle) and piece.grip is none {
       " " <span class="creep">{words.creep(angle)}</span>
     }

@@ -2,8 +2,8 @@
 import icons { Icon }
 import ./clock
 import ./game
-import ./mystery
 import ./piece { touch, twirl }
+import ./secrets
 import ./sound
 
 pub view Toolbar(on.keys) {
@@ -14,8 +14,8 @@ pub view Toolbar(on.keys) {
     <button on.click={game.grip_all(touch)}><Icon name={icons.pointer}/>"Touch all"</button>
     <button
       class="ghost end"
-      aria-pressed={mystery.shows_insides}
-      disabled={game.is_mystery}
+      aria-pressed={secrets.shows_inside(game.chosen)}
+      disabled={game.mode != :cook}
       on.click={game.toggle_inside()}
     >
       <Icon name={icons.scan_eye}/><span class="label">"See inside"</span>

@@ -7,10 +7,10 @@ import ../cutaway
 import ../game
 import ../layers { layer_count }
 import ../layout { Pose }
-import ../mystery
 import ../oval { Oval, radians }
 import ../piece { Piece }
 import ../point { Point }
+import ../secrets { is_secret, shows_inside }
 import ./inside { draw_inside }
 import ./marks { draw_creep, draw_fingertip, draw_hint, draw_landing, draw_streaks }
 import ./pen { Pen, fill, stroke, trace_oval }
@@ -37,7 +37,7 @@ pub fn draw_scene(pen: Pen) {
 
 fn draw_egg(pen: Pen, nest: Size, piece: Piece) {
   draw_shadow(pen, piece, game.poses[nest])
-  if mystery.shows_insides {
+  if shows_inside(nest) {
     draw_inside(pen, piece.egg, game.poses[nest], cast.shell_color(nest))
   } else {
     draw_shell(pen, piece, game.poses[nest], cast.shell_color(nest))
@@ -64,7 +64,7 @@ fn draw_spinner(pen: Pen, nest: Size, piece: Piece) {
 fn draw_bather(pen: Pen, nest: Size, piece: Piece) {
   pose = game.poses[nest]
   draw_ripples(pen, pose.center, pose.radius, clock.seconds + F64(nest))
-  draw_set_count(pen, piece, pose)
+  if not is_secret(nest) { draw_set_count(pen, piece, pose) }
   draw_egg(pen, nest, piece)
 
   // The water tints it.
