@@ -43,8 +43,11 @@ body {
   padding: 0;
 }
 
-.play > aside {
+.beside {
+  display: grid;
   grid-row: span 2;
+  grid-template-columns: minmax(0, 1fr);
+  gap: 8px;
 }
 
 h1 {

@@ -12,6 +12,7 @@ import ./orders { Dealer, Shuffler }
 import ./panel { Panel }
 import ./stage { Stage }
 import ./toolbar { HowToPlay, Toolbar }
+import ./tray { Tray }
 
 with Dealer = Shuffler {}
 
@@ -50,7 +51,10 @@ view Page() {
         <Toolbar on.keys={keys.open_sheet()}/>
         if game.is_mystery { <Guesses/> }
       </div>
-      <Panel/>
+      <div class="beside">
+        if game.mode == :breakfast { <Tray/> }
+        <Panel/>
+      </div>
       <HowToPlay/>
     </tabs.Panel>
     <KeySheet/>

@@ -1,5 +1,6 @@
 // The state of Breakfast.
 import random
+import storage
 import ./breakfast { Breakfast, dishes_after }
 import ./deal { Deal, DishCount }
 import ./dish { Dish }
@@ -21,6 +22,19 @@ pub Shuffler is Dealer {
 }
 
 pub var round = deal_after(wins_in_a_row: 0)
+pub live best_streak = storage.slot("best-breakfast-streak", 0)
+
+// The eggs in the kitchen are this round's. Those that have left it are the ones that were judged,
+// with the layers that they still have.
+tested claim if game.mode == :breakfast {
+  game.kitchen.pieces.size == @round.deal.seconds.size and every nest, piece in game.kitchen.pieces {
+    if @round.serving_of(nest) is some(serving) {
+      piece.place == :served and piece.egg.ticks_cooked == serving.egg.ticks_cooked
+    } else {
+      piece.place != :served and seconds_added(nest) >= 0
+    }
+  }
+}
 
 fn deal_after(wins_in_a_row: Size) -> Breakfast {
   dealt = Dealer.deal(dishes_after(wins_in_a_row))
@@ -28,6 +42,18 @@ fn deal_after(wins_in_a_row: Size) -> Breakfast {
 }
 
 pub fn begin() { game.lay_out_breakfast(@round.deal.seconds) }
+
+pub fn next_round() {
+  @round = deal_after(@round.wins_in_a_row())
+  begin()
+}
+
+pub fn serve(nest: Size, dish: Size) {
+  if not @round.serve(nest, dish, game.kitchen.pieces[nest].egg) { return }
+  game.move(nest, :served)
+  streak = @round.wins_in_a_row()
+  if @round.outcome() == :won { @best_streak.change(best => best = max(best, streak)) }
+}
 
 // How long the player has had an egg in the spring.
 pub fn seconds_added(nest: Size) -> Int {

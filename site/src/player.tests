@@ -101,6 +101,12 @@ pub fn open_breakfast(frames_a_second: Int = 4) -> BrowserTab {
   tab
 }
 
+// Serves an egg by the buttons. The dishes are numbered from 1, as on the page.
+pub fn serve(tab: BrowserTab, name: Str, dish: Int) {
+  tab.click("Choose {name}")
+  tab.click(css("#dish-{dish} button"))
+}
+
 pub fn press_in_basket(tab: BrowserTab, nest: Size) {
   center = layout.pose(:basket, nest).center
   press_at(tab, center.x, center.y)

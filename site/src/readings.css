@@ -28,6 +28,25 @@ li {
   font-variant-numeric: tabular-nums;
 }
 
+.verdict {
+  color: #86e0a8;
+  line-height: 1.25rem;
+}
+
+.verdict.missed {
+  color: #ff9d8c;
+}
+
+canvas {
+  width: 44px;
+  height: 44px;
+}
+
+.found {
+  display: grid;
+  color: #fbf0dc;
+}
+
 /* A bar grows along the bottom while the test runs. */
 .testing {
   position: absolute;

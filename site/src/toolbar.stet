@@ -48,5 +48,17 @@ pub view HowToPlay() {
       <li><b>"Cook. "</b>"Drag an egg into the spring, and lift it out whenever you like."</li>
       <li><b>"Test. "</b>"Have an egg twirled and touched the same way every time."</li>
     }
+    if game.mode == :breakfast {
+      <li>
+        <b>"Serve. "</b>
+        "Each egg has already had a secret time. Test it, and cook it longer if it needs that. "
+        "Then drag it to a dish that wants it, or press Serve."
+      </li>
+      <li>
+        <b>"Win. "</b>
+        "Fill every dish. A wrong egg is lost, and you lose once there are too few left. "
+        "Each win adds a dish, up to six."
+      </li>
+    }
   </ul>
 }

@@ -1,7 +1,13 @@
 // How the page writes its figures.
+import ./dish { Dish }
 import ./wheel { full_turn, turns, turns_a_second }
 
 pub fn clock_time(seconds: Int) -> Text { "{seconds / 60}:{(seconds % 60).zero_pad(2)}" }
+
+// Dishes may repeat, so they're numbered.
+pub fn dish_name(position: Size, dish: Dish) -> Text {
+  "dish {position + 1}, {dish.label.lower_ascii()}"
+}
 
 // Turns a second. A spin that's counterclockwise has a minus sign, unless it rounds to nothing.
 pub fn speed(spin: Int) -> Text {

@@ -1,0 +1,88 @@
+.tray {
+  display: grid;
+  gap: 6px;
+  padding: 10px 12px;
+  border: 1px solid #7a3b2a;
+  border-radius: 18px;
+  background: linear-gradient(#3a1f1a, #2a1715);
+}
+
+header,
+footer {
+  display: flex;
+  gap: 8px;
+  justify-content: space-between;
+  align-items: center;
+}
+
+p {
+  margin: 0;
+  color: #e3cdb8;
+  font-size: 0.85rem;
+  line-height: 1.25;
+}
+
+#standing {
+  color: #fbf0dc;
+  font-family: var(--font-heading);
+  font-size: 1.1rem;
+}
+
+#standing.won { color: #86e0a8 }
+#standing.lost { color: #ff9d8c }
+
+/* There's room for two lines, so that serving an egg doesn't move the buttons below. */
+footer {
+  min-height: 2.15rem;
+}
+
+footer button {
+  flex: none;
+}
+
+ol {
+  display: grid;
+  grid-template-columns: repeat(auto-fit, minmax(3.3rem, 1fr));
+  gap: 3px;
+  margin: 0;
+  padding: 0;
+  list-style: none;
+}
+
+li {
+  position: relative;
+  display: grid;
+  justify-items: center;
+  margin: 0;
+  padding: 2px 0 4px;
+  border-radius: 12px;
+  background: rgb(255 225 190 / 0.06);
+  font-size: 0.78rem;
+  line-height: 1.25;
+  white-space: nowrap;
+}
+
+li.filled {
+  background: rgb(134 224 168 / 0.13);
+}
+
+b {
+  color: #fbf0dc;
+}
+
+.wants {
+  color: #ffc861;
+}
+
+.outcome {
+  color: #ff9d8c;
+}
+
+.filled .outcome {
+  color: #86e0a8;
+}
+
+li button {
+  margin-top: 3px;
+  padding-inline: 8px;
+}

@@ -1,0 +1,130 @@
+import test_tabs { BrowserTab, css, wait }
+import ./orders { Dealer }
+import ./player {
+  StackedDeck, color_in, cutaway_color, open_breakfast, readings, runny_yolk, scene_color, serve,
+  set_yolk, text_of,
+}
+
+with test_tabs, Dealer = StackedDeck {}
+
+fn outcomes(tab: BrowserTab) -> List<Text> {
+  List.filled_by(tab.count(css(".tray li")), i => text_of(tab, "#dish-{i + 1} .outcome"))
+}
+
+fn cook_and_win(tab: BrowserTab) {
+  for button in ["Choose Chiyo", "Into the spring"] { tab.click(button) }
+  wait(3s)
+  expect text_of(tab, ".clock") == "+1:30"
+  tab.click("Serve Chiyo to dish 1, toast")
+  expect text_of(tab, "#served") == "Just right for the toast. Chiyo was soft, cooked for 6:00."
+  expect outcomes(tab) == ["Just right", "", ""]
+
+  serve(tab, "Dango", 2)
+  serve(tab, "Ebi", 3)
+}
+
+test "a win shows the leftovers and adds a dish, and only Breakfast's best outlasts a reload" {
+  set_time_limit(120s)
+  tab = open_breakfast()
+  tab.store(:local, "best-streak", "7")
+  expect text_of(tab, ".tray li b") == "Toast | Toast | Ramen"
+  expect text_of(tab, ".wants") == "soft egg | soft egg | jammy egg"
+  expect not tab.is_visible("Next breakfast")
+  cook_and_win(tab)
+  expect text_of(tab, "#standing") == "You win!"
+  expect text_of(tab, "#wins") == "1 win in a row · best 1"
+  expect text_of(tab, ".found")
+    == "raw 0:00 | underdone 2:00 | soft 6:00 | soft 6:00 | jammy 8:30 | hard 11:00"
+
+  // The leftovers are cut open in the basket too.
+  wait(250ms)
+  expect scene_color(tab, 568.0, 196.0) == runny_yolk and scene_color(tab, 684.0, 130.0) == set_yolk
+
+  tab.double_click("Next breakfast")
+  expect outcomes(tab) == ["", "", "", ""] and text_of(tab, "#standing") == "6 eggs for 4 dishes"
+  expect text_of(tab, "#wins") == "1 win in a row · best 1" and tab.count(css(".found")) == 0
+
+  tab.reload()
+  tab.click("Breakfast")
+  expect text_of(tab, "#wins") == "0 wins in a row · best 1" and outcomes(tab).size == 3
+  tab.click("Mystery eggs")
+  expect text_of(tab, "#streak") == "Streak 0 · best 7"
+}
+
+test "three misses leave just enough eggs, and a fourth is a loss" {
+  tab = open_breakfast()
+  serve(tab, "Beni", 1)
+  expect text_of(tab, "#served") == "Too runny for the toast. Beni was underdone, cooked for 2:00."
+  serve(tab, "Fuku", 3)
+  serve(tab, "Anko", 1)
+  expect outcomes(tab) == ["Too runny", "", "Too firm"]
+  expect text_of(tab, "#standing") == "3 eggs for 3 dishes"
+  expect text_of(tab, ".found") == "raw 0:00 | underdone 2:00 | hard 11:00"
+
+  serve(tab, "Ebi", 2)
+  expect text_of(tab, "#standing") == "You lose: too few eggs."
+  expect text_of(tab, ".verdict") == "Too runny | Too runny | Too firm | Too firm"
+  expect tab.texts(css(".found"))[2..4] == ["underdone 4:30", "soft 6:00"]
+  tab.click("Choose Dango")
+  expect tab.count(css(".tray li button:enabled")) == 0
+
+  tab.click("Next breakfast")
+  expect outcomes(tab) == ["", "", ""] and text_of(tab, "#wins") == "0 wins in a row · best 0"
+}
+
+test "a loss ends the run of wins, and goes back to three dishes" {
+  tab = open_breakfast()
+  cook_and_win(tab)
+  tab.click("Next breakfast")
+
+  // Once every egg is hard, they all miss any dish but a lunch box.
+  names = ["Anko", "Beni", "Chiyo", "Dango", "Ebi", "Fuku"]
+  for name in names {
+    for button in ["Choose {name}", "Into the spring"] { tab.click(button) }
+  }
+
+  wait(20s)
+  dish = tab.texts(css(".wants")).find_where(wants => wants != "hard egg") else panic("all hard")
+  for name in names[..3] { serve(tab, name, dish + 1) }
+  expect text_of(tab, "#wins") == "0 wins in a row · best 1"
+  tab.click("Next breakfast")
+  expect outcomes(tab).size == 3
+}
+
+test "an egg that's served from the spring is judged as it is at that moment, and cooks no more" {
+  set_time_limit(120s)
+  (last_frames, added, report) = each(
+    (29, "+0:59", "Just right for the toast. Dango was soft, cooked for 6:59."),
+    (30, "+1:00", "Too firm for the toast. Dango was jammy, cooked for 7:00."),
+  )
+
+  // Each frame is a second of cooking.
+  tab = open_breakfast(frames_a_second: 30)
+  for button in ["Choose Dango", "Into the spring"] { tab.click(button) }
+  wait(1s + 1s * last_frames / 30 + 5ms)
+  expect text_of(tab, ".clock") == added
+  serve(tab, "Dango", 1)
+  wait(250ms)
+  expect text_of(tab, "#served") == report and tab.count(css(".clock")) == 0
+  expect report.ends_with("{text_of(tab, "#doneness").cut_last(' ').1 else ""}.")
+}
+
+test "a served egg is shown cut open, without its reading, and can't come back" {
+  tab = open_breakfast()
+  for button in ["Choose Ebi", "Onto the board", "Test"] { tab.click(button) }
+  wait(4s)
+  expect readings(tab) == "– – – – 29° –"
+  tab.double_click("Serve Ebi to dish 1, toast")
+  for key in ["d", "b", "t", "f"] { tab.press(key) }
+  wait(250ms)
+  expect readings(tab) == "– – – – –" and text_of(tab, "#standing") == "5 eggs for 3 dishes"
+  expect tab.count(css(".name-tag, .clock, .tray li button:enabled, .actions button:enabled")) == 0
+
+  expect text_of(tab, "#doneness") == "Jammy · cooked for 8:30"
+  expect cutaway_color(tab, 0.0, 0.0) == runny_yolk
+  expect color_in(tab, ".readings canvas", 60.0, 30.0, 30.0) == runny_yolk
+
+  // The others keep their secrets.
+  tab.click("Choose Fuku")
+  expect tab.count(css("#cutaway, .timer")) == 0 and text_of(tab, ".found") == "jammy 8:30"
+}
