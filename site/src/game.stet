@@ -93,6 +93,13 @@ pub fn grip_all(grip: Grip) {
 
 pub fn choose(nest: Size) { @chosen = nest }
 
+// Passes over any eggs that have been served.
+pub fn choose_next() {
+  count = @kitchen.pieces.size
+  nests = List.filled_by(count, step => (@chosen + 1 + step) % count)
+  @chosen = nests.first_where(nest => @kitchen.pieces[nest].place != :served) else return
+}
+
 pub fn dip_or_lift(nest: Size) {
   if @kitchen.pieces[nest].place == :spring { move_to_board(nest) } else { move(nest, :spring) }
 }

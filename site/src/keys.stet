@@ -4,7 +4,9 @@ import widgets/shortcuts { Command, Keys }
 import ./clock
 import ./game
 import ./mode { Mode }
+import ./orders
 import ./piece { Grip, long_press, touch, twirl }
+import ./words
 
 table Shortcut | keys: Keys | label: Str {
   twirl        | "t"        | "Twirl the chosen egg"
@@ -17,20 +19,37 @@ table Shortcut | keys: Keys | label: Str {
   next         | "n"        | "Choose the next egg"
   dip          | "d"        | "Dip it in the spring, or lift it out"
   basket       | "b"        | "Put it in the basket"
+  board        | "o"        | "Put it on the board"
   inside       | "x"        | "See inside"
   slow         | "m"        | "Slow motion"
   help         | "?"        | "Show these keys"
 }
 
-// A mystery egg can't be moved or tested, and only your own can be looked into.
+// A mystery egg can't be moved or tested, and only your own can be looked into. A breakfast's eggs
+// all start in the basket, and mustn't have to go through the spring to reach the board.
 table is_offered(shortcut: Shortcut, mode: Mode) -> Bool {
   :fair_test or :dip or :basket | :guess => false
   :inside | :guess or :breakfast => false
+  :board | :cook or :guess => false
   _ | _ => true
 }
 
+type Key = plain(Shortcut) | serve(dish: Size)
+
 live available = Shortcut.all.filter(id => is_offered(id, game.mode))
-live commands = @available.map(id => Command { id, label: id.label, keys: id.keys })
+live commands =
+  @available.map(id => Command { id: Key.plain(id), label: id.label, keys: id.keys })
+    + serving_commands()
+
+fn serving_commands() -> List<Command<Key>> {
+  if game.mode != :breakfast { return [] }
+  dishes = orders.round.deal.dishes
+  List.filled_by(dishes.size, i => Command {
+    id: Key.serve(i),
+    label: "Serve it to {words.dish_name(i, dishes[i])}",
+    keys: "{i + 1}",
+  })
+}
 
 var listener = shortcuts.Listener()
 var is_sheet_open = false
@@ -39,7 +58,14 @@ pub fn press(event: KeyEvent) {
   // A key that's held down would dip and lift an egg many times a second.
   if event.repeat { return }
 
-  shortcut = @listener.press(event, @commands) else return
+  key = @listener.press(event, @commands) else return
+  match key {
+    :plain(shortcut) => run(shortcut)
+    :serve(dish) => orders.serve(game.chosen, dish)
+  }
+}
+
+fn run(shortcut: Shortcut) {
   match shortcut {
     :twirl => game.grip_chosen(twirl)
     :twirl_back => game.grip_chosen(Grip { ..twirl, spin: -twirl.spin })
@@ -48,9 +74,10 @@ pub fn press(event: KeyEvent) {
     :fair_test => game.test_chosen()
     :twirl_all => game.grip_all(twirl)
     :touch_all => game.grip_all(touch)
-    :next => game.choose((game.chosen + 1) % game.kitchen.pieces.size)
+    :next => game.choose_next()
     :dip => game.dip_or_lift(game.chosen)
     :basket => game.move(game.chosen, :basket)
+    :board => if not game.chosen_piece.is_on_board() { game.move_to_board(game.chosen) }
     :inside => game.toggle_inside()
     :slow => clock.toggle_slow()
     :help => open_sheet()

@@ -66,6 +66,19 @@ li.filled {
   background: rgb(134 224 168 / 0.13);
 }
 
+kbd {
+  position: absolute;
+  top: 2px;
+  left: 4px;
+  min-width: 0;
+  padding: 0;
+  border: 0;
+  background: none;
+  box-shadow: none;
+  color: #b79c88;
+  font-size: 0.68rem;
+}
+
 b {
   color: #fbf0dc;
 }

@@ -54,6 +54,7 @@ view Order(position: Size, dish: Dish) {
   live verdict = @round.latest_at(position)?.verdict
 
   <li id="dish-{position + 1}" class.filled={@verdict == :right}>
+    <kbd aria-hidden="true">"{position + 1}"</kbd>
     <b>{dish.label}</b>
     <span class="wants">" {dish.wants.name} egg "</span>
     <span class="outcome">{@verdict?.label else ""}</span>

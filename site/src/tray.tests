@@ -128,3 +128,38 @@ test "a served egg is shown cut open, without its reading, and can't come back" 
   tab.click("Choose Fuku")
   expect tab.count(css("#cutaway, .timer")) == 0 and text_of(tab, ".found") == "jammy 8:30"
 }
+
+test "a breakfast can be won from the keyboard, which can't serve an egg twice or to no dish" {
+  tab = open_breakfast()
+  for key in ["n", "n", "o", "f", "4"] { tab.press(key) }
+  wait(4s)
+  expect readings(tab) == "– – 124° – – –"
+  tab.press("d")
+  wait(2s)
+
+  // The second 2 is for an egg that's gone, and the second 1 for a dish that's filled.
+  for key in ["1", "2", "n", "1", "2", "n", "3"] { tab.press(key) }
+  expect outcomes(tab) == ["Just right", "Just right", "Just right"]
+
+  // From Ebi, the next eggs are Fuku, Anko, Beni and Fuku again. None can be served now.
+  for key in ["n", "n", "n", "n", "1"] { tab.press(key) }
+  expect text_of(tab, "aside h2") == "Fuku" and tab.count(css(".verdict")) == 3
+  tab.press_in("Next breakfast", "enter")
+  tab.press("?")
+  expect tab.has_text(css("dialog"), "Serve it to dish 4")
+  expect not tab.has_text(css("dialog"), "See inside")
+}
+
+test "Breakfast's keys do nothing in the other games" {
+  tab = open_breakfast()
+  for game in ["Cook and spin", "Mystery eggs"] {
+    tab.click(game)
+    tab.press("b")
+    before = tab.screen()
+    for key in ["o", "1"] { tab.press(key) }
+    expect tab.screen() == before
+  }
+
+  tab.click("Breakfast")
+  expect text_of(tab, "#standing") == "6 eggs for 3 dishes"
+}
