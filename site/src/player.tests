@@ -82,7 +82,7 @@ pub fn tap_and_skid(tab: BrowserTab, at: Point, skid: Point) {
 
 pub const ticket_times: List<Int> = [0, 120, 270, 360, 510, 660]
 
-// Deals these eggs and dishes whenever that many dishes are wanted.
+// Deals these eggs and dishes for a first breakfast, and leaves any later one to chance.
 pub data StackedDeck {
   seconds: List<Int> = ticket_times,
   dishes: List<Dish> = [:toast, :toast, :ramen],
@@ -90,7 +90,7 @@ pub data StackedDeck {
 
 pub StackedDeck is Dealer {
   fn deal(self, dish_count: DishCount) -> Dealt {
-    if dish_count != @dishes.size { return Shuffler {}.deal(dish_count) }
+    if dish_count > 3 { return Shuffler {}.deal(dish_count) }
     Dealt { seconds: @seconds, dishes: @dishes }
   }
 }

@@ -1,4 +1,5 @@
 .tray {
+  --dish-size: 76px;
   display: grid;
   gap: 6px;
   padding: 10px 12px;
@@ -87,15 +88,59 @@ b {
   color: #ffc861;
 }
 
-.outcome {
-  color: #ff9d8c;
+li canvas {
+  width: min(100%, var(--dish-size));
+  aspect-ratio: 1;
 }
 
+/* A miss is stamped across the top of its dish. */
+.outcome {
+  position: absolute;
+  top: 1.1rem;
+  padding: 0 3px;
+  border-radius: 4px;
+  background: #c8372d;
+  color: white;
+  font-size: 0.68rem;
+  rotate: -8deg;
+}
+
+.outcome:empty {
+  padding: 0;
+}
+
+/* A filled dish has its egg there instead, and the words go where its button was. */
 .filled .outcome {
+  position: static;
+  align-content: center;
+  height: 1.75rem;
+  margin-top: 3px;
+  padding: 0;
+  background: none;
   color: #86e0a8;
+  rotate: none;
 }
 
 li button {
+  height: 1.75rem;
+  min-height: 0;
   margin-top: 3px;
-  padding-inline: 8px;
+  padding: 0 8px;
+  background: rgb(255 225 190 / 0.14);
+}
+
+li button:hover:enabled {
+  background: rgb(255 225 190 / 0.26);
+}
+
+@media (width < 480px), (width >= 560px) and (height < 500px) {
+  .tray {
+    --dish-size: 58px;
+    gap: 4px;
+    padding: 6px 8px;
+  }
+
+  li {
+    font-size: 0.66rem;
+  }
 }

@@ -1,7 +1,10 @@
 // Breakfast's dishes, and how the round stands.
+import browser
 import ./breakfast { Serving }
 import ./dish { Dish }
 import ./doneness { doneness }
+import ./draw/dishes { draw_dish }
+import ./draw/pen { prepare }
 import ./game
 import ./orders
 import ./words
@@ -35,9 +38,9 @@ pub view Tray() {
 }
 
 fn standing() -> Text {
-  (eggs, dishes) = (@round.eggs_left(), @round.open_count())
+  (eggs, open) = (@round.eggs_left(), @round.open_count())
   match @round.outcome() {
-    :playing => "{eggs.with_noun("egg", "eggs")} for {dishes.with_noun("dish", "dishes")}"
+    :playing => "{eggs.with_noun("egg", "eggs")} for {open.with_noun("dish", "dishes")}"
     :won => "You win!"
     :lost => "You lose: too few eggs."
   }
@@ -51,21 +54,34 @@ fn report(serving: Serving) -> Text {
 }
 
 view Order(position: Size, dish: Dish) {
-  live verdict = @round.latest_at(position)?.verdict
+  live latest = @round.latest_at(position)
+  live verdict = @latest?.verdict
 
   <li id="dish-{position + 1}" class.filled={@verdict == :right}>
     <kbd aria-hidden="true">"{position + 1}"</kbd>
+    <canvas
+      key={(dish, @latest?.nest)}
+      aria-hidden="true"
+      on.mount={paint(element, dish, @latest)}
+    ></canvas>
     <b>{dish.label}</b>
     <span class="wants">" {dish.wants.name} egg "</span>
     <span class="outcome">{@verdict?.label else ""}</span>
-    // The second half of a double click on Next breakfast could land here.
-    <button
-      class="small"
-      aria-label="Serve {game.name(game.chosen)} to {words.dish_name(position, dish)}"
-      disabled={not @round.can_serve(game.chosen, position)}
-      on.click={if event.click_count <= 1 { orders.serve(game.chosen, position) }}
-    >
-      if @verdict == :right { "Filled" } else { "Serve" }
-    </button>
+    if @verdict != :right {
+      // The second half of a double click on Next breakfast could land here.
+      <button
+        class="small"
+        aria-label="Serve {game.name(game.chosen)} to {words.dish_name(position, dish)}"
+        disabled={not @round.can_serve(game.chosen, position)}
+        on.click={if event.click_count <= 1 { orders.serve(game.chosen, position) }}
+      >
+        "Serve"
+      </button>
+    }
   </li>
+}
+
+fn paint(canvas: HTMLCanvasElement, dish: Dish, latest: Serving?) {
+  pen = prepare(canvas, dishes.size, dishes.size) else return
+  draw_dish(pen, dish, latest)
 }

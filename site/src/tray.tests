@@ -163,3 +163,18 @@ test "Breakfast's keys do nothing in the other games" {
   tab.click("Breakfast")
   expect text_of(tab, "#standing") == "6 eggs for 3 dishes"
 }
+
+test "each dish is drawn and labeled, and gets its egg only when that's right" {
+  Dealer.dishes = [:rice, :lunch_box, :lunch_box]
+  tab = open_breakfast()
+  expect text_of(tab, ".tray li b") == "Rice | Lunch box | Lunch box"
+  expect text_of(tab, ".wants") == "raw egg | hard egg | hard egg"
+  broccoli = (0x2f, 0x6e, 0x35)
+  expect color_in(tab, "#dish-1 canvas", 100.0, 50.0, 26.0) == (0xff, 0xfd, 0xf6)
+  expect color_in(tab, "#dish-2 canvas", 100.0, 62.0, 33.0) == broccoli
+
+  for (name, dish) in [("Anko", 1), ("Fuku", 2), ("Ebi", 3)] { serve(tab, name, dish) }
+  expect color_in(tab, "#dish-1 canvas", 100.0, 50.0, 34.0) == runny_yolk
+  expect color_in(tab, "#dish-2 canvas", 100.0, 50.0, 34.0) == set_yolk
+  expect color_in(tab, "#dish-3 canvas", 100.0, 62.0, 33.0) == broccoli
+}

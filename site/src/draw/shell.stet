@@ -13,7 +13,7 @@ import ./pen {
 
 const ink = "#3b2620"
 
-type Mood = calm | dizzy | startled | blissful
+pub type Mood = calm | dizzy | startled | blissful
 
 pub fn draw_shadow(pen: Pen, piece: Piece, pose: Pose) {
   drop = pose.radius * (if piece.place == :carried { 0.5 } else { 0.13 })
@@ -58,7 +58,7 @@ fn draw_towel(pen: Pen) {
   }
 }
 
-fn draw_face(pen: Pen, mood: Mood) {
+pub fn draw_face(pen: Pen, mood: Mood) {
   for side in [-1.0, 1.0] {
     trace_ellipse(pen, Point { x: 57.0 * side, y: 26.0 }, 16.0, 10.0)
     fill(pen, "rgb(235 100 90 / 0.45)")
