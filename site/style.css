@@ -60,6 +60,8 @@ h1 {
 .bench {
   container-type: inline-size;
   position: relative;
+  /* An egg that's carried off it passes over the dishes. */
+  z-index: 1;
   display: grid;
   gap: 12px;
   align-content: start;
@@ -92,6 +94,18 @@ h1 {
 
 #scene:active {
   cursor: grabbing;
+}
+
+/* The bench starts where the scene does, and is as wide. */
+.aloft {
+  position: absolute;
+  max-width: none;
+  pointer-events: none;
+}
+
+/* An egg that's carried to the edge of the page mustn't make it scroll. */
+.page:has(.aloft) {
+  overflow: clip;
 }
 
 /* In their usual corner, the toasts would cover the panel's buttons. */

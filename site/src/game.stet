@@ -115,6 +115,8 @@ pub fn lift(id: Int, now: F64) {
   empty_dipped_charts()
 }
 
+pub fn carried_by(id: Int) -> Size? { @hands.carried_by(@kitchen, id) }
+
 pub fn cancel(id: Int) { @hands.cancel(edit @kitchen, id) }
 
 pub fn toggle_inside() { @sees_inside = not @sees_inside }

@@ -105,7 +105,7 @@ pub fn Hands.slide(edit self, edit kitchen: Kitchen, id: Int, to: Point, now: F6
 
   @drop_lost_eggs(kitchen)
   for edit finger in @fingers {
-    if finger.id == id { finger.slide(edit kitchen, to, now) }
+    if finger.id == id { finger.slide(edit kitchen, to, now, @mode) }
   }
 }
 
@@ -116,7 +116,9 @@ pub fn Hands.lift(edit self, edit kitchen: Kitchen, id: Int, now: F64) {
   // Cooking can't be undone, so an egg goes into the spring only if this finger asked for that.
   claim every nest, was in old kitchen.pieces {
     if kitchen.pieces[nest].place == :spring and was.place != :spring {
-      any finger in old @fingers { finger.id == id and finger.nest == nest and finger.dips(was, @mode) }
+      any finger in old @fingers {
+        finger.id == id and finger.nest == nest and finger.dips(was, @mode)
+      }
     }
   }
 
@@ -199,6 +201,14 @@ pub fn Hands.finger_on(self, nest: Size) -> Point? {
   @fingers.first_where(finger => finger.nest == nest)?.at
 }
 
+// The nest of the egg that a finger has in the air.
+pub fn Hands.carried_by(self, kitchen: Kitchen, id: Int) -> Size? {
+  claim if result is some(nest) { kitchen.pieces[nest].place == :carried }
+
+  finger = try @fingers.first_where(other => other.id == id and other.doing is :carrying)
+  if kitchen.pieces[finger.nest].place == :carried { finger.nest } else { none }
+}
+
 fn Hands.remove(edit self, kitchen: Kitchen, id: Int) -> Finger? {
   @drop_lost_eggs(kitchen)
   @fingers.remove(try @fingers.find_where(finger => finger.id == id))
@@ -222,10 +232,10 @@ fn Finger.hold(edit self, edit kitchen: Kitchen, now: F64, ticks: Size) {
   kitchen.take_hold(@nest, Grip { spin, ticks_left: max(ticks, 1) })
 }
 
-fn Finger.slide(edit self, edit kitchen: Kitchen, to: Point, now: F64) {
+fn Finger.slide(edit self, edit kitchen: Kitchen, to: Point, now: F64, mode: Mode) {
   if not @stays_put(to) { @landed_at = none }
   if @origin is :board(spot) and @doing is not :carrying {
-    @slide_on_board(edit kitchen, layout.spot_center(spot), to, now)
+    @slide_on_board(edit kitchen, layout.spot_center(spot), to, now, mode)
   } else if @doing is :pressing(_) and not @only_wobbles(to) {
     @pick_up(edit kitchen)
   }
@@ -233,7 +243,14 @@ fn Finger.slide(edit self, edit kitchen: Kitchen, to: Point, now: F64) {
   @at = to
 }
 
-fn Finger.slide_on_board(edit self, edit kitchen: Kitchen, center: Point, to: Point, now: F64) {
+fn Finger.slide_on_board(
+  edit self,
+  edit kitchen: Kitchen,
+  center: Point,
+  to: Point,
+  now: F64,
+  mode: Mode,
+) {
   // A tap at the edge of the ring doesn't slip off by skidding.
   is_in_reach = center.distance_to(to) <= reach or @stays_put(to)
   if is_in_reach or @doing is not :slipped(_) {
@@ -244,7 +261,8 @@ fn Finger.slide_on_board(edit self, edit kitchen: Kitchen, center: Point, to: Po
     if @doing is :twirling { @let_fly(edit kitchen, now) }
   }
 
-  if to.y >= layout.board_top {
+  // Breakfast's dishes lie beside the scene or below it, so there any edge leads off the board.
+  if to.y >= layout.board_top and (mode != :breakfast or layout.is_in_scene(to)) {
     @doing = :slipped(none)
   } else if @doing is not :slipped(some(_)) {
     @doing = :slipped(now)
@@ -293,8 +311,9 @@ fn tap(edit kitchen: Kitchen, nest: Size, mode: Mode) {
   }
 
   if kitchen.pieces[nest].is_on_board() { return }
-  needs_cooking =
-    mode == :cook and kitchen.pieces[nest].place == :basket and doneness(kitchen.pieces[nest].egg) == :raw
+  needs_cooking = mode == :cook
+    and kitchen.pieces[nest].place == :basket
+    and doneness(kitchen.pieces[nest].egg) == :raw
   kitchen.move(nest, if needs_cooking { :spring } else { :board(kitchen.spare_spot()) })
 }
 
@@ -319,7 +338,10 @@ spec fn Finger.dips(self, piece: Piece, mode: Mode) -> Bool {
   if @doing is :carrying {
     layout.place_under(@at) == Place.spring
   } else {
-    mode == :cook and @doing is :pressing(_) and piece.place == :basket and doneness(piece.egg) == :raw
+    mode == :cook
+      and @doing is :pressing(_)
+      and piece.place == :basket
+      and doneness(piece.egg) == :raw
   }
 }
 

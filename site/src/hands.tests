@@ -403,3 +403,14 @@ test "whatever three fingers and a keyboard do, no egg is left in the air" (step
   table.run(13)
   expect table.kitchen.pieces.all(piece => piece.place != :carried and piece.grip is none)
 }
+
+test "only in Breakfast is an egg picked up by a drag off the side or the foot of the scene" {
+  mode = each(Mode.cook, :breakfast)
+  var table = Table { ..Table(), hands: Hands(mode: mode) }
+  table.press(soft_egg)
+  table.slide(each(Point { x: 800.0, y: 438.0 }, Point { x: 380.0, y: 700.0 }))
+  table.run(8)
+  expect table.hands.carried_by(table.kitchen, 1) == if mode == :breakfast { some(1) } else { none }
+  table.lift()
+  expect table.place(1) == :board(:middle)
+}

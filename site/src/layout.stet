@@ -68,9 +68,11 @@ fn nearest_nest(kitchen: Kitchen, point: Point) -> Size? {
   nests.min_by(nest => pose(:basket, nest).center.distance_to(point))
 }
 
+pub fn is_in_scene(point: Point) -> Bool { 0.0 <= point.x <= width and 0.0 <= point.y <= height }
+
 // Where an egg lands if it's let go at a point.
 pub fn place_under(point: Point) -> Place? {
-  if not (0.0 <= point.x <= width and 0.0 <= point.y <= height) { return none }
+  if not is_in_scene(point) { return none }
   if point.y >= board_top {
     return :board(try Spot.all.min_by(spot => (spot_center(spot).x - point.x).abs()))
   }

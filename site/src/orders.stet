@@ -7,7 +7,9 @@ import ./dish { Dish }
 import ./game
 
 // Where deals come from. A test provides its own, since the page never says what it has dealt.
-pub port Dealer { deal(dish_count: DishCount) -> Dealt }
+pub port Dealer {
+  deal(dish_count: DishCount) -> Dealt
+}
 
 pub data Dealt { seconds: List<Int>, dishes: List<Dish> }
 
@@ -24,16 +26,20 @@ pub Shuffler is Dealer {
 pub var round = deal_after(wins_in_a_row: 0)
 pub live best_streak = storage.slot("best-breakfast-streak", 0)
 
+// The dish that each pointer is over.
+var aims = Map<Int, Size>()
+
 // The eggs in the kitchen are this round's. Those that have left it are the ones that were judged,
 // with the layers that they still have.
 tested claim if game.mode == :breakfast {
-  game.kitchen.pieces.size == @round.deal.seconds.size and every nest, piece in game.kitchen.pieces {
-    if @round.serving_of(nest) is some(serving) {
-      piece.place == :served and piece.egg.ticks_cooked == serving.egg.ticks_cooked
-    } else {
-      piece.place != :served and seconds_added(nest) >= 0
+  game.kitchen.pieces.size == @round.deal.seconds.size
+    and every nest, piece in game.kitchen.pieces {
+      if @round.serving_of(nest) is some(serving) {
+        piece.place == :served and piece.egg.ticks_cooked == serving.egg.ticks_cooked
+      } else {
+        piece.place != :served and seconds_added(nest) >= 0
+      }
     }
-  }
 }
 
 fn deal_after(wins_in_a_row: Size) -> Breakfast {
@@ -53,6 +59,23 @@ pub fn serve(nest: Size, dish: Size) {
   game.move(nest, :served)
   streak = @round.wins_in_a_row()
   if @round.outcome() == :won { @best_streak.change(best => best = max(best, streak)) }
+}
+
+pub fn aim(id: Int, dish: Size?) {
+  if dish is some(under) { @aims[id] = under } else { _ = @aims.swap_remove(id) }
+}
+
+// Whether an egg is being held over the dish, and would be served if it were let go.
+pub fn is_aimed_at(dish: Size) -> Bool {
+  @aims.any((id, under) => {
+    under == dish and game.carried_by(id) is some(nest) and @round.can_serve(nest, dish)
+  })
+}
+
+// Call this before the finger lifts, which puts back an egg that wasn't served.
+pub fn drop_on(id: Int, dish: Size?) {
+  aim(id, none)
+  if dish is some(under) and game.carried_by(id) is some(nest) { serve(nest, under) }
 }
 
 // How long the player has had an egg in the spring.

@@ -107,6 +107,8 @@ pub fn serve(tab: BrowserTab, name: Str, dish: Int) {
   tab.click(css("#dish-{dish} button"))
 }
 
+pub fn point_at_dish(tab: BrowserTab, dish: Int) { tab.point_at(css("#dish-{dish}"), 25.0, 40.0) }
+
 pub fn press_in_basket(tab: BrowserTab, nest: Size) {
   center = layout.pose(:basket, nest).center
   press_at(tab, center.x, center.y)

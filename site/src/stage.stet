@@ -1,12 +1,17 @@
 // The scene, where the eggs are handled.
 import browser
 import ./draw/backdrop { draw_backdrop }
-import ./draw/pen { prepare }
-import ./draw/scene { draw_scene }
+import ./draw/pen { placed, prepare }
+import ./draw/scene { draw_egg, draw_scene }
 import ./game
 import ./layout
+import ./orders
 import ./point { Point }
 import ./tags { Tags }
+import ./tray { dish_under }
+
+// In the scene's units, this is room for a carried egg and its shadow.
+const aloft_size = 220.0
 
 pub view Stage() {
   var pointer = Point {}
@@ -25,14 +30,52 @@ pub view Stage() {
       on.pointermove={
         @pointer = point_of(event)
         game.slide(event.id, @pointer, event.time_stamp)
+        orders.aim(event.id, dish_under(event))
       }
-      on.pointerup={game.lift(event.id, event.time_stamp)}
-      on.pointercancel={game.cancel(event.id)}
+      on.pointerup={
+        orders.drop_on(event.id, dish_under(event))
+        game.lift(event.id, event.time_stamp)
+      }
+      on.pointercancel={
+        orders.aim(event.id, none)
+        game.cancel(event.id)
+      }
       // A long press holds an egg still, and mustn't open a menu.
       on.contextmenu={event.prevent_default()}
     ></canvas>
     <Tags/>
   </div>
+  for nest, piece in game.kitchen.pieces key nest {
+    if game.mode == :breakfast and piece.place == :carried { <Aloft nest={nest}/> }
+  }
+}
+
+// An egg that may be on its way to a dish has a canvas of its own, which can leave the scene.
+view Aloft(nest: Size) {
+  live corner = aloft_corner(nest) * (100.0 / layout.width)
+
+  <canvas
+    class="aloft"
+    aria-hidden="true"
+    style.left="{@corner.x}cqw"
+    style.top="{@corner.y}cqw"
+    style.width="{100.0 * aloft_size / layout.width}cqw"
+    on.mount={await follow(element, nest)}
+  ></canvas>
+}
+
+fn aloft_corner(nest: Size) -> Point {
+  game.poses[nest].center - Point { x: aloft_size, y: aloft_size } / 2.0
+}
+
+fn follow(canvas: HTMLCanvasElement, nest: Size) {
+  pen = prepare(canvas, aloft_size, aloft_size) else return
+  loop {
+    pen.clear_rect(0, 0, aloft_size, aloft_size)
+    corner = Point {} - aloft_corner(nest)
+    placed(pen, corner, 0.0, () => draw_egg(pen, nest, game.kitchen.pieces[nest]))
+    _ = await Window.next_frame()
+  }
 }
 
 // How many of the scene's units a CSS pixel covers.

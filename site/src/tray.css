@@ -67,6 +67,11 @@ li.filled {
   background: rgb(134 224 168 / 0.13);
 }
 
+li.aimed {
+  background: rgb(255 250 225 / 0.2);
+  box-shadow: 0 0 0 3px rgb(255 250 225 / 0.85);
+}
+
 kbd {
   position: absolute;
   top: 2px;

@@ -1,5 +1,6 @@
 // Breakfast's dishes, and how the round stands.
 import browser
+import page
 import ./breakfast { Serving }
 import ./dish { Dish }
 import ./doneness { doneness }
@@ -57,7 +58,7 @@ view Order(position: Size, dish: Dish) {
   live latest = @round.latest_at(position)
   live verdict = @latest?.verdict
 
-  <li id="dish-{position + 1}" class.filled={@verdict == :right}>
+  <li id="dish-{position + 1}" class.filled={@verdict == :right} class.aimed={orders.is_aimed_at(position)}>
     <kbd aria-hidden="true">"{position + 1}"</kbd>
     <canvas
       key={(dish, @latest?.nest)}
@@ -84,4 +85,15 @@ view Order(position: Size, dish: Dish) {
 fn paint(canvas: HTMLCanvasElement, dish: Dish, latest: Serving?) {
   pen = prepare(canvas, dishes.size, dishes.size) else return
   draw_dish(pen, dish, latest)
+}
+
+pub fn dish_under(event: PointerEvent) -> Size? {
+  if game.mode != :breakfast { return none }
+  for position in 0..@round.deal.dishes.size {
+    box = page.rect("#dish-{position + 1}") else continue
+    (across, down) = (event.client_x - box.x, event.client_y - box.y)
+    if 0.0 <= across < box.width and 0.0 <= down < box.height { return position }
+  }
+
+  none
 }

@@ -35,7 +35,7 @@ pub fn draw_scene(pen: Pen) {
   }
 }
 
-fn draw_egg(pen: Pen, nest: Size, piece: Piece) {
+pub fn draw_egg(pen: Pen, nest: Size, piece: Piece) {
   draw_shadow(pen, piece, game.poses[nest])
   if shows_inside(nest) {
     draw_inside(pen, piece.egg, game.poses[nest], cast.shell_color(nest))
@@ -47,7 +47,9 @@ fn draw_egg(pen: Pen, nest: Size, piece: Piece) {
 fn draw_carried(pen: Pen, nest: Size, piece: Piece) {
   finger = game.hands.finger_on(nest) else return
   if layout.place_under(finger) is some(place) { draw_landing(pen, place) }
-  draw_egg(pen, nest, piece)
+
+  // In Breakfast the stage draws it, over the scene and the dishes alike.
+  if game.mode != :breakfast { draw_egg(pen, nest, piece) }
 }
 
 fn draw_spinner(pen: Pen, nest: Size, piece: Piece) {
