@@ -10,11 +10,12 @@ import ./mode { Mode }
 import ./mystery
 import ./orders { Dealer, Shuffler }
 import ./panel { Panel }
+import ./sound { Speaker, Tones }
 import ./stage { Stage }
 import ./toolbar { HowToPlay, Toolbar }
 import ./tray { Tray }
 
-with Dealer = Shuffler {}
+with Dealer = Shuffler {}, Speaker = Tones {}
 
 // Eating makes an egg raw again, so nothing but the Eat it button may do that.
 claim never uses Kitchen.eat except [actions.eat]

@@ -1,10 +1,23 @@
+import math { tau }
 import test_tabs { BrowserTab, css, wait }
+import ./cues { Cue }
+import ./layout
 import ./orders { Dealer }
+import ./piece { Place }
 import ./player {
-  StackedDeck, color_in, open_breakfast, point_at, press_at, press_in_basket, readings, text_of,
+  Color, StackedDeck, color_in, open_breakfast, point_at, point_at_dish, press_at, press_in_basket,
+  readings, scene_color, text_of, ticket_times,
+}
+import ./point { Point }
+import ./sound { Speaker }
+
+type Ear { heard: List<(Cue, Size)> = [] }
+
+Ear is Speaker {
+  fn play(edit self, sound: Cue, nest: Size) { @heard.push((sound, nest)) }
 }
 
-with test_tabs, Dealer = StackedDeck {}
+with test_tabs, Dealer = StackedDeck {}, Speaker = Ear {}
 
 test "a tap puts any egg on the board, and all six readings can be held against the panel's" {
   set_time_limit(120s)
@@ -73,4 +86,87 @@ test "a breakfast egg's chart has only the shell, and the briefest dip empties i
   tab.click("Lift out")
   wait(250ms)
   expect not has_shell_line(tab)
+}
+
+type Nest = Int where 0 <= it <= 5
+
+// Whatever can be done without twirling or serving an egg.
+type Move = tap(Nest) | dip(Nest) | hold_over_dish(Nest) | key(Text) | pause(Duration)
+
+fn make(tab: BrowserTab, move: Move) {
+  match move {
+    :tap(nest) => {
+      press_in_basket(tab, nest)
+      tab.pointer_up()
+    }
+    :dip(nest) => {
+      press_in_basket(tab, nest)
+      point_at(tab, 250.0, 160.0)
+      tab.pointer_up()
+    }
+    :hold_over_dish(nest) => {
+      press_in_basket(tab, nest)
+      point_at_dish(tab, 1)
+    }
+    :key(key) => tab.press(key)
+    :pause(time) => wait(time)
+  }
+
+  wait(250ms)
+}
+
+// The middle of each place where an egg can be, and the first and last dash over each bather.
+fn telling_points() -> List<Point> {
+  var points = List<Point>()
+  for nest in 0..6 {
+    for place in [Place.basket, :spring] { points.push(layout.pose(place, nest).center) }
+    bather = layout.pose(:spring, nest).center - Point { y: 3.0 }
+    for turn in [0.6625, 1.3375] { points.push(bather + Point.toward(tau * turn, 42.7)) }
+  }
+
+  points + [Point { x: 148.0, y: 438.0 }, Point { x: 380.0, y: 438.0 }]
+}
+
+data Impression { words: Text, colors: List<Color>, sounds: List<(Cue, Size)> }
+
+fn impressions(moves: [Move]) -> List<Impression> {
+  tab = open_breakfast()
+  tab.click("Sound")
+  var seen = List<Impression>()
+  for move in moves {
+    make(tab, move)
+    var colors = List<Color>()
+    if move is :pause(_) {
+      for point in telling_points() { colors.push(scene_color(tab, point.x, point.y)) }
+    }
+
+    seen.push(Impression { words: tab.screen(), colors, sounds: Speaker.heard })
+  }
+
+  tab.close()
+  seen
+}
+
+test "until they're spun, two deals look, sound and read the same, whatever is done to them" {
+  set_time_limit(120s)
+  keys = ["x", "n", "d", "o", "s", "h", "shift+s", "m", "m", "b", "d", "?", "escape"]
+  start: List<Move> = [:pause(0s), :tap(0), :tap(5), :dip(1), :dip(2), :dip(4), :pause(1s)]
+  end: List<Move> = [:pause(2s), :hold_over_dish(3), :pause(0s), :key("d"), :pause(12s)]
+  moves = start + keys.map(key => Move.key(key))[..] + end
+
+  seen = impressions(moves)
+  Dealer.seconds = ticket_times.reversed()
+  Speaker.heard = []
+  reversed = impressions(moves)
+  for i, impression in seen { expect impression == reversed[i] }
+  expect Speaker.heard.has((:splash, 1)) and Speaker.heard.has((:knock, 0))
+}
+
+test "a layer that sets in one of your own eggs still chimes" {
+  tab = open_breakfast()
+  for button in ["Sound", "Cook and spin"] { tab.click(button) }
+  wait(250ms)
+  tab.click("Into the spring")
+  wait(3s)
+  expect Speaker.heard == [(Cue.splash, 1), (Cue.chime(3), 1)]
 }

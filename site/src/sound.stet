@@ -8,6 +8,15 @@ import ./secrets { is_secret }
 // A pentatonic scale in semitones, which the chimes climb as the layers set.
 const scale = [0, 2, 4, 7, 9, 12, 14, 16, 19, 24]
 
+// A test provides its own, to hear what's played.
+pub port Speaker { play(sound: Cue, nest: Size) }
+
+pub data Tones {}
+
+pub Tones is Speaker {
+  fn play(self, sound: Cue, nest: Size) { play_tone(sound, nest) }
+}
+
 pub var is_on = false
 
 // A browser allows sound only after a click, so this is made when the sound is first turned on.
@@ -27,12 +36,12 @@ task listen {
     _ = await Window.next_frame()
     for nest, piece in game.kitchen.pieces {
       was = before.get(nest) else continue
-      if cue(was, piece, is_secret: is_secret(nest)) is some(sound) { play(sound, nest) }
+      if cue(was, piece, is_secret: is_secret(nest)) is some(sound) { Speaker.play(sound, nest) }
     }
   }
 }
 
-fn play(sound: Cue, nest: Size) {
+fn play_tone(sound: Cue, nest: Size) {
   match sound {
     :splash => tone(from: 260.0, to: 780.0, volume: 0.2, seconds: 0.16)
     :knock => tone(from: 320.0, to: 140.0, volume: 0.25, seconds: 0.09)
