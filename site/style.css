@@ -141,6 +141,10 @@ h1 {
     column-gap: 8px;
   }
 
+  .beside {
+    gap: 4px;
+  }
+
   h1 {
     font-size: 1.2rem;
   }

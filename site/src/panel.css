@@ -99,6 +99,12 @@ hgroup p {
     padding: 12px;
   }
 
+  /* Below the dishes, this keeps the buttons and the readings on the first screen. */
+  .under-tray {
+    gap: 5px;
+    padding-block: 6px;
+  }
+
   /* The summary gets a row of its own, so that nothing moves as it grows. */
   hgroup {
     display: contents;

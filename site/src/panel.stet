@@ -24,7 +24,7 @@ live summary = if not @is_secret {
 }
 
 pub view Panel() {
-  <aside class="panel" aria-label="The chosen egg">
+  <aside class="panel" class.under-tray={game.mode == :breakfast} aria-label="The chosen egg">
     <header>
       <hgroup>
         <h2>{game.name(game.chosen)}</h2>
@@ -45,7 +45,7 @@ pub view Panel() {
     } else if game.is_mystery {
       <Clues/>
     }
-    <SpeedChart/>
+    if game.chosen_piece.place != :served { <SpeedChart/> }
     if game.mode != :breakfast { <Actions/> }
     if game.mode == :cook { <Readings/> }
   </aside>

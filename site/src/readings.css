@@ -37,14 +37,10 @@ li {
   color: #ff9d8c;
 }
 
-canvas {
-  width: 44px;
-  height: 44px;
-}
-
 .found {
   display: grid;
   color: #fbf0dc;
+  font-size: 0.66rem;
 }
 
 /* A bar grows along the bottom while the test runs. */
@@ -54,6 +50,25 @@ canvas {
   left: 0;
   height: 3px;
   background: var(--primary);
+}
+
+/* On a desk, one line keeps the whole of Cook and spin's panel on the screen. */
+@media (width >= 900px) and (height >= 500px) {
+  .slim {
+    margin-block: -4px -6px;
+  }
+
+  .slim li {
+    display: flex;
+    flex-wrap: wrap;
+    gap: 0 4px;
+    justify-content: center;
+    align-items: baseline;
+  }
+
+  .slim .reading {
+    font-size: 0.85rem;
+  }
 }
 
 h3 {

@@ -1,21 +1,21 @@
 // Every egg's latest reading, side by side, and what to make of one.
-import browser
 import ./cast
-import ./egg { Egg }
 import ./game
+import ./cut_egg { CutEgg }
 import ./doneness { doneness }
-import ./draw/inside { draw_inside }
-import ./draw/pen { prepare }
 import ./gauge { spans }
-import ./layout { Pose }
 import ./orders
 import ./piece { Piece, test_length }
-import ./point { Point }
 import ./secrets { is_secret }
 import ./words
 
 pub view Readings() {
-  <ul class="readings" aria-label="Test readings" aria-live="polite">
+  <ul
+    class="readings"
+    class.slim={game.mode == :cook}
+    aria-label="Test readings"
+    aria-live="polite"
+  >
     for nest, piece in game.kitchen.pieces key nest { <Reading nest={nest} piece={piece}/> }
   </ul>
 }
@@ -28,24 +28,21 @@ view Reading(nest: Size, piece: Piece) {
     if orders.round.serving_of(nest) is some(serving) and piece.place == :served {
       <span class="verdict" class.missed={serving.verdict != :right}>{serving.verdict.label}</span>
     } else {
-      <span class="reading">if piece.reading is some(degrees) { "{degrees}°" } else { "–" }</span>
+      <span class="reading">
+        if piece.reading is some(degrees) { "{degrees}°" } else { "–" }
+      </span>
     }
-    if game.mode == :breakfast and not is_secret(nest) { <CutOpen nest={nest} egg={piece.egg}/> }
+    if game.mode == :breakfast and not is_secret(nest) {
+      <CutEgg nest={nest} egg={piece.egg}/>
+      // A leftover egg may still be cooking, and its clock mustn't be read out at every second.
+      <span class="found" aria-live="off">
+        " {doneness(piece.egg).name} " <span>{secrets.clock_time(nest)}</span>
+      </span>
+    }
     if piece.ticks_tested is not none {
       <span class="testing" style.width="{@percent}%"><span class="sr-only">" testing"</span></span>
     }
   </li>
-}
-
-view CutOpen(nest: Size, egg: Egg) {
-  <canvas key={egg.liquid.size} aria-hidden="true" on.mount={paint(element, nest, egg)}></canvas>
-  <span class="found">" {doneness(egg).name} " <span>{secrets.clock_time(nest)}</span></span>
-}
-
-fn paint(canvas: HTMLCanvasElement, nest: Size, egg: Egg) {
-  pen = prepare(canvas, 60.0, 60.0) else return
-  pose = Pose { center: Point { x: 30.0, y: 30.0 }, radius: 21.0 }
-  draw_inside(pen, egg, pose, cast.shell_color(nest))
 }
 
 pub view ReadingGuide() {

@@ -1,9 +1,12 @@
 // Where things are in the window, on screens of several shapes.
 import test_tabs { BoundingBox, BrowserTab, css, wait }
-import ./player { finger_at, open_page, slide_finger, speeds, tap_and_skid, text_of }
+import ./orders { Dealer }
+import ./player {
+  StackedDeck, finger_at, open_breakfast, open_page, slide_finger, speeds, tap_and_skid, text_of,
+}
 import ./point { Point }
 
-with test_tabs
+with test_tabs, Dealer = StackedDeck {}
 
 fn is_inside(inner: BoundingBox, outer: BoundingBox) -> Bool {
   outer.x <= inner.x
@@ -103,5 +106,35 @@ test "a desk has the panel beside the scene, and an upright phone has it below" 
     tab.resize(width, 800)
     expect tab.bounding_box(css("#scene")).width.round() == scene_width
     expect tab.bounding_box(css(".panel")).x.round() == panel_x
+    if width == 1280 { expect_on_first_screen(tab, "html", width, 800) }
+  }
+}
+
+test "the scene and six dishes share the first screen, and nothing covers anything" {
+  set_time_limit(120s)
+  Dealer.dishes = [:rice, :toast, :ramen, :lunch_box, :toast, :lunch_box]
+  tab = open_breakfast()
+  tab.press("2")
+  for (width, height) in [(1280, 800), (390, 800)][..] + sideways {
+    tab.resize(width, height)
+    expect_on_first_screen(tab, "#scene, [role=tab], .tray li, .tray li > *", width, height)
+    dishes = tab.bounding_boxes(css(".tray li"))
+    expect dishes.size == 6
+    expect not tab.bounding_box(css(".tray")).overlaps(tab.bounding_box(css("#scene")))
+    for i, dish in dishes {
+      expect dish.width >= 44.0 and not dishes[..i].any(earlier => earlier.overlaps(dish))
+      for part in tab.bounding_boxes(css("#dish-{i + 1} :is(b, .wants, canvas, button)")) {
+        expect is_inside(part, dish)
+      }
+    }
+  }
+}
+
+test "at the three sizes, a breakfast egg is tested, read and seen cut open without scrolling" {
+  tab = open_breakfast()
+  for key in ["1", "n", "o"] { tab.press(key) }
+  for (width, height) in [(1280, 800), (390, 800), (844, 390)] {
+    tab.resize(width, height)
+    expect_on_first_screen(tab, ".actions button, .reading, .tray footer > *", width, height)
   }
 }

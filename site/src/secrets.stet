@@ -13,9 +13,11 @@ pub fn is_secret(nest: Size) -> Bool {
   }
 }
 
-// Whether an egg in the scene is drawn cut open. Only your own eggs go by the switch.
-pub fn shows_inside(nest: Size) -> Bool {
-  if game.mode == :cook { game.sees_inside } else { not is_secret(nest) }
+// Whether the scene's eggs are drawn cut open. Only your own eggs go by the switch.
+pub live shows_insides = match game.mode {
+  :cook => game.sees_inside
+  :guess => mystery.round.is_revealed
+  :breakfast => orders.round.outcome() != :playing
 }
 
 // For an egg that can be cooked. A secret one's clock has only the time that the player has added.

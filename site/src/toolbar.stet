@@ -14,7 +14,7 @@ pub view Toolbar(on.keys) {
     <button on.click={game.grip_all(touch)}><Icon name={icons.pointer}/>"Touch all"</button>
     <button
       class="ghost end"
-      aria-pressed={secrets.shows_inside(game.chosen)}
+      aria-pressed={secrets.shows_insides}
       disabled={game.mode != :cook}
       on.click={game.toggle_inside()}
     >
@@ -49,16 +49,8 @@ pub view HowToPlay() {
       <li><b>"Test. "</b>"Have an egg twirled and touched the same way every time."</li>
     }
     if game.mode == :breakfast {
-      <li>
-        <b>"Serve. "</b>
-        "Each egg has already had a secret time. Test it, and cook it longer if it needs that. "
-        "Then drag it to a dish that wants it, or press Serve."
-      </li>
-      <li>
-        <b>"Win. "</b>
-        "Fill every dish. A wrong egg is lost, and you lose once there are too few left. "
-        "Each win adds a dish, up to six."
-      </li>
+      <li><b>"Serve. "</b>"Drag an egg to a dish that wants it, or press Serve. A wrong egg is lost."</li>
+      <li><b>"Win. "</b>"Fill every dish before the eggs run short. Each win adds a dish, up to six."</li>
     }
   </ul>
 }

@@ -1,5 +1,6 @@
 .tray {
   --dish-size: 76px;
+  container-type: inline-size;
   display: grid;
   gap: 6px;
   padding: 10px 12px;
@@ -32,9 +33,15 @@ p {
 #standing.won { color: #86e0a8 }
 #standing.lost { color: #ff9d8c }
 
-/* There's room for two lines, so that serving an egg doesn't move the buttons below. */
+/* There's room for a cut egg, so that serving one doesn't move the buttons below. */
 footer {
-  min-height: 2.15rem;
+  gap: 4px;
+  min-height: 44px;
+  margin-block: -3px -4px;
+}
+
+footer p {
+  flex: 1;
 }
 
 footer button {
@@ -43,7 +50,8 @@ footer button {
 
 ol {
   display: grid;
-  grid-template-columns: repeat(auto-fit, minmax(3.3rem, 1fr));
+  grid-auto-columns: minmax(0, 1fr);
+  grid-auto-flow: column;
   gap: 3px;
   margin: 0;
   padding: 0;
@@ -147,5 +155,14 @@ li button:hover:enabled {
 
   li {
     font-size: 0.66rem;
+  }
+}
+
+/* Where six dishes won't go in a row, they make two rows of smaller ones. */
+@container (width < 345px) {
+  ol {
+    --dish-size: 46px;
+    grid-template-columns: repeat(3, 1fr);
+    grid-auto-flow: row;
   }
 }

@@ -2,6 +2,7 @@
 import browser
 import page
 import ./breakfast { Serving }
+import ./cut_egg { CutEgg }
 import ./dish { Dish }
 import ./doneness { doneness }
 import ./draw/dishes { draw_dish }
@@ -24,11 +25,12 @@ pub view Tray() {
       for i, dish in @round.deal.dishes key i { <Order position={i} dish={dish}/> }
     </ol>
     <footer>
+      if @round.servings.last() is some(serving) { <CutEgg nest={serving.nest} egg={serving.egg}/> }
       <p id="served" role="status">
         if @round.servings.last() is some(serving) {
           {report(serving)}
         } else {
-          "Test an egg, cook it longer if it needs that, and drag it to a dish."
+          "Each egg has had a secret time. Test it, cook it longer if it needs that, and drag it to a dish."
         }
       </p>
       if @round.outcome() != :playing {
@@ -58,7 +60,11 @@ view Order(position: Size, dish: Dish) {
   live latest = @round.latest_at(position)
   live verdict = @latest?.verdict
 
-  <li id="dish-{position + 1}" class.filled={@verdict == :right} class.aimed={orders.is_aimed_at(position)}>
+  <li
+    id="dish-{position + 1}"
+    class.filled={@verdict == :right}
+    class.aimed={orders.is_aimed_at(position)}
+  >
     <kbd aria-hidden="true">"{position + 1}"</kbd>
     <canvas
       key={(dish, @latest?.nest)}

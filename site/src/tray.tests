@@ -122,7 +122,9 @@ test "a served egg is shown cut open, without its reading, and can't come back" 
 
   expect text_of(tab, "#doneness") == "Jammy · cooked for 8:30"
   expect cutaway_color(tab, 0.0, 0.0) == runny_yolk
-  expect color_in(tab, ".readings canvas", 60.0, 30.0, 30.0) == runny_yolk
+  for picture in [".readings canvas", ".tray footer canvas"] {
+    expect color_in(tab, picture, 44.0, 22.0, 22.0) == runny_yolk
+  }
 
   // The others keep their secrets.
   tab.click("Choose Fuku")
@@ -177,4 +179,54 @@ test "each dish is drawn and labeled, and gets its egg only when that's right" {
   expect color_in(tab, "#dish-1 canvas", 100.0, 50.0, 34.0) == runny_yolk
   expect color_in(tab, "#dish-2 canvas", 100.0, 50.0, 34.0) == set_yolk
   expect color_in(tab, "#dish-3 canvas", 100.0, 62.0, 33.0) == broccoli
+}
+
+test "a breakfast waits as you left it, with its test running, whatever you do in the other games" {
+  set_time_limit(120s)
+  tab = open_breakfast()
+  serve(tab, "Anko", 1)
+  for button in ["Choose Chiyo", "Into the spring", "Choose Beni", "Onto the board", "Test"] {
+    tab.click(button)
+  }
+
+  wait(1s)
+  before = tab.screen()
+  for button in ["Cook and spin", "See inside", "Eat it", "Dismiss", "Mystery eggs", "Twirl all"] {
+    tab.click(button)
+    wait(1s)
+  }
+
+  tab.click("Breakfast")
+  expect tab.screen() == before
+  wait(2500ms)
+  expect readings(tab) == "– – – – –"
+  wait(250ms)
+  expect readings(tab) == "316° – – – –" and text_of(tab, ".clock") == "+1:52"
+}
+
+test "the other two games wait through a whole breakfast and the next deal" {
+  set_time_limit(120s)
+  tab = open_breakfast()
+  var screens = Map<Text, Text>()
+  for game in ["Cook and spin", "Mystery eggs"] {
+    for button in [game, "Twirl all"] { tab.click(button) }
+    wait(1s)
+    screens[game] = tab.screen()
+  }
+
+  tab.click("Breakfast")
+  cook_and_win(tab)
+  tab.click("Next breakfast")
+  for game, before in screens {
+    tab.click(game)
+    expect tab.screen() == before
+  }
+
+  tab.click("Breakfast")
+  expect text_of(tab, "#standing") == "6 eggs for 4 dishes"
+}
+
+test "a breakfast survives a player who does things at random" {
+  set_time_limit(120s)
+  open_breakfast().run_random_steps(60)
 }

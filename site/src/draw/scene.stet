@@ -10,7 +10,7 @@ import ../layout { Pose }
 import ../oval { Oval, radians }
 import ../piece { Piece }
 import ../point { Point }
-import ../secrets { is_secret, shows_inside }
+import ../secrets { is_secret }
 import ./inside { draw_inside }
 import ./marks { draw_creep, draw_fingertip, draw_hint, draw_landing, draw_streaks }
 import ./pen { Pen, fill, stroke, trace_oval }
@@ -37,7 +37,7 @@ pub fn draw_scene(pen: Pen) {
 
 pub fn draw_egg(pen: Pen, nest: Size, piece: Piece) {
   draw_shadow(pen, piece, game.poses[nest])
-  if shows_inside(nest) {
+  if secrets.shows_insides {
     draw_inside(pen, piece.egg, game.poses[nest], cast.shell_color(nest))
   } else {
     draw_shell(pen, piece, game.poses[nest], cast.shell_color(nest))
