@@ -33,7 +33,12 @@ pub view Actions() {
 view DipButton() {
   live is_bathing = game.chosen_piece.place == :spring
 
-  <button class="dip" class.primary={@is_bathing} disabled={game.chosen_piece.place == :served} on.click={game.dip_or_lift(game.chosen)}>
+  <button
+    class="dip"
+    class.primary={@is_bathing}
+    disabled={game.chosen_piece.place == :served}
+    on.click={game.dip_or_lift(game.chosen)}
+  >
     if @is_bathing {
       <Icon name={icons.arrow_up_from_line}/>"Lift out"
     } else {

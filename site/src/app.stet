@@ -2,6 +2,7 @@ import widgets/tabs
 import widgets/toasts
 import widgets/tooltips
 import ./actions
+import ./breakfast { Breakfast }
 import ./game
 import ./guesses { Guesses }
 import ./keys { KeySheet }
@@ -19,6 +20,9 @@ with Dealer = Shuffler {}, Speaker = Tones {}
 
 // Eating makes an egg raw again, so nothing but the Eat it button may do that.
 claim never uses Kitchen.eat except [actions.eat]
+
+// An egg is judged in one place, which also takes it out of the kitchen.
+claim never uses Breakfast.serve except [orders.hand_over]
 
 // Time reaches the eggs in one place.
 claim never uses Kitchen.advance except [game.advance]

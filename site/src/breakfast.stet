@@ -49,6 +49,8 @@ pub fn Breakfast.is_open(self, dish: Size) -> Bool {
 }
 
 pub fn Breakfast.open_count(self) -> Int {
+  claim result == range_list(0, @deal.dishes.size).count(dish => @is_open(dish))
+
   List.filled_by(@deal.dishes.size, dish => dish).count(dish => @is_open(dish))
 }
 
@@ -56,7 +58,7 @@ pub fn Breakfast.eggs_left(self) -> Int { egg_count - @servings.size }
 
 pub fn Breakfast.outcome(self) -> Outcome {
   claim (result == :won) == every dish in 0..@deal.dishes.size { not @is_open(dish) }
-  claim (result == :lost) == (0 < @open_count() and @eggs_left() < @open_count())
+  claim (result == :lost) == (0 < @open_count() and 6 - @servings.size < @open_count())
 
   if @open_count() == 0 { return :won }
   if @eggs_left() < @open_count() { :lost } else { :playing }

@@ -22,7 +22,8 @@ pub type Deal {
   }
   // It can't be won without the spring. Some dish comes more often than the eggs that it wants.
   claim any dish in @dishes {
-    @dishes.count(other => other == dish) > ready_count(@seconds, dish)
+    @dishes.count(other => other == dish)
+      > @seconds.count(time => not dish.is_too_runny(time) and not dish.is_too_firm(time))
   }
 
 fn ready_count(seconds: [Int], dish: Dish) -> Int {

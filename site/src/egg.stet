@@ -119,6 +119,11 @@ pub fn Egg.drive(edit self, spin: Int) {
   claim @ticks_cooked == old @ticks_cooked
   claim if spin == 0 { @shell.momentum == 0 and @held() <= old @held_in_liquid() }
 
+  // Holding the shell still turns no layer back.
+  claim every way: Way {
+    if spin == 0 and old @only_turns(way) { @only_turns(way) }
+  }
+
   @shell.momentum = spin * @shell.inertia
   rub_layers(edit @shell, edit @liquid)
   @shell.momentum = spin * @shell.inertia

@@ -72,6 +72,10 @@ pub fn grip_chosen(grip: Grip) { @kitchen.take_hold(@chosen, grip) }
 pub fn test_chosen() { @kitchen.start_test(@chosen) }
 
 pub fn move(nest: Size, place: Place) {
+  claim @kitchen.has_same_eggs(old @kitchen)
+  claim @kitchen.pieces[nest].place == place or old @kitchen.pieces[nest].place == :served
+  claim old @kitchen.pieces[nest].place != :served or identical(@kitchen, old @kitchen)
+
   @chosen = nest
   @kitchen.move(nest, place)
   empty_dipped_charts()
@@ -136,7 +140,12 @@ pub fn eat(nest: Size) {
   @poses[nest] = Pose { ..layout.pose(:basket, nest), radius: 1.0 }
 }
 
-pub fn return_to_cooking() { lay_out(:cook, first_kitchen()) }
+pub fn return_to_cooking() {
+  claim @mode == :cook
+  claim if old @benches.get(:cook) is some(left) { left.holds(@kitchen, @histories, @chosen) }
+
+  lay_out(:cook, first_kitchen())
+}
 
 // A round that was left part way comes back as it was. Otherwise `eggs` are laid out afresh.
 pub fn lay_out_mystery(eggs: [Egg]) {
@@ -191,7 +200,8 @@ fn lay_out(wanted: Mode, take fresh: Kitchen) {
   }
 
   blank_charts = fresh.pieces.map(_ => History())
-  bench = @benches.swap_remove(wanted) else Bench { kitchen: fresh, histories: blank_charts, chosen: 0 }
+  bench = @benches.swap_remove(wanted)
+    else Bench { kitchen: fresh, histories: blank_charts, chosen: 0 }
   @mode = wanted
   @kitchen = bench.kitchen
   @histories = bench.histories

@@ -28,18 +28,18 @@ table Shortcut | keys: Keys | label: Str {
 // A mystery egg can't be moved or tested, and only your own can be looked into. A breakfast's eggs
 // all start in the basket, and mustn't have to go through the spring to reach the board.
 table is_offered(shortcut: Shortcut, mode: Mode) -> Bool {
-  :fair_test or :dip or :basket | :guess => false
-  :inside | :guess or :breakfast => false
-  :board | :cook or :guess => false
-  _ | _ => true
+  :fair_test or :dip or :basket | :guess               => false
+  :inside                       | :guess or :breakfast => false
+  :board                        | :cook or :guess      => false
+  _                             | _                    => true
 }
 
 type Key = plain(Shortcut) | serve(dish: Size)
 
 live available = Shortcut.all.filter(id => is_offered(id, game.mode))
-live commands =
-  @available.map(id => Command { id: Key.plain(id), label: id.label, keys: id.keys })
-    + serving_commands()
+
+live commands = @available.map(id => Command { id: Key.plain(id), label: id.label, keys: id.keys })
+  + serving_commands()
 
 fn serving_commands() -> List<Command<Key>> {
   if game.mode != :breakfast { return [] }

@@ -55,10 +55,23 @@ pub fn next_round() {
 }
 
 pub fn serve(nest: Size, dish: Size) {
-  if not @round.serve(nest, dish, game.kitchen.pieces[nest].egg) { return }
-  game.move(nest, :served)
+  if not hand_over(nest, dish) or @round.outcome() != :won { return }
   streak = @round.wins_in_a_row()
-  if @round.outcome() == :won { @best_streak.change(best => best = max(best, streak)) }
+  @best_streak.change(best => best = max(best, streak))
+}
+
+// Returns false if the egg or the dish is out of play.
+fn hand_over(nest: Size, dish: Size) -> Bool {
+  // What's judged is the egg in that nest, as it is at this moment, and it leaves the kitchen.
+  claim before Breakfast.serve(_, served, to, egg) {
+    served == nest and to == dish and egg == old game.kitchen.pieces[nest].egg
+  }
+
+  claim if result { game.kitchen.pieces[nest].place == :served }
+
+  if not @round.serve(nest, dish, game.kitchen.pieces[nest].egg) { return false }
+  game.move(nest, :served)
+  true
 }
 
 pub fn aim(id: Int, dish: Size?) {

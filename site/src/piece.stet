@@ -124,6 +124,11 @@ pub fn Piece.tick(edit self) {
     if old (@is_free() and @egg.only_turns(way)) { @egg.only_turns(way) }
   }
 
+  // Nor does a touch turn it back.
+  claim every way: Way {
+    if old (@is_on_board() and not @is_twirled() and @egg.only_turns(way)) { @egg.only_turns(way) }
+  }
+
   // A test's creep is measured from where its touch stopped the shell, and read at its last tick.
   claim @follows_test(old self, 1)
   claim if @ticks_tested == test_touches_at { @creep() == 0 }
@@ -135,6 +140,7 @@ pub fn Piece.tick(edit self) {
     @creep() is some(angle) and @reading == degrees(angle)
   }
 
+  tested = @ticks_tested.take()
   if @place == :spring { @egg.cook() }
 
   // A spent grip lasts until the next tick begins, so that between frames an egg is either seen to
@@ -156,8 +162,8 @@ pub fn Piece.tick(edit self) {
     @was_held_still = true
   }
 
-  done = 1 + (@ticks_tested else return)
-  @ticks_tested = if done < test_length { done } else { none }
+  done = 1 + (tested else return)
+  if done < test_length { @ticks_tested = done }
   if done == test_touches_at {
     @grip = touch
     @stopped_at = @egg.shell.angle

@@ -9,7 +9,9 @@ import ./secrets { is_secret }
 const scale = [0, 2, 4, 7, 9, 12, 14, 16, 19, 24]
 
 // A test provides its own, to hear what's played.
-pub port Speaker { play(sound: Cue, nest: Size) }
+pub port Speaker {
+  play(sound: Cue, nest: Size)
+}
 
 pub data Tones {}
 

@@ -49,8 +49,12 @@ pub view HowToPlay() {
       <li><b>"Test. "</b>"Have an egg twirled and touched the same way every time."</li>
     }
     if game.mode == :breakfast {
-      <li><b>"Serve. "</b>"Drag an egg to a dish that wants it, or press Serve. A wrong egg is lost."</li>
-      <li><b>"Win. "</b>"Fill every dish before the eggs run short. Each win adds a dish, up to six."</li>
+      <li>
+        <b>"Serve. "</b>"Drag an egg to a dish that wants it, or press Serve. A wrong egg is lost."
+      </li>
+      <li>
+        <b>"Win. "</b>"Fill every dish before the eggs run short. Each win adds a dish, up to six."
+      </li>
     }
   </ul>
 }

@@ -103,7 +103,9 @@ fn draw_ramen(pen: Pen) {
   fill(pen, "#d9963f")
   stroke(pen, "#fbf0dc", 3.0)
 
-  for (x, radius) in [(36.0, 16.0), (36.0, 11.0), (36.0, 6.0), (56.0, 19.0), (56.0, 14.0), (56.0, 9.0)] {
+  for (x, radius) in [
+    (36.0, 16.0), (36.0, 11.0), (36.0, 6.0), (56.0, 19.0), (56.0, 14.0), (56.0, 9.0),
+  ] {
     pen.begin_path()
     pen.arc(x, 51, radius, pi, tau)
     stroke(pen, "#ffe79a", 3.4)
