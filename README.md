@@ -11,7 +11,7 @@ Cooks tell a raw egg from a boiled one by spinning it, stopping it for a moment 
 
 Each game waits as you left it, tests included, while you play another. The page saves only your best streak at Mystery eggs, and your best at Breakfast.
 
-On a phone held sideways, the whole scene and the cutaway are on the first screen, and the rest scrolls. You can play with the buttons or the keyboard instead, and `?` lists the keys.
+On a phone held sideways, the whole scene and the cutaway, or Breakfast's dishes, are on the first screen, and the rest scrolls. You can play with the buttons or the keyboard instead, and `?` lists the keys.
 
 It's written in Stet, whose pages are experimental. It has been tried only in Chromium.
 
@@ -21,7 +21,7 @@ It's written in Stet, whose pages are experimental. It has been tried only in Ch
 
 ## The fine print
 
-- Neither the eggs nor the streak in progress outlast a reload.
+- Neither the eggs nor a streak in progress outlast a reload.
 - A flick that stays off the board for a fifth of a second becomes a carry.
 - A second finger on the same egg is ignored.
 - A nearly hard egg needn't creep after a late touch.
@@ -30,10 +30,11 @@ It's written in Stet, whose pages are experimental. It has been tried only in Ch
 
 In Breakfast:
 
+- The secret times are whole seconds. The eggs have names of their own, from Anko to Fuku.
 - An egg's clock shows only the time that you've added. Its chart shows only the shell, and any dip empties it. No chime or dash tells of a layer setting, and a tap in the basket always puts it on the board.
 - Outside the scene counts as off the board, so an egg can be carried straight from the board to a dish. A flick that ends over a dish serves nothing.
 - An egg that's dropped on a filled dish goes back, as from bare ground.
-- A served egg stays chosen, so that the panel shows it cut open, and a second press serves nothing.
+- A served egg stays chosen, so that the panel shows it cut open, and a second press serves nothing. The key for the next egg passes over it.
 - Once a breakfast is over, its leftover eggs can still be spun and cooked, and are shown as they are now.
 
 ## The model
@@ -46,7 +47,7 @@ It's a toy, and not a measurement. The stickiness and the friction are tuned by 
 
 These are **proved**, for every call that returns. Rules 1 and 2 are proved of the kitchen that the page holds, for frames of any length.
 
-1. **Every layer is either runny or set, and a set layer never turns runny again.** A layer is set just when its egg has had that layer's time in the spring, and outer layers set first. An egg cooks nowhere else, and a finger puts one there only by dropping it there, or by tapping a raw one in the basket. Eating an egg puts a new one in the basket and disturbs no other egg or finger, and only the Eat it button eats one.
+1. **Every layer is either runny or set, and a set layer never turns runny again.** A layer is set just when its egg has had that layer's time in the spring, and outer layers set first. An egg cooks nowhere else, and a finger puts one there only by dropping it there, or by tapping a raw one in Cook and spin's basket. Eating an egg puts a new one in the basket and disturbs no other egg or finger, and only the Eat it button eats one.
 2. **A stopped egg restarts only from spin still held in its liquid.**
    - Only a twirl adds to the spin in an egg, and all that a stopped shell gains, its liquid has lost.
    - A hand on an egg on the board turns the shell at just its own speed, or holds it still, and lets go when its time runs out. The shell of an egg in the basket, the spring or the air doesn't turn. Wherever an egg is, each runny layer moves by its own spin.
@@ -55,10 +56,15 @@ These are **proved**, for every call that returns. Rules 1 and 2 are proved of t
    - A press on an egg on the board is a touch, unless another finger is on that egg, and a resting finger holds its egg for the whole frame. No gesture changes what's in an egg, and a finger can twirl only its own egg, and only once it has slid. A skid within the limit above isn't a slide. Working out what's under a finger, how large a pixel is, how fast the finger is going, and where it landed or came to rest, is only tested.
 3. **The cutaway is given exactly the layers being simulated:** one ring for each, with no gaps, and with that layer's state, angle and speed. Choosing the egg and painting its rings are only tested, by reading back each ring's color, edge, flecks and tails, and its figure in the list.
 4. **An egg's chart is never given a layer as runny that has set,** and is given the whole of its record until one does. Pairing the record with its egg is only tested.
+5. **A test is the same every time.** It has Twirl's grip for half a second, none for a second, and then Touch's. Its reading is the creep two seconds later, to the nearest degree, however the ticks are split into frames. Any other twirl, touch or move cancels it, and only a finished test gives a new reading. An egg that's dipped or served has none. The figures themselves, and the panel's guide to them, are only tested.
+6. **Every breakfast that's dealt can be won without a miss, and none without the spring.** Each dish has an egg of its own that's right or too runny, and some dish comes more often than the eggs that are right for it. The dealer draws until a deal passes that check, so the rule is checked on every deal. That it finds one, that the deals vary and that cooking those eggs wins are only tested.
+7. **An egg is served once at most, and is judged by the layers that it has at that moment.** Just the right doneness fills a dish, and a filled dish takes no other egg. A served egg never moves or cooks again, and nothing is served once the breakfast is won or lost. That's when every dish is filled, or fewer eggs are left than open dishes. Finding the dish under a finger, counting the wins in a row and the size of the next breakfast are only tested.
+
+**Until an egg is served or the breakfast ends, only its spin gives it away.** Two parts of that are proved: a tap in Breakfast's basket goes to the board, and the sound that's chosen for a secret egg depends only on its place and its shell's turning. The rest is only tested, by playing two deals alike and comparing their words, their sounds and their colors at some points of the scene.
 
 It's also proved that no two eggs share a spot on the board, that an egg's name for its doneness fits its layers, and that a round of the guessing game counts once, and adds to the streak only if all three guesses are right. Each frame's ticks reach the eggs once, after the fingers have taken hold. That proof rests on Stet's model of a page, which is experimental.
 
-A swap of games is proved on that model too. It puts aside the eggs, the charts and the chosen egg as they are, and brings the other game's back as they were put aside. If an egg is in the air, where the eggs end up is only tested. Carrying is turned on for your own eggs, and off for mystery eggs. A round that comes back is no longer aside, and when none is aside, the eggs that are given are the ones laid out. Calling the swaps at the right times, and with the round's eggs, is only tested.
+A swap of games is proved on that model too. It puts aside the eggs, their tests, the charts and the chosen egg as they are, brings the wanted game's back as they were put aside, and leaves the third game's alone. If an egg is in the air, where the eggs end up is only tested. The fingers are told which game it is, though that they then carry any egg but a mystery egg is only tested. A round that comes back is no longer aside, and when none is aside, the eggs that are given are the ones laid out. Calling the swaps at the right times, and with the round's eggs, is only tested.
 
 Indexes, and numbers that could overflow, are **checked at run time** where the compiler couldn't prove them safe. Nothing proves that those checks never fail.
 
@@ -68,10 +74,10 @@ These are **only tested**:
 - That a runnier egg creeps further after the same twirl and touch, and that every egg comes to rest.
 - Turning the screen's frames into ticks, and what each button and key does.
 - Telling a tap from a flick or a carry, with several fingers and with interruptions.
-- Recording and drawing the chart, the creep line, the timer, the sentences, and the layout on a phone, upright or sideways.
-- That nothing gives a mystery egg away, and that your best streak is kept.
-- That the mystery eggs that are judged are the ones on the board, whatever you did before. Every page test checks that after each event.
-- That each game looks and plays as it did after a visit to the other.
+- Recording and drawing the chart, the creep line, the timer, the dishes, the sentences, and the layout on a phone, upright or sideways.
+- That nothing gives a mystery egg away, and that your best streaks are kept.
+- That the mystery eggs that are judged are the ones on the board, whatever you did before, and that the breakfast eggs that have left the kitchen are the ones that were judged. Every page test checks that after each event.
+- That each game looks and plays as it did after a visit to another.
 - Which sound goes with what. Nobody has listened to the sounds themselves.
 
 ## The code
@@ -80,10 +86,10 @@ It's all in site/src, and each file's tests are beside it. The layouts' tests ar
 
 | | |
 |-|-|
-| The rules, with their claims | layers, wheel, egg, piece, kitchen, hands, swirl, cutaway, doneness, history, quiz |
-| Other plain functions | layout, oval, point, story, words, cues, cast |
-| The state | game, clock, mystery, sound, keys |
-| The views | app, stage, tags, toolbar, guesses, panel, anatomy, speed_chart, timer, actions |
+| The rules, with their claims | layers, wheel, egg, piece, kitchen, hands, swirl, cutaway, doneness, history, quiz, dish, deal, breakfast |
+| Other plain functions | layout, oval, point, story, words, cues, cast, mode, gauge |
+| The state | game, clock, mystery, orders, secrets, sound, keys |
+| The views | app, stage, tags, toolbar, guesses, tray, panel, anatomy, speed_chart, timer, actions, readings, cut_egg |
 | The canvases | draw/ |
 
-The page uses Stet's look, icons, tabs, dialog, toasts, tooltips and shortcuts. It leaves extra/gestures, which merges all fingers into one pan or zoom, where here each finger turns or holds an egg of its own. It also leaves extra/data_table, since the list of layers is a bar chart in a fixed order, with nothing to sort or select.
+The page uses Stet's look, icons, tabs, dialog, toasts, tooltips and shortcuts. It leaves extra/gestures, which merges all fingers into one pan or zoom, where here each finger turns or holds an egg of its own. It also leaves extra/data_table, since the list of layers is a bar chart in a fixed order, with nothing to sort or select, and the readings are one row of six. And it leaves extra/sortable, which reorders the rows of a list, where here an egg is dragged off a canvas to a dish.
