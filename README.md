@@ -58,7 +58,7 @@ These are **proved**, for every call that returns. Rules 1 and 2 are proved of t
 4. **An egg's chart is never given a layer as runny that has set,** and is given the whole of its record until one does. Pairing the record with its egg is only tested.
 5. **A test is the same every time.** It has Twirl's grip for half a second, none for a second, and then Touch's. Its reading is the creep two seconds later, to the nearest degree, however the ticks are split into frames. Any other twirl, touch or move cancels it, and only a finished test gives a new reading. An egg that's dipped or served has none. The figures themselves, and the panel's guide to them, are only tested.
 6. **Every breakfast that's dealt can be won without a miss, and none without the spring.** Each dish has an egg of its own that's right or too runny, and some dish comes more often than the eggs that are right for it. The dealer draws until a deal passes that check, so the rule is checked on every deal. That it finds one, that the deals vary and that cooking those eggs wins are only tested.
-7. **An egg is served once at most, and is judged by the layers that it has at that moment.** Just the right doneness fills a dish, and a filled dish takes no other egg. A served egg never moves or cooks again, and nothing is served once the breakfast is won or lost. That's when every dish is filled, or fewer eggs are left than open dishes. Finding the dish under a finger, counting the wins in a row and the size of the next breakfast are only tested.
+7. **An egg is served once at most, and is judged by the layers that it has at that moment.** Just the right doneness fills a dish, and a filled dish takes no other egg. A served egg never moves or cooks again (that Breakfast has no Eat it to replace one is only tested), and nothing is served once the breakfast is won or lost. That's when every dish is filled, or fewer eggs are left than open dishes. Finding the dish under a finger, counting the wins in a row and the size of the next breakfast are only tested.
 
 **Until an egg is served or the breakfast ends, only its spin gives it away.** Two parts of that are proved: a tap in Breakfast's basket goes to the board, and the sound that's chosen for a secret egg depends only on its place and its shell's turning. The rest is only tested, by playing two deals alike and comparing their words, their sounds and their colors at some points of the scene.
 

@@ -1,8 +1,8 @@
 // Every egg's latest reading, side by side, and what to make of one.
 import ./cast
-import ./game
 import ./cut_egg { CutEgg }
 import ./doneness { doneness }
+import ./game
 import ./gauge { spans }
 import ./orders
 import ./piece { Piece, test_length }

@@ -30,7 +30,8 @@ pub view Tray() {
         if @round.servings.last() is some(serving) {
           {report(serving)}
         } else {
-          "Each egg has had a secret time. Test it, cook it longer if it needs that, and drag it to a dish."
+          "Each egg has had a secret time. "
+          "Test it, cook it longer if it needs that, and drag it to a dish."
         }
       </p>
       if @round.outcome() != :playing {

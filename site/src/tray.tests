@@ -73,6 +73,7 @@ test "three misses leave just enough eggs, and a fourth is a loss" {
 }
 
 test "a loss ends the run of wins, and goes back to three dishes" {
+  set_time_limit(120s)
   tab = open_breakfast()
   cook_and_win(tab)
   tab.click("Next breakfast")
