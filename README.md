@@ -4,8 +4,9 @@ Cooks tell a raw egg from a boiled one by spinning it, stopping it for a moment 
 
 - **Twirl** an egg on the board by flicking or circling it. **Touch** it with a quick tap, or by resting your finger on it. On any screen, a press that moves less than 19 CSS pixels is a touch or a tap. On a large one, the limit grows to a 38th of the scene's width. Under a tenth of a turn a second counts as resting. A red line shows how far it creeps after a touch. An egg that's put down with enough spin left in its liquid starts by itself, and the page says so, with no red line.
 - **Cook** an egg by dragging it into the spring, where a minute takes two seconds. Drag or tap it out whenever you like. If you drop it on the way out, it goes to the basket. Once another layer sets, its chart is empty until you twirl it again. **Eat it** to get a fresh one.
+- **Pick a time** on the timer strip, in Cook and spin, to cook the chosen egg to it at once. Click, tap or drag, or Tab to the strip and use the arrow keys and Enter. Times go by 15 seconds, from 0:00 to 12:00. It counts as a dip without the wait. An egg on the board or in the basket stays there, one in the spring is lifted out, and one that's being carried is left alone. **The strip can't uncook an egg:** for an earlier time, the page says so, and you need a fresher egg.
 - **See inside** cuts every egg open where it lies, and **Slow motion** runs at a quarter of the speed.
-- **Test** spins the chosen egg the same way every time, in Cook and spin and in Breakfast. It twirls it, lets go for a second and touches it. The reading is its creep two seconds after the touch ends, to the nearest degree. Any other twirl, touch or move cancels the test. An egg's latest reading is listed until it's dipped, eaten or served.
+- **Test** spins the chosen egg the same way every time, in Cook and spin and in Breakfast. It twirls it, lets go for a second and touches it. The reading is its creep two seconds after the touch ends, to the nearest degree. Any other twirl, touch or move cancels the test. An egg's latest reading is listed until it's dipped, eaten or served. Its tag shows the reading too, in place of the creep, until it's next twirled, touched, moved or cooked.
 - **Mystery eggs** gives you three to tell apart by spinning alone.
 - **Breakfast** gives you six eggs, each already cooked for a secret time, and dishes to fill. Rice wants a raw egg, toast a soft one, ramen a jammy one and a lunch box a hard one. Test an egg, cook it longer if it needs that, and drag it to a dish, or use the dish's button or number key. A wrong egg is lost, and the dish stays open. You win by filling every dish, and lose when there are fewer eggs than open dishes. There are three dishes, and one more for each win in a row, up to six. Every deal can be won, and none without the spring.
 
@@ -27,6 +28,14 @@ It's written in Stet, whose pages are experimental. It has been tried only in Ch
 - A nearly hard egg needn't creep after a late touch.
 - The keys twirl at one speed, four turns a second.
 - Testing an egg again starts its test over, and its last reading stays until there's a new one.
+
+On the timer strip:
+
+- A set layer never turns runny again, and no dip turns an egg's clock back. So a time that the egg has already had isn't a dip, and leaves its spin, test and reading alone. It still lifts an egg out of the spring, before it cooks any further.
+- The mark goes back, and nothing is picked, if the touch is interrupted, you press Escape, the strip or the window loses the focus, or another egg is chosen or takes this one's place.
+- A second finger on the strip is ignored, and a swipe up or down it scrolls the page.
+- From a time between two steps, an arrow key goes to the next step that way. Home and End go to the ends. Enter does nothing until the mark has been moved.
+- A finger that's on the egg loses it, as in any dip. There's no splash or chime.
 
 In Breakfast:
 
