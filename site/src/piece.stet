@@ -32,12 +32,18 @@ pub type Piece {
   pub readonly ticks_tested: Int? = none,
   // How many degrees it crept in the last test that it finished.
   pub readonly reading: Int? = none,
+  // That test is the last thing that was done to it.
+  pub readonly is_just_tested: Bool = false,
 }
   claim @is_on_board() or (@grip is none and @stopped_at is none and @ticks_tested is none)
   // No hand but the test's own is ever on an egg that's under test.
   claim if @ticks_tested is some(done) { @is_at_tick_of_test(done) }
   // A reading never outlasts any cooking, which would make it a lie, or its egg's time in play.
   claim @place is not :spring | :served or @reading is none
+  // An egg that has just been tested has a reading to show, and no hand or other test is on it.
+  claim if @is_just_tested {
+    @is_on_board() and @reading is not none and @grip is none and @ticks_tested is none
+  }
   // A hard egg is never shown as having crept: it's on its mark, and about to stop if it hasn't.
   claim if @egg.liquid.is_empty() and @stopped_at is some(mark) {
     @egg.shell.angle == mark and (@egg.shell.momentum == 0 or @ticks_gripped() > 0)
@@ -61,12 +67,13 @@ pub fn Piece.creep(self) -> Int? {
 
 pub fn Piece.put(edit self, place: Place) {
   claim @place == place and identical(@egg, old @egg)
-  claim @grip is none and @stopped_at is none and @ticks_tested is none
+  claim @grip is none and @stopped_at is none and @ticks_tested is none and not @is_just_tested
   claim if place is :spring | :served { @reading is none } else { @reading == old @reading }
 
   @grip = none
   @stopped_at = none
   @ticks_tested = none
+  @is_just_tested = false
   if place is :spring | :served { @reading = none }
   @place = place
 }
@@ -81,10 +88,11 @@ pub fn Piece.take_hold(edit self, grip: Grip) {
   claim if @is_on_board() and grip.spin == 0 and @egg.shell.momentum != 0 { @creep() == 0 }
 
   // It cancels a test, with no new reading.
-  claim @ticks_tested is none and @reading == old @reading
+  claim @ticks_tested is none and @reading == old @reading and not @is_just_tested
 
   if not @is_on_board() { return }
   @ticks_tested = none
+  @is_just_tested = false
   @grip = Grip { ..grip, spin: grip.spin.clamp(-fastest_spin, fastest_spin) }
   if grip.spin == 0 and @egg.shell.momentum != 0 { @stopped_at = @egg.shell.angle }
 }
@@ -169,6 +177,7 @@ pub fn Piece.tick(edit self) {
     @stopped_at = @egg.shell.angle
   } else if done == test_length {
     @reading = degrees(@egg.shell.angle - (@stopped_at else panic("the test's touch left no mark")))
+    @is_just_tested = true
   }
 }
 
@@ -245,13 +254,18 @@ spec fn Piece.is_at_tick_of_test(self, done: Int) -> Bool {
   }
 }
 
-// A test keeps time, and ends with a reading after 870 ticks. Nothing else gives a new one.
+// A test keeps time, and ends with a reading after 870 ticks. Nothing else gives a new one, and
+// time alone doesn't take it off the egg's tag.
 pub spec fn Piece.follows_test(self, before: Piece, ticks: Int) -> Bool {
-  done = before.ticks_tested else return @ticks_tested is none and @reading == before.reading
+  done = before.ticks_tested
+    else return @ticks_tested is none
+      and @reading == before.reading
+      and @is_just_tested == before.is_just_tested
+
   if done + ticks < 870 {
     @ticks_tested is some(now) and now == done + ticks and @reading == before.reading
   } else {
-    @ticks_tested is none and @reading is not none
+    @ticks_tested is none and @reading is not none and @is_just_tested
   }
 }
 

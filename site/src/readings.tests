@@ -1,7 +1,8 @@
 import test_tabs { css, wait }
-import ./player { finger_at, open_page, readings, text_of }
+import ./orders { Dealer }
+import ./player { StackedDeck, finger_at, open_breakfast, open_page, readings, text_of }
 
-with test_tabs
+with test_tabs, Dealer = StackedDeck {}
 
 test "three eggs read the same at any frame rate and in slow motion, until one is dipped" {
   set_time_limit(120s)
@@ -72,4 +73,41 @@ test "a mystery egg can't be tested" {
   tab.press("f")
   wait(4s)
   expect not tab.is_visible("Test") and tab.count(css(".readings, .creep")) == 0
+}
+
+test "a tag shows the creep during a test, and the reading from its end until the egg is handled" {
+  set_time_limit(120s)
+  tab = open_page(frames_a_second: 4)
+  for name in ["Momo", "Sora", "Kuri"] {
+    for button in ["Choose {name}", "Test"] { tab.click(button) }
+  }
+
+  wait(3500ms)
+  expect tab.texts(css(".creep"))[1].starts_with("crept")
+  wait(250ms)
+  expect text_of(tab, ".name-tag")
+    == "Momo raw reads 515° | Kuri soft reads 103° | Sora hard reads 0°"
+
+  (keys, kuri) = each(("t", ""), ("s", "crept"), ("f", ""), ("dd", ""))
+  for key in keys.chars { tab.press("{key}") }
+  wait(250ms)
+  tags = tab.texts(css(".name-tag"))
+  expect (tags[1].words().list().get(2) else "") == kuri
+  expect tags[0] == "Momo raw reads 515°" and tags[2] == "Sora hard reads 0°"
+}
+
+test "a breakfast egg's tag keeps its reading until it's twirled, and the list keeps it longer" {
+  set_time_limit(120s)
+  tab = open_breakfast()
+  for button in ["Choose Dango", "Onto the board", "Test"] { tab.click(button) }
+  wait(10s)
+  expect text_of(tab, ".name-tag") == "Dango reads 103°"
+
+  for button in ["Twirl", "Touch"] {
+    tab.click(button)
+    wait(1s)
+  }
+
+  expect text_of(tab, ".name-tag").starts_with("Dango crept")
+  expect readings(tab) == "– – – 103° – –"
 }

@@ -25,7 +25,9 @@ view NameTag(nest: Size, piece: Piece) {
   <button class="plain name-tag" aria-pressed={nest == game.chosen} on.click={game.choose(nest)}>
     <b>{game.name(nest)}</b>
     if not is_secret(nest) { " {doneness(piece.egg).name}" }
-    if piece.creep() is some(angle) and piece.grip is none {
+    if piece.is_just_tested and piece.reading is some(degrees) {
+      " " <span class="creep">"reads {degrees}°"</span>
+    } else if piece.creep() is some(angle) and piece.grip is none {
       " " <span class="creep">{words.creep(angle)}</span>
     }
   </button>
