@@ -165,6 +165,12 @@ pub fn Hands.eat(edit self, edit kitchen: Kitchen, nest: Size) {
   kitchen.eat(nest)
 }
 
+// A finger loses an egg that's dipped, though this dip is over before the finger could notice.
+pub fn Hands.cook_to(edit self, edit kitchen: Kitchen, nest: Size, seconds: Int) {
+  if kitchen.can_cook_to(nest, seconds) { @fingers.retain(finger => finger.nest != nest) }
+  kitchen.cook_to(nest, seconds)
+}
+
 // Keeps hold of the eggs through a frame that's `ticks` long.
 pub fn Hands.hold(edit self, edit kitchen: Kitchen, now: F64, ticks: Size) {
   claim kitchen.has_same_eggs(old kitchen) and no_egg_is_dipped(old kitchen, kitchen)

@@ -17,6 +17,11 @@ fn Table.press(edit self, at: Point, id: Int = 1) {
 
 fn Table.slide(edit self, to: Point, id: Int = 1) { @hands.slide(edit @kitchen, id, to, @now) }
 fn Table.lift(edit self, id: Int = 1) { @hands.lift(edit @kitchen, id, @now) }
+
+fn Table.cook_to(edit self, nest: Size, seconds: Int) {
+  @hands.cook_to(edit @kitchen, nest, seconds)
+}
+
 fn Table.place(self, nest: Size) -> Place { @kitchen.pieces[nest].place }
 fn Table.spin(self, nest: Size) -> Int { @kitchen.pieces[nest].egg.shell.spin() }
 
@@ -366,9 +371,41 @@ test "a finger lets go of an egg that another egg pushes off the board" {
   expect table.place(4) == :board(:middle) and table.place(1) == :basket
 }
 
+test "a finger loses an egg that's cooked at once, and other fingers keep theirs" {
+  var table = Table()
+  table.press(soft_egg, id: 1)
+  table.press(spare_egg, id: 2)
+  table.press(hard_egg, id: 3)
+  table.cook_to(1, 420)
+  table.cook_to(4, 30)
+  table.run(8)
+  expect table.kitchen.pieces[1].grip is none and table.kitchen.pieces[2].grip is not none
+
+  // That would have been a tap, which puts a raw egg in the spring.
+  table.lift(id: 2)
+  expect table.place(4) == :basket
+}
+
+test "a finger keeps the egg that it's carrying when a time is picked for it" {
+  var table = Table()
+  table.press(spare_egg)
+  table.slide(water)
+  table.cook_to(4, 420)
+  table.lift()
+  expect table.place(4) == :spring and table.kitchen.pieces[4].egg.ticks_cooked == 0
+}
+
 type Id = Int where 1 <= it <= 3
 type Target = left | middle | right | spare | bather | water | gravel
-type Step = press(Id, Target) | slide(Id, Target) | lift(Id) | cancel(Id) | key(Target) | run
+
+type Step =
+  | press(Id, Target)
+  | slide(Id, Target)
+  | lift(Id)
+  | cancel(Id)
+  | key(Target)
+  | pick(Nest)
+  | run
 
 fn point_of(target: Target) -> Point {
   match target {
@@ -391,6 +428,7 @@ test "whatever three fingers and a keyboard do, no egg is left in the air" (step
       :lift(id) => table.lift(id: id)
       :cancel(id) => table.hands.cancel(edit table.kitchen, id)
       :key(target) => table.kitchen.move(4, layout.place_under(point_of(target)) else :basket)
+      :pick(nest) => table.cook_to(nest, table.kitchen.pieces[nest].egg.seconds_cooked() + 15)
       :run => table.run(9)
     }
 

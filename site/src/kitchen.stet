@@ -1,5 +1,5 @@
 // All of the eggs, and the moves between the basket, the spring and the board.
-import ./egg { Egg }
+import ./egg { Egg, ticks_a_cooked_second }
 import ./piece { Grip, Piece, Place, Spot, touch }
 import ./wheel { Way }
 
@@ -171,6 +171,27 @@ pub fn Kitchen.advance(edit self, ticks: Size) {
   }
 
   for edit piece in @pieces { piece.advance(ticks) }
+}
+
+// Whether picking this time is a dip for the egg. No dip turns an egg's clock back, which could
+// turn a set layer runny.
+pub fn Kitchen.can_cook_to(self, nest: Size, seconds: Int) -> Bool {
+  piece = @pieces[nest]
+  piece.place is not :carried | :served and piece.egg.seconds_cooked() < seconds
+}
+
+// A dip without the wait, which ends where it began. An egg that was in the spring is lifted out,
+// even if it's too late for that time.
+pub fn Kitchen.cook_to(edit self, nest: Size, seconds: Int) {
+  place = copy @pieces[nest].place
+  if @can_cook_to(nest, seconds) {
+    edit piece = @pieces[nest]
+    piece.put(:spring)
+    piece.advance(seconds * ticks_a_cooked_second - piece.egg.ticks_cooked)
+    piece.put(place)
+  }
+
+  if place == :spring { @move(nest, :board(@spare_spot())) }
 }
 
 // A fresh egg takes its place in the basket.

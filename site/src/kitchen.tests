@@ -127,3 +127,67 @@ test "a served egg stays served, and takes no other egg's spot" {
   expect places(kitchen) == [:board(:left), :board(:middle), :board(:right), :served, :basket]
   expect kitchen.pieces[3].egg == Egg.raw()
 }
+
+type Step = Int where 0 <= it <= 48
+type TickOfTest = Int where 0 <= it <= 1000
+type Start = on_board | in_basket | in_spring
+
+test "an egg that's cooked at once is the same as one that waited in the spring, frame by frame" (
+  cooked: Seconds,
+  at: TickOfTest,
+  start: Start,
+  step: Step,
+  frame: FrameTicks,
+) {
+  var picked = Kitchen(Egg.raw(), Egg.cooked_for(cooked), Egg.cooked_for(360), spares: 1)
+  for nest in 0..3 { picked.start_test(nest) }
+  picked.advance(at)
+  if start != :on_board {
+    picked.move(1, if start == :in_basket { :basket } else { :spring })
+  }
+
+  picked.advance(5)
+
+  before = copy picked
+  picked.cook_to(1, 15 * step)
+
+  var waited = copy before
+  if waited.pieces[1].egg.seconds_cooked() < 15 * step { waited.move(1, :spring) }
+  while waited.pieces[1].egg.seconds_cooked() < 15 * step {
+    waited.advance(min(frame, 120 * step - waited.pieces[1].egg.ticks_cooked))
+  }
+
+  if waited.pieces[1].place == :spring {
+    waited.move(1, if start == :in_basket { :basket } else { :board(:middle) })
+  }
+
+  expect picked.pieces[1] == waited.pieces[1]
+  for nest in [0, 2, 3] { expect picked.pieces[nest] == before.pieces[nest] }
+}
+
+test "a time that an egg has already had changes nothing" {
+  var kitchen = breakfast()
+  kitchen.start_test(1)
+  kitchen.advance(each(200, 900))
+  before = copy kitchen
+  kitchen.cook_to(1, each(0, 285, 345, 360))
+  expect kitchen == before
+}
+
+test "a pick lifts an egg out of the spring as Lift out does, even when it's too late" {
+  var kitchen = breakfast()
+  kitchen.move(3, :spring)
+  kitchen.advance(ticks_a_second)
+  (picked, cooked) = each((600, 600), (15, 30))
+  kitchen.cook_to(3, picked)
+  expect places(kitchen) == [:basket, :board(:middle), :board(:right), :board(:left), :basket]
+  expect kitchen.pieces.map(piece => piece.egg.seconds_cooked()) == [0, 360, 660, cooked, 0]
+}
+
+test "an egg that's being carried, or has been served, can't be cooked at once" {
+  var kitchen = breakfast()
+  kitchen.move(1, each(Place.carried, :served))
+  before = copy kitchen
+  kitchen.cook_to(1, 720)
+  expect kitchen == before
+}
