@@ -38,6 +38,11 @@ pub fn doneness(egg: Egg) -> Doneness {
   }
 }
 
+// What an egg will be called once it has been cooked for this long.
+pub fn doneness_at(seconds: Int) -> Doneness {
+  Doneness.all.last_where(stage => stage.starts_at <= seconds) else :raw
+}
+
 pub table taste(stage: Doneness) -> Str {
   :raw       => "Beaten into hot rice, with a little soy sauce."
   :underdone => "A little slippery. It wanted five minutes at least."

@@ -108,6 +108,13 @@ pub fn dip_or_lift(nest: Size) {
   if @kitchen.pieces[nest].place == :spring { move_to_board(nest) } else { move(nest, :spring) }
 }
 
+// Only your own eggs can be cooked without the wait.
+pub fn cook_chosen_to(seconds: Int) {
+  if @mode != :cook { return }
+  if @kitchen.can_cook_to(@chosen, seconds) { @histories[@chosen].stop() }
+  @hands.cook_to(edit @kitchen, @chosen, seconds)
+}
+
 pub fn press(id: Int, at: Point, pixel: F64) {
   if @hands.press(edit @kitchen, id, at, pixel) is some(nest) { @chosen = nest }
 }

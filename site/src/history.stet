@@ -36,7 +36,7 @@ pub fn History.record(edit self, piece: Piece, ticks: Size) {
   hand = hand_on(piece)
   is_new_hand = @samples.last()?.hand != hand
   if hand == :twirling and (is_new_hand or not @is_running) { self = History { is_running: true } }
-  if not piece.is_on_board() { @is_running = false }
+  if not piece.is_on_board() { @stop() }
   if not @is_running { return }
 
   liquid = piece.egg.liquid.map(wheel => wheel.spin())
@@ -45,6 +45,9 @@ pub fn History.record(edit self, piece: Piece, ticks: Size) {
   if is_new_hand or is_due { @add(sample) }
   @now += ticks
 }
+
+// The record ends where it is, as when its egg leaves the board.
+pub fn History.stop(edit self) { @is_running = false }
 
 fn History.add(edit self, take sample: Sample) {
   (oldest, lately) = (sample.tick - longest, sample.tick - settling_ticks)

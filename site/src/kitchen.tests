@@ -1,5 +1,5 @@
 import ./piece { fastest_spin, touch, twirl }
-import ./wheel { ticks_a_second, turn_a_second }
+import ./wheel { degrees, ticks_a_second, turn_a_second }
 
 fn breakfast() -> Kitchen {
   Kitchen(Egg.raw(), Egg.cooked_for(360), Egg.cooked_for(660), spares: 2)
@@ -163,6 +163,17 @@ test "an egg that's cooked at once is the same as one that waited in the spring,
 
   expect picked.pieces[1] == waited.pieces[1]
   for nest in [0, 2, 3] { expect picked.pieces[nest] == before.pieces[nest] }
+}
+
+test "a soft egg that's brought to 6:15 a second after its twirl stops, and then turns 104°" {
+  var kitchen = breakfast()
+  kitchen.take_hold(1, twirl)
+  kitchen.advance(ticks_a_second)
+  start = copy kitchen.pieces[1].egg.shell.angle
+  kitchen.cook_to(1, 375)
+  expect kitchen.pieces[1].egg.shell.spin() == 0
+  kitchen.advance(20 * ticks_a_second)
+  expect degrees(kitchen.pieces[1].egg.shell.angle - start) == 104
 }
 
 test "a time that an egg has already had changes nothing" {

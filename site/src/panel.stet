@@ -9,7 +9,7 @@ import ./readings { ReadingGuide, Readings }
 import ./secrets
 import ./speed_chart { SpeedChart }
 import ./story { story }
-import ./timer { Timer }
+import ./timer { TimePicker, Timer }
 import ./words
 
 live egg = game.chosen_piece.egg
@@ -39,7 +39,7 @@ pub view Panel() {
       <ReadingGuide/>
     }
     if not @is_secret {
-      <Timer seconds={@egg.seconds_cooked()} reached={doneness(@egg)}/>
+      if game.mode == :cook { <TimePicker/> } else { <Timer seconds={@egg.seconds_cooked()}/> }
       <Anatomy/>
       <p class="story" role="status">{story(game.chosen_piece)}</p>
     } else if game.is_mystery {

@@ -3,8 +3,8 @@ import test_tabs { BrowserTab, css, wait }
 import ./oval { Oval }
 import ./plain_egg { PlainEgg }
 import ./player {
-  Color, color_in, cutaway_color, middles, open_page, runny_white, runny_yolk, set_white, set_yolk,
-  speeds, text_of,
+  Color, color_in, cutaway_color, has_chart, middles, open_page, runny_white, runny_yolk, set_white,
+  set_yolk, speeds, text_of,
 }
 
 with test_tabs
@@ -157,15 +157,6 @@ test "the chart plots the chosen egg's shell and liquid, and marks the touch" {
   expect text_of(tab, ".story").starts_with("Stopped for good.")
 }
 
-// Whether the chart asks for a twirl, in gray words where it has no label of its own.
-fn asks_for_twirl(tab: BrowserTab) -> Bool {
-  for x in 140..160 {
-    if color_in(tab, "#chart", 460.0, F64(x), 48.0).0 is 0x95..=0x9f { return true }
-  }
-
-  false
-}
-
 // Whether each of the first three eggs has a twirl on its chart, and not the words.
 fn charts_shown(tab: BrowserTab) -> List<Bool> {
   var shown = List<Bool>()
@@ -176,14 +167,6 @@ fn charts_shown(tab: BrowserTab) -> List<Bool> {
   }
 
   shown
-}
-
-fn has_chart(tab: BrowserTab) -> Bool {
-  // The grid line at the speed of a twirl is white too, but faint.
-  scale = tab.bounding_box(css("#chart")).width / 460.0
-  has_line = tab.color_at(css("#chart"), 44.0 * scale, 25.3 * scale).a == 255
-  expect has_line != asks_for_twirl(tab)
-  has_line
 }
 
 // Counts the orange lines that cross the chart at a time.

@@ -42,6 +42,23 @@ pub fn cutaway_color(tab: BrowserTab, angle: F64, share: F64) -> Color {
   color_in(tab, "#cutaway", 300.0, point.x, point.y)
 }
 
+// Whether the chart asks for a twirl, in gray words where it has no label of its own.
+pub fn asks_for_twirl(tab: BrowserTab) -> Bool {
+  for x in 140..160 {
+    if color_in(tab, "#chart", 460.0, F64(x), 48.0).0 is 0x95..=0x9f { return true }
+  }
+
+  false
+}
+
+pub fn has_chart(tab: BrowserTab) -> Bool {
+  // The grid line at the speed of a twirl is white too, but faint.
+  scale = tab.bounding_box(css("#chart")).width / 460.0
+  has_line = tab.color_at(css("#chart"), 44.0 * scale, 25.3 * scale).a == 255
+  expect has_line != asks_for_twirl(tab)
+  has_line
+}
+
 pub fn text_of(tab: BrowserTab, selector: Str) -> Text { tab.texts(css(selector)).join(" | ") }
 
 pub fn readings(tab: BrowserTab) -> Text { tab.texts(css(".reading")).join(" ") }

@@ -35,6 +35,28 @@ i {
   translate: -50%;
 }
 
+.time-picker {
+  position: relative;
+  cursor: pointer;
+  /* A swipe that's meant to scroll the page mustn't cook an egg. */
+  touch-action: pan-y;
+  user-select: none;
+}
+
+/* It's above the strip, where a finger doesn't hide it. */
+.bubble {
+  position: absolute;
+  bottom: calc(100% + 6px);
+  padding: 1px 10px;
+  border-radius: 1em;
+  background: #fbf0dc;
+  color: #3b2620;
+  font-size: 0.85rem;
+  font-variant-numeric: tabular-nums;
+  white-space: nowrap;
+  pointer-events: none;
+}
+
 /* On a phone held sideways, the strip is so short that "Raw" runs into the next stage. */
 @media (width >= 560px) and (height < 500px) {
   .stage-underdone { padding-left: 13px }

@@ -1,0 +1,281 @@
+import math { tau }
+import test_tabs { BrowserTab, css, wait }
+import ./orders { Dealer }
+import ./player {
+  StackedDeck, asks_for_twirl, finger_at, has_chart, open_breakfast, open_page, readings,
+  scene_color, serve, slide_finger, speeds, text_of,
+}
+import ./point { Point }
+
+with test_tabs, Dealer = StackedDeck {}
+
+const timer = css(".timer")
+
+fn x_of(tab: BrowserTab, seconds: Int) -> F64 {
+  tab.bounding_box(timer).width * F64(seconds) / 720.0
+}
+
+fn point_at_time(tab: BrowserTab, seconds: Int, y: F64 = 3.0) {
+  tab.point_at(timer, x_of(tab, seconds), y)
+}
+
+fn press_time(tab: BrowserTab, seconds: Int, y: F64 = 3.0) {
+  point_at_time(tab, seconds, y: y)
+  tab.pointer_down()
+}
+
+fn click_time(tab: BrowserTab, seconds: Int, y: F64 = 3.0) {
+  press_time(tab, seconds, y: y)
+  tab.pointer_up()
+}
+
+fn expect_mark_at(tab: BrowserTab, seconds: Int) {
+  mark = tab.bounding_box(css(".timer i"))
+  expect (mark.x + mark.width / 2.0).is_near(tab.bounding_box(timer).x + x_of(tab, seconds), 1.0)
+}
+
+fn summary(tab: BrowserTab) -> Text { text_of(tab, "#doneness") }
+
+fn run_test(tab: BrowserTab) {
+  tab.click("Test")
+  wait(4s)
+}
+
+fn open_with(name: Str) -> BrowserTab {
+  tab = open_page(frames_a_second: 4)
+  tab.click("Choose {name}")
+  tab
+}
+
+// Whether there's red anywhere round the middle egg, where its creep is drawn.
+fn has_red_line(tab: BrowserTab) -> Bool {
+  for step in 0..12 {
+    for radius in [95.0, 97.0] {
+      point = Point { x: 380.0, y: 438.0 } + Point.toward(tau * F64(step) / 12.0, radius)
+      if scene_color(tab, point.x, point.y) == (0xc8, 0x37, 0x2d) { return true }
+    }
+  }
+
+  false
+}
+
+test "a click or a tap on the strip cooks the chosen egg at once, where it lies" {
+  set_time_limit(120s)
+  (width, height) = each((1280, 800), (390, 800), (844, 390))
+  tab = open_page(frames_a_second: 4)
+  tab.resize(width, height)
+  tab.click("Choose Momo")
+  if width == 1280 { tab.click(timer) } else { tab.tap(timer) }
+  expect summary(tab) == "Soft · cooked for 6:00"
+  expect tab.texts(css(".layers .name"))[1..].join(",")
+    == (List.filled(6, "set white") + List.filled(4, "runny yolk")).join(",")
+  expect text_of(tab, ".name-tag") == "Momo soft | Kuri soft | Sora hard"
+  tags = tab.bounding_boxes(css(".name-tag"))
+  expect tags[0].x < tags[1].x < tags[2].x
+
+  run_test(tab)
+  expect readings(tab) == "103° – – – – –"
+  for (egg, state) in [("Kuri", "Soft · cooked for 6:00"), ("Sora", "Hard · cooked for 11:00")] {
+    tab.click("Choose {egg}")
+    expect summary(tab) == state
+  }
+}
+
+test "times go to the nearest 15 seconds, on the labels too, and past the end is the end" {
+  tab = open_with("Yuzu")
+  click_time(tab, 290)
+  expect summary(tab) == "Underdone · cooked for 4:45" and tab.is_visible("Onto the board")
+
+  tab.click("Choose Hana")
+  click_time(tab, 295, y: 20.0)
+  expect summary(tab) == "Soft · cooked for 5:00" and tab.is_visible("Onto the board")
+
+  tab.click("Choose Tama")
+  press_time(tab, 100)
+  point_at_time(tab, -200, y: 90.0)
+  expect text_of(tab, ".bubble") == "0:00, raw"
+  point_at_time(tab, 760)
+  tab.pointer_up()
+  expect summary(tab) == "Hard · cooked for 12:00" and tab.is_visible("Onto the board")
+  expect text_of(tab, ".name-tag") == "Momo raw | Kuri soft | Sora hard"
+}
+
+test "the mark follows a drag, and the egg changes only when it's let go" {
+  tab = open_with("Momo")
+  press_time(tab, 120)
+  point_at_time(tab, 480)
+  wait(1s)
+  expect text_of(tab, ".bubble") == "8:00, jammy" and summary(tab) == "Raw · cooked for 0:00"
+  expect_mark_at(tab, 480)
+
+  point_at_time(tab, 540)
+  tab.pointer_up()
+  expect tab.texts(css(".layers .name")).count(layer => layer.starts_with("runny")) == 1
+
+  // The pointer is up, so the mark stays behind.
+  point_at_time(tab, 600)
+  expect_mark_at(tab, 540)
+  run_test(tab)
+  expect readings(tab) == "8° – – – – –" and tab.count(css(".bubble")) == 0
+}
+
+type Interruption = cancel | hide | next_egg | other_game | eat
+
+test "a drag that's interrupted changes no egg, and puts the mark back" {
+  set_time_limit(120s)
+  tab = open_with("Yuzu")
+  tab.finger_down(timer, x_of(tab, 120), 3.0)
+  tab.finger_move(timer, x_of(tab, 480), 3.0)
+  expect text_of(tab, ".bubble") == "8:00, jammy"
+
+  interruption: Interruption = each(:cancel, :hide, :next_egg, :other_game, :eat)
+  match interruption {
+    :cancel => tab.cancel_touch()
+    :hide => {
+      tab.hide()
+      tab.show()
+    }
+    :next_egg => tab.press("n")
+    :other_game => for game in ["Breakfast", "Cook and spin"] { tab.press_in(game, "enter") }
+    :eat => tab.press_in("Eat it", "enter")
+  }
+
+  if interruption != :cancel {
+    tab.finger_move(timer, x_of(tab, 540), 3.0)
+    tab.finger_up()
+  }
+
+  expect summary(tab) == "Raw · cooked for 0:00" and tab.count(css(".bubble")) == 0
+  expect_mark_at(tab, 0)
+  if interruption == :next_egg { tab.click("Choose Yuzu") }
+  expect summary(tab) == "Raw · cooked for 0:00"
+}
+
+test "a second finger, a right click and a swipe down the page pick nothing" {
+  tab = open_with("Momo")
+  tab.resize(390, 800)
+  tab.right_click(timer)
+  tab.finger_down(timer, x_of(tab, 600), 3.0)
+  tab.finger_move(timer, x_of(tab, 600), -150.0)
+  tab.finger_up()
+  expect summary(tab) == "Raw · cooked for 0:00"
+
+  tab.finger_down(timer, x_of(tab, 120), 3.0, finger: 1)
+  tab.finger_down(timer, x_of(tab, 600), 3.0, finger: 2)
+  tab.finger_up(finger: 2)
+  expect summary(tab) == "Raw · cooked for 0:00"
+  tab.finger_up(finger: 1)
+  expect summary(tab) == "Underdone · cooked for 2:00"
+}
+
+test "a pick takes away an egg's reading, red line and chart, and cancels its test" {
+  set_time_limit(120s)
+  tab = open_page()
+  tab.click("Test")
+  wait(20s)
+  expect text_of(tab, ".name-tag") == "Momo raw | Kuri soft reads 103° | Sora hard"
+  expect has_red_line(tab) and not asks_for_twirl(tab)
+
+  click_time(tab, 420)
+  wait(125ms)
+  expect text_of(tab, ".name-tag") == "Momo raw | Kuri jammy | Sora hard"
+  expect readings(tab) == "– – – – – –" and not has_red_line(tab) and asks_for_twirl(tab)
+  run_test(tab)
+  expect readings(tab) == "– 61° – – – –"
+
+  for button in ["Choose Momo", "Test"] { tab.click(button) }
+  wait(1s)
+  click_time(tab, 180)
+  wait(5s)
+  expect readings(tab) == "– 61° – – – –"
+}
+
+test "a pick lifts an egg out of the spring" {
+  tab = open_with("Yuzu")
+  tab.click("Into the spring")
+  wait(2s)
+  click_time(tab, 600)
+  expect summary(tab) == "Hard · cooked for 10:00"
+  expect text_of(tab, ".name-tag") == "Kuri soft | Sora hard | Yuzu hard"
+  wait(5s)
+  expect summary(tab) == "Hard · cooked for 10:00"
+}
+
+test "a pick leaves alone an egg that's being carried" {
+  tab = open_page(frames_a_second: 4)
+  finger_at(tab, 626.0, 130.0)
+  slide_finger(tab, 500.0, 290.0)
+  tab.finger_down(timer, x_of(tab, 600), 3.0, finger: 2)
+  tab.finger_up(finger: 2)
+  expect summary(tab) == "Raw · cooked for 0:00" and text_of(tab, ".story").starts_with("Let it go")
+}
+
+// The chart is white where the shell's speed is drawn.
+fn charts_shell_at(tab: BrowserTab, seconds: F64) -> Bool {
+  scale = tab.bounding_box(css("#chart")).width / 460.0
+  for y in 60..122 {
+    color = tab.color_at(css("#chart"), (22.0 + 430.0 * seconds / 6.0) * scale, F64(y) * scale)
+    if color.a == 255 and color.b == 255 { return true }
+  }
+
+  false
+}
+
+test "a spinning egg stops and starts again by itself, just as after half a second in the spring" {
+  set_time_limit(120s)
+  var seen = List<List<F64>>()
+  for is_picked in [true, false] {
+    tab = open_page(frames_a_second: 4)
+    tab.click("Twirl")
+    wait(1s)
+    if is_picked {
+      click_time(tab, 375)
+    } else {
+      tab.click("Into the spring")
+      wait(500ms)
+      tab.click("Lift out")
+    }
+
+    expect summary(tab) == "Soft · cooked for 6:15" and speeds(tab)[0] == 0.0
+    wait(2s)
+    seen.push(speeds(tab))
+    expect speeds(tab)[0] > 0.0 and text_of(tab, ".story").starts_with("Its liquid started it")
+    expect text_of(tab, ".name-tag") == "Momo raw | Kuri soft | Sora hard" and not has_red_line(tab)
+
+    // No layer has set, so the chart stays, and ends at the dip.
+    expect has_chart(tab) and not charts_shell_at(tab, 2.0)
+    tab.close()
+  }
+
+  expect seen[0] == seen[1]
+}
+
+test "an earlier time uncooks nothing, and the page says why" {
+  tab = open_with("Kuri")
+  run_test(tab)
+  click_time(tab, 360)
+  expect tab.count(css(".toast")) == 0
+
+  press_time(tab, 120)
+  expect text_of(tab, ".bubble") == "2:00, underdone, already past"
+  tab.pointer_up()
+  expect tab.has_text(css(".toast"), "Kuri has already had 6:00, and can't be uncooked.")
+  expect summary(tab) == "Soft · cooked for 6:00" and readings(tab) == "– 103° – – – –"
+  expect_mark_at(tab, 360)
+}
+
+test "the strip is only a picture for a served egg and for a revealed mystery egg" {
+  tab = open_breakfast()
+  if each(true, false) {
+    serve(tab, "Dango", 1)
+    expect summary(tab) == "Soft · cooked for 6:00"
+  } else {
+    tab.click("Mystery eggs")
+    for egg in ["A", "B", "C"] { tab.click("Egg {egg} is raw") }
+    tab.click("Cut them open")
+  }
+
+  before = tab.screen()
+  for seconds in [660, 715] { click_time(tab, seconds) }
+  expect tab.screen() == before and tab.count(css(".time-picker")) == 0
+}
