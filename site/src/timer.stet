@@ -2,7 +2,7 @@
 import widgets/toasts
 import ./doneness { Doneness, doneness_at }
 import ./game
-import ./strip { StripTime, strip_seconds, time_at }
+import ./strip { StripTime, strip_seconds, time_after, time_at, time_before }
 import ./words
 
 fn percent(seconds: Int) -> F64 {
@@ -27,13 +27,15 @@ pub view Timer(seconds: Int) {
 live name = game.name(game.chosen)
 live cooked = game.chosen_piece.egg.seconds_cooked()
 
-// A time that the mark has been moved to, and that hasn't been picked yet.
-data Draft { seconds: StripTime, pointer: Int }
+// A time that the mark has been moved to, and that hasn't been picked yet. If no pointer has hold
+// of the mark, the keys moved it.
+data Draft { seconds: StripTime, pointer: Int? = none }
 
 // The timer as a control, which cooks the chosen egg.
 pub view TimePicker() {
   var draft: Draft? = none
   live shown: Int = @draft?.seconds else @cooked
+  live is_dragged = @draft?.pointer is not none
 
   // A time that was meant for one egg mustn't reach another. And a button that's let go in another
   // window is never reported.
@@ -54,10 +56,34 @@ pub view TimePicker() {
 
   fn pick_draft() { pick(@draft.take()?.seconds else return) }
 
+  fn press(event: KeyEvent) {
+    if event.key == "Escape" { @draft = none }
+    if @is_dragged or event.alt or event.ctrl or event.meta { return }
+    match event.key {
+      "ArrowRight" | "ArrowUp" => @draft = Draft { seconds: time_after(@shown) }
+      "ArrowLeft" | "ArrowDown" => @draft = Draft { seconds: time_before(@shown) }
+      "Home" => @draft = Draft { seconds: 0 }
+      "End" => @draft = Draft { seconds: strip_seconds }
+      "Enter" => pick_draft()
+      else => return
+    }
+
+    event.prevent_default()
+  }
+
   <div
     class="time-picker"
+    role="slider"
+    tabindex="0"
+    aria-label="Cooking time for {@name}"
+    aria-valuemin="0"
+    aria-valuemax={strip_seconds}
+    aria-valuenow={min(@shown, strip_seconds)}
+    aria-valuetext={caption(@shown)}
+    on.keydown={press(event)}
+    on.blur={@draft = none}
     on.pointerdown={
-      if event.button == 0 and (@draft is none or holds_mark(event)) { follow(event) }
+      if event.button == 0 and (not @is_dragged or holds_mark(event)) { follow(event) }
     }
     on.pointermove={if holds_mark(event) { follow(event) }}
     on.pointerup={

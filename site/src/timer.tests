@@ -264,6 +264,51 @@ test "an earlier time uncooks nothing, and the page says why" {
   expect_mark_at(tab, 360)
 }
 
+fn spoken(tab: BrowserTab) -> Text? { tab.attribute(css("[role=slider]"), "aria-valuetext") }
+
+test "the arrow keys move the mark, Enter picks, and Escape or leaving puts the mark back" {
+  set_time_limit(120s)
+  tab = open_page(frames_a_second: 4)
+  tab.press_in("Choose Tama", "tab")
+  expect tab.is_focused("Cooking time for Kuri") and spoken(tab) == "6:00, soft"
+  for _ in 0..4 { tab.press("right") }
+  expect spoken(tab) == "7:00, jammy" and text_of(tab, ".bubble") == "7:00, jammy"
+  expect summary(tab) == "Soft · cooked for 6:00"
+  expect_mark_at(tab, 420)
+
+  key = each("enter", "escape", "tab")
+  tab.press(key)
+  expect summary(tab)
+    == if key == "enter" { "Jammy · cooked for 7:00" } else { "Soft · cooked for 6:00" }
+  expect spoken(tab) == if key == "enter" { "7:00, jammy" } else { "6:00, soft" }
+  expect_mark_at(tab, if key == "enter" { 420 } else { 360 })
+}
+
+test "the keys stop at the ends, and a time that's meant for one egg doesn't reach the next" {
+  tab = open_with("Yuzu")
+  tab.focus("Cooking time for Yuzu")
+  for (key, heard) in [
+    ("left", "0:00, raw"), ("up", "0:15, raw"), ("end", "12:00, hard"), ("right", "12:00, hard"),
+    ("down", "11:45, hard"), ("home", "0:00, raw"), ("end", "12:00, hard"), ("n", "0:00, raw"),
+  ] {
+    tab.press(key)
+    expect spoken(tab) == heard
+  }
+
+  tab.press("enter")
+  expect tab.is_focused("Cooking time for Hana") and summary(tab) == "Raw · cooked for 0:00"
+}
+
+test "Escape ends a drag, and no other key has a say in it" {
+  tab = open_with("Momo")
+  press_time(tab, 480)
+  for key in ["right", "enter"] { tab.press(key) }
+  expect spoken(tab) == "8:00, jammy"
+  tab.press("escape")
+  tab.pointer_up()
+  expect summary(tab) == "Raw · cooked for 0:00" and spoken(tab) == "0:00, raw"
+}
+
 test "the strip is only a picture for a served egg and for a revealed mystery egg" {
   tab = open_breakfast()
   if each(true, false) {
