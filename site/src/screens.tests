@@ -138,3 +138,21 @@ test "at the three sizes, a breakfast egg is tested, read and seen cut open with
     expect_on_first_screen(tab, ".actions button, .reading, .tray footer > *", width, height)
   }
 }
+
+test "the timer strip says what it does, and its mark's time is on the screen at either end" {
+  set_time_limit(120s)
+  tab = open_page(frames_a_second: 4)
+  expect text_of(tab, ".how li").contains("Press the timer strip to cook an egg")
+  for (width, height) in [(1280, 800), (390, 800), (844, 390)] {
+    tab.resize(width, height)
+    expect text_of(tab, ".hint") == "Press a time to cook"
+    hint = tab.bounding_box(css(".hint"))
+    expect not hint.overlaps(tab.bounding_box(css(".picker")))
+    for key in ["home", "end"] {
+      tab.press_in("Cooking time for Kuri", key)
+      expect_on_first_screen(tab, ".time-picker, .bubble", width, height)
+    }
+
+    tab.press("escape")
+  }
+}

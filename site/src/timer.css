@@ -36,11 +36,60 @@ i {
 }
 
 .time-picker {
+  container-type: inline-size;
   position: relative;
+  outline: none;
   cursor: pointer;
   /* A swipe that's meant to scroll the page mustn't cook an egg. */
   touch-action: pan-y;
   user-select: none;
+}
+
+/* The plate makes the strip look like a button, and takes a press that just misses it. */
+.time-picker::before {
+  position: absolute;
+  inset: -5px -7px -1px;
+  border: 1px solid rgb(255 255 255 / 0.16);
+  border-radius: 10px;
+  background: rgb(255 255 255 / 0.07);
+  content: "";
+}
+
+.time-picker:hover::before {
+  background: rgb(255 255 255 / 0.13);
+}
+
+.time-picker:focus-visible::before {
+  outline: 2px solid var(--primary);
+}
+
+.time-picker i {
+  top: -6px;
+  width: 19px;
+  height: 19px;
+  border-color: var(--primary);
+  box-shadow: 0 0 0 2px #17222a;
+  cursor: grab;
+}
+
+.hint {
+  position: absolute;
+  right: 0;
+  bottom: calc(100% + 5px);
+  color: #ffc861;
+  font-size: 0.72rem;
+  line-height: 1.2;
+  pointer-events: none;
+}
+
+/* Here the summary has no row of its own for the hint to share, so it needs room. */
+@media (width >= 480px) and (height >= 500px) {
+  .time-picker { margin-top: 6px }
+}
+
+/* It would run into the egg's summary. The help under the scene says the same. */
+@container (width < 310px) {
+  .hint { display: none }
 }
 
 /* It's above the strip, where a finger doesn't hide it. */

@@ -96,7 +96,9 @@ pub view TimePicker() {
     on.contextmenu={event.prevent_default()}
   >
     <Timer seconds={@shown}/>
-    if @draft is not none {
+    if @draft is none {
+      <small class="hint">"Press a time to cook"</small>
+    } else {
       // It slides along the mark as it goes, so that it never passes an end of the strip.
       <b class="bubble" style.left="{percent(@shown)}%" style.translate="{-percent(@shown)}%">
         {caption(@shown)}

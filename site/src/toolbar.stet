@@ -48,6 +48,9 @@ pub view HowToPlay() {
       <li><b>"Cook. "</b>"Drag an egg into the spring, and lift it out whenever you like."</li>
       <li><b>"Test. "</b>"Have an egg twirled and touched the same way every time."</li>
     }
+    if game.mode == :cook {
+      <li><b>"Pick. "</b>"Press the timer strip to cook an egg to that time at once."</li>
+    }
     if game.mode == :breakfast {
       <li>
         <b>"Serve. "</b>"Drag an egg to a dish that wants it, or press Serve. A wrong egg is lost."
