@@ -24,8 +24,9 @@ claim never uses Kitchen.eat except [actions.eat]
 // An egg is judged in one place, which also takes it out of the kitchen.
 claim never uses Breakfast.serve except [orders.hand_over]
 
-// Time reaches the eggs in one place.
+// Time reaches the eggs in one place, and only one other cooks an egg without the wait.
 claim never uses Kitchen.advance except [game.advance]
+claim never uses Kitchen.cook_to except [game.cook_chosen_to]
 
 fn switch_to(wanted: Mode) {
   if wanted == game.mode { return }

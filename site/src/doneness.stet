@@ -43,6 +43,11 @@ pub fn doneness_at(seconds: Int) -> Doneness {
   Doneness.all.last_where(stage => stage.starts_at <= seconds) else :raw
 }
 
+// The timer's mark promises just what the egg turns out to be.
+pub proof fn the_mark_is_right(egg: Egg) {
+  claim doneness_at(egg.seconds_cooked()) == doneness(egg)
+}
+
 pub table taste(stage: Doneness) -> Str {
   :raw       => "Beaten into hot rice, with a little soy sauce."
   :underdone => "A little slippery. It wanted five minutes at least."

@@ -110,6 +110,19 @@ pub fn dip_or_lift(nest: Size) {
 
 // Only your own eggs can be cooked without the wait.
 pub fn cook_chosen_to(seconds: Int) {
+  claim if @mode == :cook and old @kitchen.pieces[@chosen].place is not :carried | :served {
+    @kitchen.pieces[@chosen].egg.seconds_cooked()
+      == max(seconds, old @kitchen.pieces[@chosen].egg.seconds_cooked())
+  }
+
+  // No other egg changes inside, in this game or in one that's waiting.
+  claim every i, was in old @kitchen.pieces {
+    i == @chosen or identical(@kitchen.pieces[i].egg, was.egg)
+  }
+
+  claim identical(@benches, old @benches)
+  claim @mode == :cook or identical(@kitchen, old @kitchen)
+
   if @mode != :cook { return }
   if @kitchen.can_cook_to(@chosen, seconds) { @histories[@chosen].stop() }
   @hands.cook_to(edit @kitchen, @chosen, seconds)

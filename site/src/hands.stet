@@ -167,6 +167,16 @@ pub fn Hands.eat(edit self, edit kitchen: Kitchen, nest: Size) {
 
 // A finger loses an egg that's dipped, though this dip is over before the finger could notice.
 pub fn Hands.cook_to(edit self, edit kitchen: Kitchen, nest: Size, seconds: Int) {
+  claim if (old kitchen).can_cook_to(nest, seconds) {
+    every finger in @fingers { finger.nest != nest }
+  } else {
+    identical(self, old self)
+  }
+
+  claim every finger in old @fingers {
+    finger.nest == nest or any kept in @fingers { identical(kept, finger) }
+  }
+
   if kitchen.can_cook_to(nest, seconds) { @fingers.retain(finger => finger.nest != nest) }
   kitchen.cook_to(nest, seconds)
 }

@@ -183,6 +183,34 @@ pub fn Kitchen.can_cook_to(self, nest: Size, seconds: Int) -> Bool {
 // A dip without the wait, which ends where it began. An egg that was in the spring is lifted out,
 // even if it's too late for that time.
 pub fn Kitchen.cook_to(edit self, nest: Size, seconds: Int) {
+  spec was = old @pieces[nest]
+  spec is_dip = was.place is not :carried | :served and was.egg.seconds_cooked() < seconds
+  spec ticks = seconds * ticks_a_cooked_second - was.egg.ticks_cooked
+  claim if is_dip {
+    @pieces[nest].egg.ticks_cooked == seconds * ticks_a_cooked_second
+  }
+
+  // The egg is just what it would be after waiting in the spring: its layers and their spin, its
+  // test, its reading and its mark.
+  claim if is_dip { @pieces[nest] == was.after_dip(ticks, @pieces[nest].place) }
+  claim if is_dip {
+    @pieces[nest].egg.shell.momentum == 0 and @pieces[nest].reading is none
+  }
+
+  // Only an egg in the spring goes anywhere, and that's where Lift out would put it.
+  claim @pieces[nest].place
+    == if was.place == :spring { Place.board((old self).spare_spot()) } else { was.place }
+
+  // No egg is uncooked, and no other egg changes inside. One may have to make room on the board.
+  claim is_dip or identical(@pieces[nest].egg, was.egg)
+  claim is_dip or was.place == :spring or identical(self, old self)
+  claim every i, other in old @pieces { i == nest or identical(@pieces[i].egg, other.egg) }
+  claim every i, other in old @pieces {
+    i == nest
+      or identical(@pieces[i], other)
+      or (was.place == :spring and other.place == @pieces[nest].place)
+  }
+
   place = copy @pieces[nest].place
   if @can_cook_to(nest, seconds) {
     edit piece = @pieces[nest]

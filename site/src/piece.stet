@@ -298,6 +298,16 @@ fn ticked(take piece: Piece) -> Piece? {
   piece
 }
 
+// What the piece will be once it's put in the spring, left for so many ticks and put somewhere.
+pub spec fn Piece.after_dip(self, ticks: Int, place: Place) -> Piece? {
+  moved(try moved(self, :spring).after(ticks), place)
+}
+
+fn moved(take piece: Piece, place: Place) -> Piece {
+  piece.put(place)
+  piece
+}
+
 // If the egg was due to restart when it was let go, at whichever tick that was, it has moved on
 // since. Liquid that goes both ways can bring it back later, so then only the first tick counts.
 pub spec fn Piece.restarts(self, before: Piece, ticks: Int, way: Way) -> Bool {

@@ -15,9 +15,15 @@ expect [7.4, 7.6, 290.0, 295.0].map(seconds => time_at(seconds / 720.0)) == [0, 
 expect [-3.0, 0.0, 0.5, 1.0, 3.0].map(time_at) == [0, 0, 360, 720, 720]
 
 // The next time on the strip after an egg's, which may be between two of them, or past the end.
-pub fn time_after(seconds: Int) -> StripTime { nth_time(seconds.floor_div(step_seconds) + 1) }
+pub fn time_after(seconds: Int) -> StripTime {
+  claim if 0 <= seconds < 720 { seconds < result <= seconds + 15 }
+
+  nth_time(seconds.floor_div(step_seconds) + 1)
+}
 
 pub fn time_before(seconds: Int) -> StripTime {
+  claim if 0 < seconds <= 720 { seconds - 15 <= result < seconds }
+
   nth_time(min(seconds, strip_seconds).ceil_div(step_seconds) - 1)
 }
 
