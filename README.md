@@ -12,13 +12,17 @@ Cooks tell a raw egg from a boiled one by spinning it, stopping it for a moment 
 
 Each game waits as you left it, tests included, while you play another. The page saves only your best streak at Mystery eggs, and your best at Breakfast.
 
-On a phone held sideways, the whole scene and the cutaway, or Breakfast's dishes, are on the first screen, and the rest scrolls. You can play with the buttons or the keyboard instead, and `?` lists the keys.
+On a phone held sideways, the whole scene and the cutaway, or Breakfast's dishes, are on the first screen, and the rest scrolls. On one that's narrower than 844 pixels, you may have to scroll to reach Test. You can play with the buttons or the keyboard instead, and `?` lists the keys.
 
 It's written in Stet, whose pages are experimental. It has been tried only in Chromium.
 
     stet run --watch                    # serves it at http://127.0.0.1:8080
     stet prove --thorough               # proves the claims
     stet test --thorough --scripts      # needs Node 22.15 or later, and Chromium
+
+## An open question
+
+Should an earlier time on the strip do something? The ticket has a pick bring the egg to any time, but SPEC.md says that a set layer never turns runny again, and the ticket counts a pick as a dip. So for now an earlier time is refused, even one with the same layers set. It could put a fresh egg in that one's place instead.
 
 ## The fine print
 
@@ -32,7 +36,7 @@ It's written in Stet, whose pages are experimental. It has been tried only in Ch
 On the timer strip:
 
 - A set layer never turns runny again, and no dip turns an egg's clock back. So a time that the egg has already had isn't a dip, and leaves its spin, test and reading alone. It still lifts an egg out of the spring, before it cooks any further.
-- The mark goes back, and nothing is picked, if the touch is interrupted, you press Escape, the strip or the window loses the focus, or another egg is chosen or takes this one's place.
+- The mark goes back, and nothing is picked, if the touch is interrupted, you press Escape on the strip, the strip or the window loses the focus, or another egg is chosen or takes this one's place.
 - A second finger on the strip is ignored, and a swipe up or down it scrolls the page.
 - From a time between two steps, an arrow key goes to the next step that way. Home and End go to the ends. Enter does nothing until the mark has been moved.
 - A finger that's on the egg loses it, as in any dip. There's no splash or chime.
@@ -56,7 +60,7 @@ It's a toy, and not a measurement. The stickiness and the friction are tuned by 
 
 These are **proved**, for every call that returns. Rules 1 and 2 are proved of the kitchen that the page holds, for frames of any length.
 
-1. **Every layer is either runny or set, and a set layer never turns runny again.** A layer is set just when its egg has had that layer's time in the spring, and outer layers set first. An egg cooks nowhere else, and a finger puts one there only by dropping it there, or by tapping a raw one in Cook and spin's basket. Eating an egg puts a new one in the basket and disturbs no other egg or finger, and only the Eat it button eats one.
+1. **Every layer is either runny or set, and a set layer never turns runny again.** A layer is set just when its egg has had that layer's time in the spring, and outer layers set first. An egg cooks nowhere else, though a picked time counts as time there (rule 8). A finger in the scene puts one there only by dropping it there, or by tapping a raw one in Cook and spin's basket. Eating an egg puts a new one in the basket and disturbs no other egg or finger, and only the Eat it button eats one.
 2. **A stopped egg restarts only from spin still held in its liquid.**
    - Only a twirl adds to the spin in an egg, and all that a stopped shell gains, its liquid has lost.
    - A hand on an egg on the board turns the shell at just its own speed, or holds it still, and lets go when its time runs out. The shell of an egg in the basket, the spring or the air doesn't turn. Wherever an egg is, each runny layer moves by its own spin.
@@ -65,9 +69,13 @@ These are **proved**, for every call that returns. Rules 1 and 2 are proved of t
    - A press on an egg on the board is a touch, unless another finger is on that egg, and a resting finger holds its egg for the whole frame. No gesture changes what's in an egg, and a finger can twirl only its own egg, and only once it has slid. A skid within the limit above isn't a slide. Working out what's under a finger, how large a pixel is, how fast the finger is going, and where it landed or came to rest, is only tested.
 3. **The cutaway is given exactly the layers being simulated:** one ring for each, with no gaps, and with that layer's state, angle and speed. Choosing the egg and painting its rings are only tested, by reading back each ring's color, edge, flecks and tails, and its figure in the list.
 4. **An egg's chart is never given a layer as runny that has set,** and is given the whole of its record until one does. Pairing the record with its egg is only tested.
-5. **A test is the same every time.** It has Twirl's grip for half a second, none for a second, and then Touch's. Its reading is the creep two seconds later, to the nearest degree, however the ticks are split into frames. Any other twirl, touch or move cancels it, and only a finished test gives a new reading. An egg that's dipped or served has none. The figures themselves, and the panel's guide to them, are only tested.
+5. **A test is the same every time.** It has Twirl's grip for half a second, none for a second, and then Touch's. Its reading is the creep two seconds later, to the nearest degree, however the ticks are split into frames. Any other twirl, touch or move cancels it, and only a finished test gives a new reading. An egg that's dipped or served has none. An egg counts as just tested from the end of its test until it's next twirled, touched, moved or cooked. That its tag then shows the reading is only tested, and so are the figures themselves, and the panel's guide to them.
 6. **Every breakfast that's dealt can be won without a miss, and none without the spring.** Each dish has an egg of its own that's right or too runny, and some dish comes more often than the eggs that are right for it. The dealer draws until a deal passes that check, so the rule is checked on every deal. That it finds one, that the deals vary and that cooking those eggs wins are only tested.
 7. **An egg is served once at most, and is judged by the layers that it has at that moment.** Just the right doneness fills a dish, and a filled dish takes no other egg. A served egg never moves or cooks again (that Breakfast has no Eat it to replace one is only tested), and nothing is served once the breakfast is won or lost. That's when every dish is filled, or fewer eggs are left than open dishes. Finding the dish under a finger, counting the wins in a row and the size of the next breakfast are only tested.
+8. **An egg that's cooked from the strip is no different from one that's cooked in the spring, and no other egg changes inside, in any game.**
+   - A later time than the chosen egg has had leaves it at just that time, with the layers, spin, test, reading and creep that it would have after waiting in the spring. Any other time changes nothing inside it.
+   - An egg on the board or in the basket stays there, one in the spring is lifted out to the board, and one that's being carried is left alone. Outside Cook and spin, a pick changes no egg at all.
+   - The doneness that's worked out for a time is the one that an egg has at that time. Turning a pointer or a key into a time, picking it only when you let go or press Enter, ending the chart's record, and what the strip shows and says are only tested.
 
 **Until an egg is served or the breakfast ends, only its spin gives it away.** Two parts of that are proved: a tap in Breakfast's basket goes to the board, and the sound that's chosen for a secret egg depends only on its place and its shell's turning. The rest is only tested, by playing two deals alike and comparing their words, their sounds and their colors at some points of the scene.
 
@@ -96,9 +104,9 @@ It's all in site/src, and each file's tests are beside it. The layouts' tests ar
 | | |
 |-|-|
 | The rules, with their claims | layers, wheel, egg, piece, kitchen, hands, swirl, cutaway, doneness, history, quiz, dish, deal, breakfast |
-| Other plain functions | layout, oval, point, story, words, cues, cast, mode, gauge |
+| Other plain functions | layout, oval, point, story, words, cues, cast, mode, gauge, strip |
 | The state | game, clock, mystery, orders, secrets, sound, keys |
 | The views | app, stage, tags, toolbar, guesses, tray, panel, anatomy, speed_chart, timer, actions, readings, cut_egg |
 | The canvases | draw/ |
 
-The page uses Stet's look, icons, tabs, dialog, toasts, tooltips and shortcuts. It leaves extra/gestures, which merges all fingers into one pan or zoom, where here each finger turns or holds an egg of its own. It also leaves extra/data_table, since the list of layers is a bar chart in a fixed order, with nothing to sort or select, and the readings are one row of six. And it leaves extra/sortable, which reorders the rows of a list, where here an egg is dragged off a canvas to a dish.
+The page uses Stet's look, icons, tabs, dialog, toasts, tooltips and shortcuts. It leaves extra/gestures, which merges all fingers into one pan or zoom, where here each finger turns or holds an egg of its own. It also leaves extra/data_table, since the list of layers is a bar chart in a fixed order, with nothing to sort or select, and the readings are one row of six. And it leaves extra/sortable, which reorders the rows of a list, where here an egg is dragged off a canvas to a dish. The timer strip isn't widgets/range_slider, which has two thumbs, or the browser's own slider, which commits at each arrow key, where here only Enter may cook the egg.
