@@ -31,7 +31,7 @@ Should an earlier time on the strip do something? The ticket has a pick bring th
 - A second finger on the same egg is ignored.
 - A nearly hard egg needn't creep after a late touch.
 - The keys twirl at one speed, four turns a second.
-- Testing an egg again starts its test over, and its last reading stays until there's a new one.
+- Testing an egg again starts its test over, and its last reading stays until there's a new one. Let it come to rest first, since leftover spin changes the reading.
 
 On the timer strip:
 
@@ -58,30 +58,47 @@ It's a toy, and not a measurement. The stickiness and the friction are tuned by 
 
 ## The rules
 
-These are **proved**, for every call that returns. Rules 1 and 2 are proved of the kitchen that the page holds, for frames of any length.
+These are **proved**, for frames of any length and for every call that returns, except where a rule says that a part is only tested.
 
-1. **Every layer is either runny or set, and a set layer never turns runny again.** A layer is set just when its egg has had that layer's time in the spring, and outer layers set first. An egg cooks nowhere else, though a picked time counts as time there (rule 8). A finger in the scene puts one there only by dropping it there, or by tapping a raw one in Cook and spin's basket. Eating an egg puts a new one in the basket and disturbs no other egg or finger, and only the Eat it button eats one.
+They share one gap. The proofs start once the page knows which egg you mean and what you did to it. **Getting from a finger, a button or a key to that, and drawing the result, are only tested.** That includes which egg is chosen, what's under a finger and how fast it's going, and which dish or time it picks. REVIEWS.md has a bug there: on a tablet, a tap on the timer strip can choose another egg.
+
+1. **Every layer is either runny or set, and a set layer never turns runny again.**
+   - A layer is set just when its egg has had that layer's time in the spring, and outer layers set first. An egg cooks nowhere else, though a picked time counts as time there (rule 8).
+   - A finger puts an egg in the spring only by dropping it there, or by tapping a raw one in Cook and spin's basket.
+   - Only Eat it replaces an egg with a fresh one, and that disturbs no other egg or finger.
 2. **A stopped egg restarts only from spin still held in its liquid.**
-   - Only a twirl adds to the spin in an egg, and all that a stopped shell gains, its liquid has lost.
-   - A hand on an egg on the board turns the shell at just its own speed, or holds it still, and lets go when its time runs out. The shell of an egg in the basket, the spring or the air doesn't turn. Wherever an egg is, each runny layer moves by its own spin.
-   - A quick touch stops a hard egg on the board at the next tick, however fast it's going. A stopped hard egg doesn't turn at all until it's twirled, and never leaves the mark that its creep is measured from.
-   - A stopped egg on the board starts again as soon as it's let go, the same way round as the liquid next to its solid part, if that's still doing a twentieth of a turn a second. With only one or two runny layers it takes half a turn. The egg doesn't turn back, unless some of its liquid is going the other way. That a quick touch leaves so much spin is only tested.
-   - A press on an egg on the board is a touch, unless another finger is on that egg, and a resting finger holds its egg for the whole frame. No gesture changes what's in an egg, and a finger can twirl only its own egg, and only once it has slid. A skid within the limit above isn't a slide. Working out what's under a finger, how large a pixel is, how fast the finger is going, and where it landed or came to rest, is only tested.
-3. **The cutaway is given exactly the layers being simulated:** one ring for each, with no gaps, and with that layer's state, angle and speed. Choosing the egg and painting its rings are only tested, by reading back each ring's color, edge, flecks and tails, and its figure in the list.
-4. **An egg's chart is never given a layer as runny that has set,** and is given the whole of its record until one does. Pairing the record with its egg is only tested.
-5. **A test is the same every time.** It has Twirl's grip for half a second, none for a second, and then Touch's. Its reading is the creep two seconds later, to the nearest degree, however the ticks are split into frames. Any other twirl, touch or move cancels it, and only a finished test gives a new reading. An egg that's dipped or served has none. An egg counts as just tested from the end of its test until it's next twirled, touched, moved or cooked. That its tag then shows the reading is only tested, and so are the figures themselves, and the panel's guide to them.
-6. **Every breakfast that's dealt can be won without a miss, and none without the spring.** Each dish has an egg of its own that's right or too runny, and some dish comes more often than the eggs that are right for it. The dealer draws until a deal passes that check, so the rule is checked on every deal. That it finds one, that the deals vary and that cooking those eggs wins are only tested.
-7. **An egg is served once at most, and is judged by the layers that it has at that moment.** Just the right doneness fills a dish, and a filled dish takes no other egg. A served egg never moves or cooks again (that Breakfast has no Eat it to replace one is only tested), and nothing is served once the breakfast is won or lost. That's when every dish is filled, or fewer eggs are left than open dishes. Finding the dish under a finger, counting the wins in a row and the size of the next breakfast are only tested.
-8. **An egg that's cooked from the strip is no different from one that's cooked in the spring, and no other egg changes inside, in any game.**
-   - A later time than the chosen egg has had leaves it at just that time, with the layers, spin, test, reading and creep that it would have after waiting in the spring. Any other time changes nothing inside it.
-   - An egg on the board or in the basket stays there, one in the spring is lifted out to the board, and one that's being carried is left alone. Outside Cook and spin, a pick changes no egg at all.
-   - The doneness that's worked out for a time is the one that an egg has at that time. Turning a pointer or a key into a time, picking it only when you let go or press Enter, ending the chart's record, and what the strip shows and says are only tested.
+   - Only a twirl adds to the spin in an egg. All that a stopped shell gains, its liquid has lost.
+   - A hand holds the shell still, or turns it at the hand's speed, up to six turns a second. It lets go when its time runs out. Off the board the shell doesn't turn, but the runny layers go on by their own spin.
+   - A quick touch stops a hard egg, however fast it's going. It then stays still until it's twirled, and has no creep.
+   - A stopped egg on the board starts again as soon as it's let go, if its outermost runny layer is still doing a twentieth of a turn a second. With only one or two runny layers, that has to be half a turn a second. That a quick touch leaves so much spin is only tested.
+   - It starts the same way round as that layer, and doesn't turn back unless some of its liquid is going the other way.
+   - A press on an egg on the board is a touch, unless another finger is on that egg, and a resting finger holds it still. A finger can twirl only its own egg, and only once it has moved further than a tap may. No gesture changes an egg's layers.
+3. **The cutaway is given exactly the layers being simulated:** one ring for each, with no gaps, and with that layer's state, angle and speed.
+4. **An egg's chart is never given a layer as runny that has set.** Until one sets, it's given all that's in the egg's record. Keeping that record is only tested.
+5. **A test twirls and touches the same way every time.**
+   - It twirls for half a second, lets go for a second, and then touches. Its reading is the creep two seconds after the touch ends, to the nearest degree.
+   - It doesn't still the egg first, so spin that's left over from before changes the reading. The figures for an egg at rest, which Breakfast's guide gives, are only tested.
+   - Any other twirl, touch or move cancels it, and only a finished test gives a new reading. An egg that's dipped or served has none.
+   - An egg counts as just tested until it's next twirled, touched, moved or cooked. That's when its tag is meant to show the reading.
+6. **Every breakfast that's dealt can be won without a miss, and none without the spring.** Each dish has an egg of its own that's right or too runny, and at least one dish has to wait for an egg to be cooked. The dealer draws until a deal passes that check, so the rule is checked on every deal. That it finds one, that the deals vary and that cooking those eggs wins are only tested.
+7. **An egg is served once at most, and is judged by the layers that it has at that moment.**
+   - Just the right doneness fills a dish, and a filled dish takes no other egg.
+   - A served egg is never moved or cooked again. That Breakfast has no Eat it to replace one is only tested.
+   - You win when every dish is filled, and lose when fewer eggs are left than open dishes. After that, nothing is served. Counting the wins in a row, and the size of the next breakfast, are only tested.
+8. **An egg that's cooked from the strip is no different from one that's cooked in the spring, and a pick changes what's inside no egg but the chosen one, in any game.**
+   - A later time than the egg has had leaves it at just that time, with the layers, spin, test, reading and creep that it would have after waiting in the spring. Any other time changes nothing inside it. Ending its chart is only tested.
+   - An egg on the board or in the basket stays there, and one that's being carried is left alone. One in the spring is lifted out. If the board is full, that sends another egg to the basket, and cancels any test of it.
+   - Outside Cook and spin, a pick changes no egg at all.
+   - The doneness that's worked out for the strip's mark is the one that an egg has at that time.
 
-**Until an egg is served or the breakfast ends, only its spin gives it away.** Two parts of that are proved: a tap in Breakfast's basket goes to the board, and the sound that's chosen for a secret egg depends only on its place and its shell's turning. The rest is only tested, by playing two deals alike and comparing their words, their sounds and their colors at some points of the scene.
+**In Breakfast, only its spin gives an egg away, until it's served or the breakfast ends.** Two parts of that are proved: a tap in the basket goes to the board, and the sound that's chosen for a secret egg depends only on its place and its shell's turning. The rest is only tested, by playing two deals alike and comparing their words, their sounds and their colors at some points of the scene.
 
-It's also proved that no two eggs share a spot on the board, that an egg's name for its doneness fits its layers, and that a round of the guessing game counts once, and adds to the streak only if all three guesses are right. Each frame's ticks reach the eggs once, after the fingers have taken hold. That proof rests on Stet's model of a page, which is experimental.
+It's also proved that no two eggs share a spot on the board, and that an egg's name for its doneness fits its layers. A round of Mystery eggs counts once, and adds to the streak only if all three guesses are right.
 
-A swap of games is proved on that model too. It puts aside the eggs, their tests, the charts and the chosen egg as they are, brings the wanted game's back as they were put aside, and leaves the third game's alone. If an egg is in the air, where the eggs end up is only tested. The fingers are told which game it is, though that they then carry any egg but a mystery egg is only tested. A round that comes back is no longer aside, and when none is aside, the eggs that are given are the ones laid out. Calling the swaps at the right times, and with the round's eggs, is only tested.
+Two more are proved on Stet's model of a page, which is experimental:
+
+- Each frame's time reaches the eggs once, after the fingers have taken hold.
+- A game that you leave keeps its eggs, tests, charts and chosen egg as they are, whatever you do in the other two, and comes back that way. A new round starts with the eggs that it's given. It's only tested that the tabs and buttons ask for the right game and eggs, where an egg that was in the air ends up, and that eggs can be carried in every game but Mystery eggs.
 
 Indexes, and numbers that could overflow, are **checked at run time** where the compiler couldn't prove them safe. Nothing proves that those checks never fail.
 
@@ -89,9 +106,9 @@ These are **only tested**:
 
 - How much the liquid lags and drags. Each layer's speed and angle are compared with a plain model's, in plain_egg.tests, which shares only the table of layers with the real one. The cutaway's flecks are compared with it too.
 - That a runnier egg creeps further after the same twirl and touch, and that every egg comes to rest.
-- Turning the screen's frames into ticks, and what each button and key does.
+- Turning the screen's frames into the model's ticks.
 - Telling a tap from a flick or a carry, with several fingers and with interruptions.
-- Recording and drawing the chart, the creep line, the timer, the dishes, the sentences, and the layout on a phone, upright or sideways.
+- Drawing the cutaway, the chart, the creep line, the tags, the timer and the dishes, the sentences, and the layout on a phone, upright or sideways. The cutaway's test reads back each ring's color, edge, flecks and tails, and its figure in the list.
 - That nothing gives a mystery egg away, and that your best streaks are kept.
 - That the mystery eggs that are judged are the ones on the board, whatever you did before, and that the breakfast eggs that have left the kitchen are the ones that were judged. Every page test checks that after each event.
 - That each game looks and plays as it did after a visit to another.
