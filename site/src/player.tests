@@ -1,5 +1,5 @@
 // What the page's tests share.
-import test_tabs { BrowserTab, css, open_tab, wait }
+import test_tabs { BrowserTab, css, open_blank_tab, wait }
 import ./deal { DishCount }
 import ./dish { Dish }
 import ./layout
@@ -8,8 +8,10 @@ import ./point { Point }
 
 // Eight frames a second is quick to test, and makes each frame just 30 ticks, the length of a
 // touch.
-pub fn open_page(frames_a_second: Int = 8) -> BrowserTab {
-  tab = open_tab("/")
+pub fn open_page(frames_a_second: Int = 8, has_touch: Bool = false) -> BrowserTab {
+  tab = open_blank_tab()
+  if has_touch { tab.add_touch_screen() }
+  tab.visit("/")
   tab.set_frame_rate(frames_a_second)
   wait(1s)
   tab

@@ -29,6 +29,14 @@ fn click_time(tab: BrowserTab, seconds: Int, y: F64 = 3.0) {
   tab.pointer_up()
 }
 
+// Taps halfway down the strip, and waits for the click that a browser sends after a tap.
+fn tap_time(tab: BrowserTab, seconds: Int) {
+  tab.finger_down(timer, x_of(tab, seconds), 14.0)
+  wait(80ms)
+  tab.finger_up()
+  wait(170ms)
+}
+
 fn expect_mark_at(tab: BrowserTab, seconds: Int) {
   mark = tab.bounding_box(css(".timer i"))
   expect (mark.x + mark.width / 2.0).is_near(tab.bounding_box(timer).x + x_of(tab, seconds), 1.0)
@@ -79,6 +87,34 @@ test "a click or a tap on the strip cooks the chosen egg at once, where it lies"
     tab.click("Choose {egg}")
     expect summary(tab) == state
   }
+}
+
+fn open_tablet() -> BrowserTab {
+  tab = open_page(frames_a_second: 6, has_touch: true)
+  tab.resize(1024, 768)
+  tab
+}
+
+test "on a tablet, two taps on the strip both cook the chosen egg" {
+  tab = open_tablet()
+  tab.tap("Choose Momo")
+  tap_time(tab, 285)
+  expect text_of(tab, ".panel h2") == "Momo" and summary(tab) == "Underdone · cooked for 4:45"
+  tap_time(tab, 300)
+  expect text_of(tab, ".panel h2") == "Momo" and summary(tab) == "Soft · cooked for 5:00"
+  tab.tap("Choose Hana")
+  expect summary(tab) == "Raw · cooked for 0:00"
+}
+
+test "on a tablet, a tap where Lift out first appeared lifts the egg out" {
+  tab = open_tablet()
+  for button in ["Choose Yuzu", "Into the spring"] { tab.tap(button) }
+  button = tab.bounding_box("Lift out")
+  wait(4s)
+  tab.finger_down(css("html"), button.x + button.width / 2.0, button.y + button.height / 2.0)
+  tab.finger_up()
+  wait(1s)
+  expect summary(tab) == "Underdone · cooked for 2:00" and tab.is_visible("Into the spring")
 }
 
 test "times go to the nearest 15 seconds, on the labels too, and past the end is the end" {
