@@ -123,6 +123,9 @@ pub fn cook_chosen_to(seconds: Int) {
   claim identical(@benches, old @benches)
   claim @mode == :cook or identical(@kitchen, old @kitchen)
 
+  // The next pick is for the same egg.
+  claim @chosen == old @chosen
+
   if @mode != :cook { return }
   if @kitchen.can_cook_to(@chosen, seconds) { @histories[@chosen].stop() }
   @hands.cook_to(edit @kitchen, @chosen, seconds)

@@ -114,8 +114,8 @@ pub StackedDeck is Dealer {
   }
 }
 
-pub fn open_breakfast(frames_a_second: Int = 4) -> BrowserTab {
-  tab = open_page(frames_a_second: frames_a_second)
+pub fn open_breakfast(frames_a_second: Int = 4, has_touch: Bool = false) -> BrowserTab {
+  tab = open_page(frames_a_second: frames_a_second, has_touch: has_touch)
   tab.click("Breakfast")
   tab
 }

@@ -2,7 +2,8 @@
 import test_tabs { BoundingBox, BrowserTab, css, wait }
 import ./orders { Dealer }
 import ./player {
-  StackedDeck, finger_at, open_breakfast, open_page, slide_finger, speeds, tap_and_skid, text_of,
+  StackedDeck, finger_at, open_breakfast, open_page, serve, slide_finger, speeds, tap_and_skid,
+  text_of,
 }
 import ./point { Point }
 
@@ -154,5 +155,54 @@ test "the timer strip says what it does, and its mark's time is on the screen at
     }
 
     tab.press("escape")
+  }
+}
+
+// Each width where a layout begins or ends, and some in between.
+const widths = [320, 360, 390, 479, 480, 520, 768, 899, 900, 1024, 1120, 1280]
+const windows: List<(Int, Int)> = widths.map(width => (width, 768)) + sideways + [(560, 320)]
+
+type Cooking = own_egg | secret_egg | leftover_egg
+
+// Leaves a raw egg chosen, and in the spring.
+fn start_cooking(cooking: Cooking, has_touch: Bool) -> BrowserTab {
+  tab = open_page(frames_a_second: 3, has_touch: has_touch)
+  tab.click(if cooking == :own_egg { "Choose Yuzu" } else { "Breakfast" })
+  if cooking == :leftover_egg {
+    lose_breakfast(tab)
+    tab.click("Choose Anko")
+  }
+
+  tab.click("Into the spring")
+  tab
+}
+
+fn lose_breakfast(tab: BrowserTab) {
+  for name in ["Beni", "Chiyo", "Ebi", "Fuku"] { serve(tab, name, 1) }
+  expect text_of(tab, "#standing") == "You lose: too few eggs."
+}
+
+fn controls_in_each_window(tab: BrowserTab) -> List<List<BoundingBox>> {
+  var found = List<List<BoundingBox>>()
+  for (width, height) in windows {
+    tab.resize(width, height)
+    found.push(tab.bounding_boxes(css(".timer, .picker button, .dip")))
+  }
+
+  found
+}
+
+test "in any window, the strip, the eggs' buttons and Lift out keep still as an egg cooks" {
+  set_time_limit(120s)
+  tab = start_cooking(each(Cooking.all), each(true, false))
+  wait(334ms)
+  at_first = controls_in_each_window(tab)
+
+  // These bring it to 2:00, 5:30, 8:00 and 10:30, so that it has had every doneness.
+  for pause in [3666ms, 7s, 5s, 5s] {
+    wait(pause)
+    for i, controls in controls_in_each_window(tab) {
+      expect (windows[i], controls) == (windows[i], at_first[i])
+    }
   }
 }

@@ -6,6 +6,7 @@ import ./player {
   scene_color, serve, slide_finger, speeds, text_of,
 }
 import ./point { Point }
+import ./words { clock_time }
 
 with test_tabs, Dealer = StackedDeck {}
 
@@ -104,6 +105,20 @@ test "on a tablet, two taps on the strip both cook the chosen egg" {
   expect text_of(tab, ".panel h2") == "Momo" and summary(tab) == "Soft · cooked for 5:00"
   tab.tap("Choose Hana")
   expect summary(tab) == "Raw · cooked for 0:00"
+}
+
+test "on any tablet, a tap at any time cooks the chosen egg, and moves nothing that's pressed" {
+  set_time_limit(120s)
+  tab = open_tablet()
+  tab.resize(each(900, 1024, 1120), 768)
+  tab.tap("Choose Momo")
+  controls = css(".timer, .picker button, .dip")
+  at_first = tab.bounding_boxes(controls)
+  for seconds in 0..=720 by 15 {
+    tap_time(tab, seconds)
+    expect text_of(tab, ".panel h2") == "Momo" and summary(tab).ends_with(" {clock_time(seconds)}")
+    expect tab.bounding_boxes(controls) == at_first
+  }
 }
 
 test "on a tablet, a tap where Lift out first appeared lifts the egg out" {
