@@ -12,7 +12,7 @@ Cooks tell a raw egg from a boiled one by spinning it, stopping it for a moment 
 
 Each game waits as you left it, tests included, while you play another. The page saves only your best streak at Mystery eggs, and your best at Breakfast.
 
-On a phone held sideways, the whole scene and the cutaway, or Breakfast's dishes, are on the first screen, and the rest scrolls. On one that's narrower than 844 pixels, you may have to scroll to reach Test. You can play with the buttons or the keyboard instead, and `?` lists the keys.
+On a phone held sideways, the whole scene and the cutaway, or Breakfast's dishes, are on the first screen, and the rest scrolls. On one that's narrower than 844 pixels, you may have to scroll to reach Test. At any size, the strip, the buttons that choose an egg and Lift out keep still as an egg's time and doneness change. You can play with the buttons or the keyboard instead, and `?` lists the keys.
 
 It's written in Stet, whose pages are experimental. It has been tried only in Chromium.
 
@@ -60,7 +60,7 @@ It's a toy, and not a measurement. The stickiness and the friction are tuned by 
 
 These are **proved**, for frames of any length and for every call that returns, except where a rule says that a part is only tested.
 
-They share one gap. The proofs start once the page knows which egg you mean and what you did to it. **Getting from a finger, a button or a key to that, and drawing the result, are only tested.** That includes which egg is chosen, what's under a finger and how fast it's going, and which dish or time it picks. REVIEWS.md has a bug there: on a tablet, a tap on the timer strip can choose another egg.
+They share one gap. The proofs start once the page knows which egg you mean and what you did to it. **Getting from a finger, a button or a key to that, and drawing the result, are only tested.** That includes which egg is chosen, what's under a finger and how fast it's going, and which dish or time it picks.
 
 1. **Every layer is either runny or set, and a set layer never turns runny again.**
    - A layer is set just when its egg has had that layer's time in the spring, and outer layers set first. An egg cooks nowhere else, though a picked time counts as time there (rule 8).
@@ -89,6 +89,7 @@ They share one gap. The proofs start once the page knows which egg you mean and 
    - A later time than the egg has had leaves it at just that time, with the layers, spin, test, reading and creep that it would have after waiting in the spring. Any other time changes nothing inside it. Ending its chart is only tested.
    - An egg on the board or in the basket stays there, and one that's being carried is left alone. One in the spring is lifted out. If the board is full, that sends another egg to the basket, and cancels any test of it.
    - Outside Cook and spin, a pick changes no egg at all.
+   - A pick leaves the same egg chosen. That a tap on the strip does nothing but pick is only tested.
    - The doneness that's worked out for the strip's mark is the one that an egg has at that time.
 
 **In Breakfast, only its spin gives an egg away, until it's served or the breakfast ends.** Two parts of that are proved: a tap in the basket goes to the board, and the sound that's chosen for a secret egg depends only on its place and its shell's turning. The rest is only tested, by playing two deals alike and comparing their words, their sounds and their colors at some points of the scene.
@@ -109,6 +110,7 @@ These are **only tested**:
 - Turning the screen's frames into the model's ticks.
 - Telling a tap from a flick or a carry, with several fingers and with interruptions.
 - Drawing the cutaway, the chart, the creep line, the tags, the timer and the dishes, the sentences, and the layout on a phone, upright or sideways. The cutaway's test reads back each ring's color, edge, flecks and tails, and its figure in the list.
+- That the strip, the buttons that choose an egg and Lift out keep still as an egg cooks, in windows from 320 to 1280 pixels wide, with a mouse and with touch.
 - That nothing gives a mystery egg away, and that your best streaks are kept.
 - That the mystery eggs that are judged are the ones on the board, whatever you did before, and that the breakfast eggs that have left the kitchen are the ones that were judged. Every page test checks that after each event.
 - That each game looks and plays as it did after a visit to another.

@@ -36,6 +36,8 @@
   align-items: center;
   margin: 0;
   line-height: 1.75;
+  /* In a wide font, a row would otherwise lose a line as its layer set. */
+  white-space: nowrap;
 }
 
 .bar {

@@ -9,10 +9,9 @@
 }
 
 header {
-  display: flex;
-  flex-wrap: wrap;
-  gap: 8px;
-  justify-content: space-between;
+  display: grid;
+  grid-template-columns: minmax(0, 1fr) auto;
+  gap: 3px 8px;
   align-items: center;
 }
 
@@ -23,9 +22,18 @@ h2 {
   font-weight: 500;
 }
 
+hgroup {
+  display: contents;
+}
+
+/* The summary gets a row of its own, one line high, so that nothing moves as it grows. */
 hgroup p {
+  grid-area: 2 / span 2;
   margin: 0;
+  overflow: hidden;
   font-variant-numeric: tabular-nums;
+  text-overflow: ellipsis;
+  white-space: nowrap;
 }
 
 .picker {
@@ -105,16 +113,6 @@ hgroup p {
     padding-block: 6px;
   }
 
-  /* The summary gets a row of its own, so that nothing moves as it grows. */
-  hgroup {
-    display: contents;
-  }
-
-  hgroup p {
-    order: 1;
-    width: 100%;
-  }
-
   header {
     row-gap: 0;
   }
@@ -131,17 +129,11 @@ hgroup p {
     padding: 8px;
   }
 
-  header {
-    display: grid;
-    grid-template-columns: minmax(0, 1fr) auto;
-  }
-
   h2 {
     font-size: 1.1rem;
   }
 
   hgroup p {
-    grid-column: span 2;
     font-size: 0.8rem;
   }
 

@@ -82,11 +82,6 @@ i {
   pointer-events: none;
 }
 
-/* Here the summary has no row of its own for the hint to share, so it needs room. */
-@media (width >= 480px) and (height >= 500px) {
-  .time-picker { margin-top: 6px }
-}
-
 /* It would run into the egg's summary. The help under the scene says the same. */
 @container (width < 310px) {
   .hint { display: none }
