@@ -26,6 +26,40 @@ test "three eggs read the same at any frame rate and in slow motion, until one i
   expect readings(tab) == "515° – 0° – – –"
 }
 
+test "an underdone egg that was just twirled backward still reads as underdone" {
+  is_breakfast = each(false, true)
+  Dealer.seconds[1] = 240
+  tab = open_page(frames_a_second: 4)
+  if is_breakfast {
+    for button in ["Breakfast", "Choose Beni", "Onto the board"] { tab.click(button) }
+  } else {
+    tab.click("Choose Momo")
+    tab.focus("Cooking time for Momo")
+    for _ in 0..16 { tab.press("right") }
+    tab.press("enter")
+    expect text_of(tab, "#doneness") == "Underdone · cooked for 4:00"
+  }
+
+  tab.press("r")
+  wait(1500ms)
+  tab.click("Test")
+  wait(4s)
+  expect text_of(tab, ".creep") == "reads 124°"
+}
+
+test "a soft egg that was just twirled four times, or is being tested, still reads as soft" {
+  (button, times, pause) = each(("Twirl", 4, 500ms), ("Test", 1, 400ms))
+  tab = open_page(frames_a_second: 10)
+  for _ in 0..times {
+    tab.click(button)
+    wait(pause)
+  }
+
+  tab.click("Test")
+  wait(4s)
+  expect readings(tab) == "– 103° – – – –"
+}
+
 test "a test that's interrupted never gives a reading" {
   tab = open_page(frames_a_second: 4)
   tab.click("Test")
