@@ -1,4 +1,5 @@
-import ./piece { fastest_spin, touch, twirl }
+import ./layers { layers }
+import ./piece { fastest_spin, test_length, touch, twirl }
 import ./wheel { degrees, ticks_a_second, turn_a_second }
 
 fn breakfast() -> Kitchen {
@@ -116,6 +117,40 @@ test "three eggs are tested at once, and only the one that's pushed off the boar
   kitchen.move(3, :board(:middle))
   kitchen.advance(4 * ticks_a_second)
   expect kitchen.pieces.map(piece => piece.reading) == [some(515), none, some(0), none, none]
+}
+
+type Speed = Int where -6 <= it <= 6
+type Handling = hold(Speed, FrameTicks) | begin_test | dip | put_away | put_back | pick(Seconds)
+
+test "whatever was done to an egg, it reads as a fresh one with the same layers set does" (
+  cooked: Seconds,
+  earlier: List<(Handling, Pause)>,
+) {
+  var kitchen = Kitchen(Egg.cooked_for(cooked), Egg.raw(), Egg.raw(), spares: 0)
+  for (handling, pause) in earlier {
+    match handling {
+      :hold(speed, ticks) =>
+        kitchen.take_hold(0, Grip { spin: speed * turn_a_second, ticks_left: ticks })
+      :begin_test => kitchen.start_test(0)
+      :dip => kitchen.move(0, :spring)
+      :put_away => kitchen.move(0, :basket)
+      :put_back => kitchen.move(0, :board(:left))
+      :pick(seconds) => kitchen.cook_to(0, seconds)
+    }
+
+    kitchen.advance(pause)
+  }
+
+  if not kitchen.pieces[0].is_on_board() { kitchen.move(0, :board(:left)) }
+  last_to_set = layers.get(kitchen.pieces[0].egg.liquid.size)?.sets_after else 0
+  var fresh = Kitchen(Egg.cooked_for(last_to_set), Egg.raw(), Egg.raw(), spares: 0)
+  expect reading_of_first(edit kitchen) == reading_of_first(edit fresh)
+}
+
+fn reading_of_first(edit kitchen: Kitchen) -> Int {
+  kitchen.start_test(0)
+  kitchen.advance(test_length)
+  kitchen.pieces[0].reading else panic("the test gave no reading")
 }
 
 test "a served egg stays served, and takes no other egg's spot" {

@@ -38,6 +38,8 @@ pub type Piece {
   claim @is_on_board() or (@grip is none and @stopped_at is none and @ticks_tested is none)
   // No hand but the test's own is ever on an egg that's under test.
   claim if @ticks_tested is some(done) { @is_at_tick_of_test(done) }
+  // Nor does any spin that the egg had before get into its reading.
+  claim if @ticks_tested == 0 { @egg.is_at_rest() }
   // A reading never outlasts any cooking, which would make it a lie, or its egg's time in play.
   claim @place is not :spring | :served or @reading is none
   // An egg that has just been tested has a reading to show, and no hand or other test is on it.
