@@ -6,7 +6,7 @@ Cooks tell a raw egg from a boiled one by spinning it, stopping it for a moment 
 - **Cook** an egg by dragging it into the spring, where a minute takes two seconds. Drag or tap it out whenever you like. If you drop it on the way out, it goes to the basket. Once another layer sets, its chart is empty until you twirl it again. **Eat it** to get a fresh one.
 - **Pick a time** on the timer strip, in Cook and spin, to cook the chosen egg to it at once. Click, tap or drag, or Tab to the strip and use the arrow keys and Enter. Times go by 15 seconds, from 0:00 to 12:00. It counts as a dip without the wait. An egg on the board or in the basket stays there, one in the spring is lifted out, and one that's being carried is left alone. **The strip can't uncook an egg:** for an earlier time, the page says so, and you need a fresher egg.
 - **See inside** cuts every egg open where it lies, and **Slow motion** runs at a quarter of the speed.
-- **Test** spins the chosen egg the same way every time, in Cook and spin and in Breakfast. It twirls it, lets go for a second and touches it. The reading is its creep two seconds after the touch ends, to the nearest degree. Any other twirl, touch or move cancels the test. An egg's latest reading is listed until it's dipped, eaten or served. Its tag shows the reading too, in place of the creep, until it's next twirled, touched, moved or cooked.
+- **Test** spins the chosen egg the same way every time, in Cook and spin and in Breakfast. It stills the egg, liquid and all, so that it always reads what it would from rest. Then it twirls it, lets go for a second and touches it. The reading is its creep two seconds after the touch ends, to the nearest degree. Any other twirl, touch or move cancels the test. An egg's latest reading is listed until it's dipped, eaten or served. Its tag shows the reading too, in place of the creep, until it's next twirled, touched, moved or cooked.
 - **Mystery eggs** gives you three to tell apart by spinning alone.
 - **Breakfast** gives you six eggs, each already cooked for a secret time, and dishes to fill. Rice wants a raw egg, toast a soft one, ramen a jammy one and a lunch box a hard one. Test an egg, cook it longer if it needs that, and drag it to a dish, or use the dish's button or number key. A wrong egg is lost, and the dish stays open. You win by filling every dish, and lose when there are fewer eggs than open dishes. There are three dishes, and one more for each win in a row, up to six. Every deal can be won, and none without the spring.
 
@@ -31,7 +31,8 @@ Should an earlier time on the strip do something? The ticket has a pick bring th
 - A second finger on the same egg is ignored.
 - A nearly hard egg needn't creep after a late touch.
 - The keys twirl at one speed, four turns a second.
-- Testing an egg again starts its test over, and its last reading stays until there's a new one. Let it come to rest first, since leftover spin changes the reading.
+- Testing an egg again starts its test over, and its last reading stays until there's a new one.
+- A finger that's resting on an egg cancels its test at once, though the egg has been stilled by then.
 
 On the timer strip:
 
@@ -75,9 +76,10 @@ They share one gap. The proofs start once the page knows which egg you mean and 
    - A press on an egg on the board is a touch, unless another finger is on that egg, and a resting finger holds it still. A finger can twirl only its own egg, and only once it has moved further than a tap may. No gesture changes an egg's layers.
 3. **The cutaway is given exactly the layers being simulated:** one ring for each, with no gaps, and with that layer's state, angle and speed.
 4. **An egg's chart is never given a layer as runny that has set.** Until one sets, it's given all that's in the egg's record. Keeping that record is only tested.
-5. **A test twirls and touches the same way every time.**
+5. **A test starts from rest, and twirls and touches the same way every time.**
+   - It begins by stopping the egg's shell and every runny layer, where they are. It changes no other egg, and nothing else stills an egg's liquid at once.
    - It twirls for half a second, lets go for a second, and then touches. Its reading is the creep two seconds after the touch ends, to the nearest degree.
-   - It doesn't still the egg first, so spin that's left over from before changes the reading. The figures for an egg at rest, which Breakfast's guide gives, are only tested.
+   - So no earlier spin gets into a reading. That nothing else does either, but which layers have set, is only tested, after random runs of twirls, touches, moves, dips and picks. So are the figures that Breakfast's guide gives.
    - Any other twirl, touch or move cancels it, and only a finished test gives a new reading. An egg that's dipped or served has none.
    - An egg counts as just tested until it's next twirled, touched, moved or cooked. That's when its tag is meant to show the reading.
 6. **Every breakfast that's dealt can be won without a miss, and none without the spring.** Each dish has an egg of its own that's right or too runny, and at least one dish has to wait for an egg to be cooked. The dealer draws until a deal passes that check, so the rule is checked on every deal. That it finds one, that the deals vary and that cooking those eggs wins are only tested.

@@ -3,6 +3,7 @@ import widgets/toasts
 import widgets/tooltips
 import ./actions
 import ./breakfast { Breakfast }
+import ./egg { Egg }
 import ./game
 import ./guesses { Guesses }
 import ./keys { KeySheet }
@@ -27,6 +28,9 @@ claim never uses Breakfast.serve except [orders.hand_over]
 // Time reaches the eggs in one place, and only one other cooks an egg without the wait.
 claim never uses Kitchen.advance except [game.advance]
 claim never uses Kitchen.cook_to except [game.cook_chosen_to]
+
+// Only Test stills an egg's liquid at once.
+claim never uses Egg.still except [game.test_chosen]
 
 fn switch_to(wanted: Mode) {
   if wanted == game.mode { return }

@@ -76,6 +76,15 @@ pub spec fn Egg.is_at_rest(self) -> Bool {
   @shell.momentum == 0 and every wheel in @liquid { wheel.momentum == 0 }
 }
 
+// The egg has lost all of its spin, and nothing else about it has changed.
+pub spec fn Egg.is_stilled_from(self, before: Egg) -> Bool {
+  @is_at_rest()
+    and @ticks_cooked == before.ticks_cooked
+    and @liquid.size == before.liquid.size
+    and @shell.angle == before.shell.angle
+    and every i, wheel in @liquid { wheel.angle == before.liquid[i].angle }
+}
+
 // Nothing in the egg turns against `way`.
 pub spec fn Egg.only_turns(self, way: Way) -> Bool {
   way.of(@shell.momentum) >= 0 and every wheel in @liquid { way.of(wheel.momentum) >= 0 }
@@ -128,6 +137,14 @@ pub fn Egg.drive(edit self, spin: Int) {
   rub_layers(edit @shell, edit @liquid)
   @shell.momentum = spin * @shell.inertia
   turn_all(edit @shell, edit @liquid)
+}
+
+// Stops the shell and every runny layer at once, which no hand can do.
+pub fn Egg.still(edit self) {
+  claim @is_stilled_from(old self)
+
+  @shell.momentum = 0
+  for edit wheel in @liquid { wheel.momentum = 0 }
 }
 
 // One tick on the board, with no hand on the egg.

@@ -1,4 +1,4 @@
-// What each doneness reads when it's tested from rest. The build finds out by testing some eggs.
+// What each doneness reads when it's tested. The build finds out by testing some eggs.
 import ./doneness { Doneness, doneness }
 import ./egg { Egg }
 import ./layers { layers }

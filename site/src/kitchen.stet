@@ -124,10 +124,15 @@ pub fn Kitchen.take_hold(edit self, nest: Size, grip: Grip) {
 }
 
 pub fn Kitchen.start_test(edit self, nest: Size) {
-  claim @has_same_eggs(old self)
-  claim (@pieces[nest].ticks_tested == 0) == old @pieces[nest].is_on_board()
+  spec was = old @pieces[nest]
+  claim (@pieces[nest].ticks_tested == 0) == was.is_on_board()
+  claim if was.is_on_board() {
+    @pieces[nest].egg.is_stilled_from(was.egg)
+  } else {
+    identical(@pieces[nest], was)
+  }
 
-  // Any other egg's test goes on.
+  // Any other egg keeps its spin, and its test goes on.
   claim every i, piece in @pieces { i == nest or identical(piece, old @pieces[i]) }
 
   @pieces[nest].start_test()

@@ -15,8 +15,8 @@ pub const twirl = Grip { spin: 4 * turn_a_second, ticks_left: ticks_a_second / 2
 pub const touch = Grip { spin: 0, ticks_left: ticks_a_second / 8 }
 pub const long_press = Grip { spin: 0, ticks_left: 4 * ticks_a_second }
 
-// A test is a twirl, a second of spinning freely, a touch and two seconds of creeping. These are
-// counted in ticks from its start.
+// A test stills the egg. Then come a twirl, a second of spinning freely, a touch and two seconds of
+// creeping. These are counted in ticks from its start.
 const test_touches_at = twirl.ticks_left + ticks_a_second
 pub const test_length = test_touches_at + touch.ticks_left + 2 * ticks_a_second
 
@@ -100,10 +100,15 @@ pub fn Piece.take_hold(edit self, grip: Grip) {
 }
 
 pub fn Piece.start_test(edit self) {
-  claim @place == old @place and identical(@egg, old @egg) and @reading == old @reading
-  claim if @is_on_board() { @ticks_tested == 0 } else { identical(self, old self) }
+  claim @place == old @place and @reading == old @reading
+  claim if @is_on_board() {
+    @ticks_tested == 0 and @egg.is_stilled_from(old @egg)
+  } else {
+    identical(self, old self)
+  }
 
   if not @is_on_board() { return }
+  @egg.still()
   @take_hold(twirl)
   @ticks_tested = 0
 }

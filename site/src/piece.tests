@@ -23,7 +23,7 @@ type Seconds = Int where 0 <= it <= 660
 type Speed = Int where -6 <= it <= 6
 type FrameTicks = Int where 1 <= it <= 120
 
-test "a test is Twirl and Touch done on time, with any spin left over and any length of frame" (
+test "a test is Twirl and Touch done on time from rest, after any spin and at any frame rate" (
   cooked: Seconds,
   earlier: Speed,
   frame: FrameTicks,
@@ -32,7 +32,9 @@ test "a test is Twirl and Touch done on time, with any spin left over and any le
   tested.take_hold(Grip { spin: earlier * turn_a_second, ticks_left: 300 })
   tested.advance(300)
 
-  var by_hand = copy tested
+  var stilled = copy tested.egg
+  stilled.still()
+  var by_hand = Piece(stilled, :board(:left))
   by_hand.take_hold(twirl)
   by_hand.advance(120 + 240)
   by_hand.take_hold(touch)
@@ -40,6 +42,7 @@ test "a test is Twirl and Touch done on time, with any spin left over and any le
 
   var model = PlainEgg.cooked_for(cooked)
   model.drive(F64(earlier), 300)
+  model.still()
   model.drive(4.0, 120)
   model.coast(240)
   model.drive(0.0, 30)

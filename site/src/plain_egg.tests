@@ -41,6 +41,10 @@ pub fn PlainEgg.cook(edit self, seconds: Int) {
   }
 }
 
+pub fn PlainEgg.still(edit self) {
+  for edit body in @bodies { body.speed = 0.0 }
+}
+
 // A hand turns the shell at `speed`, or holds it still.
 pub fn PlainEgg.drive(edit self, speed: F64, ticks: Int) {
   for _ in 0..ticks {

@@ -1,6 +1,6 @@
 import test_tabs { css, wait }
 import ./orders { Dealer }
-import ./player { StackedDeck, finger_at, open_breakfast, open_page, readings, text_of }
+import ./player { StackedDeck, finger_at, open_breakfast, open_page, readings, speeds, text_of }
 
 with test_tabs, Dealer = StackedDeck {}
 
@@ -58,6 +58,25 @@ test "a soft egg that was just twirled four times, or is being tested, still rea
   tab.click("Test")
   wait(4s)
   expect readings(tab) == "– 103° – – – –"
+}
+
+test "the other eggs spin on just as they would without the test" {
+  var seen = List<List<F64>>()
+  for is_tested in [true, false] {
+    tab = open_page(frames_a_second: 4)
+    tab.click("Twirl all")
+    wait(1s)
+    if is_tested { tab.click("Test") }
+    wait(1s)
+    for name in ["Momo", "Sora"] {
+      tab.click("Choose {name}")
+      seen.push(speeds(tab))
+    }
+
+    tab.close()
+  }
+
+  expect seen[..2] == seen[2..] and seen.all(layers => layers[10] > 0.0)
 }
 
 test "a test that's interrupted never gives a reading" {
