@@ -1,5 +1,7 @@
-import test_tabs { css, wait }
+import test_tabs { BrowserTab, css, wait }
+import ./layout
 import ./orders { Dealer }
+import ./piece { Spot }
 import ./player { StackedDeck, finger_at, open_breakfast, open_page, readings, speeds, text_of }
 
 with test_tabs, Dealer = StackedDeck {}
@@ -147,6 +149,66 @@ test "a tag shows the creep during a test, and the reading from its end until th
   tags = tab.texts(css(".name-tag"))
   expect (tags[1].words().list().get(2) else "") == kuri
   expect tags[0] == "Momo raw reads 515°" and tags[2] == "Sora hard reads 0°"
+}
+
+fn tap_egg(tab: BrowserTab, spot: Spot) {
+  center = layout.spot_center(spot)
+  finger_at(tab, center.x, center.y)
+  wait(125ms)
+  tab.finger_up()
+}
+
+test "a touch of an egg that has come to rest leaves its reading on its tag" {
+  set_time_limit(120s)
+  tab = open_page(frames_a_second: 4)
+  for name in ["Momo", "Sora", "Kuri"] {
+    for button in ["Choose {name}", "Test"] { tab.click(button) }
+  }
+
+  wait(20s)
+  for touch in ["a finger on each", "Touch", "Touch all", "s", "h"] {
+    match touch {
+      "a finger on each" => for spot in [Spot.left, :right, :middle] { tap_egg(tab, spot) }
+      "s" | "h" => tab.press(touch)
+      button => tab.click(button)
+    }
+
+    wait(if touch == "h" { 5s } else { 500ms })
+    expect text_of(tab, ".name-tag")
+      == "Momo raw reads 515° | Kuri soft reads 103° | Sora hard reads 0°"
+  }
+}
+
+test "a tap leaves a resting breakfast egg's reading on its tag" {
+  tab = open_breakfast()
+  for button in ["Choose Dango", "Onto the board", "Test"] { tab.click(button) }
+  wait(20s)
+  tap_egg(tab, :left)
+  wait(500ms)
+  expect text_of(tab, ".name-tag") == "Dango reads 103°"
+}
+
+test "a tap that stops a tested egg brings back its creep, counted from that tap" {
+  tab = open_page()
+  tab.click("Test")
+  wait(5s)
+  tap_egg(tab, :middle)
+  wait(5s)
+
+  // The plain model has it creep 1.97° from there.
+  expect text_of(tab, ".creep") == "crept 2°" and readings(tab) == "– 103° – – – –"
+}
+
+test "a twirl that a resting finger overrules doesn't put the test's whole creep on the tag" {
+  tab = open_page(frames_a_second: 4)
+  tab.click("Test")
+  wait(20s)
+  finger_at(tab, 380.0, 438.0)
+  tab.press("t")
+  wait(500ms)
+  tab.finger_up()
+  wait(500ms)
+  expect tab.texts(css(".name-tag"))[1] == "Kuri soft"
 }
 
 test "a breakfast egg's tag keeps its reading until it's twirled, and the list keeps it longer" {
