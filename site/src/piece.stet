@@ -46,6 +46,16 @@ pub type Piece {
   claim if @is_just_tested {
     @is_on_board() and @reading is not none and @grip is none and @ticks_tested is none
   }
+  // Its reading stays on its tag for as long as it's left where it is, with its shell at rest.
+  claim every method except [put] {
+    if old (@is_just_tested and @egg.shell.momentum == 0) { @is_just_tested or @is_twirled() }
+  }
+  // And a reading never gives way to the test's whole creep, which could pass for another egg's.
+  claim every method {
+    if old @is_just_tested and not @is_just_tested {
+      @stopped_at is none or @stopped_at == @egg.shell.angle
+    }
+  }
   // A hard egg is never shown as having crept: it's on its mark, and about to stop if it hasn't.
   claim if @egg.liquid.is_empty() and @stopped_at is some(mark) {
     @egg.shell.angle == mark and (@egg.shell.momentum == 0 or @ticks_gripped() > 0)
