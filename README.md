@@ -6,7 +6,7 @@ Cooks tell a raw egg from a boiled one by spinning it, stopping it for a moment 
 - **Cook** an egg by dragging it into the spring, where a minute takes two seconds. Drag or tap it out whenever you like. If you drop it on the way out, it goes to the basket. Once another layer sets, its chart is empty until you twirl it again. **Eat it** to get a fresh one.
 - **Pick a time** on the timer strip, in Cook and spin, to cook the chosen egg to it at once. Click, tap or drag, or Tab to the strip and use the arrow keys and Enter. Times go by 15 seconds, from 0:00 to 12:00. It counts as a dip without the wait. An egg on the board or in the basket stays there, one in the spring is lifted out, and one that's being carried is left alone. **The strip can't uncook an egg:** for an earlier time, the page says so, and you need a fresher egg.
 - **See inside** cuts every egg open where it lies, and **Slow motion** runs at a quarter of the speed.
-- **Test** spins the chosen egg the same way every time, in Cook and spin and in Breakfast. It stills the egg, liquid and all, so that it always reads what it would from rest. Then it twirls it, lets go for a second and touches it. The reading is its creep two seconds after the touch ends, to the nearest degree. Any other twirl, touch or move cancels the test. An egg's latest reading is listed until it's dipped, eaten or served. Its tag shows the reading too, in place of the creep, until it's next twirled, touched, moved or cooked.
+- **Test** spins the chosen egg the same way every time, in Cook and spin and in Breakfast. It stills the egg, liquid and all, so that it always reads what it would from rest. Then it twirls it, lets go for a second and touches it. The reading is its creep two seconds after the touch ends, to the nearest degree. Any other twirl, touch or move cancels the test. An egg's latest reading is listed until it's dipped, eaten or served. Its tag shows the reading too, in place of the creep, until it's next twirled, moved or cooked, or a touch stops its shell. A touch that finds the shell at rest leaves the reading there.
 - **Mystery eggs** gives you three to tell apart by spinning alone.
 - **Breakfast** gives you six eggs, each already cooked for a secret time, and dishes to fill. Rice wants a raw egg, toast a soft one, ramen a jammy one and a lunch box a hard one. Test an egg, cook it longer if it needs that, and drag it to a dish, or use the dish's button or number key. A wrong egg is lost, and the dish stays open. You win by filling every dish, and lose when there are fewer eggs than open dishes. There are three dishes, and one more for each win in a row, up to six. Every deal can be won, and none without the spring.
 
@@ -81,7 +81,7 @@ They share one gap. The proofs start once the page knows which egg you mean and 
    - It twirls for half a second, lets go for a second, and then touches. Its reading is the creep two seconds after the touch ends, to the nearest degree.
    - So no earlier spin gets into a reading. That nothing else does either, but which layers have set, is only tested, after random runs of twirls, touches, moves, dips and picks. So are the figures that Breakfast's guide gives.
    - Any other twirl, touch or move cancels it, and only a finished test gives a new reading. An egg that's dipped or served has none.
-   - An egg counts as just tested until it's next twirled, touched, moved or cooked. That's when its tag is meant to show the reading.
+   - An egg counts as just tested until it's next twirled, moved or cooked, or a touch finds its shell turning. That's when its tag is meant to show the reading. Any creep after that is counted from a later touch, and never from the test's own.
 6. **Every breakfast that's dealt can be won without a miss, and none without the spring.** Each dish has an egg of its own that's right or too runny, and at least one dish has to wait for an egg to be cooked. The dealer draws until a deal passes that check, so the rule is checked on every deal. That it finds one, that the deals vary and that cooking those eggs wins are only tested.
 7. **An egg is served once at most, and is judged by the layers that it has at that moment.**
    - Just the right doneness fills a dish, and a filled dish takes no other egg.

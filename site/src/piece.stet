@@ -32,7 +32,7 @@ pub type Piece {
   pub readonly ticks_tested: Int? = none,
   // How many degrees it crept in the last test that it finished.
   pub readonly reading: Int? = none,
-  // That test is the last thing that was done to it.
+  // Nothing has been done to it since that test, but for touches that found it at rest.
   pub readonly is_just_tested: Bool = false,
 }
   claim @is_on_board() or (@grip is none and @stopped_at is none and @ticks_tested is none)
@@ -42,9 +42,9 @@ pub type Piece {
   claim if @ticks_tested == 0 { @egg.is_at_rest() }
   // A reading never outlasts any cooking, which would make it a lie, or its egg's time in play.
   claim @place is not :spring | :served or @reading is none
-  // An egg that has just been tested has a reading to show, and no hand or other test is on it.
+  // An egg that has just been tested has a reading to show, and no twirl or other test is on it.
   claim if @is_just_tested {
-    @is_on_board() and @reading is not none and @grip is none and @ticks_tested is none
+    @is_on_board() and @reading is not none and not @is_twirled() and @ticks_tested is none
   }
   // Its reading stays on its tag for as long as it's left where it is, with its shell at rest.
   claim every method except [put] {
@@ -61,9 +61,12 @@ pub type Piece {
     @egg.shell.angle == mark and (@egg.shell.momentum == 0 or @ticks_gripped() > 0)
   }
   claim every method { @egg.stays_set_since(old @egg) }
-  // The mark that a creep is measured from lasts until the egg is moved, or a hand has turned it.
+  // The mark that a creep is measured from lasts until the egg is moved, or a hand has turned it. A
+  // finished test's mark goes as soon as a twirl is asked for.
   claim every method except [put] {
-    old (@stopped_at is none or @is_twirled()) or @stopped_at is not none
+    old (@stopped_at is none or @is_twirled())
+      or @stopped_at is not none
+      or (old @is_just_tested and @is_twirled())
   }
 
 pub fn Piece.new(take egg: Egg, place: Place) -> Piece { Piece { egg, place } }
@@ -100,13 +103,22 @@ pub fn Piece.take_hold(edit self, grip: Grip) {
   claim if @is_on_board() and grip.spin == 0 and @egg.shell.momentum != 0 { @creep() == 0 }
 
   // It cancels a test, with no new reading.
-  claim @ticks_tested is none and @reading == old @reading and not @is_just_tested
+  claim @ticks_tested is none and @reading == old @reading
+
+  // Only a touch that finds the shell at rest leaves a reading on the tag.
+  claim @is_just_tested == (old @is_just_tested and grip.spin == 0 and @egg.shell.momentum == 0)
 
   if not @is_on_board() { return }
   @ticks_tested = none
-  @is_just_tested = false
   @grip = Grip { ..grip, spin: grip.spin.clamp(-fastest_spin, fastest_spin) }
-  if grip.spin == 0 and @egg.shell.momentum != 0 { @stopped_at = @egg.shell.angle }
+  if grip.spin != 0 {
+    // A test's mark goes with its reading, even if a resting finger then overrules this twirl.
+    if @is_just_tested { @stopped_at = none }
+    @is_just_tested = false
+  } else if @egg.shell.momentum != 0 {
+    @stopped_at = @egg.shell.angle
+    @is_just_tested = false
+  }
 }
 
 pub fn Piece.start_test(edit self) {
