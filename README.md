@@ -18,7 +18,7 @@ It's written in Stet, whose pages are experimental. It has been tried only in Ch
 
     stet run --watch                    # serves it at http://127.0.0.1:8080
     stet prove --thorough               # proves the claims
-    stet test --thorough --scripts      # needs Node 22.15 or later, and Chromium
+    stet test --thorough --scripts      # needs Node 22.15 or later, Chromium and Python 3.10 or later
 
 ## An open question
 

@@ -1,0 +1,62 @@
+#!/usr/bin/env python3
+"""After the browser's graphics restart, every picture is as it was, and so is the game."""
+import signal, sys, time
+
+sys.dont_write_bytecode = True
+from support.chromium import Tab, becomes_true
+
+# Each canvas's pixels, shrunk to 24 by 24 so that an edge that's smoothed differently doesn't count.
+PICTURES = """[...document.querySelectorAll("canvas")].map(canvas => {
+  const pen = new OffscreenCanvas(24, 24).getContext("2d", { willReadFrequently: true })
+  pen.fillRect(0, 0, 24, 24)
+  pen.imageSmoothingQuality = "high"
+  pen.drawImage(canvas, 0, 0, 24, 24)
+  return [canvas.id || canvas.parentElement.tagName, [...pen.getImageData(0, 0, 24, 24).data]]
+})"""
+
+COUNT_RESTORED = """window.restored = 0
+addEventListener("contextrestored", () => restored++, { capture: true })"""
+
+
+def changed_since(tab, before):
+    now = tab.evaluate(PICTURES)
+    assert len(now) == len(before), "a canvas has come or gone"
+    return [name for (name, old), (_, new) in zip(before, now)
+            if any(abs(a - b) > 4 for a, b in zip(old, new))]
+
+
+def has_settled(tab):
+    before = tab.evaluate(PICTURES)
+    time.sleep(1)
+    return tab.evaluate(PICTURES) == before
+
+
+def check(set_up, canvas_count):
+    with Tab() as tab:
+        # This keeps the water and the steam still.
+        tab.send("Emulation.setEmulatedMedia",
+                 features=[{"name": "prefers-reduced-motion", "value": "reduce"}])
+        tab.open(1280, 800)
+        set_up(tab)
+        assert becomes_true(lambda: has_settled(tab)), "the pictures keep moving"
+        pictures, words = tab.evaluate(PICTURES), tab.evaluate("document.body.innerText")
+        assert len(pictures) == canvas_count, [name for name, _ in pictures]
+
+        tab.evaluate(COUNT_RESTORED)
+        tab.send("Browser.crashGpuProcess")
+        assert becomes_true(lambda: tab.evaluate("restored") == canvas_count), "nothing restarted"
+        assert becomes_true(lambda: not changed_since(tab, pictures)), (
+            f"in {set_up.__name__}, these aren't as they were: {changed_since(tab, pictures)}")
+        assert tab.evaluate("document.body.innerText") == words
+
+
+def cook_and_spin(tab):
+    tab.click("[aria-label='Choose Momo']")
+    tab.click(".timer", across=8 / 12)
+    assert becomes_true(lambda: "Jammy · cooked for 8:00" in tab.evaluate("document.body.innerText"))
+
+
+# A browser that hangs fails the test.
+signal.signal(signal.SIGALRM, lambda *_: sys.exit("Chromium took too long"))
+signal.alarm(300)
+check(cook_and_spin, canvas_count=4)
