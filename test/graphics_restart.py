@@ -56,7 +56,21 @@ def cook_and_spin(tab):
     assert becomes_true(lambda: "Jammy · cooked for 8:00" in tab.evaluate("document.body.innerText"))
 
 
+def mystery_eggs(tab):
+    tab.click("[role=tab]:nth-of-type(2)")
+
+
+def breakfast(tab):
+    """One egg has been served and is shown cut open, and another is in the air."""
+    tab.click("[role=tab]:nth-of-type(3)")
+    tab.click("#dish-1 button")
+    tab.mouse("mousePressed", "#scene", 626 / 760, 130 / 600)
+    tab.mouse("mouseMoved", "#scene", 0.6, 0.5)
+
+
 # A browser that hangs fails the test.
 signal.signal(signal.SIGALRM, lambda *_: sys.exit("Chromium took too long"))
 signal.alarm(300)
 check(cook_and_spin, canvas_count=4)
+check(mystery_eggs, canvas_count=3)
+check(breakfast, canvas_count=9)
