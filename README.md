@@ -19,6 +19,7 @@ It's written in Stet, whose pages are experimental. It has been tried only in Ch
     stet run --watch                    # serves it at http://127.0.0.1:8080
     stet prove --thorough               # proves the claims
     stet test --thorough --scripts      # needs Node 22.15 or later, Chromium and Python 3.10 or later
+    slow/gpu_crash.sh                   # really crashes Chromium's graphics, in all three games
 
 ## An open question
 
@@ -26,7 +27,7 @@ Should an earlier time on the strip do something? The ticket has a pick bring th
 
 ## The fine print
 
-- Neither the eggs nor a streak in progress outlast a reload.
+- Neither the eggs nor a streak in progress outlast a reload. They do outlast a restart of the browser's graphics, after which every picture is drawn again.
 - A flick that stays off the board for a fifth of a second becomes a carry.
 - A second finger on the same egg is ignored.
 - A nearly hard egg needn't creep after a late touch.
@@ -113,6 +114,7 @@ These are **only tested**:
 - Telling a tap from a flick or a carry, with several fingers and with interruptions.
 - Drawing the cutaway, the chart, the creep line, the tags, the timer and the dishes, the sentences, and the layout on a phone, upright or sideways. The cutaway's test reads back each ring's color, edge, flecks and tails, and its figure in the list.
 - That the strip, the buttons that choose an egg and Lift out keep still as an egg cooks, in windows from 320 to 1280 pixels wide, with a mouse and with touch.
+- That every picture comes back after the browser's graphics restart. test/graphics_restart.py imitates one, and slow/gpu_crash.sh causes one.
 - That nothing gives a mystery egg away, and that your best streaks are kept.
 - That the mystery eggs that are judged are the ones on the board, whatever you did before, and that the breakfast eggs that have left the kitchen are the ones that were judged. Every page test checks that after each event.
 - That each game looks and plays as it did after a visit to another.

@@ -1,9 +1,14 @@
 #!/usr/bin/env python3
-"""After the browser's graphics restart, every picture is as it was, and so is the game."""
-import signal, sys, time
+"""After the browser's graphics restart, every picture is as it was, and so is the game.
+
+With --crash, Chromium's GPU process is really crashed, which is slow with no GPU. Otherwise each
+canvas is treated as a browser would treat it then."""
+import signal, sys
 
 sys.dont_write_bytecode = True
 from support.chromium import Tab, becomes_true
+
+REALLY_CRASHES = "--crash" in sys.argv
 
 # Each canvas's pixels, shrunk to 24 by 24 so that an edge that's smoothed differently doesn't count.
 PICTURES = """[...document.querySelectorAll("canvas")].map(canvas => {
@@ -17,6 +22,22 @@ PICTURES = """[...document.querySelectorAll("canvas")].map(canvas => {
 COUNT_RESTORED = """window.restored = 0
 addEventListener("contextrestored", () => restored++, { capture: true })"""
 
+IMITATE_RESTART = """for (const canvas of document.querySelectorAll("canvas")) {
+  canvas.dispatchEvent(new Event("contextlost"))
+  canvas.getContext("2d").reset()
+  canvas.dispatchEvent(new Event("contextrestored"))
+}"""
+
+# The page takes a frame of over half a second for a pause, so one of those doesn't count.
+PLAY_A_SECOND = """(async () => {
+  const frame = () => new Promise(requestAnimationFrame)
+  for (let played = 0, last = await frame(); played < 1000;) {
+    const now = await frame()
+    if (now - last < 500) played += now - last
+    last = now
+  }
+})()"""
+
 
 def changed_since(tab, before):
     now = tab.evaluate(PICTURES)
@@ -27,12 +48,12 @@ def changed_since(tab, before):
 
 def has_settled(tab):
     before = tab.evaluate(PICTURES)
-    time.sleep(1)
+    tab.evaluate(PLAY_A_SECOND)
     return tab.evaluate(PICTURES) == before
 
 
 def check(set_up, canvas_count):
-    with Tab() as tab:
+    with Tab(has_gpu=REALLY_CRASHES) as tab:
         # This keeps the water and the steam still.
         tab.send("Emulation.setEmulatedMedia",
                  features=[{"name": "prefers-reduced-motion", "value": "reduce"}])
@@ -43,7 +64,10 @@ def check(set_up, canvas_count):
         assert len(pictures) == canvas_count, [name for name, _ in pictures]
 
         tab.evaluate(COUNT_RESTORED)
-        tab.send("Browser.crashGpuProcess")
+        if REALLY_CRASHES:
+            tab.send("Browser.crashGpuProcess")
+        else:
+            tab.evaluate(IMITATE_RESTART)
         assert becomes_true(lambda: tab.evaluate("restored") == canvas_count), "nothing restarted"
         assert becomes_true(lambda: not changed_since(tab, pictures)), (
             f"in {set_up.__name__}, these aren't as they were: {changed_since(tab, pictures)}")

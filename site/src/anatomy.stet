@@ -4,7 +4,7 @@ import ./cast
 import ./cutaway { rings }
 import ./doneness { doneness }
 import ./draw/inside { draw_inside }
-import ./draw/pen { prepare }
+import ./draw/pen { Pen, animate }
 import ./game
 import ./layout { Pose }
 import ./point { Point }
@@ -25,7 +25,7 @@ pub view Anatomy() {
       id="cutaway"
       role="img"
       aria-label="A cutaway of the egg. {doneness(@egg).inside}"
-      on.mount={await animate(element)}
+      on.mount={await animate(element, cutaway_size, cutaway_size, draw_cutaway)}
     ></canvas>
     <LayerList/>
   </div>
@@ -57,11 +57,6 @@ view LayerRow(label: Str, color: Literal, spin: Int) {
   </li>
 }
 
-fn animate(canvas: HTMLCanvasElement) {
-  pen = prepare(canvas, cutaway_size, cutaway_size) else return
-  loop {
-    pen.clear_rect(0, 0, cutaway_size, cutaway_size)
-    draw_inside(pen, @egg, cutaway_pose, cast.shell_color(game.chosen))
-    _ = await Window.next_frame()
-  }
+fn draw_cutaway(pen: Pen) {
+  draw_inside(pen, @egg, cutaway_pose, cast.shell_color(game.chosen))
 }

@@ -2,7 +2,7 @@
 import browser
 import ./cast
 import ./draw/inside { draw_inside }
-import ./draw/pen { prepare }
+import ./draw/pen { paint }
 import ./egg { Egg }
 import ./layout { Pose }
 import ./point { Point }
@@ -14,12 +14,12 @@ pub view CutEgg(nest: Size, egg: Egg) {
     key={(nest, egg.liquid.size)}
     aria-hidden="true"
     style.width="{size}px"
-    on.mount={paint(element, nest, egg)}
+    on.mount={await paint_egg(element, nest, egg)}
   ></canvas>
 }
 
-fn paint(canvas: HTMLCanvasElement, nest: Size, egg: Egg) {
-  pen = prepare(canvas, size, size) else return
+// It keeps the egg as it was at first, though that one may go on turning.
+fn paint_egg(canvas: HTMLCanvasElement, nest: Size, take egg: Egg) {
   pose = Pose { center: Point { x: size, y: size } / 2.0, radius: 15.5 }
-  draw_inside(pen, egg, pose, cast.shell_color(nest))
+  await paint(canvas, size, size, pen => draw_inside(pen, egg, pose, cast.shell_color(nest)))
 }

@@ -1,7 +1,7 @@
 // The chart of the chosen egg's last twirl.
 import browser
 import ./draw/chart
-import ./draw/pen { prepare }
+import ./draw/pen { Pen, animate }
 import ./game
 import ./secrets { is_secret }
 
@@ -20,16 +20,12 @@ pub view SpeedChart() {
       id="chart"
       role="img"
       aria-label="A chart of each layer's speed"
-      on.mount={await plot(element)}
+      on.mount={await animate(element, chart.width, chart.height, plot)}
     ></canvas>
   </figure>
 }
 
-fn plot(canvas: HTMLCanvasElement) {
-  pen = prepare(canvas, chart.width, chart.height) else return
-  loop {
-    samples = game.histories[game.chosen].chart(game.chosen_piece.egg)
-    chart.draw_chart(pen, samples, shows_liquid: not is_secret(game.chosen))
-    _ = await Window.next_frame()
-  }
+fn plot(pen: Pen) {
+  samples = game.histories[game.chosen].chart(game.chosen_piece.egg)
+  chart.draw_chart(pen, samples, shows_liquid: not is_secret(game.chosen))
 }

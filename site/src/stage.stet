@@ -1,7 +1,7 @@
 // The scene, where the eggs are handled.
 import browser
 import ./draw/backdrop { draw_backdrop }
-import ./draw/pen { placed, prepare }
+import ./draw/pen { Pen, animate, paint, placed }
 import ./draw/scene { draw_egg, draw_scene }
 import ./game
 import ./layout
@@ -17,13 +17,17 @@ pub view Stage() {
   var pointer = Point {}
 
   <div class="stage">
-    <canvas id="backdrop" aria-hidden="true" on.mount={paint(element)}></canvas>
+    <canvas
+      id="backdrop"
+      aria-hidden="true"
+      on.mount={await paint(element, layout.width, layout.height, draw_backdrop)}
+    ></canvas>
     <canvas
       id="scene"
       role="img"
       aria-label="A hot spring, a basket of eggs and a board"
       class.over-egg={layout.nest_under(game.kitchen, @pointer) is not none}
-      on.mount={await animate(element)}
+      on.mount={await animate(element, layout.width, layout.height, draw_scene)}
       on.pointerdown={
         if event.button == 0 { game.press(event.id, point_of(event), pixel_of(event)) }
       }
@@ -60,7 +64,7 @@ view Aloft(nest: Size) {
     style.left="{@corner.x}cqw"
     style.top="{@corner.y}cqw"
     style.width="{100.0 * aloft_size / layout.width}cqw"
-    on.mount={await follow(element, nest)}
+    on.mount={await animate(element, aloft_size, aloft_size, pen => draw_aloft(pen, nest))}
   ></canvas>
 }
 
@@ -68,30 +72,12 @@ fn aloft_corner(nest: Size) -> Point {
   game.poses[nest].center - Point { x: aloft_size, y: aloft_size } / 2.0
 }
 
-fn follow(canvas: HTMLCanvasElement, nest: Size) {
-  pen = prepare(canvas, aloft_size, aloft_size) else return
-  loop {
-    pen.clear_rect(0, 0, aloft_size, aloft_size)
-    corner = Point {} - aloft_corner(nest)
-    placed(pen, corner, 0.0, () => draw_egg(pen, nest, game.kitchen.pieces[nest]))
-    _ = await Window.next_frame()
-  }
+fn draw_aloft(pen: Pen, nest: Size) {
+  corner = Point {} - aloft_corner(nest)
+  placed(pen, corner, 0.0, () => draw_egg(pen, nest, game.kitchen.pieces[nest]))
 }
 
 // How many of the scene's units a CSS pixel covers.
 fn pixel_of(event: PointerEvent) -> F64 { layout.width / event.width }
 
 fn point_of(event: PointerEvent) -> Point { Point { x: event.x, y: event.y } * pixel_of(event) }
-
-fn paint(canvas: HTMLCanvasElement) {
-  pen = prepare(canvas, layout.width, layout.height) else return
-  draw_backdrop(pen)
-}
-
-fn animate(canvas: HTMLCanvasElement) {
-  pen = prepare(canvas, layout.width, layout.height) else return
-  loop {
-    draw_scene(pen)
-    _ = await Window.next_frame()
-  }
-}

@@ -6,7 +6,7 @@ import ./cut_egg { CutEgg }
 import ./dish { Dish }
 import ./doneness { doneness }
 import ./draw/dishes { draw_dish }
-import ./draw/pen { prepare }
+import ./draw/pen { paint }
 import ./game
 import ./orders
 import ./words
@@ -70,7 +70,9 @@ view Order(position: Size, dish: Dish) {
     <canvas
       key={(dish, @latest?.nest)}
       aria-hidden="true"
-      on.mount={paint(element, dish, @latest)}
+      on.mount={
+        await paint(element, dishes.size, dishes.size, pen => draw_dish(pen, dish, @latest))
+      }
     ></canvas>
     <b>{dish.label}</b>
     <span class="wants">" {dish.wants.name} egg "</span>
@@ -87,11 +89,6 @@ view Order(position: Size, dish: Dish) {
       </button>
     }
   </li>
-}
-
-fn paint(canvas: HTMLCanvasElement, dish: Dish, latest: Serving?) {
-  pen = prepare(canvas, dishes.size, dishes.size) else return
-  draw_dish(pen, dish, latest)
 }
 
 pub fn dish_under(event: PointerEvent) -> Size? {

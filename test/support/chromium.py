@@ -23,6 +23,9 @@ def becomes_true(condition, seconds=30):
 
 
 class Tab:
+    def __init__(self, has_gpu):
+        self.flags = SOFTWARE_GPU if has_gpu else ["--disable-gpu"]
+
     def __enter__(self):
         files = functools.partial(QuietFiles, directory=os.environ["SITE"])
         self.server = http.server.ThreadingHTTPServer(("127.0.0.1", 0), files)
@@ -34,7 +37,7 @@ class Tab:
         self.browser = subprocess.Popen(
             ["sh", "-c", 'exec "$@" 3<&0 4>&1 >/dev/null 2>&1', "sh", program, "--headless",
              "--no-sandbox", "--remote-debugging-pipe", f"--user-data-dir={self.profile.name}",
-             *SOFTWARE_GPU],
+             *self.flags],
             stdin=subprocess.PIPE, stdout=subprocess.PIPE, bufsize=0)
         self.unread, self.last_id, self.session = b"", 0, None
         target = self.send("Target.createTarget", url="about:blank")["targetId"]
@@ -65,7 +68,7 @@ class Tab:
                 return reply["result"]
 
     def evaluate(self, code):
-        reply = self.send("Runtime.evaluate", expression=code, returnByValue=True)
+        reply = self.send("Runtime.evaluate", expression=code, returnByValue=True, awaitPromise=True)
         assert "exceptionDetails" not in reply, reply
         return reply["result"].get("value")
 

@@ -32,7 +32,6 @@ pub fn draw_chart(pen: Pen, samples: [Sample], shows_liquid: Bool) {
   start = samples.first()?.tick else 0
   span = Span { start, length: max(6 * ticks_a_second, (samples.last()?.tick else 0) - start) }
 
-  pen.clear_rect(0, 0, width, height)
   pen.font = "12px system-ui, sans-serif"
   draw_axes(pen, span)
   draw_hands(pen, samples, span)

@@ -9,7 +9,27 @@ pub type Pen = CanvasRenderingContext2D
 // Each canvas has this many pixels across a unit of its drawing, to be sharp on a fine screen.
 const sharpness = 2.0
 
-pub fn prepare(canvas: HTMLCanvasElement, width: F64, height: F64) -> Pen? {
+// When the browser's graphics restart, it wipes each canvas and resets its pen. Everything is drawn
+// through `paint` or `animate`, which put both right for as long as they're awaited.
+pub fn paint(canvas: HTMLCanvasElement, width: F64, height: F64, draw: fn(Pen)) {
+  loop {
+    draw(prepare(canvas, width, height) else return)
+    _ = await canvas.next_contextrestored()
+  }
+}
+
+// Clears the canvas and draws it afresh at each frame.
+pub fn animate(canvas: HTMLCanvasElement, width: F64, height: F64, draw: fn(Pen)) {
+  pen = prepare(canvas, width, height) else return
+  canvas.on_contextrestored(_ => _ = prepare(canvas, width, height))
+  loop {
+    pen.clear_rect(0, 0, width, height)
+    draw(pen)
+    _ = await Window.next_frame()
+  }
+}
+
+fn prepare(canvas: HTMLCanvasElement, width: F64, height: F64) -> Pen? {
   canvas.width = (width * sharpness).to_int_clamped()
   canvas.height = (height * sharpness).to_int_clamped()
   pen = try canvas.get_context("2d")

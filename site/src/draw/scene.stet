@@ -18,7 +18,6 @@ import ./shell { draw_shadow, draw_shell }
 import ./water { draw_ripples, draw_steam, draw_surface }
 
 pub fn draw_scene(pen: Pen) {
-  pen.clear_rect(0, 0, layout.width, layout.height)
   draw_surface(pen, clock.seconds)
   for nest, piece in game.kitchen.pieces {
     match piece.place {

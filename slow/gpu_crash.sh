@@ -1,0 +1,6 @@
+#!/bin/sh
+# The test of a graphics restart, with a real crash. It takes over a minute with no GPU.
+set -e
+cd "$(dirname "$0")/.."
+stet build
+SITE=site/tmp/site test/graphics_restart.py --crash
