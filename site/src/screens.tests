@@ -140,6 +140,31 @@ test "at the three sizes, a breakfast egg is tested, read and seen cut open with
   }
 }
 
+test "with touch, a phone has Breakfast's scene, dishes, Test and readings on its first screen" {
+  tab = open_breakfast(has_touch: true)
+  tab.tap("Onto the board")
+  for (width, height) in [(390, 800), (844, 390)] {
+    tab.resize(width, height)
+    expect tab.is_visible("Test") and tab.count(css(".reading")) == 6
+    expect_on_first_screen(tab, "#scene, .tray li, .actions button, .reading", width, height)
+  }
+}
+
+test "with touch, a phone held sideways has the whole scene and cutaway on its first screen" {
+  (width, height) = each((667, 375), (740, 360), (932, 430))
+  tab = open_page(frames_a_second: 4, has_touch: true)
+  tab.resize(width, height)
+  expect_on_first_screen(tab, "#scene, #cutaway", width, height)
+}
+
+test "with touch, Next breakfast doesn't make the page wider than a small phone" {
+  tab = open_breakfast(has_touch: true)
+  lose_breakfast(tab)
+  tab.resize(667, 375)
+  button = tab.bounding_box("Next breakfast")
+  expect button.x + button.width <= 667.0 and not tab.overflows_horizontally(css("html"))
+}
+
 test "the timer strip says what it does, and its mark's time is on the screen at either end" {
   set_time_limit(120s)
   tab = open_page(frames_a_second: 4)
@@ -177,8 +202,9 @@ fn start_cooking(cooking: Cooking, has_touch: Bool) -> BrowserTab {
   tab
 }
 
+// The last egg is underdone, which is the longest word that the tray has to fit.
 fn lose_breakfast(tab: BrowserTab) {
-  for name in ["Beni", "Chiyo", "Ebi", "Fuku"] { serve(tab, name, 1) }
+  for name in ["Fuku", "Ebi", "Chiyo", "Beni"] { serve(tab, name, 1) }
   expect text_of(tab, "#standing") == "You lose: too few eggs."
 }
 
