@@ -26,7 +26,7 @@ fn expect_on_first_screen(tab: BrowserTab, selector: Str, width: Int, height: In
 test "on a phone held sideways, an egg is flicked, tapped and cooked without scrolling" {
   set_time_limit(120s)
   (width, height) = each((844, 390), (667, 375))
-  tab = open_page()
+  tab = open_page(has_touch: each(false, true))
   tab.resize(width, height)
   expect_on_first_screen(tab, "#scene, .name-tag, #cutaway", width, height)
 
@@ -84,7 +84,7 @@ fn expect_readable_tags(tab: BrowserTab) {
 test "any phone held sideways shows either game's scene, with its tags apart" {
   set_time_limit(120s)
   is_cooking = each(true, false)
-  tab = open_page(frames_a_second: 4)
+  tab = open_page(frames_a_second: 4, has_touch: each(false, true))
   if is_cooking { crowd_the_scene(tab) } else { tab.click("Mystery eggs") }
   for button in ["Twirl all", "Touch all"] {
     tab.click(button)
@@ -114,7 +114,7 @@ test "a desk has the panel beside the scene, and an upright phone has it below" 
 test "the scene and six dishes share the first screen, and nothing covers anything" {
   set_time_limit(120s)
   Dealer.dishes = [:rice, :toast, :ramen, :lunch_box, :toast, :lunch_box]
-  tab = open_breakfast()
+  tab = open_breakfast(has_touch: each(false, true))
   tab.press("2")
   for (width, height) in [(1280, 800), (390, 800)][..] + sideways {
     tab.resize(width, height)
@@ -132,7 +132,7 @@ test "the scene and six dishes share the first screen, and nothing covers anythi
 }
 
 test "at the three sizes, a breakfast egg is tested, read and seen cut open without scrolling" {
-  tab = open_breakfast()
+  tab = open_breakfast(has_touch: each(false, true))
   for key in ["1", "n", "o"] { tab.press(key) }
   for (width, height) in [(1280, 800), (390, 800), (844, 390)] {
     tab.resize(width, height)
@@ -165,9 +165,39 @@ test "with touch, Next breakfast doesn't make the page wider than a small phone"
   expect button.x + button.width <= 667.0 and not tab.overflows_horizontally(css("html"))
 }
 
+const phones: List<(Int, Int)> = [(320, 640), (360, 740), (390, 800)][..] + sideways + [(560, 320)]
+
+// Each game in turn, and then a breakfast that has been lost.
+fn buttons_on_each_phone(has_touch: Bool) -> List<BoundingBox> {
+  var found = List<BoundingBox>()
+  tab = open_page(frames_a_second: 4, has_touch: has_touch)
+  for step in ["Cook and spin", "Mystery eggs", "Breakfast", "lose"] {
+    if step == "lose" { lose_breakfast(tab) } else { tab.click(step) }
+    for (width, height) in phones {
+      tab.resize(width, height)
+      expect not tab.overflows_horizontally(css("html"))
+      expect step != "lose" or not tab.overflows_horizontally(css(".tray"))
+      found.append(tab.bounding_boxes(css("button")))
+    }
+  }
+
+  tab.close()
+  found
+}
+
+test "no game is wider than a phone, and no button is smaller with touch than with a mouse" {
+  set_time_limit(120s)
+  with_mouse = buttons_on_each_phone(false)
+  with_touch = buttons_on_each_phone(true)
+  expect with_touch.size == with_mouse.size and with_touch != with_mouse
+  for i, button in with_touch {
+    expect button.width >= with_mouse[i].width and button.height >= with_mouse[i].height
+  }
+}
+
 test "the timer strip says what it does, and its mark's time is on the screen at either end" {
   set_time_limit(120s)
-  tab = open_page(frames_a_second: 4)
+  tab = open_page(frames_a_second: 4, has_touch: each(false, true))
   expect text_of(tab, ".how li").contains("Press the timer strip to cook an egg")
   for (width, height) in [(1280, 800), (390, 800), (844, 390)] {
     tab.resize(width, height)
