@@ -12,7 +12,9 @@ Cooks tell a raw egg from a boiled one by spinning it, stopping it for a moment 
 
 Each game waits as you left it, tests included, while you play another. The page saves only your best streak at Mystery eggs, and your best at Breakfast.
 
-On a phone held sideways, the whole scene and the cutaway, or Breakfast's dishes, are on the first screen, and the rest scrolls. On one that's narrower than 844 pixels, you may have to scroll to reach Test. At any size, the strip, the buttons that choose an egg and Lift out keep still as an egg's time and doneness change. You can play with the buttons or the keyboard instead, and `?` lists the keys.
+On a phone held sideways, the whole scene and the cutaway, or Breakfast's dishes, are on the first screen, and the rest scrolls. On one that's narrower than 844 pixels, you may have to scroll to reach Test. That all holds with a touch screen too. To make room, a phone's tabs, and its buttons in Breakfast, are about the size that they are with a mouse, and never smaller.
+
+At any size, the strip, the buttons that choose an egg and Lift out keep still as an egg's time and doneness change. You can play with the buttons or the keyboard instead, and `?` lists the keys.
 
 It's written in Stet, whose pages are experimental. It has been tried only in Chromium.
 
@@ -112,7 +114,7 @@ These are **only tested**:
 - That a runnier egg creeps further after the same twirl and touch, and that every egg comes to rest.
 - Turning the screen's frames into the model's ticks.
 - Telling a tap from a flick or a carry, with several fingers and with interruptions.
-- Drawing the cutaway, the chart, the creep line, the tags, the timer and the dishes, the sentences, and the layout on a phone, upright or sideways. The cutaway's test reads back each ring's color, edge, flecks and tails, and its figure in the list.
+- Drawing the cutaway, the chart, the creep line, the tags, the timer and the dishes, the sentences, and the layout on a phone, upright or sideways, with a mouse and with touch. The cutaway's test reads back each ring's color, edge, flecks and tails, and its figure in the list.
 - That the strip, the buttons that choose an egg and Lift out keep still as an egg cooks, in windows from 320 to 1280 pixels wide, with a mouse and with touch.
 - That every picture comes back after the browser's graphics restart. test/graphics_restart.py imitates one, and slow/gpu_crash.sh causes one.
 - That nothing gives a mystery egg away, and that your best streaks are kept.

@@ -149,3 +149,21 @@ h1 {
     font-size: 1.2rem;
   }
 }
+
+/* With touch, Stet's look has larger text and buttons. Where a phone's first screen has no room for
+   those, they have the size that they have with a mouse: in the tabs, and all through Breakfast. */
+@media (pointer: coarse) and ((width < 480px) or ((width >= 560px) and (height < 500px))) {
+  .page [role="tab"] {
+    min-height: 2.375rem;
+    font-size: 0.875rem;
+  }
+
+  .page:has(.tray) {
+    font-size: 0.875rem;
+  }
+
+  .page:has(.tray) :is(.toolbar, .tray footer, .actions) button {
+    min-height: 2rem;
+    font-size: inherit;
+  }
+}

@@ -35,17 +35,19 @@ p {
 
 /* There's room for a cut egg, so that serving one doesn't move the buttons below. */
 footer {
+  flex-wrap: wrap;
   gap: 4px;
   min-height: 44px;
   margin-block: -3px -4px;
 }
 
+/* Where the words would get less room than this, the button goes below them. */
 footer p {
-  flex: 1;
+  flex: 1 7rem;
 }
 
 footer button {
-  flex: none;
+  margin-inline-start: auto;
 }
 
 ol {
@@ -164,5 +166,9 @@ li button:hover:enabled {
     --dish-size: 46px;
     grid-template-columns: repeat(3, 1fr);
     grid-auto-flow: row;
+  }
+
+  footer button {
+    margin-bottom: 4px;
   }
 }
