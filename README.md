@@ -23,10 +23,6 @@ It's written in Stet, whose pages are experimental. It has been tried only in Ch
     stet test --thorough --scripts      # needs Node 22.15 or later, Chromium and Python 3.10 or later
     slow/gpu_crash.sh                   # really crashes Chromium's graphics, in all three games
 
-## An open question
-
-Should an earlier time on the strip do something? The ticket has a pick bring the egg to any time, but SPEC.md says that a set layer never turns runny again, and the ticket counts a pick as a dip. So for now an earlier time is refused, even one with the same layers set. It could put a fresh egg in that one's place instead.
-
 ## The fine print
 
 - Neither the eggs nor a streak in progress outlast a reload. They do outlast a restart of the browser's graphics, after which every picture is drawn again.
@@ -39,7 +35,7 @@ Should an earlier time on the strip do something? The ticket has a pick bring th
 
 On the timer strip:
 
-- A set layer never turns runny again, and no dip turns an egg's clock back. So a time that the egg has already had isn't a dip, and leaves its spin, test and reading alone. It still lifts an egg out of the spring, before it cooks any further.
+- A set layer never turns runny again, and no dip turns an egg's clock back. So a time that the egg has already had isn't a dip, even one with the same layers set. It leaves the egg's spin, test and reading alone, and no fresh egg is swapped in. It still lifts an egg out of the spring, before it cooks any further.
 - The mark goes back, and nothing is picked, if the touch is interrupted, you press Escape on the strip, the strip or the window loses the focus, or another egg is chosen or takes this one's place.
 - A second finger on the strip is ignored, and a swipe up or down it scrolls the page.
 - From a time between two steps, an arrow key goes to the next step that way. Home and End go to the ends. Enter does nothing until the mark has been moved.
@@ -124,7 +120,7 @@ These are **only tested**:
 
 ## The code
 
-It's all in site/src, and each file's tests are beside it. The layouts' tests are in screens.tests.
+It's all in site/src, and each file's tests are beside it. The layouts' tests are in screens.tests. The scripts in test/ and slow/ drive Chromium from Python, since a page test can't restart its graphics.
 
 | | |
 |-|-|

@@ -1,5 +1,7 @@
 # Reviews
 
+The four bugs below have since been fixed, and so have the first two points for the owner in the first review. The third is settled: an earlier time stays refused.
+
 ## 2027-01-09, of ad1b968
 
 I read the rules, the state and the views, and played the served page in Chromium with mouse, key and emulated touch events. I tried the timer strip at 19 window sizes, with its labels, swipes, a pinch, earlier times and a full board. I also tried Test twice and with spin left over, three rounds of Mystery eggs, two breakfasts won by their readings alone, damaged saved streaks, and some thousands of random steps across the three games. Nothing panicked, and no proved rule failed. I had no real touch screen or screen reader, and didn't listen to the sounds.
