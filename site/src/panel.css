@@ -129,6 +129,10 @@ hgroup p {
     padding: 8px;
   }
 
+  .under-tray {
+    gap: 4px;
+  }
+
   h2 {
     font-size: 1.1rem;
   }

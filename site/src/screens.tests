@@ -146,7 +146,7 @@ test "with touch, a phone has Breakfast's scene, dishes, Test and readings on it
   for (width, height) in [(390, 800), (844, 390)] {
     tab.resize(width, height)
     expect tab.is_visible("Test") and tab.count(css(".reading")) == 6
-    expect_on_first_screen(tab, "#scene, .tray li, .actions button, .reading", width, height)
+    expect_on_first_screen(tab, "#scene, .tray li, .actions button, .readings li", width, height)
   }
 }
 
