@@ -76,7 +76,7 @@ They share one gap. The proofs start once the page knows which egg you mean and 
 3. **The cutaway is given exactly the layers being simulated:** one ring for each, with no gaps, and with that layer's state, angle and speed.
 4. **An egg's chart is never given a layer as runny that has set.** Until one sets, it's given all that's in the egg's record. Keeping that record is only tested.
 5. **A test starts from rest, and twirls and touches the same way every time.**
-   - It begins by stopping the egg's shell and every runny layer, where they are. It changes no other egg, and nothing else stills an egg's liquid at once.
+   - It begins by stopping the egg's shell and every runny layer, where they are. It changes no other egg, and only Test takes that step. That a touch or a dip leaves the liquid its spin is only tested.
    - It twirls for half a second, lets go for a second, and then touches. Its reading is the creep two seconds after the touch ends, to the nearest degree.
    - So no earlier spin gets into a reading. That nothing else does either, but which layers have set, is only tested, after random runs of twirls, touches, moves, dips and picks. So are the figures that Breakfast's guide gives.
    - Any other twirl, touch or move cancels it, and only a finished test gives a new reading. An egg that's dipped or served has none.

@@ -1,5 +1,5 @@
 #!/bin/sh
-# The test of a graphics restart, with a real crash. It takes over a minute with no GPU.
+# The test of a graphics restart, with a real crash. It can take over a minute with no GPU.
 set -e
 cd "$(dirname "$0")/.."
 stet build
