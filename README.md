@@ -50,6 +50,16 @@ In Breakfast:
 - A served egg stays chosen, so that the panel shows it cut open, and a second press serves nothing. The key for the next egg passes over it.
 - Once a breakfast is over, its leftover eggs can still be spun and cooked, and are shown as they are now.
 
+## Limits
+
+These faults are known, and haven't been fixed.
+
+- A pinch that starts on the timer strip can cook the egg.
+- A light high-contrast theme hides the chosen guess in Mystery eggs, and the shell's line on the chart.
+- Each time that the strip refuses adds a toast, and several toasts can cover part of a phone's screen.
+- On a phone, the end of the strip's label "Raw" picks an underdone time.
+- A jammy egg that's touched late creeps only a few degrees, and can look hard.
+
 ## The model
 
 An egg is a shell round ten flat rings: six of white and four of yolk. Each runny ring has a spin of its own, and rubs on its neighbors 240 times a second. A ring that sets becomes part of the shell. Hands and the board's friction act on the shell alone. Spin is counted in whole numbers, so rounding can't make any.
