@@ -1,8 +1,8 @@
 import test_tabs { BrowserTab, css, wait }
 import ./piece { Place }
 import ./player {
-  color_in, open_page, point_at, press_at, runny_white, runny_yolk, scene_color, set_white,
-  set_yolk, speeds, text_of, towel_blue,
+  click_each, color_in, open_page, point_at, press_at, press_each, runny_white, runny_yolk,
+  scene_color, set_white, set_yolk, speeds, text_of, towel_blue,
 }
 
 with test_tabs
@@ -65,12 +65,12 @@ test "slow motion runs everything at a quarter of the speed" {
 
 test "an egg can be cooked, twirled and touched from the keyboard" {
   tab = open_page(frames_a_second: 4)
-  for key in ["n", "n"] { tab.press(key) }
+  press_each(tab, ["n", "n"])
   tab.key_down("d")
   tab.key_repeat("d")
   tab.key_up("d")
   wait(20s)
-  for key in ["d", "t"] { tab.press(key) }
+  press_each(tab, ["d", "t"])
   wait(1s)
   tab.press("s")
   wait(1s)
@@ -153,10 +153,7 @@ test "the page plays on with the sound on, through a change of games" {
   tab = open_page()
   tab.click("Sound")
   expect tab.attribute("Sound", "aria-pressed") == "true"
-  for button in ["Into the spring", "Twirl all", "Mystery eggs", "Cook and spin"] {
-    tab.click(button)
-    wait(1s)
-  }
+  click_each(tab, ["Into the spring", "Twirl all", "Mystery eggs", "Cook and spin"], pause: 1s)
 
   expect text_of(tab, ".clock") == "7:30"
 }

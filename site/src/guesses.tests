@@ -1,7 +1,9 @@
 import test_tabs { BrowserTab, css, wait }
 import ./egg { Egg }
 import ./layout
-import ./player { color_in, open_page, point_at, press_at, scene_color, text_of, towel_blue }
+import ./player {
+  click_each, color_in, open_page, point_at, press_at, press_each, scene_color, text_of, towel_blue,
+}
 import ./point { Point }
 import ./wheel { turn_a_second, turns_a_second }
 
@@ -120,7 +122,7 @@ test "nothing gives a mystery egg away until it's cut open" {
 test "a mystery egg can't be taken off the board" {
   tab = open_mystery()
   if each(false, true) { visit_own_eggs(tab) }
-  for key in ["d", "b"] { tab.press(key) }
+  press_each(tab, ["d", "b"])
   press_at(tab, 380.0, 438.0)
   point_at(tab, 250.0, 160.0)
   wait(1s)
@@ -128,9 +130,7 @@ test "a mystery egg can't be taken off the board" {
   expect text_of(tab, ".name-tag") == "Egg A | Egg B | Egg C"
 }
 
-fn visit_own_eggs(tab: BrowserTab) {
-  for game in ["Cook and spin", "Mystery eggs"] { tab.click(game) }
-}
+fn visit_own_eggs(tab: BrowserTab) { click_each(tab, ["Cook and spin", "Mystery eggs"]) }
 
 type Visit = at_the_start | before_each_cut | after_each_cut
 
@@ -180,16 +180,14 @@ test "your own eggs come back as you cooked them, even after a second round" {
   tab.click("Lift out")
   tab.click("Mystery eggs")
   guess(tab, ["raw", "raw", "raw"])
-  for button in ["Cut them open", "Three more eggs", "Cook and spin"] { tab.click(button) }
+  click_each(tab, ["Cut them open", "Three more eggs", "Cook and spin"])
   expect text_of(tab, ".name-tag") == "Momo jammy | Kuri soft | Sora hard"
   expect text_of(tab, "#doneness") == "Jammy · cooked for 7:30"
 }
 
 test "the egg that you left cooking is still the one that the keys lift out" {
   tab = open_page(frames_a_second: 4)
-  for button in ["Choose Tama", "Into the spring", "Mystery eggs", "Cook and spin"] {
-    tab.click(button)
-  }
+  click_each(tab, ["Choose Tama", "Into the spring", "Mystery eggs", "Cook and spin"])
 
   tab.press("d")
   expect tab.count(css(".clock")) == 0 and text_of(tab, "aside h2") == "Tama"
@@ -217,13 +215,13 @@ test "either game is just as you left it after a visit to the other" {
     ("Mystery eggs", "Cook and spin", ["Egg A", "Egg B", "Egg C"]),
   )
   tab = open_page(frames_a_second: 4)
-  for button in [here, "Choose {names[2]}", "Twirl"] { tab.click(button) }
+  click_each(tab, [here, "Choose {names[2]}", "Twirl"])
   wait(1s)
   tab.click("Touch")
   wait(1s)
 
   before = tab.screen()
-  for button in [there, "Twirl all"] { tab.click(button) }
+  click_each(tab, [there, "Twirl all"])
   wait(1s)
   tab.click(here)
   expect tab.screen() == before
@@ -271,7 +269,7 @@ fn screens_of_play(here: Str, visited: Str, moves: [Move]) -> List<Text> {
   tab = open_page(frames_a_second: 4)
   var screens = List<Text>()
   for move in moves {
-    for game in [visited, here] { tab.click(game) }
+    click_each(tab, [visited, here])
     play(tab, move)
     screens.push(tab.screen())
   }

@@ -1,8 +1,8 @@
 // Dragging eggs to the dishes.
 import test_tabs { BrowserTab, css, wait }
 import ./player {
-  StackedDeck, color_in, finger_at, open_breakfast, point_at, point_at_dish, press_at,
-  press_in_basket, text_of, towel_blue,
+  StackedDeck, click_each, color_in, enter_each, finger_at, open_breakfast, point_at, point_at_dish,
+  press_at, press_in_basket, text_of, towel_blue,
 }
 
 with test_tabs, Dealer = StackedDeck {}
@@ -47,7 +47,7 @@ test "an egg is dragged to a dish from the basket, the spring or the board, on a
 
 test "an egg that's dropped on a filled dish goes back, with no miss" {
   tab = open_breakfast()
-  for button in ["Choose Dango", "Into the spring"] { tab.click(button) }
+  click_each(tab, ["Choose Dango", "Into the spring"])
   wait(1s)
   player.serve(tab, "Dango", 1)
   press_in_basket(tab, 2)
@@ -100,7 +100,7 @@ test "an egg isn't served if the touch that holds it over a dish is interrupted"
   if each(true, false) {
     tab.cancel_touch()
   } else {
-    for game in ["Mystery eggs", "Breakfast"] { tab.press_in(game, "enter") }
+    enter_each(tab, ["Mystery eggs", "Breakfast"])
     tab.finger_up()
   }
 

@@ -3,8 +3,8 @@ import test_tabs { BrowserTab, css, wait }
 import ./oval { Oval }
 import ./plain_egg { PlainEgg }
 import ./player {
-  Color, color_in, cutaway_color, has_chart, middles, open_page, runny_white, runny_yolk, set_white,
-  set_yolk, speeds, text_of,
+  Color, click_each, color_in, cutaway_color, has_chart, middles, open_page, runny_white,
+  runny_yolk, set_white, set_yolk, speeds, text_of,
 }
 
 with test_tabs
@@ -201,7 +201,7 @@ test "an egg's chart goes when another layer sets, and its next one has a line f
 
   tab.click("Lift out")
   expect charts_shown(tab) == [true, false, true]
-  for button in ["Choose Kuri", "Twirl"] { tab.click(button) }
+  click_each(tab, ["Choose Kuri", "Twirl"])
   wait(1s)
   expect has_chart(tab) and count_yolk_lines(tab, 0.375) == 3
 }

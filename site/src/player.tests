@@ -17,6 +17,28 @@ pub fn open_page(frames_a_second: Int = 8, has_touch: Bool = false) -> BrowserTa
   tab
 }
 
+// No frame passes between the clicks, unless there's a `pause` after each.
+pub fn click_each(tab: BrowserTab, buttons: [Str], pause: Duration = 0s) {
+  for button in buttons {
+    tab.click(button)
+    if pause > 0s { wait(pause) }
+  }
+}
+
+// Chooses each egg in turn, and clicks one of its buttons.
+pub fn click_for_eggs(tab: BrowserTab, names: [Str], button: Str) {
+  for name in names { click_each(tab, ["Choose {name}", button]) }
+}
+
+// Works each button from the keyboard, which leaves any finger where it is.
+pub fn enter_each(tab: BrowserTab, buttons: [Str]) {
+  for button in buttons { tab.press_in(button, "enter") }
+}
+
+pub fn press_each(tab: BrowserTab, keys: [Str]) {
+  for key in keys { tab.press(key) }
+}
+
 pub type Color = (Int, Int, Int)
 
 pub const runny_white: Color = (0x3f, 0x8f, 0xb0)

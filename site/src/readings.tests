@@ -2,7 +2,10 @@ import test_tabs { BrowserTab, css, wait }
 import ./layout
 import ./orders { Dealer }
 import ./piece { Spot }
-import ./player { StackedDeck, finger_at, open_breakfast, open_page, readings, speeds, text_of }
+import ./player {
+  StackedDeck, click_each, click_for_eggs, finger_at, open_breakfast, open_page, readings, speeds,
+  text_of,
+}
 
 with test_tabs, Dealer = StackedDeck {}
 
@@ -12,7 +15,7 @@ test "three eggs read the same at any frame rate and in slow motion, until one i
   tab = open_page(frames_a_second: frames_a_second)
   if slowness > 1 { tab.click("Slow motion") }
   for name in ["Momo", "Kuri", "Sora"] {
-    for button in ["Choose {name}", "Test"] { tab.click(button) }
+    click_each(tab, ["Choose {name}", "Test"])
     wait(500ms)
   }
 
@@ -21,7 +24,7 @@ test "three eggs read the same at any frame rate and in slow motion, until one i
   expect text_of(tab, ".readings li")
     == "Momo 515° | Kuri 103° | Sora 0° | Yuzu – | Hana – | Tama –"
 
-  for button in ["Choose Kuri", "Into the spring"] { tab.click(button) }
+  click_each(tab, ["Choose Kuri", "Into the spring"])
   expect tab.is_disabled("Test")
   wait(500ms)
   tab.click("Lift out")
@@ -33,7 +36,7 @@ test "an underdone egg that was just twirled backward still reads as underdone" 
   Dealer.seconds[1] = 240
   tab = open_page(frames_a_second: 4)
   if is_breakfast {
-    for button in ["Breakfast", "Choose Beni", "Onto the board"] { tab.click(button) }
+    click_each(tab, ["Breakfast", "Choose Beni", "Onto the board"])
   } else {
     tab.click("Choose Momo")
     tab.focus("Cooking time for Momo")
@@ -133,10 +136,7 @@ test "a mystery egg can't be tested" {
 test "a tag shows the creep during a test, and the reading from its end until the egg is handled" {
   set_time_limit(120s)
   tab = open_page(frames_a_second: 4)
-  for name in ["Momo", "Sora", "Kuri"] {
-    for button in ["Choose {name}", "Test"] { tab.click(button) }
-  }
-
+  click_for_eggs(tab, ["Momo", "Sora", "Kuri"], "Test")
   wait(3500ms)
   expect tab.texts(css(".creep"))[1].starts_with("crept")
   wait(250ms)
@@ -161,10 +161,7 @@ fn tap_egg(tab: BrowserTab, spot: Spot) {
 test "a touch of an egg that has come to rest leaves its reading on its tag" {
   set_time_limit(120s)
   tab = open_page(frames_a_second: 4)
-  for name in ["Momo", "Sora", "Kuri"] {
-    for button in ["Choose {name}", "Test"] { tab.click(button) }
-  }
-
+  click_for_eggs(tab, ["Momo", "Sora", "Kuri"], "Test")
   wait(20s)
   for touch in ["a finger on each", "Touch", "Touch all", "s", "h"] {
     match touch {
@@ -181,7 +178,7 @@ test "a touch of an egg that has come to rest leaves its reading on its tag" {
 
 test "a tap leaves a resting breakfast egg's reading on its tag" {
   tab = open_breakfast()
-  for button in ["Choose Dango", "Onto the board", "Test"] { tab.click(button) }
+  click_each(tab, ["Choose Dango", "Onto the board", "Test"])
   wait(20s)
   tap_egg(tab, :left)
   wait(500ms)
@@ -214,14 +211,11 @@ test "a twirl that a resting finger overrules doesn't put the test's whole creep
 test "a breakfast egg's tag keeps its reading until it's twirled, and the list keeps it longer" {
   set_time_limit(120s)
   tab = open_breakfast()
-  for button in ["Choose Dango", "Onto the board", "Test"] { tab.click(button) }
+  click_each(tab, ["Choose Dango", "Onto the board", "Test"])
   wait(10s)
   expect text_of(tab, ".name-tag") == "Dango reads 103°"
 
-  for button in ["Twirl", "Touch"] {
-    tab.click(button)
-    wait(1s)
-  }
+  click_each(tab, ["Twirl", "Touch"], pause: 1s)
 
   expect text_of(tab, ".name-tag").starts_with("Dango crept")
   expect readings(tab) == "– – – 103° – –"

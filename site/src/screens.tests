@@ -2,8 +2,8 @@
 import test_tabs { BoundingBox, BrowserTab, css, wait }
 import ./orders { Dealer }
 import ./player {
-  StackedDeck, finger_at, open_breakfast, open_page, serve, slide_finger, speeds, tap_and_skid,
-  text_of,
+  StackedDeck, click_each, click_for_eggs, finger_at, open_breakfast, open_page, press_each, serve,
+  slide_finger, speeds, tap_and_skid, text_of,
 }
 import ./point { Point }
 
@@ -60,15 +60,9 @@ const tags = ".name-tag, .creep, .clock"
 // Leaves three eggs with long tags on the board, and one in the spring.
 fn crowd_the_scene(tab: BrowserTab) {
   names = ["Momo", "Yuzu", "Hana"]
-  for name in names[..] + ["Tama"] {
-    for button in ["Choose {name}", "Into the spring"] { tab.click(button) }
-  }
-
+  click_for_eggs(tab, names[..] + ["Tama"], "Into the spring")
   wait(2s)
-  for name in names {
-    for button in ["Choose {name}", "Lift out"] { tab.click(button) }
-  }
-
+  click_for_eggs(tab, names, "Lift out")
   expect text_of(tab, ".name-tag") == "Momo underdone | Yuzu underdone | Hana underdone"
 }
 
@@ -86,10 +80,7 @@ test "any phone held sideways shows either game's scene, with its tags apart" {
   is_cooking = each(true, false)
   tab = open_page(frames_a_second: 4, has_touch: each(false, true))
   if is_cooking { crowd_the_scene(tab) } else { tab.click("Mystery eggs") }
-  for button in ["Twirl all", "Touch all"] {
-    tab.click(button)
-    wait(1s)
-  }
+  click_each(tab, ["Twirl all", "Touch all"], pause: 1s)
 
   expect tab.count(css(".creep")) == 3
   for (width, height) in sideways {
@@ -133,7 +124,7 @@ test "the scene and six dishes share the first screen, and nothing covers anythi
 
 test "at the three sizes, a breakfast egg is tested, read and seen cut open without scrolling" {
   tab = open_breakfast(has_touch: each(false, true))
-  for key in ["1", "n", "o"] { tab.press(key) }
+  press_each(tab, ["1", "n", "o"])
   for (width, height) in [(1280, 800), (390, 800), (844, 390)] {
     tab.resize(width, height)
     expect_on_first_screen(tab, ".actions button, .reading, .tray footer > *", width, height)

@@ -5,8 +5,8 @@ import ./layout
 import ./orders { Dealer }
 import ./piece { Place }
 import ./player {
-  Color, StackedDeck, color_in, open_breakfast, point_at, point_at_dish, press_at, press_in_basket,
-  readings, scene_color, text_of, ticket_times,
+  Color, StackedDeck, click_each, color_in, open_breakfast, point_at, point_at_dish, press_at,
+  press_in_basket, readings, scene_color, text_of, ticket_times,
 }
 import ./point { Point }
 import ./sound { Speaker }
@@ -66,7 +66,7 @@ fn has_shell_line(tab: BrowserTab) -> Bool {
 
 test "a breakfast egg's chart has only the shell, and the briefest dip empties it" {
   tab = open_breakfast()
-  for button in ["Choose Dango", "Onto the board", "Twirl"] { tab.click(button) }
+  click_each(tab, ["Choose Dango", "Onto the board", "Twirl"])
   wait(1s)
   expect has_shell_line(tab)
   for y in 28..118 {
@@ -164,7 +164,7 @@ test "until they're spun, two deals look, sound and read the same, whatever is d
 
 test "a layer that sets in one of your own eggs still chimes" {
   tab = open_breakfast()
-  for button in ["Sound", "Cook and spin"] { tab.click(button) }
+  click_each(tab, ["Sound", "Cook and spin"])
   wait(250ms)
   tab.click("Into the spring")
   wait(3s)

@@ -3,8 +3,8 @@ import test_tabs { css, wait }
 import ./egg { Egg }
 import ./plain_egg { PlainEgg }
 import ./player {
-  finger_at, open_page, point_at, press_at, scene_color, slide_finger, speeds, tap_and_skid,
-  text_of,
+  enter_each, finger_at, open_page, point_at, press_at, scene_color, slide_finger, speeds,
+  tap_and_skid, text_of,
 }
 import ./wheel { turn_a_second, turns }
 
@@ -148,7 +148,7 @@ test "eating one egg doesn't make a finger let go of another" {
   tab.click("Twirl all")
   wait(1500ms)
   finger_at(tab, 380.0, 438.0)
-  for button in ["Choose Sora", "Eat it", "Choose Kuri"] { tab.press_in(button, "enter") }
+  enter_each(tab, ["Choose Sora", "Eat it", "Choose Kuri"])
   wait(500ms)
   expect speeds(tab)[0] == 0.0 and speeds(tab)[10] > 1.0
 }
@@ -198,7 +198,7 @@ test "an egg isn't left in the air by a change of games, or of windows" {
   slide_finger(tab, 250.0, 160.0)
   expect text_of(tab, ".story").starts_with("Let it go")
   if each(true, false) {
-    for game in ["Mystery eggs", "Cook and spin"] { tab.press_in(game, "enter") }
+    enter_each(tab, ["Mystery eggs", "Cook and spin"])
   } else {
     tab.hide()
     tab.show()

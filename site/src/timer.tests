@@ -2,8 +2,8 @@ import math { tau }
 import test_tabs { BrowserTab, css, wait }
 import ./orders { Dealer }
 import ./player {
-  StackedDeck, asks_for_twirl, finger_at, has_chart, open_breakfast, open_page, readings,
-  scene_color, serve, slide_finger, speeds, text_of,
+  StackedDeck, asks_for_twirl, click_each, enter_each, finger_at, has_chart, open_breakfast,
+  open_page, press_each, readings, scene_color, serve, slide_finger, speeds, text_of,
 }
 import ./point { Point }
 import ./words { clock_time }
@@ -124,7 +124,8 @@ test "on any tablet, a tap at any time cooks the chosen egg, and moves nothing t
 
 test "on a tablet, a tap where Lift out first appeared lifts the egg out" {
   tab = open_tablet()
-  for button in ["Choose Yuzu", "Into the spring"] { tab.tap(button) }
+  tab.tap("Choose Yuzu")
+  tab.tap("Into the spring")
   button = tab.bounding_box("Lift out")
   wait(4s)
   tab.finger_down(css("html"), button.x + button.width / 2.0, button.y + button.height / 2.0)
@@ -188,7 +189,7 @@ test "a drag that's interrupted changes no egg, and puts the mark back" {
       tab.show()
     }
     :next_egg => tab.press("n")
-    :other_game => for game in ["Breakfast", "Cook and spin"] { tab.press_in(game, "enter") }
+    :other_game => enter_each(tab, ["Breakfast", "Cook and spin"])
     :eat => tab.press_in("Eat it", "enter")
   }
 
@@ -235,7 +236,7 @@ test "a pick takes away an egg's reading, red line and chart, and cancels its te
   run_test(tab)
   expect readings(tab) == "– 61° – – – –"
 
-  for button in ["Choose Momo", "Test"] { tab.click(button) }
+  click_each(tab, ["Choose Momo", "Test"])
   wait(1s)
   click_time(tab, 180)
   wait(5s)
@@ -354,7 +355,7 @@ test "the keys stop at the ends, and a time that's meant for one egg doesn't rea
 test "Escape ends a drag, and no other key has a say in it" {
   tab = open_with("Momo")
   press_time(tab, 480)
-  for key in ["right", "enter"] { tab.press(key) }
+  press_each(tab, ["right", "enter"])
   expect spoken(tab) == "8:00, jammy"
   tab.press("escape")
   tab.pointer_up()

@@ -1,8 +1,8 @@
 import test_tabs { BrowserTab, css, wait }
 import ./orders { Dealer }
 import ./player {
-  StackedDeck, color_in, cutaway_color, open_breakfast, readings, runny_yolk, scene_color, serve,
-  set_yolk, text_of,
+  StackedDeck, click_each, click_for_eggs, color_in, cutaway_color, open_breakfast, press_each,
+  readings, runny_yolk, scene_color, serve, set_yolk, text_of,
 }
 
 with test_tabs, Dealer = StackedDeck {}
@@ -12,7 +12,7 @@ fn outcomes(tab: BrowserTab) -> List<Text> {
 }
 
 fn cook_and_win(tab: BrowserTab) {
-  for button in ["Choose Chiyo", "Into the spring"] { tab.click(button) }
+  click_each(tab, ["Choose Chiyo", "Into the spring"])
   wait(3s)
   expect text_of(tab, ".clock") == "+1:30"
   tab.click("Serve Chiyo to dish 1, toast")
@@ -80,10 +80,7 @@ test "a loss ends the run of wins, and goes back to three dishes" {
 
   // Once every egg is hard, they all miss any dish but a lunch box.
   names = ["Anko", "Beni", "Chiyo", "Dango", "Ebi", "Fuku"]
-  for name in names {
-    for button in ["Choose {name}", "Into the spring"] { tab.click(button) }
-  }
-
+  click_for_eggs(tab, names, "Into the spring")
   wait(20s)
   dish = tab.texts(css(".wants")).find_where(wants => wants != "hard egg") else panic("all hard")
   for name in names[..3] { serve(tab, name, dish + 1) }
@@ -101,7 +98,7 @@ test "an egg that's served from the spring is judged as it is at that moment, an
 
   // Each frame is a second of cooking.
   tab = open_breakfast(frames_a_second: 30)
-  for button in ["Choose Dango", "Into the spring"] { tab.click(button) }
+  click_each(tab, ["Choose Dango", "Into the spring"])
   wait(1s + 1s * last_frames / 30 + 5ms)
   expect text_of(tab, ".clock") == added
   serve(tab, "Dango", 1)
@@ -112,11 +109,11 @@ test "an egg that's served from the spring is judged as it is at that moment, an
 
 test "a served egg is shown cut open, without its reading, and can't come back" {
   tab = open_breakfast()
-  for button in ["Choose Ebi", "Onto the board", "Test"] { tab.click(button) }
+  click_each(tab, ["Choose Ebi", "Onto the board", "Test"])
   wait(4s)
   expect readings(tab) == "– – – – 29° –"
   tab.double_click("Serve Ebi to dish 1, toast")
-  for key in ["d", "b", "t", "f"] { tab.press(key) }
+  press_each(tab, ["d", "b", "t", "f"])
   wait(250ms)
   expect readings(tab) == "– – – – –" and text_of(tab, "#standing") == "5 eggs for 3 dishes"
   expect tab.count(css(".name-tag, .clock, .tray li button:enabled, .actions button:enabled")) == 0
@@ -134,18 +131,18 @@ test "a served egg is shown cut open, without its reading, and can't come back" 
 
 test "a breakfast can be won from the keyboard, which can't serve an egg twice or to no dish" {
   tab = open_breakfast()
-  for key in ["n", "n", "o", "f", "4"] { tab.press(key) }
+  press_each(tab, ["n", "n", "o", "f", "4"])
   wait(4s)
   expect readings(tab) == "– – 124° – – –"
   tab.press("d")
   wait(2s)
 
   // The second 2 is for an egg that's gone, and the second 1 for a dish that's filled.
-  for key in ["1", "2", "n", "1", "2", "n", "3"] { tab.press(key) }
+  press_each(tab, ["1", "2", "n", "1", "2", "n", "3"])
   expect outcomes(tab) == ["Just right", "Just right", "Just right"]
 
   // From Ebi, the next eggs are Fuku, Anko, Beni and Fuku again. None can be served now.
-  for key in ["n", "n", "n", "n", "1"] { tab.press(key) }
+  press_each(tab, ["n", "n", "n", "n", "1"])
   expect text_of(tab, "aside h2") == "Fuku" and tab.count(css(".verdict")) == 3
   tab.press_in("Next breakfast", "enter")
   tab.press("?")
@@ -159,7 +156,7 @@ test "Breakfast's keys do nothing in the other games" {
     tab.click(game)
     tab.press("b")
     before = tab.screen()
-    for key in ["o", "1"] { tab.press(key) }
+    press_each(tab, ["o", "1"])
     expect tab.screen() == before
   }
 
@@ -186,16 +183,15 @@ test "a breakfast waits as you left it, with its test running, whatever you do i
   set_time_limit(120s)
   tab = open_breakfast()
   serve(tab, "Anko", 1)
-  for button in ["Choose Chiyo", "Into the spring", "Choose Beni", "Onto the board", "Test"] {
-    tab.click(button)
-  }
+  click_each(tab, ["Choose Chiyo", "Into the spring", "Choose Beni", "Onto the board", "Test"])
 
   wait(1s)
   before = tab.screen()
-  for button in ["Cook and spin", "See inside", "Eat it", "Dismiss", "Mystery eggs", "Twirl all"] {
-    tab.click(button)
-    wait(1s)
-  }
+  click_each(
+    tab,
+    ["Cook and spin", "See inside", "Eat it", "Dismiss", "Mystery eggs", "Twirl all"],
+    pause: 1s,
+  )
 
   tab.click("Breakfast")
   expect tab.screen() == before
@@ -210,7 +206,7 @@ test "the other two games wait through a whole breakfast and the next deal" {
   tab = open_breakfast()
   var screens = Map<Text, Text>()
   for game in ["Cook and spin", "Mystery eggs"] {
-    for button in [game, "Twirl all"] { tab.click(button) }
+    click_each(tab, [game, "Twirl all"])
     wait(1s)
     screens[game] = tab.screen()
   }
