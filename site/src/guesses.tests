@@ -1,4 +1,5 @@
 import test_tabs { BrowserTab, css, wait }
+import ./chart_reader { chart_color, have_charts, is_yolk }
 import ./egg { Egg }
 import ./layout
 import ./player {
@@ -74,11 +75,11 @@ test "wrong guesses are marked, and can't be changed afterward" {
   expect text_of(tab, "#streak") == "Streak 0 · best 0" and tab.is_disabled("Egg A is raw")
 }
 
-// The chart's height for the middle of an egg's yolk, at the end of a twirl.
-fn yolk_level(seconds_cooked: Int) -> F64 {
+// The speed of the middle of an egg's yolk, at the end of a twirl.
+fn yolk_speed(seconds_cooked: Int) -> F64 {
   var model = Egg.cooked_for(seconds_cooked)
   for _ in 0..120 { model.drive(4 * turn_a_second) }
-  120.0 - 116.0 * (turns_a_second(model.liquid[0].spin()) / 6.0).sqrt()
+  turns_a_second(model.liquid[0].spin())
 }
 
 // How many of the eggs have the orange line of a raw or a soft egg's yolk in their chart.
@@ -87,8 +88,8 @@ fn count_yolk_charts(tab: BrowserTab) -> Int {
   for letter in letters {
     tab.click("Choose Egg {letter}")
     wait(125ms)
-    colors = [0, 360].map(time => color_in(tab, "#chart", 460.0, 57.8, yolk_level(time)))
-    if colors.any(((red, _, blue)) => red > blue + 100) { count += 1 }
+    colors = [0, 360].map(time => chart_color(tab, 0.5, yolk_speed(time)))
+    if colors.any(is_yolk) { count += 1 }
   }
 
   count
@@ -193,21 +194,6 @@ test "the egg that you left cooking is still the one that the keys lift out" {
   expect tab.count(css(".clock")) == 0 and text_of(tab, "aside h2") == "Tama"
 }
 
-// Whether each egg's chart has the shell's white line at the top speed of a twirl.
-fn twirls_charted(tab: BrowserTab, names: [Str]) -> List<Bool> {
-  var charted = List<Bool>()
-  for name in names {
-    tab.click("Choose {name}")
-    wait(250ms)
-
-    // The grid line there is white too, but faint.
-    scale = tab.bounding_box(css("#chart")).width / 460.0
-    charted.push(tab.color_at(css("#chart"), 48.0 * scale, 25.3 * scale).a == 255)
-  }
-
-  charted
-}
-
 test "either game is just as you left it after a visit to the other" {
   set_time_limit(120s)
   (here, there, names) = each(
@@ -225,7 +211,7 @@ test "either game is just as you left it after a visit to the other" {
   wait(1s)
   tab.click(here)
   expect tab.screen() == before
-  expect twirls_charted(tab, names) == [false, false, true]
+  expect have_charts(tab, names) == [false, false, true]
 }
 
 fn drag(tab: BrowserTab, from: Point, to: Point, held_for: Duration) {

@@ -1,10 +1,11 @@
 import math { tau }
 import test_tabs { BrowserTab, css, wait }
+import ./chart_reader { chart_color, count_yolk_lines, has_chart, have_charts, is_blank, is_shell }
 import ./oval { Oval }
 import ./plain_egg { PlainEgg }
 import ./player {
-  Color, click_each, color_in, cutaway_color, has_chart, middles, open_page, runny_white,
-  runny_yolk, set_white, set_yolk, speeds, text_of,
+  Color, click_each, color_in, cutaway_color, middles, open_page, runny_white, runny_yolk,
+  set_white, set_yolk, speeds, text_of,
 }
 
 with test_tabs
@@ -127,11 +128,6 @@ test "nothing cooks while the tab is hidden" {
   expect text_of(tab, ".clock") == "7:00"
 }
 
-// The chart's color at a time and a speed, while it covers six seconds.
-fn chart_color(tab: BrowserTab, seconds: F64, speed: F64) -> Color {
-  color_in(tab, "#chart", 460.0, 22.0 + 430.0 * seconds / 6.0, 120.0 - 116.0 * (speed / 6.0).sqrt())
-}
-
 test "the chart plots the chosen egg's shell and liquid, and marks the touch" {
   tab = open_page()
   tab.click("Twirl all")
@@ -142,44 +138,18 @@ test "the chart plots the chosen egg's shell and liquid, and marks the touch" {
   after_touch = speeds(tab)
   wait(1s)
 
-  white = (255, 255, 255)
-  expect chart_color(tab, 2.0, before_touch[0]) == white
-  expect chart_color(tab, 4.0, after_touch[0]) == white
-  (red, _, blue) = chart_color(tab, 4.0, after_touch[10])
-  expect red > 230 and blue < 30
-  expect chart_color(tab, 2.06, 5.0).0 == 255 and chart_color(tab, 2.3, 5.0).0 == 0
+  expect is_shell(chart_color(tab, 2.0, before_touch[0]))
+  expect is_shell(chart_color(tab, 4.0, after_touch[0]))
+  yolk = chart_color(tab, 4.0, after_touch[10])
+  expect yolk.r > 230 and yolk.b < 30
+  expect chart_color(tab, 2.06, 5.0).r == 255 and is_blank(chart_color(tab, 2.3, 5.0))
   expect text_of(tab, ".story").starts_with("It's off again!")
 
   tab.click("Choose Sora")
   wait(125ms)
-  expect chart_color(tab, 1.5, 2.96) == white
-  expect chart_color(tab, 4.0, after_touch[0]) == (0, 0, 0)
+  expect is_shell(chart_color(tab, 1.5, 2.96))
+  expect is_blank(chart_color(tab, 4.0, after_touch[0]))
   expect text_of(tab, ".story").starts_with("Stopped for good.")
-}
-
-// Whether each of the first three eggs has a twirl on its chart, and not the words.
-fn charts_shown(tab: BrowserTab) -> List<Bool> {
-  var shown = List<Bool>()
-  for name in ["Momo", "Kuri", "Sora"] {
-    tab.click("Choose {name}")
-    wait(125ms)
-    shown.push(has_chart(tab))
-  }
-
-  shown
-}
-
-// Counts the orange lines that cross the chart at a time.
-fn count_yolk_lines(tab: BrowserTab, seconds: F64) -> Int {
-  var count = 0, was_orange = false
-  for y in 28..118 {
-    (red, _, blue) = color_in(tab, "#chart", 460.0, 22.0 + 430.0 * seconds / 6.0, F64(y))
-    is_orange = red > blue + 100
-    if is_orange and not was_orange { count += 1 }
-    was_orange = is_orange
-  }
-
-  count
 }
 
 test "an egg's chart goes when another layer sets, and its next one has a line fewer" {
@@ -200,7 +170,7 @@ test "an egg's chart goes when another layer sets, and its next one has a line f
   expect text_of(tab, "#doneness") == "Jammy · cooked for 7:15" and not has_chart(tab)
 
   tab.click("Lift out")
-  expect charts_shown(tab) == [true, false, true]
+  expect have_charts(tab, ["Momo", "Kuri", "Sora"]) == [true, false, true]
   click_each(tab, ["Choose Kuri", "Twirl"])
   wait(1s)
   expect has_chart(tab) and count_yolk_lines(tab, 0.375) == 3
@@ -230,7 +200,7 @@ test "an egg that's eaten is replaced by a fresh one with a name of its own, onc
   expect text_of(tab, "h2") == "Koko" and text_of(tab, "#doneness") == "Raw · cooked for 0:00"
   expect text_of(tab, ".name-tag") == "Momo raw | Sora hard"
   expect painted_layers(tab) == List.filled(4, runny_yolk) + List.filled(6, runny_white)
-  expect chart_color(tab, 0.75, 3.62) == (0, 0, 0)
+  expect is_blank(chart_color(tab, 0.75, 3.62))
 }
 
 test "eating an egg leaves the others as they were cooked" {

@@ -1,4 +1,5 @@
 // What the page's tests share.
+import math { tau }
 import test_tabs { BrowserTab, css, open_blank_tab, wait }
 import ./deal { DishCount }
 import ./dish { Dish }
@@ -46,6 +47,7 @@ pub const set_white: Color = (0xfa, 0xf6, 0xec)
 pub const runny_yolk: Color = (0xf2, 0x80, 0x0d)
 pub const set_yolk: Color = (0xf7, 0xdc, 0x82)
 pub const towel_blue: Color = (0x35, 0x55, 0x8f)
+const creep_red: Color = (0xc8, 0x37, 0x2d)
 
 // The color at a point in a drawing's own units, of which the canvas is `width` across.
 pub fn color_in(tab: BrowserTab, canvas: Str, width: F64, x: F64, y: F64) -> Color {
@@ -58,29 +60,19 @@ pub fn scene_color(tab: BrowserTab, x: F64, y: F64) -> Color {
   color_in(tab, "#scene", 760.0, x, y)
 }
 
+// Whether the line that shows an egg's creep passes through a point of the scene. The angle is in
+// turns, and is measured round the middle egg.
+pub fn is_on_red_line(tab: BrowserTab, turns: F64, radius: F64) -> Bool {
+  point = Point { x: 380.0, y: 438.0 } + Point.toward(tau * turns, radius)
+  scene_color(tab, point.x, point.y) == creep_red
+}
+
 // The middle of each layer, from the center outward, as a share of the shell's half width.
 pub const middles = [0.16, 0.375, 0.475, 0.56, 0.63, 0.69, 0.75, 0.81, 0.87, 0.93]
 
 pub fn cutaway_color(tab: BrowserTab, angle: F64, share: F64) -> Color {
   point = Point { x: 150.0, y: 150.0 } + Point.toward(angle, 106.0 * share)
   color_in(tab, "#cutaway", 300.0, point.x, point.y)
-}
-
-// Whether the chart asks for a twirl, in gray words where it has no label of its own.
-pub fn asks_for_twirl(tab: BrowserTab) -> Bool {
-  for x in 140..160 {
-    if color_in(tab, "#chart", 460.0, F64(x), 48.0).0 is 0x95..=0x9f { return true }
-  }
-
-  false
-}
-
-pub fn has_chart(tab: BrowserTab) -> Bool {
-  // The grid line at the speed of a twirl is white too, but faint.
-  scale = tab.bounding_box(css("#chart")).width / 460.0
-  has_line = tab.color_at(css("#chart"), 44.0 * scale, 25.3 * scale).a == 255
-  expect has_line != asks_for_twirl(tab)
-  has_line
 }
 
 pub fn text_of(tab: BrowserTab, selector: Str) -> Text { tab.texts(css(selector)).join(" | ") }

@@ -1,5 +1,6 @@
 import math { tau }
 import test_tabs { BrowserTab, css, wait }
+import ./chart_reader { count_yolk_lines, has_chart }
 import ./cues { Cue }
 import ./layout
 import ./orders { Dealer }
@@ -58,21 +59,11 @@ test "a breakfast egg's clock adds up its dips, and it can't be eaten or looked 
   expect tab.attribute("See inside", "aria-pressed") == "false" and tab.is_visible("Eat it")
 }
 
-// The grid line at the speed of a twirl is white too, but faint.
-fn has_shell_line(tab: BrowserTab) -> Bool {
-  scale = tab.bounding_box(css("#chart")).width / 460.0
-  tab.color_at(css("#chart"), 48.0 * scale, 25.3 * scale).a == 255
-}
-
 test "a breakfast egg's chart has only the shell, and the briefest dip empties it" {
   tab = open_breakfast()
   click_each(tab, ["Choose Dango", "Onto the board", "Twirl"])
   wait(1s)
-  expect has_shell_line(tab)
-  for y in 28..118 {
-    (red, _, blue) = color_in(tab, "#chart", 460.0, 48.0, F64(y))
-    expect red < blue + 100
-  }
+  expect has_chart(tab) and count_yolk_lines(tab, 0.375) == 0
 
   if each(true, false) {
     tab.press("d")
@@ -85,7 +76,7 @@ test "a breakfast egg's chart has only the shell, and the briefest dip empties i
 
   tab.click("Lift out")
   wait(250ms)
-  expect not has_shell_line(tab)
+  expect not has_chart(tab)
 }
 
 type Nest = Int where 0 <= it <= 5

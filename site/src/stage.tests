@@ -3,8 +3,8 @@ import test_tabs { css, wait }
 import ./egg { Egg }
 import ./plain_egg { PlainEgg }
 import ./player {
-  enter_each, finger_at, open_page, point_at, press_at, scene_color, slide_finger, speeds,
-  tap_and_skid, text_of,
+  enter_each, finger_at, is_on_red_line, open_page, point_at, press_at, scene_color, slide_finger,
+  speeds, tap_and_skid, text_of,
 }
 import ./wheel { turn_a_second, turns }
 
@@ -171,10 +171,8 @@ test "the tag and the red line show how far a stopped egg has crept" {
   expect tab.texts(css(".creep"))[1] == "crept {(creep * 360.0).to_fixed(0)}°"
 
   // The line is there just before the end, and not just after it.
-  for (gone, is_red) in [(creep - 0.04, true), (creep + 0.04, false)] {
-    point = Point { x: 380.0, y: 438.0 } + Point.toward((start + gone) * tau, 95.0)
-    expect (scene_color(tab, point.x, point.y) == (0xc8, 0x37, 0x2d)) == is_red
-  }
+  expect is_on_red_line(tab, start + creep - 0.04, 95.0)
+  expect not is_on_red_line(tab, start + creep + 0.04, 95.0)
 }
 
 test "a bathing egg has a lit dash for each layer that has set" {

@@ -1,11 +1,10 @@
-import math { tau }
 import test_tabs { BrowserTab, css, wait }
+import ./chart_reader { asks_for_twirl, charts_shell_at, has_chart }
 import ./orders { Dealer }
 import ./player {
-  StackedDeck, asks_for_twirl, click_each, enter_each, finger_at, has_chart, open_breakfast,
-  open_page, press_each, readings, scene_color, serve, slide_finger, speeds, text_of,
+  StackedDeck, click_each, enter_each, finger_at, is_on_red_line, open_breakfast, open_page,
+  press_each, readings, scene_color, serve, slide_finger, speeds, text_of,
 }
-import ./point { Point }
 import ./words { clock_time }
 
 with test_tabs, Dealer = StackedDeck {}
@@ -60,8 +59,7 @@ fn open_with(name: Str) -> BrowserTab {
 fn has_red_line(tab: BrowserTab) -> Bool {
   for step in 0..12 {
     for radius in [95.0, 97.0] {
-      point = Point { x: 380.0, y: 438.0 } + Point.toward(tau * F64(step) / 12.0, radius)
-      if scene_color(tab, point.x, point.y) == (0xc8, 0x37, 0x2d) { return true }
+      if is_on_red_line(tab, F64(step) / 12.0, radius) { return true }
     }
   }
 
@@ -232,7 +230,7 @@ test "a pick takes away an egg's reading, red line and chart, and cancels its te
   click_time(tab, 420)
   wait(125ms)
   expect text_of(tab, ".name-tag") == "Momo raw | Kuri jammy | Sora hard"
-  expect readings(tab) == "– – – – – –" and not has_red_line(tab) and asks_for_twirl(tab)
+  expect readings(tab) == "– – – – – –" and not has_red_line(tab) and not has_chart(tab)
   run_test(tab)
   expect readings(tab) == "– 61° – – – –"
 
@@ -261,17 +259,6 @@ test "a pick leaves alone an egg that's being carried" {
   tab.finger_down(timer, x_of(tab, 600), 3.0, finger: 2)
   tab.finger_up(finger: 2)
   expect summary(tab) == "Raw · cooked for 0:00" and text_of(tab, ".story").starts_with("Let it go")
-}
-
-// The chart is white where the shell's speed is drawn.
-fn charts_shell_at(tab: BrowserTab, seconds: F64) -> Bool {
-  scale = tab.bounding_box(css("#chart")).width / 460.0
-  for y in 60..122 {
-    color = tab.color_at(css("#chart"), (22.0 + 430.0 * seconds / 6.0) * scale, F64(y) * scale)
-    if color.a == 255 and color.b == 255 { return true }
-  }
-
-  false
 }
 
 test "a spinning egg stops and starts again by itself, just as after half a second in the spring" {
