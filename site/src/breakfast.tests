@@ -1,10 +1,9 @@
 import random
 import ./kitchen { Kitchen }
+import ./samples { sample_dishes, sample_times }
 
-const times = [0, 120, 270, 360, 510, 660]
-
-fn ticket_breakfast(wins_before: Size) -> Breakfast {
-  Breakfast(Deal.of(times, [:toast, :toast, :ramen]) else panic("it's unfair"), wins_before)
+fn sample_breakfast(wins_before: Size) -> Breakfast {
+  Breakfast(Deal.of(sample_times, sample_dishes) else panic("it's unfair"), wins_before)
 }
 
 fn Breakfast.serve_as_dealt(edit self, nest: Size, dish: Size) -> Bool {
@@ -12,7 +11,7 @@ fn Breakfast.serve_as_dealt(edit self, nest: Size, dish: Size) -> Bool {
 }
 
 test "three misses leave three eggs for three dishes, and a fourth loses" {
-  var breakfast = ticket_breakfast(wins_before: 2)
+  var breakfast = sample_breakfast(wins_before: 2)
   for (nest, dish) in [(1, 0), (5, 2), (0, 0)] { expect breakfast.serve_as_dealt(nest, dish) }
   expect breakfast.outcome() == :playing and breakfast.wins_in_a_row() == 2
 
@@ -24,7 +23,7 @@ test "three misses leave three eggs for three dishes, and a fourth loses" {
 }
 
 test "an egg is served once, and a filled dish takes no more" {
-  var breakfast = ticket_breakfast(wins_before: 0)
+  var breakfast = sample_breakfast(wins_before: 0)
   expect breakfast.serve_as_dealt(3, 0)
   expect not breakfast.serve_as_dealt(3, 1) and not breakfast.serve_as_dealt(2, 0)
   expect not breakfast.serve_as_dealt(2, 3)
@@ -32,7 +31,7 @@ test "an egg is served once, and a filled dish takes no more" {
 }
 
 test "filling the last dish with the last egg is a win" {
-  var breakfast = ticket_breakfast(wins_before: 2)
+  var breakfast = sample_breakfast(wins_before: 2)
   for nest, (dish, seconds) in [(0, 0), (0, 120), (2, 660), (0, 360), (2, 510), (1, 300)] {
     expect breakfast.serve(nest, dish, Egg.cooked_for(seconds))
   }

@@ -1,3 +1,5 @@
+import ./samples { sample_dishes, sample_times }
+
 // The ticket's rules by brute force, with the times written out. Raw is 0, and hard is 4.
 fn stage(seconds: Int) -> Int { [45, 300, 420, 600].count(start => seconds >= start) }
 
@@ -54,7 +56,7 @@ test "the ticket's two unfair breakfasts are refused, and its fair one isn't" {
   eggs = [0, 450, 480, 600, 630, 660]
   expect Deal.of(eggs, [:rice, :toast, :ramen]) is none
   expect Deal.of(eggs, [:rice, :ramen, :lunch_box]) is none
-  expect Deal.of([0, 120, 270, 360, 510, 660], [:toast, :toast, :ramen]) is not none
+  expect Deal.of(sample_times, sample_dishes) is not none
 }
 
 // Times on either side of each change in doneness.

@@ -1,4 +1,5 @@
 import ./plain_egg { PlainEgg }
+import ./samples { Speed }
 import ./wheel { ticks_a_second, turns, turns_a_second }
 
 fn twirled(seconds_cooked: Int, spin: Int = 4 * turn_a_second) -> Egg {
@@ -95,7 +96,6 @@ test "a runny layer falls behind a twirled shell, and runs on under a finger" {
 }
 
 type Minutes = Int where 0 <= it <= 11
-type Speed = Int where -6 <= it <= 6
 type Step = drive(speed: Speed, ticks: u8) | coast(ticks: u8) | cook_a_minute
 type Steps = List<Step> where it.size <= 12
 

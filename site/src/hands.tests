@@ -1,6 +1,7 @@
 import math { tau }
 import ./egg { Egg }
 import ./piece { twirl }
+import ./samples { Nest }
 import ./wheel { turns_a_second }
 
 // A kitchen, and the hands and the clock that a page would give it.
@@ -329,7 +330,6 @@ test "a double click on an egg in the basket doesn't cook its neighbor too" {
   expect table.place(4) == :spring and table.place(5) == :basket
 }
 
-type Nest = Int where 0 <= it <= 5
 type OnShell = Int where -25 <= it <= 25
 
 test "a click anywhere on an egg moves it, and a second click moves nothing" (

@@ -1,5 +1,6 @@
 import ./egg { Egg }
 import ./piece { Grip, Place, touch, twirl }
+import ./samples { RunnyMinutes, Speed }
 import ./wheel { turn_a_second }
 
 // Runs frames of a quarter of a second.
@@ -51,15 +52,13 @@ test "a jammy egg that's held until it can't restart has no longer a chart than 
   expect ends[0] == ends[1]
 }
 
-type Minutes = Int where 0 <= it <= 9
-type Speed = Int where -6 <= it <= 6
 type Frames = Int where 1 <= it <= 16
 
 // A hand has the egg for some frames, and then leaves it for some.
 data Move { speed: Speed, held: Frames, left: Frames }
 type Moves = List<Move> where it.size <= 3
 
-test "the record doesn't end until the liquid has settled" (minutes: Minutes, held: Frames) {
+test "the record doesn't end until the liquid has settled" (minutes: RunnyMinutes, held: Frames) {
   var history = History(), piece = Piece(Egg.cooked_for(60 * minutes), :board(:left))
   piece.take_hold(twirl)
   run(edit history, edit piece, 6)
@@ -73,7 +72,7 @@ test "the record doesn't end until the liquid has settled" (minutes: Minutes, he
 type Dips = List<Frames> where it.size <= 5
 
 test "a chart lasts through any dips until a layer sets, and the next twirl makes a new one" (
-  minutes: Minutes,
+  minutes: RunnyMinutes,
   dips: Dips,
 ) {
   var history = History(), piece = Piece(Egg.cooked_for(60 * minutes), :board(:left))
@@ -106,7 +105,7 @@ fn seen_from_outside(history: History) -> List<Sample> {
 }
 
 test "but for the liquid's own lines, a chart shows only what the shell and the hand did" (
-  minutes: Minutes,
+  minutes: RunnyMinutes,
   moves: Moves,
 ) {
   hard = Egg.cooked_for(600)

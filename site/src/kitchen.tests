@@ -1,5 +1,6 @@
 import ./layers { layers }
 import ./piece { fastest_spin, test_length, touch, twirl }
+import ./samples { FrameTicks, Seconds, Speed }
 import ./wheel { degrees, ticks_a_second, turn_a_second }
 
 fn breakfast() -> Kitchen {
@@ -82,10 +83,8 @@ test "creep is measured from the touch that stopped the egg, until the next twir
   expect kitchen.pieces[1].creep() is none
 }
 
-type Seconds = Int where 0 <= it <= 660
 type TwirlSpeed = Int where 3 <= it <= 6
 type Pause = Int where 0 <= it <= 2 * ticks_a_second
-type FrameTicks = Int where 1 <= it <= ticks_a_second / 2
 
 // The proof starts from the spin that's left when the finger lifts. This shows that a quick touch
 // leaves enough.
@@ -119,7 +118,6 @@ test "three eggs are tested at once, and only the one that's pushed off the boar
   expect kitchen.pieces.map(piece => piece.reading) == [some(515), none, some(0), none, none]
 }
 
-type Speed = Int where -6 <= it <= 6
 type Handling = hold(Speed, FrameTicks) | begin_test | dip | put_away | put_back | pick(Seconds)
 
 test "whatever was done to an egg, it reads as a fresh one with the same layers set does" (

@@ -1,4 +1,5 @@
 import ./plain_egg { PlainEgg }
+import ./samples { FrameTicks, Seconds, Speed, sample_times }
 
 fn under_test(seconds_cooked: Int) -> Piece {
   var piece = Piece(Egg.cooked_for(seconds_cooked), :board(:left))
@@ -7,8 +8,9 @@ fn under_test(seconds_cooked: Int) -> Piece {
 }
 
 test "eggs that are tested from rest give the ticket's readings" {
-  (seconds, reading) = each((0, 515), (120, 316), (270, 124), (360, 103), (510, 29), (660, 0))
-  var piece = under_test(seconds)
+  sample = each(0..sample_times.size)
+  reading = [515, 316, 124, 103, 29, 0][sample]
+  var piece = under_test(sample_times[sample])
   piece.advance(869)
   expect piece.reading is none
   piece.advance(1)
@@ -18,10 +20,6 @@ test "eggs that are tested from rest give the ticket's readings" {
   piece.advance(500)
   expect piece.reading == reading
 }
-
-type Seconds = Int where 0 <= it <= 660
-type Speed = Int where -6 <= it <= 6
-type FrameTicks = Int where 1 <= it <= 120
 
 test "a test is Twirl and Touch done on time from rest, after any spin and at any frame rate" (
   cooked: Seconds,

@@ -6,6 +6,7 @@ import ./dish { Dish }
 import ./layout
 import ./orders { Dealer, Dealt, Shuffler }
 import ./point { Point }
+import ./samples { sample_dishes, sample_times }
 
 // Eight frames a second is quick to test, and makes each frame just 30 ticks, the length of a
 // touch.
@@ -113,13 +114,8 @@ pub fn tap_and_skid(tab: BrowserTab, at: Point, skid: Point) {
   tab.finger_up()
 }
 
-pub const ticket_times: List<Int> = [0, 120, 270, 360, 510, 660]
-
 // Deals these eggs and dishes for a first breakfast, and leaves any later one to chance.
-pub data StackedDeck {
-  seconds: List<Int> = ticket_times,
-  dishes: List<Dish> = [:toast, :toast, :ramen],
-}
+pub data StackedDeck { seconds: List<Int> = sample_times, dishes: List<Dish> = sample_dishes }
 
 pub StackedDeck is Dealer {
   fn deal(self, dish_count: DishCount) -> Dealt {

@@ -7,9 +7,10 @@ import ./orders { Dealer }
 import ./piece { Place }
 import ./player {
   Color, StackedDeck, click_each, color_in, open_breakfast, point_at, point_at_dish, press_at,
-  press_in_basket, readings, scene_color, text_of, ticket_times,
+  press_in_basket, readings, scene_color, text_of,
 }
 import ./point { Point }
+import ./samples { Nest, sample_times }
 import ./sound { Speaker }
 
 type Ear { heard: List<(Cue, Size)> = [] }
@@ -79,8 +80,6 @@ test "a breakfast egg's chart has only the shell, and the briefest dip empties i
   expect not has_chart(tab)
 }
 
-type Nest = Int where 0 <= it <= 5
-
 // Whatever can be done without twirling or serving an egg.
 type Move = tap(Nest) | dip(Nest) | hold_over_dish(Nest) | key(Text) | pause(Duration)
 
@@ -146,7 +145,7 @@ test "until they're spun, two deals look, sound and read the same, whatever is d
   moves = start + keys.map(key => Move.key(key))[..] + end
 
   seen = impressions(moves)
-  Dealer.seconds = ticket_times.reversed()
+  Dealer.seconds = sample_times.reversed()
   Speaker.heard = []
   reversed = impressions(moves)
   for i, impression in seen { expect impression == reversed[i] }

@@ -1,4 +1,5 @@
 import ./piece { Grip, Place, touch, twirl }
+import ./samples { RunnyMinutes, Speed }
 
 // Twirls an egg, stops it for `hold_ticks` and lets it be. Returns the start of each sentence.
 fn stories(seconds_cooked: Int, hold_ticks: Int) -> List<Text> {
@@ -53,12 +54,10 @@ test "liquid that's still going the other way isn't said to have caught up" {
   expect story(piece).starts_with("The liquid is still catching up")
 }
 
-type Minutes = Int where 0 <= it <= 9
-type Speed = Int where -6 <= it <= 6
 type Flicks = List<(Speed, u8)> where it.size <= 4
 
 test "the liquid is only said to have caught up while all of it goes the shell's way" (
-  minutes: Minutes,
+  minutes: RunnyMinutes,
   flicks: Flicks,
 ) {
   var piece = Piece(Egg.cooked_for(60 * minutes), :board(:left))
@@ -103,7 +102,7 @@ fn Watcher.watch(edit self, ticks: Int) {
 }
 
 test "the liquid is said to have started an egg just when it has, however the egg was stopped" (
-  minutes: Minutes,
+  minutes: RunnyMinutes,
   handlings: Handlings,
 ) {
   var watcher = Watcher { piece: Piece(Egg.cooked_for(60 * minutes), :board(:left)) }
