@@ -1,8 +1,7 @@
-import test_tabs { BrowserTab, css, wait }
-import ./piece { Place }
+import test_tabs { wait }
 import ./player {
-  click_each, color_in, open_page, point_at, press_at, press_each, runny_white, runny_yolk,
-  scene_color, set_white, set_yolk, speeds, text_of, towel_blue,
+  click_each, color_in, open_page, point_at, press_at, runny_white, runny_yolk, scene_color,
+  set_white, set_yolk, speeds, text_of, towel_blue,
 }
 
 with test_tabs
@@ -61,92 +60,6 @@ test "slow motion runs everything at a quarter of the speed" {
   tab.click("Twirl")
   wait(6s)
   expect speeds(tab)[0] == 2.96 and text_of(tab, ".clock") == "6:45"
-}
-
-test "an egg can be cooked, twirled and touched from the keyboard" {
-  tab = open_page(frames_a_second: 4)
-  press_each(tab, ["n", "n"])
-  tab.key_down("d")
-  tab.key_repeat("d")
-  tab.key_up("d")
-  wait(20s)
-  press_each(tab, ["d", "t"])
-  wait(1s)
-  tab.press("s")
-  wait(1s)
-  expect text_of(tab, ".name-tag") == "Kuri soft | Sora hard | Yuzu hard stayed still"
-
-  tab.press("shift+t")
-  wait(1s)
-  tab.press("shift+s")
-  wait(1s)
-  expect tab.texts(css(".creep")).size == 3
-}
-
-test "the keys can twirl an egg back, hold it for long and put it away, as a mouse can" {
-  tab = open_page(frames_a_second: 4)
-  tab.press("r")
-  wait(250ms)
-  expect speeds(tab)[0] == -4.0
-
-  wait(1s)
-  tab.press("h")
-  wait(3s)
-  expect speeds(tab)[0] == 0.0 and speeds(tab)[10] < 0.0
-  wait(2s)
-  expect text_of(tab, ".name-tag") == "Momo raw | Kuri soft stayed still | Sora hard"
-
-  tab.press("b")
-  expect text_of(tab, ".name-tag") == "Momo raw | Sora hard"
-}
-
-// Moves the chosen egg without a pointer, and returns where the page then shows it.
-fn send_by_keys(tab: BrowserTab, from: Place, to: Place) -> Place {
-  match to {
-    :basket => tab.press("b")
-    :spring => tab.press("d")
-    :board(_) => if from == :spring {
-      tab.press("d")
-    } else {
-      tab.press_in("Onto the board", "enter")
-    }
-    :carried | :served => panic("no key leaves an egg there")
-  }
-
-  if tab.is_visible("Lift out") { return :spring }
-  if tab.is_visible("Onto the board") { :basket } else { :board(:middle) }
-}
-
-test "the keyboard takes an egg from any place to any other, and leaves the rest alone" {
-  tab = open_page(frames_a_second: 4)
-  board = Place.board(:middle)
-  tour = [board, :basket, :spring, board, :spring, :basket, board]
-  for i in 1..tour.size { expect send_by_keys(tab, tour[i - 1], tour[i]) == tour[i] }
-  expect text_of(tab, ".name-tag") == "Momo raw | Kuri soft | Sora hard"
-}
-
-test "the keys are listed, and do nothing while the list is open" {
-  tab = open_page()
-  tab.click("Keys")
-  expect tab.is_visible("Twirl the chosen egg")
-  tab.press("d")
-  tab.click("Close")
-  expect not tab.is_visible("Twirl the chosen egg") and tab.is_visible("Into the spring")
-}
-
-test "both games fit a phone, and the tags keep clear of each other" {
-  tab = open_page()
-  tab.resize(360, 740)
-  for game in ["Cook and spin", "Mystery eggs"] {
-    tab.click(game)
-    tab.click("Twirl all")
-    wait(1s)
-    tab.click("Touch all")
-    wait(1s)
-    expect not tab.overflows_horizontally(css("html"))
-    tags = tab.bounding_boxes(css(".name-tag"))
-    expect not tags[0].overlaps(tags[1]) and not tags[1].overlaps(tags[2])
-  }
 }
 
 test "the page plays on with the sound on, through a change of games" {

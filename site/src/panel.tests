@@ -4,8 +4,8 @@ import ./chart_reader { chart_color, count_yolk_lines, has_chart, have_charts, i
 import ./oval { Oval }
 import ./plain_egg { PlainEgg }
 import ./player {
-  Color, click_each, color_in, cutaway_color, middles, open_page, runny_white, runny_yolk,
-  set_white, set_yolk, speeds, text_of,
+  Color, click_each, cutaway_color, middles, open_page, runny_white, runny_yolk, set_white,
+  set_yolk, speeds, text_of,
 }
 
 with test_tabs

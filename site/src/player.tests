@@ -114,6 +114,22 @@ pub fn tap_and_skid(tab: BrowserTab, at: Point, skid: Point) {
   tab.finger_up()
 }
 
+pub const mystery_letters = ["A", "B", "C"]
+
+pub fn open_mystery() -> BrowserTab {
+  tab = open_page(frames_a_second: 4)
+  tab.click("Mystery eggs")
+  tab
+}
+
+// Guesses what each mystery egg is, from left to right.
+pub fn guess(tab: BrowserTab, kinds: [Text]) {
+  for i, kind in kinds {
+    expect tab.is_disabled("Cut them open")
+    tab.click("Egg {mystery_letters[i]} is {kind}")
+  }
+}
+
 // Deals these eggs and dishes for a first breakfast, and leaves any later one to chance.
 pub data StackedDeck { seconds: List<Int> = sample_times, dishes: List<Dish> = sample_dishes }
 
@@ -134,6 +150,23 @@ pub fn open_breakfast(frames_a_second: Int = 4, has_touch: Bool = false) -> Brow
 pub fn serve(tab: BrowserTab, name: Str, dish: Int) {
   tab.click("Choose {name}")
   tab.click(css("#dish-{dish} button"))
+}
+
+pub fn outcomes(tab: BrowserTab) -> List<Text> {
+  List.filled_by(tab.count(css(".tray li")), i => text_of(tab, "#dish-{i + 1} .outcome"))
+}
+
+// Wins the sample breakfast.
+pub fn cook_and_win(tab: BrowserTab) {
+  click_each(tab, ["Choose Chiyo", "Into the spring"])
+  wait(3s)
+  expect text_of(tab, ".clock") == "+1:30"
+  tab.click("Serve Chiyo to dish 1, toast")
+  expect text_of(tab, "#served") == "Just right for the toast. Chiyo was soft, cooked for 6:00."
+  expect outcomes(tab) == ["Just right", "", ""]
+
+  serve(tab, "Dango", 2)
+  serve(tab, "Ebi", 3)
 }
 
 pub fn point_at_dish(tab: BrowserTab, dish: Int) { tab.point_at(css("#dish-{dish}"), 25.0, 40.0) }

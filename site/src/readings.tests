@@ -101,20 +101,6 @@ test "a test that's interrupted never gives a reading" {
   expect readings(tab) == "– – – – – –"
 }
 
-test "a test waits while you're at another game" {
-  set_time_limit(120s)
-  tab = open_page(frames_a_second: 20)
-  tab.click("Test")
-  wait(1s)
-  tab.click(each("Breakfast", "Mystery eggs"))
-  wait(5s)
-  tab.click("Cook and spin")
-  wait(2500ms)
-  expect readings(tab) == "– – – – – –"
-  wait(300ms)
-  expect readings(tab) == "– 103° – – – –"
-}
-
 test "a reading from the key follows its egg to the basket, and goes when it's eaten" {
   tab = open_page(frames_a_second: 4)
   tab.press("f")

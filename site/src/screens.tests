@@ -92,6 +92,21 @@ test "any phone held sideways shows either game's scene, with its tags apart" {
   }
 }
 
+test "Cook and spin and Mystery eggs fit an upright phone, with their tags apart" {
+  tab = open_page()
+  tab.resize(360, 740)
+  for game in ["Cook and spin", "Mystery eggs"] {
+    tab.click(game)
+    tab.click("Twirl all")
+    wait(1s)
+    tab.click("Touch all")
+    wait(1s)
+    expect not tab.overflows_horizontally(css("html"))
+    boxes = tab.bounding_boxes(css(".name-tag"))
+    expect not boxes[0].overlaps(boxes[1]) and not boxes[1].overlaps(boxes[2])
+  }
+}
+
 test "a desk has the panel beside the scene, and an upright phone has it below" {
   tab = open_page(frames_a_second: 4)
   for (width, scene_width, panel_x) in [(1280, 719.0, 757.0), (390, 374.0, 8.0)] {

@@ -6,7 +6,7 @@ import ./layout
 import ./orders { Dealer }
 import ./piece { Place }
 import ./player {
-  Color, StackedDeck, click_each, color_in, open_breakfast, point_at, point_at_dish, press_at,
+  Color, StackedDeck, click_each, open_breakfast, point_at, point_at_dish, press_at,
   press_in_basket, readings, scene_color, text_of,
 }
 import ./point { Point }

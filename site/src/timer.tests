@@ -3,7 +3,7 @@ import ./chart_reader { asks_for_twirl, charts_shell_at, has_chart }
 import ./orders { Dealer }
 import ./player {
   StackedDeck, click_each, enter_each, finger_at, is_on_red_line, open_breakfast, open_page,
-  press_each, readings, scene_color, serve, slide_finger, speeds, text_of,
+  press_each, readings, serve, slide_finger, speeds, text_of,
 }
 import ./words { clock_time }
 

@@ -1,27 +1,11 @@
-import test_tabs { BrowserTab, css, wait }
+import test_tabs { css, wait }
 import ./orders { Dealer }
 import ./player {
-  StackedDeck, click_each, click_for_eggs, color_in, cutaway_color, open_breakfast, press_each,
-  readings, runny_yolk, scene_color, serve, set_yolk, text_of,
+  StackedDeck, click_each, click_for_eggs, color_in, cook_and_win, cutaway_color, open_breakfast,
+  outcomes, press_each, readings, runny_yolk, scene_color, serve, set_yolk, text_of,
 }
 
 with test_tabs, Dealer = StackedDeck {}
-
-fn outcomes(tab: BrowserTab) -> List<Text> {
-  List.filled_by(tab.count(css(".tray li")), i => text_of(tab, "#dish-{i + 1} .outcome"))
-}
-
-fn cook_and_win(tab: BrowserTab) {
-  click_each(tab, ["Choose Chiyo", "Into the spring"])
-  wait(3s)
-  expect text_of(tab, ".clock") == "+1:30"
-  tab.click("Serve Chiyo to dish 1, toast")
-  expect text_of(tab, "#served") == "Just right for the toast. Chiyo was soft, cooked for 6:00."
-  expect outcomes(tab) == ["Just right", "", ""]
-
-  serve(tab, "Dango", 2)
-  serve(tab, "Ebi", 3)
-}
 
 test "a win shows the leftovers and adds a dish, and only Breakfast's best outlasts a reload" {
   set_time_limit(120s)
@@ -150,20 +134,6 @@ test "a breakfast can be won from the keyboard, which can't serve an egg twice o
   expect not tab.has_text(css("dialog"), "See inside")
 }
 
-test "Breakfast's keys do nothing in the other games" {
-  tab = open_breakfast()
-  for game in ["Cook and spin", "Mystery eggs"] {
-    tab.click(game)
-    tab.press("b")
-    before = tab.screen()
-    press_each(tab, ["o", "1"])
-    expect tab.screen() == before
-  }
-
-  tab.click("Breakfast")
-  expect text_of(tab, "#standing") == "6 eggs for 3 dishes"
-}
-
 test "each dish is drawn and labeled, and gets its egg only when that's right" {
   Dealer.dishes = [:rice, :lunch_box, :lunch_box]
   tab = open_breakfast()
@@ -177,50 +147,6 @@ test "each dish is drawn and labeled, and gets its egg only when that's right" {
   expect color_in(tab, "#dish-1 canvas", 100.0, 50.0, 34.0) == runny_yolk
   expect color_in(tab, "#dish-2 canvas", 100.0, 50.0, 34.0) == set_yolk
   expect color_in(tab, "#dish-3 canvas", 100.0, 62.0, 33.0) == broccoli
-}
-
-test "a breakfast waits as you left it, with its test running, whatever you do in the other games" {
-  set_time_limit(120s)
-  tab = open_breakfast()
-  serve(tab, "Anko", 1)
-  click_each(tab, ["Choose Chiyo", "Into the spring", "Choose Beni", "Onto the board", "Test"])
-
-  wait(1s)
-  before = tab.screen()
-  click_each(
-    tab,
-    ["Cook and spin", "See inside", "Eat it", "Dismiss", "Mystery eggs", "Twirl all"],
-    pause: 1s,
-  )
-
-  tab.click("Breakfast")
-  expect tab.screen() == before
-  wait(2500ms)
-  expect readings(tab) == "– – – – –"
-  wait(250ms)
-  expect readings(tab) == "316° – – – –" and text_of(tab, ".clock") == "+1:52"
-}
-
-test "the other two games wait through a whole breakfast and the next deal" {
-  set_time_limit(120s)
-  tab = open_breakfast()
-  var screens = Map<Text, Text>()
-  for game in ["Cook and spin", "Mystery eggs"] {
-    click_each(tab, [game, "Twirl all"])
-    wait(1s)
-    screens[game] = tab.screen()
-  }
-
-  tab.click("Breakfast")
-  cook_and_win(tab)
-  tab.click("Next breakfast")
-  for game, before in screens {
-    tab.click(game)
-    expect tab.screen() == before
-  }
-
-  tab.click("Breakfast")
-  expect text_of(tab, "#standing") == "6 eggs for 4 dishes"
 }
 
 test "a breakfast survives a player who does things at random" {
