@@ -1,6 +1,6 @@
 import ./samples { sample_dishes, sample_times }
 
-// The ticket's rules by brute force, with the times written out. Raw is 0, and hard is 4.
+// What makes a deal fair, by brute force, with the times written out. Raw is 0, and hard is 4.
 fn stage(seconds: Int) -> Int { [45, 300, 420, 600].count(start => seconds >= start) }
 
 table wanted_stage(dish: Dish) -> Int {
@@ -52,7 +52,7 @@ test "deals vary, and no nest is runnier than another" {
   expect with_rice.count(deal => deal.seconds[0] < 45) < with_rice.size / 2
 }
 
-test "the ticket's two unfair breakfasts are refused, and its fair one isn't" {
+test "a deal that can't be won or needs no spring is refused, and a fair one isn't" {
   eggs = [0, 450, 480, 600, 630, 660]
   expect Deal.of(eggs, [:rice, :toast, :ramen]) is none
   expect Deal.of(eggs, [:rice, :ramen, :lunch_box]) is none

@@ -3,14 +3,15 @@ import ./piece { fastest_spin, test_length, touch, twirl }
 import ./samples { FrameTicks, Seconds, Speed }
 import ./wheel { degrees, ticks_a_second, turn_a_second }
 
-fn breakfast() -> Kitchen {
+// A raw, a soft and a hard egg on the board, and two raw ones in the basket.
+fn five_eggs() -> Kitchen {
   Kitchen(Egg.raw(), Egg.cooked_for(360), Egg.cooked_for(660), spares: 2)
 }
 
 fn places(kitchen: Kitchen) -> List<Place> { kitchen.pieces.map(piece => piece.place) }
 
 test "only the time in the spring counts, and two dips add up" {
-  var kitchen = breakfast()
+  var kitchen = five_eggs()
   for place in [Place.spring, :carried, :board(:left), :spring, :basket] {
     kitchen.move(3, place)
     kitchen.advance(2 * ticks_a_second)
@@ -20,32 +21,32 @@ test "only the time in the spring counts, and two dips add up" {
 }
 
 test "an egg that's put on a taken spot sends the other to the basket" {
-  var kitchen = breakfast()
+  var kitchen = five_eggs()
   kitchen.move(4, :board(:middle))
   expect places(kitchen) == [:board(:left), :basket, :board(:right), :basket, :board(:middle)]
 }
 
 test "eggs that come to a full board don't push each other off" {
-  var kitchen = breakfast()
+  var kitchen = five_eggs()
   for nest in [3, 4] { kitchen.move(nest, :board(kitchen.spare_spot())) }
   expect places(kitchen) == [:basket, :basket, :board(:right), :board(:left), :board(:middle)]
 }
 
 test "an empty spot is used before a taken one" {
-  var kitchen = breakfast()
+  var kitchen = five_eggs()
   kitchen.move(2, :spring)
   expect kitchen.spare_spot() == :right
 }
 
 test "an egg that's off the board can't be twirled" {
-  var kitchen = breakfast()
+  var kitchen = five_eggs()
   kitchen.take_hold(3, twirl)
   kitchen.advance(10)
   expect kitchen.pieces[3].egg == Egg.raw()
 }
 
 test "a spinning egg that's taken off the board stops turning, though its liquid goes on" {
-  var kitchen = breakfast()
+  var kitchen = five_eggs()
   kitchen.take_hold(1, twirl)
   kitchen.advance(ticks_a_second)
   before = copy kitchen.pieces[1].egg
@@ -58,7 +59,7 @@ test "a spinning egg that's taken off the board stops turning, though its liquid
 }
 
 test "a twirl has a top speed, and lets go by itself" {
-  var kitchen = breakfast()
+  var kitchen = five_eggs()
   kitchen.take_hold(2, Grip { spin: -100 * fastest_spin, ticks_left: 5 })
   kitchen.advance(5)
   expect kitchen.pieces[2].egg.shell.spin() == -fastest_spin
@@ -67,7 +68,7 @@ test "a twirl has a top speed, and lets go by itself" {
 }
 
 test "creep is measured from the touch that stopped the egg, until the next twirl" {
-  var kitchen = breakfast()
+  var kitchen = five_eggs()
   kitchen.take_hold(1, touch)
   expect kitchen.pieces[1].creep() is none
 
@@ -107,7 +108,7 @@ test "after a twirl and a quick touch, any egg creeps on unless it's hard" (
 }
 
 test "three eggs are tested at once, and only the one that's pushed off the board has no reading" {
-  var kitchen = breakfast()
+  var kitchen = five_eggs()
   for nest in 0..3 {
     kitchen.start_test(nest)
     kitchen.advance(100)
@@ -152,7 +153,7 @@ fn reading_of_first(edit kitchen: Kitchen) -> Int {
 }
 
 test "a served egg stays served, and takes no other egg's spot" {
-  var kitchen = breakfast()
+  var kitchen = five_eggs()
   kitchen.move(3, :spring)
   kitchen.move(3, :served)
   kitchen.move(3, each(Place.basket, :spring, :board(:left), :carried))
@@ -199,7 +200,7 @@ test "an egg that's cooked at once is the same as one that waited in the spring,
 }
 
 test "a soft egg that's brought to 6:15 a second after its twirl stops, and then turns 104°" {
-  var kitchen = breakfast()
+  var kitchen = five_eggs()
   kitchen.take_hold(1, twirl)
   kitchen.advance(ticks_a_second)
   start = copy kitchen.pieces[1].egg.shell.angle
@@ -210,7 +211,7 @@ test "a soft egg that's brought to 6:15 a second after its twirl stops, and then
 }
 
 test "a time that an egg has already had changes nothing" {
-  var kitchen = breakfast()
+  var kitchen = five_eggs()
   kitchen.start_test(1)
   kitchen.advance(each(200, 900))
   before = copy kitchen
@@ -219,7 +220,7 @@ test "a time that an egg has already had changes nothing" {
 }
 
 test "a pick lifts an egg out of the spring as Lift out does, even when it's too late" {
-  var kitchen = breakfast()
+  var kitchen = five_eggs()
   kitchen.move(3, :spring)
   kitchen.advance(ticks_a_second)
   (picked, cooked) = each((600, 600), (15, 30))
@@ -229,7 +230,7 @@ test "a pick lifts an egg out of the spring as Lift out does, even when it's too
 }
 
 test "an egg that's being carried, or has been served, can't be cooked at once" {
-  var kitchen = breakfast()
+  var kitchen = five_eggs()
   kitchen.move(1, each(Place.carried, :served))
   before = copy kitchen
   kitchen.cook_to(1, 720)

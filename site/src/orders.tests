@@ -4,12 +4,13 @@ import ./player {
   StackedDeck, click_each, color_in, enter_each, finger_at, open_breakfast, point_at, point_at_dish,
   press_at, press_in_basket, text_of, towel_blue,
 }
+import ./samples { desk_and_phones }
 
 with test_tabs, Dealer = StackedDeck {}
 
 test "an egg is dragged to a dish from the basket, the spring or the board, on any screen" {
   set_time_limit(120s)
-  (width, height) = each((1280, 800), (390, 800), (844, 390))
+  (width, height) = each(desk_and_phones)
   tab = open_breakfast()
   tab.resize(width, height)
   press_in_basket(tab, 3)

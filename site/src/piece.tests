@@ -7,7 +7,7 @@ fn under_test(seconds_cooked: Int) -> Piece {
   piece
 }
 
-test "eggs that are tested from rest give the ticket's readings" {
+test "a test takes 870 ticks, and reads from 515° for a raw egg down to 0° for a hard one" {
   sample = each(0..sample_times.size)
   reading = [515, 316, 124, 103, 29, 0][sample]
   var piece = under_test(sample_times[sample])

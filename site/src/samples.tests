@@ -8,6 +8,12 @@ pub const sample_times: List<Int> = [0, 120, 270, 360, 510, 660]
 // With those eggs, these make a fair breakfast.
 pub const sample_dishes: List<Dish> = [:toast, :toast, :ramen]
 
+// Windows, in CSS pixels.
+pub const desk = (1280, 800)
+pub const upright_phone = (390, 800)
+pub const sideways_phone = (844, 390)
+pub const desk_and_phones = [desk, upright_phone, sideways_phone]
+
 // How long an egg has been cooked, from raw to well past hard.
 pub type Seconds = Int where 0 <= it <= 660
 

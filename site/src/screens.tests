@@ -6,6 +6,7 @@ import ./player {
   slide_finger, speeds, tap_and_skid, text_of,
 }
 import ./point { Point }
+import ./samples { desk, desk_and_phones, upright_phone }
 
 with test_tabs, Dealer = StackedDeck {}
 
@@ -75,7 +76,7 @@ fn expect_readable_tags(tab: BrowserTab) {
   }
 }
 
-test "any phone held sideways shows either game's scene, with its tags apart" {
+test "any phone held sideways shows your own eggs or the mystery eggs, with their tags apart" {
   set_time_limit(120s)
   is_cooking = each(true, false)
   tab = open_page(frames_a_second: 4, has_touch: each(false, true))
@@ -122,7 +123,7 @@ test "the scene and six dishes share the first screen, and nothing covers anythi
   Dealer.dishes = [:rice, :toast, :ramen, :lunch_box, :toast, :lunch_box]
   tab = open_breakfast(has_touch: each(false, true))
   tab.press("2")
-  for (width, height) in [(1280, 800), (390, 800)][..] + sideways {
+  for (width, height) in [desk, upright_phone][..] + sideways {
     tab.resize(width, height)
     expect_on_first_screen(tab, "#scene, [role=tab], .tray li, .tray li > *", width, height)
     dishes = tab.bounding_boxes(css(".tray li"))
@@ -137,10 +138,10 @@ test "the scene and six dishes share the first screen, and nothing covers anythi
   }
 }
 
-test "at the three sizes, a breakfast egg is tested, read and seen cut open without scrolling" {
+test "on a desk or a phone, a breakfast egg is tested, read and seen cut open without scrolling" {
   tab = open_breakfast(has_touch: each(false, true))
   press_each(tab, ["1", "n", "o"])
-  for (width, height) in [(1280, 800), (390, 800), (844, 390)] {
+  for (width, height) in desk_and_phones {
     tab.resize(width, height)
     expect_on_first_screen(tab, ".actions button, .reading, .tray footer > *", width, height)
   }
@@ -205,7 +206,7 @@ test "the timer strip says what it does, and its mark's time is on the screen at
   set_time_limit(120s)
   tab = open_page(frames_a_second: 4, has_touch: each(false, true))
   expect text_of(tab, ".how li").contains("Press the timer strip to cook an egg")
-  for (width, height) in [(1280, 800), (390, 800), (844, 390)] {
+  for (width, height) in desk_and_phones {
     tab.resize(width, height)
     expect text_of(tab, ".hint") == "Press a time to cook"
     hint = tab.bounding_box(css(".hint"))

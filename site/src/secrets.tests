@@ -152,7 +152,7 @@ test "until they're spun, two deals look, sound and read the same, whatever is d
   expect Speaker.heard.has((:splash, 1)) and Speaker.heard.has((:knock, 0))
 }
 
-test "a layer that sets in one of your own eggs still chimes" {
+test "a layer that sets in one of your own eggs chimes, even after a visit to Breakfast" {
   tab = open_breakfast()
   click_each(tab, ["Sound", "Cook and spin"])
   wait(250ms)

@@ -38,8 +38,7 @@ test "a tap that skids stops a hard egg for good, on a phone as on a desk" {
   expect_skid_stops_sora(width, height, pixels)
 }
 
-// Until these screens had a layout of their own, they allowed 18.1 and 17.1 pixels.
-test "a phone held sideways allows as long a skid as it ever did" {
+test "a tap that skids 17 or 18 pixels stops a hard egg on a phone held sideways too" {
   (width, height, pixels) = each((844, 390, 18.1), (667, 375, 17.1))
   expect_skid_stops_sora(width, height, pixels)
 }

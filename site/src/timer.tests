@@ -5,6 +5,7 @@ import ./player {
   StackedDeck, click_each, enter_each, finger_at, is_on_red_line, open_breakfast, open_page,
   press_each, readings, serve, slide_finger, speeds, text_of,
 }
+import ./samples { desk_and_phones }
 import ./words { clock_time }
 
 with test_tabs, Dealer = StackedDeck {}
@@ -68,7 +69,7 @@ fn has_red_line(tab: BrowserTab) -> Bool {
 
 test "a click or a tap on the strip cooks the chosen egg at once, where it lies" {
   set_time_limit(120s)
-  (width, height) = each((1280, 800), (390, 800), (844, 390))
+  (width, height) = each(desk_and_phones)
   tab = open_page(frames_a_second: 4)
   tab.resize(width, height)
   tab.click("Choose Momo")
@@ -170,7 +171,7 @@ test "the mark follows a drag, and the egg changes only when it's let go" {
   expect readings(tab) == "8° – – – – –" and tab.count(css(".bubble")) == 0
 }
 
-type Interruption = cancel | hide | next_egg | other_game | eat
+type Interruption = cancel | hide | next_egg | change_games | eat
 
 test "a drag that's interrupted changes no egg, and puts the mark back" {
   set_time_limit(120s)
@@ -179,7 +180,7 @@ test "a drag that's interrupted changes no egg, and puts the mark back" {
   tab.finger_move(timer, x_of(tab, 480), 3.0)
   expect text_of(tab, ".bubble") == "8:00, jammy"
 
-  interruption: Interruption = each(:cancel, :hide, :next_egg, :other_game, :eat)
+  interruption: Interruption = each(:cancel, :hide, :next_egg, :change_games, :eat)
   match interruption {
     :cancel => tab.cancel_touch()
     :hide => {
@@ -187,7 +188,7 @@ test "a drag that's interrupted changes no egg, and puts the mark back" {
       tab.show()
     }
     :next_egg => tab.press("n")
-    :other_game => enter_each(tab, ["Breakfast", "Cook and spin"])
+    :change_games => enter_each(tab, ["Breakfast", "Cook and spin"])
     :eat => tab.press_in("Eat it", "enter")
   }
 
