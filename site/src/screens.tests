@@ -10,6 +10,11 @@ import ./samples { desk, desk_and_phones, upright_phone }
 
 with test_tabs, Dealer = StackedDeck {}
 
+// Phones held sideways. The last two have lost some height to the browser's bars.
+const sideways = [
+  (640, 360), (667, 375), (740, 360), (844, 390), (896, 414), (932, 430), (667, 331), (844, 340),
+]
+
 fn is_inside(inner: BoundingBox, outer: BoundingBox) -> Bool {
   outer.x <= inner.x
     and inner.x + inner.width <= outer.x + outer.width
@@ -26,11 +31,14 @@ fn expect_on_first_screen(tab: BrowserTab, selector: Str, width: Int, height: In
 
 test "on a phone held sideways, an egg is flicked, tapped and cooked without scrolling" {
   set_time_limit(120s)
-  (width, height) = each((844, 390), (667, 375))
   tab = open_page(has_touch: each(false, true))
-  tab.resize(width, height)
-  expect_on_first_screen(tab, "#scene, .name-tag, #cutaway", width, height)
+  for (width, height) in sideways {
+    tab.resize(width, height)
+    expect_on_first_screen(tab, "#scene, .name-tag, #cutaway", width, height)
+  }
 
+  (width, height) = each((844, 390), (667, 375))
+  tab.resize(width, height)
   finger_at(tab, 320.0, 390.0)
   slide_finger(tab, 440.0, 390.0)
   tab.finger_up()
@@ -50,11 +58,6 @@ test "on a phone held sideways, an egg is flicked, tapped and cooked without scr
   expect text_of(tab, ".clock") == "6:30"
   expect_on_first_screen(tab, "#scene, .name-tag, .clock, #cutaway", width, height)
 }
-
-// Phones held sideways. The last two have lost some height to the browser's bars.
-const sideways = [
-  (640, 360), (667, 375), (740, 360), (844, 390), (896, 414), (932, 430), (667, 331), (844, 340),
-]
 
 const tags = ".name-tag, .creep, .clock"
 
@@ -139,37 +142,22 @@ test "the scene and six dishes share the first screen, and nothing covers anythi
 }
 
 test "on a desk or a phone, a breakfast egg is tested, read and seen cut open without scrolling" {
-  tab = open_breakfast(has_touch: each(false, true))
-  press_each(tab, ["1", "n", "o"])
+  has_touch = each(false, true)
+  tab = open_breakfast(has_touch: has_touch)
+  if has_touch { tab.tap("Onto the board") } else { tab.click("Onto the board") }
   for (width, height) in desk_and_phones {
-    tab.resize(width, height)
-    expect_on_first_screen(tab, ".actions button, .reading, .tray footer > *", width, height)
-  }
-}
-
-test "with touch, a phone has Breakfast's scene, dishes, Test and readings on its first screen" {
-  tab = open_breakfast(has_touch: true)
-  tab.tap("Onto the board")
-  for (width, height) in [(390, 800), (844, 390)] {
     tab.resize(width, height)
     expect tab.is_visible("Test") and tab.count(css(".reading")) == 6
     expect_on_first_screen(tab, "#scene, .tray li, .actions button, .readings li", width, height)
   }
-}
 
-test "with touch, a phone held sideways has the whole scene and cutaway on its first screen" {
-  (width, height) = each((667, 375), (740, 360), (932, 430))
-  tab = open_page(frames_a_second: 4, has_touch: true)
-  tab.resize(width, height)
-  expect_on_first_screen(tab, "#scene, #cutaway", width, height)
-}
-
-test "with touch, Next breakfast doesn't make the page wider than a small phone" {
-  tab = open_breakfast(has_touch: true)
-  lose_breakfast(tab)
-  tab.resize(667, 375)
-  button = tab.bounding_box("Next breakfast")
-  expect button.x + button.width <= 667.0 and not tab.overflows_horizontally(css("html"))
+  // One egg is served, and the next takes its place.
+  press_each(tab, ["1", "n", "o"])
+  expect tab.is_visible("Test") and tab.count(css(".tray footer canvas")) == 1
+  for (width, height) in desk_and_phones {
+    tab.resize(width, height)
+    expect_on_first_screen(tab, ".actions button, .reading, .tray footer > *", width, height)
+  }
 }
 
 const phones: List<(Int, Int)> = [(320, 640), (360, 740), (390, 800)][..] + sideways + [(560, 320)]
@@ -183,7 +171,11 @@ fn buttons_on_each_phone(has_touch: Bool) -> List<BoundingBox> {
     for (width, height) in phones {
       tab.resize(width, height)
       expect not tab.overflows_horizontally(css("html"))
-      expect step != "lose" or not tab.overflows_horizontally(css(".tray"))
+      if step == "lose" {
+        next = tab.bounding_box("Next breakfast")
+        expect next.x + next.width <= F64(width) and not tab.overflows_horizontally(css(".tray"))
+      }
+
       found.append(tab.bounding_boxes(css("button")))
     }
   }
