@@ -1,7 +1,7 @@
 import test_tabs { BrowserTab, css, wait }
 import ./orders { Dealer }
 import ./piece { Place }
-import ./player { StackedDeck, open_breakfast, open_page, press_each, speeds, text_of }
+import ./player { StackedDeck, click_each, open_breakfast, open_page, press_each, speeds, text_of }
 
 with test_tabs, Dealer = StackedDeck {}
 
@@ -74,6 +74,19 @@ test "the keys are listed, and do nothing while the list is open" {
   tab.press("d")
   tab.click("Close")
   expect not tab.is_visible("Twirl the chosen egg") and tab.is_visible("Into the spring")
+}
+
+test "each game lists just its own keys" {
+  tab = open_page(frames_a_second: 4)
+  for (game, listed) in [
+    ("Cook and spin", "T, R, S, H, F, Shift T, Shift S, N, D, B, X, M, ?"),
+    ("Mystery eggs", "T, R, S, H, Shift T, Shift S, N, M, ?"),
+    ("Breakfast", "T, R, S, H, F, Shift T, Shift S, N, D, B, O, M, ?, 1, 2, 3"),
+  ] {
+    click_each(tab, [game, "Keys"])
+    expect tab.texts(css("dialog dd")).join(", ") == listed
+    tab.click("Close")
+  }
 }
 
 test "Breakfast's keys do nothing in the other games" {

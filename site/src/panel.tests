@@ -203,6 +203,19 @@ test "an egg that's eaten is replaced by a fresh one with a name of its own, onc
   expect is_blank(chart_color(tab, 0.75, 3.62))
 }
 
+test "a nest's fresh eggs take turns at its three names" {
+  tab = open_page(frames_a_second: 4)
+  for name in ["Koko", "Kumo", "Kuri"] {
+    tab.click("Eat it")
+    expect text_of(tab, "h2") == name and text_of(tab, "#doneness") == "Raw · cooked for 0:00"
+    wait(1s)
+  }
+
+  taste = "Beaten into hot rice, with a little soy sauce."
+  expect tab.texts(css(".toast"))[1]
+    .starts_with("You ate Koko. {taste} There's a fresh egg in the basket.")
+}
+
 test "eating an egg leaves the others as they were cooked" {
   tab = open_page()
   tab.click("Choose Sora")

@@ -169,6 +169,13 @@ pub fn cook_and_win(tab: BrowserTab) {
   serve(tab, "Ebi", 3)
 }
 
+// Loses the sample breakfast. The last egg is underdone, which is the longest word that the tray
+// has to fit.
+pub fn lose_breakfast(tab: BrowserTab) {
+  for name in ["Fuku", "Ebi", "Chiyo", "Beni"] { serve(tab, name, 1) }
+  expect text_of(tab, "#standing") == "You lose: too few eggs."
+}
+
 pub fn point_at_dish(tab: BrowserTab, dish: Int) { tab.point_at(css("#dish-{dish}"), 25.0, 40.0) }
 
 pub fn press_in_basket(tab: BrowserTab, nest: Size) {

@@ -101,6 +101,37 @@ test "a test that's interrupted never gives a reading" {
   expect readings(tab) == "– – – – – –"
 }
 
+test "a resting finger cancels a test at once, though the test has stilled the egg" {
+  tab = open_page(frames_a_second: 4)
+  tab.click("Twirl")
+  wait(1500ms)
+  finger_at(tab, 380.0, 438.0)
+  wait(250ms)
+  expect speeds(tab)[10] > 0.0
+  tab.press("f")
+  wait(250ms)
+  expect speeds(tab) == List.filled(11, 0.0)
+
+  tab.finger_up()
+  wait(5s)
+  expect tab.texts(css(".name-tag"))[1] == "Kuri soft stayed still"
+  expect readings(tab) == "– – – – – –"
+}
+
+test "a second test takes the reading off the tag, and leaves it in the list if it's canceled" {
+  set_time_limit(120s)
+  tab = open_page(frames_a_second: 4)
+  tab.click("Test")
+  wait(5s)
+  tab.click("Test")
+  wait(1s)
+  expect tab.texts(css(".name-tag"))[1] == "Kuri soft" and readings(tab) == "– 103° – – – –"
+
+  tab.click("Touch")
+  wait(20s)
+  expect text_of(tab, ".creep") == "crept 246°" and readings(tab) == "– 103° – – – –"
+}
+
 test "a reading from the key follows its egg to the basket, and goes when it's eaten" {
   tab = open_page(frames_a_second: 4)
   tab.press("f")

@@ -2,8 +2,8 @@
 import test_tabs { BoundingBox, BrowserTab, css, wait }
 import ./orders { Dealer }
 import ./player {
-  StackedDeck, click_each, click_for_eggs, finger_at, open_breakfast, open_page, press_each, serve,
-  slide_finger, speeds, tap_and_skid, text_of,
+  StackedDeck, click_each, click_for_eggs, finger_at, lose_breakfast, open_breakfast, open_page,
+  press_each, slide_finger, speeds, tap_and_skid, text_of,
 }
 import ./point { Point }
 import ./samples { desk, desk_and_phones, upright_phone }
@@ -229,12 +229,6 @@ fn start_cooking(cooking: Cooking, has_touch: Bool) -> BrowserTab {
 
   tab.click("Into the spring")
   tab
-}
-
-// The last egg is underdone, which is the longest word that the tray has to fit.
-fn lose_breakfast(tab: BrowserTab) {
-  for name in ["Fuku", "Ebi", "Chiyo", "Beni"] { serve(tab, name, 1) }
-  expect text_of(tab, "#standing") == "You lose: too few eggs."
 }
 
 fn controls_in_each_window(tab: BrowserTab) -> List<List<BoundingBox>> {

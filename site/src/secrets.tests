@@ -152,6 +152,33 @@ test "until they're spun, two deals look, sound and read the same, whatever is d
   expect Speaker.heard.has((:splash, 1)) and Speaker.heard.has((:knock, 0))
 }
 
+// The colors across Anko's eyes and mouth, after a second in the spring.
+fn bathing_face() -> List<Color> {
+  tab = open_breakfast()
+  tab.click("Into the spring")
+  wait(1s)
+  center = layout.pose(:spring, 0).center
+  var colors = List<Color>()
+  for down in [-2.0, 0.0, 2.0, 6.0, 9.0] {
+    for across in -14..=14 by 2 {
+      colors.push(scene_color(tab, center.x + F64(across), center.y + down))
+    }
+  }
+
+  tab.close()
+  colors
+}
+
+test "a bathing breakfast egg has the same face, whether it's raw or hard" {
+  set_time_limit(120s)
+  raw = bathing_face()
+  Dealer.seconds.swap(0, 5)
+  expect bathing_face() == raw
+
+  // The points do cross its dark features.
+  expect raw.any(((red, _, _)) => red < 120) and raw.any(((red, _, _)) => red > 200)
+}
+
 test "a layer that sets in one of your own eggs chimes, even after a visit to Breakfast" {
   tab = open_breakfast()
   click_each(tab, ["Sound", "Cook and spin"])

@@ -253,6 +253,33 @@ test "a pick lifts an egg out of the spring" {
   expect summary(tab) == "Hard · cooked for 10:00"
 }
 
+test "a pick that lifts an egg onto a full board cancels the test of the egg that makes room" {
+  tab = open_with("Yuzu")
+  click_each(tab, ["Into the spring", "Choose Momo", "Test"])
+  wait(1s)
+  tab.click("Choose Yuzu")
+  click_time(tab, 360)
+  expect text_of(tab, ".name-tag") == "Kuri soft | Sora hard | Yuzu soft"
+  tab.click("Choose Momo")
+  expect text_of(tab, ".story").starts_with("It's waiting in the basket.")
+  wait(5s)
+  expect readings(tab) == "– – – – – –"
+}
+
+test "an egg that's past the end of the strip is lifted out by a pick, and isn't uncooked" {
+  tab = open_with("Sora")
+  tab.click("Into the spring")
+  wait(4s)
+  expect text_of(tab, ".clock") == "13:00"
+  expect_mark_at(tab, 720)
+
+  tab.press_in("Cooking time for Sora", "end")
+  expect text_of(tab, ".bubble") == "12:00, hard, already past"
+  tab.press("enter")
+  expect summary(tab) == "Hard · cooked for 13:00" and tab.is_visible("Into the spring")
+  expect text_of(tab, ".toast").starts_with("Sora has already had 13:00, and can't be uncooked.")
+}
+
 test "a pick leaves alone an egg that's being carried" {
   tab = open_page(frames_a_second: 4)
   finger_at(tab, 626.0, 130.0)

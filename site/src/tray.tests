@@ -1,8 +1,8 @@
 import test_tabs { css, wait }
 import ./orders { Dealer }
 import ./player {
-  StackedDeck, click_each, click_for_eggs, color_in, cook_and_win, cutaway_color, open_breakfast,
-  outcomes, press_each, readings, runny_yolk, scene_color, serve, set_yolk, text_of,
+  StackedDeck, click_each, click_for_eggs, color_in, cook_and_win, cutaway_color, lose_breakfast,
+  open_breakfast, outcomes, press_each, readings, runny_yolk, scene_color, serve, set_yolk, text_of,
 }
 
 with test_tabs, Dealer = StackedDeck {}
@@ -54,6 +54,21 @@ test "three misses leave just enough eggs, and a fourth is a loss" {
 
   tab.click("Next breakfast")
   expect outcomes(tab) == ["", "", ""] and text_of(tab, "#wins") == "0 wins in a row · best 0"
+}
+
+test "a lost breakfast's leftover egg is cooked and tested openly, but can't be served" {
+  tab = open_breakfast()
+  lose_breakfast(tab)
+  click_each(tab, ["Choose Dango", "Into the spring"])
+  wait(2s)
+  expect text_of(tab, ".clock") == "7:00"
+  click_each(tab, ["Lift out", "Test"])
+  wait(4s)
+  expect text_of(tab, ".name-tag") == "Dango jammy reads 61°"
+
+  before = tab.screen()
+  tab.press("3")
+  expect tab.screen() == before and text_of(tab, "#standing") == "You lose: too few eggs."
 }
 
 test "a loss ends the run of wins, and goes back to three dishes" {
