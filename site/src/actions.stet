@@ -9,17 +9,17 @@ pub view Actions() {
   live is_on_board = game.chosen_piece.is_on_board()
 
   <div class="actions">
-    if not game.is_mystery { <DipButton/> }
+    if game.has(:dips) { <DipButton/> }
     if game.chosen_piece.place == :basket {
       <button on.click={game.move_to_board(game.chosen)}>"Onto the board"</button>
     } else {
       <button disabled={not @is_on_board} on.click={game.grip_chosen(twirl)}>"Twirl"</button>
       <button disabled={not @is_on_board} on.click={game.grip_chosen(touch)}>"Touch"</button>
-      if not game.is_mystery {
+      if game.has(:tests) {
         <button disabled={not @is_on_board} on.click={game.test_chosen()}>"Test"</button>
       }
     }
-    if game.mode == :cook {
+    if game.has(:eating) {
       // The second half of a double click would eat the fresh egg too.
       <button class="ghost end" on.click={if event.click_count <= 1 { eat() }}>
         <Icon name={icons.utensils}/>"Eat it"

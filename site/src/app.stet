@@ -36,7 +36,7 @@ fn switch_to(wanted: Mode) {
   if wanted == game.mode { return }
   match wanted {
     :cook => game.return_to_cooking()
-    :guess => mystery.begin()
+    :mystery => mystery.begin()
     :breakfast => orders.begin()
   }
 }
@@ -59,10 +59,10 @@ view Page() {
       <div class="bench">
         <Stage/>
         <Toolbar on.keys={keys.open_sheet()}/>
-        if game.is_mystery { <Guesses/> }
+        if game.has(:guesses) { <Guesses/> }
       </div>
       <div class="beside">
-        if game.mode == :breakfast { <Tray/> }
+        if game.has(:dishes) { <Tray/> }
         <Panel/>
       </div>
       <HowToPlay/>

@@ -5,12 +5,11 @@ import ./hands { Hands }
 import ./history { History }
 import ./kitchen { Kitchen }
 import ./layout { Pose }
-import ./mode { Mode }
+import ./mode { Feature, Mode }
 import ./piece { Grip, Place }
 import ./point { Point }
 
 pub var mode = Mode.cook
-pub live is_mystery = @mode == :guess
 
 pub var kitchen = first_kitchen()
 pub var histories = @kitchen.pieces.map(_ => History())
@@ -32,6 +31,8 @@ pub var sees_inside = false
 
 // Until the player has twirled an egg, an arrow shows how.
 pub var has_twirled = false
+
+pub fn has(feature: Feature) -> Bool { @mode.has(feature) }
 
 fn first_kitchen() -> Kitchen {
   Kitchen(Egg.raw(), Egg.cooked_for(6 * 60), Egg.cooked_for(11 * 60), spares: 3)
@@ -126,7 +127,7 @@ pub fn cook_chosen_to(seconds: Int) {
   // The next pick is for the same egg.
   claim @chosen == old @chosen
 
-  if @mode != :cook { return }
+  if not has(:picking_times) { return }
   if @kitchen.can_cook_to(@chosen, seconds) { @histories[@chosen].stop() }
   @hands.cook_to(edit @kitchen, @chosen, seconds)
 }
@@ -151,7 +152,7 @@ pub fn toggle_inside() { @sees_inside = not @sees_inside }
 pub fn name(nest: Size) -> Text {
   match @mode {
     :cook => cast.name(nest, @eaten_counts[nest])
-    :guess => "Egg {cast.letter(nest)}"
+    :mystery => "Egg {cast.letter(nest)}"
     :breakfast => cast.breakfast_names[nest]
   }
 }
@@ -172,13 +173,13 @@ pub fn return_to_cooking() {
 
 // A round that was left part way comes back as it was. Otherwise `eggs` are laid out afresh.
 pub fn lay_out_mystery(eggs: [Egg]) {
-  claim @mode == :guess
-  claim if not old @benches.has(:guess) {
+  claim @mode == :mystery
+  claim if not old @benches.has(:mystery) {
     @kitchen.pieces.size == 3
       and every i, piece in @kitchen.pieces { piece.egg == eggs[i] and piece.is_on_board() }
   }
 
-  lay_out(:guess, Kitchen(eggs[0], eggs[1], eggs[2], spares: 0))
+  lay_out(:mystery, Kitchen(eggs[0], eggs[1], eggs[2], spares: 0))
 }
 
 // The same goes for a breakfast, whose eggs have been cooked for these times.

@@ -206,7 +206,7 @@ pub fn Hands.hold(edit self, edit kitchen: Kitchen, now: F64, ticks: Size) {
     match finger.doing {
       :pressing(_) | :twirling if finger.origin is :board(_) =>
         finger.hold(edit kitchen, now, ticks)
-      :slipped(some(since)) if @mode != :guess and now - since >= pick_up_delay =>
+      :slipped(some(since)) if @mode.has(:dips) and now - since >= pick_up_delay =>
         finger.pick_up(edit kitchen)
       else => continue
     }
@@ -278,7 +278,7 @@ fn Finger.slide_on_board(
   }
 
   // Breakfast's dishes lie beside the scene or below it, so there any edge leads off the board.
-  if to.y >= layout.board_top and (mode != :breakfast or layout.is_in_scene(to)) {
+  if to.y >= layout.board_top and (not mode.has(:dishes) or layout.is_in_scene(to)) {
     @doing = :slipped(none)
   } else if @doing is not :slipped(some(_)) {
     @doing = :slipped(now)
@@ -320,14 +320,14 @@ fn Finger.fallback(self) -> Place {
 }
 
 // A tap sends an egg on to its next stop. Cooking can't be undone, so a tap never puts a cooked
-// egg back in the spring. In Breakfast that would tell which eggs are raw, so it dips none.
+// egg back in the spring.
 fn tap(edit kitchen: Kitchen, nest: Size, mode: Mode) {
   claim if mode == :breakfast and old kitchen.pieces[nest].place == :basket {
     kitchen.pieces[nest].place == :board((old kitchen).spare_spot())
   }
 
   if kitchen.pieces[nest].is_on_board() { return }
-  needs_cooking = mode == :cook
+  needs_cooking = mode.has(:tapping_to_dip)
     and kitchen.pieces[nest].place == :basket
     and doneness(kitchen.pieces[nest].egg) == :raw
   kitchen.move(nest, if needs_cooking { :spring } else { :board(kitchen.spare_spot()) })

@@ -3,46 +3,38 @@ import widgets/dialog
 import widgets/shortcuts { Command, Keys }
 import ./clock
 import ./game
-import ./mode { Mode }
+import ./mode { Feature }
 import ./orders
 import ./piece { Grip, long_press, touch, twirl }
 import ./words
 
-table Shortcut | keys: Keys | label: Str {
-  twirl        | "t"        | "Twirl the chosen egg"
-  twirl_back   | "r"        | "Twirl it the other way"
-  touch        | "s"        | "Stop it with a quick touch"
-  hold         | "h"        | "Hold it still for four seconds"
-  fair_test    | "f"        | "Give it a fair test"
-  twirl_all    | "shift+t"  | "Twirl all"
-  touch_all    | "shift+s"  | "Touch all"
-  next         | "n"        | "Choose the next egg"
-  dip          | "d"        | "Dip it in the spring, or lift it out"
-  basket       | "b"        | "Put it in the basket"
-  board        | "o"        | "Put it on the board"
-  inside       | "x"        | "See inside"
-  slow         | "m"        | "Slow motion"
-  help         | "?"        | "Show these keys"
-}
-
-// A mystery egg can't be moved or tested, and only your own can be looked into. A breakfast's eggs
-// all start in the basket, and mustn't have to go through the spring to reach the board.
-table is_offered(shortcut: Shortcut, mode: Mode) -> Bool {
-  :fair_test or :dip or :basket | :guess               => false
-  :inside                       | :guess or :breakfast => false
-  :board                        | :cook or :guess      => false
-  _                             | _                    => true
+// A game offers a key only if it has what that needs.
+table Shortcut | keys: Keys | needs: Feature? | label: Str {
+  twirl        | "t"        | none            | "Twirl the chosen egg"
+  twirl_back   | "r"        | none            | "Twirl it the other way"
+  touch        | "s"        | none            | "Stop it with a quick touch"
+  hold         | "h"        | none            | "Hold it still for four seconds"
+  fair_test    | "f"        | :tests          | "Give it a fair test"
+  twirl_all    | "shift+t"  | none            | "Twirl all"
+  touch_all    | "shift+s"  | none            | "Touch all"
+  next         | "n"        | none            | "Choose the next egg"
+  dip          | "d"        | :dips           | "Dip it in the spring, or lift it out"
+  basket       | "b"        | :dips           | "Put it in the basket"
+  board        | "o"        | :board_key      | "Put it on the board"
+  inside       | "x"        | :seeing_inside  | "See inside"
+  slow         | "m"        | none            | "Slow motion"
+  help         | "?"        | none            | "Show these keys"
 }
 
 type Key = plain(Shortcut) | serve(dish: Size)
 
-live available = Shortcut.all.filter(id => is_offered(id, game.mode))
+live available = Shortcut.all.filter(id => game.has(id.needs else return true))
 
 live commands = @available.map(id => Command { id: Key.plain(id), label: id.label, keys: id.keys })
   + serving_commands()
 
 fn serving_commands() -> List<Command<Key>> {
-  if game.mode != :breakfast { return [] }
+  if not game.has(:dishes) { return [] }
   dishes = orders.round.deal.dishes
   List.filled_by(dishes.size, i => Command {
     id: Key.serve(i),

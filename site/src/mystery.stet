@@ -10,7 +10,7 @@ pub var round = deal(streak: 0)
 pub live best_streak = storage.slot("best-streak", 0)
 
 // The eggs that are judged are the ones on the board, from left to right, whatever the player did.
-tested claim if game.is_mystery {
+tested claim if game.mode == :mystery {
   game.kitchen.pieces.size == @round.eggs.size and every i, piece in game.kitchen.pieces {
     piece.place == :board(Spot.all[i]) and piece.egg.ticks_cooked == @round.eggs[i].ticks_cooked
   }

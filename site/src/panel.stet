@@ -4,6 +4,7 @@ import ./anatomy { Anatomy }
 import ./cast
 import ./doneness { clue, doneness }
 import ./game
+import ./mode { Mode }
 import ./mystery
 import ./readings { ReadingGuide, Readings }
 import ./secrets
@@ -12,19 +13,28 @@ import ./story { story }
 import ./timer { TimePicker, Timer }
 import ./words
 
+type Part = details | chart | actions | readings | guide
+
+// From the top down. In Breakfast the buttons come first, to be near the scene and the dishes.
+table parts_in(mode: Mode) -> List<Part> {
+  :cook      => [:details, :chart, :actions, :readings]
+  :mystery   => [:details, :chart, :actions]
+  :breakfast => [:actions, :readings, :guide, :details, :chart]
+}
+
 live egg = game.chosen_piece.egg
 live is_secret = secrets.is_secret(game.chosen)
 
 live summary = if not @is_secret {
   "{doneness(@egg).label} · cooked for {words.clock_time(@egg.seconds_cooked())}"
-} else if game.is_mystery {
+} else if game.has(:guesses) {
   "Only the cook knows what's inside."
 } else {
   "Cooked for a secret time {secrets.clock_time(game.chosen)}"
 }
 
 pub view Panel() {
-  <aside class="panel" class.under-tray={game.mode == :breakfast} aria-label="The chosen egg">
+  <aside class="panel" class.under-tray={game.has(:dishes)} aria-label="The chosen egg">
     <header>
       <hgroup>
         <h2>{game.name(game.chosen)}</h2>
@@ -32,23 +42,27 @@ pub view Panel() {
       </hgroup>
       <Picker/>
     </header>
-    // In Breakfast the buttons come first, to be near the scene and the dishes.
-    if game.mode == :breakfast {
-      <Actions/>
-      <Readings/>
-      <ReadingGuide/>
+    for part in parts_in(game.mode) {
+      match part {
+        :details => <Details/>
+        :chart => if game.chosen_piece.place != :served { <SpeedChart/> }
+        :actions => <Actions/>
+        // Each game gets a new list, or a screen reader would read out the change of eggs.
+        :readings => <Readings key={game.mode}/>
+        :guide => <ReadingGuide/>
+      }
     }
-    if not @is_secret {
-      if game.mode == :cook { <TimePicker/> } else { <Timer seconds={@egg.seconds_cooked()}/> }
-      <Anatomy/>
-      <p class="story" role="status">{story(game.chosen_piece)}</p>
-    } else if game.is_mystery {
-      <Clues/>
-    }
-    if game.chosen_piece.place != :served { <SpeedChart/> }
-    if game.mode != :breakfast { <Actions/> }
-    if game.mode == :cook { <Readings/> }
   </aside>
+}
+
+view Details() {
+  if not @is_secret {
+    if game.has(:picking_times) { <TimePicker/> } else { <Timer seconds={@egg.seconds_cooked()}/> }
+    <Anatomy/>
+    <p class="story" role="status">{story(game.chosen_piece)}</p>
+  } else if game.has(:guesses) {
+    <Clues/>
+  }
 }
 
 view Clues() {
@@ -80,5 +94,5 @@ view Picker() {
 }
 
 fn initial(nest: Size) -> Text {
-  if game.is_mystery { cast.letter(nest) } else { game.name(nest).first_bytes(1) }
+  if game.has(:guesses) { cast.letter(nest) } else { game.name(nest).first_bytes(1) }
 }

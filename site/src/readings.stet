@@ -12,7 +12,7 @@ import ./words
 pub view Readings() {
   <ul
     class="readings"
-    class.slim={game.mode == :cook}
+    class.slim={not game.has(:dishes)}
     aria-label="Test readings"
     aria-live="polite"
   >
@@ -32,7 +32,7 @@ view Reading(nest: Size, piece: Piece) {
         if piece.reading is some(degrees) { "{degrees}°" } else { "–" }
       </span>
     }
-    if game.mode == :breakfast and not is_secret(nest) {
+    if game.has(:dishes) and not is_secret(nest) {
       <CutEgg nest={nest} egg={piece.egg}/>
       // A leftover egg may still be cooking, and its clock mustn't be read out at every second.
       <span class="found" aria-live="off">

@@ -8,7 +8,7 @@ import ./words
 pub fn is_secret(nest: Size) -> Bool {
   match game.mode {
     :cook => false
-    :guess => not mystery.round.is_revealed
+    :mystery => not mystery.round.is_revealed
     :breakfast => orders.round.is_in_play(nest)
   }
 }
@@ -16,7 +16,7 @@ pub fn is_secret(nest: Size) -> Bool {
 // Whether the scene's eggs are drawn cut open. Only your own eggs go by the switch.
 pub live shows_insides = match game.mode {
   :cook => game.sees_inside
-  :guess => mystery.round.is_revealed
+  :mystery => mystery.round.is_revealed
   :breakfast => orders.round.outcome() != :playing
 }
 

@@ -50,7 +50,7 @@ pub view Stage() {
     <Tags/>
   </div>
   for nest, piece in game.kitchen.pieces key nest {
-    if game.mode == :breakfast and piece.place == :carried { <Aloft nest={nest}/> }
+    if game.has(:dishes) and piece.place == :carried { <Aloft nest={nest}/> }
   }
 }
 

@@ -15,7 +15,7 @@ pub view Toolbar(on.keys) {
     <button
       class="ghost end"
       aria-pressed={secrets.shows_insides}
-      disabled={game.mode != :cook}
+      disabled={not game.has(:seeing_inside)}
       on.click={game.toggle_inside()}
     >
       <Icon name={icons.scan_eye}/><span class="label">"See inside"</span>
@@ -42,16 +42,19 @@ pub view HowToPlay() {
   <ul class="how">
     <li><b>"Twirl. "</b>"Flick an egg on the board, or circle it with your finger."</li>
     <li><b>"Touch. "</b>"Stop it with a quick tap, and see whether it starts again."</li>
-    if game.is_mystery {
+    if game.has(:guesses) {
       <li><b>"Guess. "</b>"The further an egg creeps, the more of it is runny."</li>
-    } else {
+    }
+    if game.has(:dips) {
       <li><b>"Cook. "</b>"Drag an egg into the spring, and lift it out whenever you like."</li>
+    }
+    if game.has(:tests) {
       <li><b>"Test. "</b>"Have an egg twirled and touched the same way every time."</li>
     }
-    if game.mode == :cook {
+    if game.has(:picking_times) {
       <li><b>"Pick. "</b>"Press the timer strip to cook an egg to that time at once."</li>
     }
-    if game.mode == :breakfast {
+    if game.has(:dishes) {
       <li>
         <b>"Serve. "</b>"Drag an egg to a dish that wants it, or press Serve. A wrong egg is lost."
       </li>

@@ -92,7 +92,7 @@ view Order(position: Size, dish: Dish) {
 }
 
 pub fn dish_under(event: PointerEvent) -> Size? {
-  if game.mode != :breakfast { return none }
+  if not game.has(:dishes) { return none }
   for position in 0..@round.deal.dishes.size {
     box = page.rect("#dish-{position + 1}") else continue
     (across, down) = (event.client_x - box.x, event.client_y - box.y)

@@ -47,8 +47,8 @@ fn draw_carried(pen: Pen, nest: Size, piece: Piece) {
   finger = game.hands.finger_on(nest) else return
   if layout.place_under(finger) is some(place) { draw_landing(pen, place) }
 
-  // In Breakfast the stage draws it, over the scene and the dishes alike.
-  if game.mode != :breakfast { draw_egg(pen, nest, piece) }
+  // Where there are dishes, the stage draws it, over them and the scene alike.
+  if not game.has(:dishes) { draw_egg(pen, nest, piece) }
 }
 
 fn draw_spinner(pen: Pen, nest: Size, piece: Piece) {
