@@ -45,7 +45,10 @@ pub fn advance(now: F64, ticks: Size) {
 
   @hands.hold(edit @kitchen, now, ticks)
   if @kitchen.pieces.any(piece => piece.is_twirled()) { @has_twirled = true }
-  for nest, piece in @kitchen.pieces { @histories[nest].record(piece, ticks) }
+  for nest, piece in @kitchen.pieces {
+    @histories[nest].record(piece, ticks, outlasts_dips: has(:lasting_charts))
+  }
+
   @kitchen.advance(ticks)
 }
 
@@ -79,15 +82,6 @@ pub fn move(nest: Size, place: Place) {
 
   @chosen = nest
   @kitchen.move(nest, place)
-  empty_dipped_charts()
-}
-
-// If a breakfast egg's chart lasted until a layer set, its going would give that moment away.
-fn empty_dipped_charts() {
-  if @mode != :breakfast { return }
-  for nest, piece in @kitchen.pieces {
-    if piece.place == :spring { @histories[nest] = History() }
-  }
 }
 
 pub fn move_to_board(nest: Size) { move(nest, :board(@kitchen.spare_spot())) }
@@ -138,10 +132,7 @@ pub fn press(id: Int, at: Point, pixel: F64) {
 
 pub fn slide(id: Int, to: Point, now: F64) { @hands.slide(edit @kitchen, id, to, now) }
 
-pub fn lift(id: Int, now: F64) {
-  @hands.lift(edit @kitchen, id, now)
-  empty_dipped_charts()
-}
+pub fn lift(id: Int, now: F64) { @hands.lift(edit @kitchen, id, now) }
 
 pub fn carried_by(id: Int) -> Size? { @hands.carried_by(@kitchen, id) }
 

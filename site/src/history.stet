@@ -14,7 +14,13 @@ pub type Hand = away | twirling | touching
 
 pub data Sample { tick: Int, hand: Hand, shell: Int, liquid: List<Int> }
 
-pub type History { samples: List<Sample> = [], now: Int = 0, is_running: Bool = false }
+pub type History {
+  samples: List<Sample> = [],
+  now: Int = 0,
+  is_running: Bool = false,
+  // How many dips the egg had had when the record began.
+  dip_count: Int = 0,
+}
 
 pub fn History.new() -> History { History {} }
 
@@ -32,10 +38,16 @@ pub fn History.chart(self, egg: Egg) -> [Sample] {
 }
 
 // Call this before each frame's ticks are run.
-pub fn History.record(edit self, piece: Piece, ticks: Size) {
+pub fn History.record(edit self, piece: Piece, ticks: Size, outlasts_dips: Bool = true) {
+  dip_count = piece.dip_count
+  if dip_count != @dip_count and not outlasts_dips { self = History { dip_count } }
+
   hand = hand_on(piece)
   is_new_hand = @samples.last()?.hand != hand
-  if hand == :twirling and (is_new_hand or not @is_running) { self = History { is_running: true } }
+  if hand == :twirling and (is_new_hand or not @is_running) {
+    self = History { is_running: true, dip_count }
+  }
+
   if not piece.is_on_board() { @stop() }
   if not @is_running { return }
 

@@ -92,6 +92,22 @@ test "a chart lasts through any dips until a layer sets, and the next twirl make
   expect history.chart(piece.egg).map(sample => sample.liquid.size) == [piece.egg.liquid.size]
 }
 
+test "a chart that doesn't outlast dips is emptied by one that's over within a frame" {
+  var history = History(), piece = Piece(Egg.cooked_for(360), :board(:left))
+  for _ in 0..2 {
+    piece.take_hold(twirl)
+    for _ in 0..4 {
+      history.record(piece, 60, outlasts_dips: false)
+      piece.advance(60)
+    }
+
+    expect history.chart(piece.egg).size == 4
+    for place in [Place.spring, :board(:left)] { piece.put(place) }
+    history.record(piece, 60, outlasts_dips: false)
+    expect history.chart(piece.egg).is_empty()
+  }
+}
+
 // A hard egg whose shell goes just as this one's does, in the same hand.
 fn solid_twin(piece: Piece, take hard: Egg) -> Piece {
   hard.drive(piece.egg.shell.spin())

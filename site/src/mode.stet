@@ -16,6 +16,8 @@ pub table Feature | in_cook: Bool | in_mystery: Bool | in_breakfast: Bool {
   picking_times   | true          | false            | false
   // A tap in the basket dips a raw egg. In Breakfast, that would tell which eggs are raw.
   tapping_to_dip  | true          | false            | false
+  // A chart outlasts a dip until a layer sets. In Breakfast, its going would give that moment away.
+  lasting_charts  | true          | true             | false
   guesses         | false         | true             | false
   dishes          | false         | false            | true
   // A breakfast's eggs all start in the basket, and mustn't have to be dipped to reach the board.

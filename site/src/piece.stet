@@ -28,6 +28,8 @@ pub type Piece {
   pub readonly stopped_at: Int? = none,
   // Whatever last had hold of the shell kept it still, so any spin since then is from the liquid.
   pub readonly was_held_still: Bool = false,
+  // How often it has gone into the spring, however briefly.
+  pub readonly dip_count: Int = 0,
   // How long the egg has been under test, if it is.
   pub readonly ticks_tested: Int? = none,
   // How many degrees it crept in the last test that it finished.
@@ -90,6 +92,7 @@ pub fn Piece.put(edit self, place: Place) {
   @ticks_tested = none
   @is_just_tested = false
   if place is :spring | :served { @reading = none }
+  if place == :spring and @place != :spring { @dip_count += 1 }
   @place = place
 }
 
