@@ -3,6 +3,7 @@ import icons { Icon }
 import widgets/toasts
 import ./doneness { doneness, taste }
 import ./game
+import ./names { name_of }
 import ./piece { touch, twirl }
 
 pub view Actions() {
@@ -49,6 +50,7 @@ view DipButton() {
 
 fn eat() {
   verdict = taste(doneness(game.chosen_piece.egg))
-  toasts.show("You ate {game.name(game.chosen)}. {verdict} There's a fresh egg in the basket.")
+  toasts.show("You ate {name_of(game.chosen)}. {verdict} There's a fresh egg in the basket.")
   game.eat(game.chosen)
+  names.pass_on(game.chosen)
 }

@@ -2,6 +2,7 @@
 import ./doneness { doneness }
 import ./game
 import ./mystery
+import ./names { name_of }
 import ./quiz { egg_count }
 
 live round = mystery.round
@@ -49,14 +50,14 @@ fn verdict() -> Text {
 
 view Guess(egg: Size) {
   <fieldset disabled={@round.is_revealed}>
-    <legend>{game.name(egg)}</legend>
+    <legend>{name_of(egg)}</legend>
     <div class="choices">
       for kind in @round.choices {
         <label>
           <input
             type="radio"
             name="egg-{egg}"
-            aria-label="{game.name(egg)} is {kind.name}"
+            aria-label="{name_of(egg)} is {kind.name}"
             checked={@round.guesses[egg] == kind}
             on.change={mystery.guess(egg, kind)}
           />

@@ -6,6 +6,7 @@ import ./game
 import ./mode { Feature }
 import ./orders
 import ./piece { Grip, long_press, touch, twirl }
+import ./secrets
 import ./words
 
 // A game offers a key only if it has what that needs.
@@ -70,7 +71,7 @@ fn run(shortcut: Shortcut) {
     :dip => game.dip_or_lift(game.chosen)
     :basket => game.move(game.chosen, :basket)
     :board => if not game.chosen_piece.is_on_board() { game.move_to_board(game.chosen) }
-    :inside => game.toggle_inside()
+    :inside => secrets.toggle_inside()
     :slow => clock.toggle_slow()
     :help => open_sheet()
   }

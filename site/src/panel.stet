@@ -6,6 +6,7 @@ import ./doneness { clue, doneness }
 import ./game
 import ./mode { Mode }
 import ./mystery
+import ./names { initial_of, name_of }
 import ./readings { ReadingGuide, Readings }
 import ./secrets
 import ./speed_chart { SpeedChart }
@@ -37,7 +38,7 @@ pub view Panel() {
   <aside class="panel" class.under-tray={game.has(:dishes)} aria-label="The chosen egg">
     <header>
       <hgroup>
-        <h2>{game.name(game.chosen)}</h2>
+        <h2>{name_of(game.chosen)}</h2>
         <p id="doneness">{@summary}</p>
       </hgroup>
       <Picker/>
@@ -82,17 +83,13 @@ view Picker() {
     for nest in 0..game.kitchen.pieces.size {
       <button
         class="plain"
-        aria-label="Choose {game.name(nest)}"
+        aria-label="Choose {name_of(nest)}"
         aria-pressed={nest == game.chosen}
         style.background-color={cast.shell_color(nest)}
         on.click={game.choose(nest)}
       >
-        {initial(nest)}
+        {initial_of(nest)}
       </button>
     }
   </div>
-}
-
-fn initial(nest: Size) -> Text {
-  if game.has(:guesses) { cast.letter(nest) } else { game.name(nest).first_bytes(1) }
 }

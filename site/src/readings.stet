@@ -4,6 +4,7 @@ import ./cut_egg { CutEgg }
 import ./doneness { doneness }
 import ./game
 import ./gauge { spans }
+import ./names { name_of }
 import ./orders
 import ./piece { Piece, test_length }
 import ./secrets { is_secret }
@@ -24,7 +25,7 @@ view Reading(nest: Size, piece: Piece) {
   live percent = 100 * (piece.ticks_tested else 0) / test_length
 
   <li aria-atomic="true">
-    <span class="who" style.color={cast.shell_color(nest)}>"{game.name(nest)} "</span>
+    <span class="who" style.color={cast.shell_color(nest)}>"{name_of(nest)} "</span>
     if orders.round.serving_of(nest) is some(serving) and piece.place == :served {
       <span class="verdict" class.missed={serving.verdict != :right}>{serving.verdict.label}</span>
     } else {

@@ -13,9 +13,13 @@ pub fn is_secret(nest: Size) -> Bool {
   }
 }
 
+var sees_inside = false
+
+pub fn toggle_inside() { @sees_inside = not @sees_inside }
+
 // Whether the scene's eggs are drawn cut open. Only your own eggs go by the switch.
 pub live shows_insides = match game.mode {
-  :cook => game.sees_inside
+  :cook => @sees_inside
   :mystery => mystery.round.is_revealed
   :breakfast => orders.round.outcome() != :playing
 }

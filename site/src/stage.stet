@@ -69,7 +69,7 @@ view Aloft(nest: Size) {
 }
 
 fn aloft_corner(nest: Size) -> Point {
-  game.poses[nest].center - Point { x: aloft_size, y: aloft_size } / 2.0
+  game.poses.of(nest).center - Point { x: aloft_size, y: aloft_size } / 2.0
 }
 
 fn draw_aloft(pen: Pen, nest: Size) {

@@ -2,6 +2,7 @@
 import ./doneness { doneness }
 import ./game
 import ./layout
+import ./names { name_of }
 import ./piece { Piece }
 import ./secrets { is_secret }
 import ./words
@@ -23,7 +24,7 @@ pub view Tags() {
 
 view NameTag(nest: Size, piece: Piece) {
   <button class="plain name-tag" aria-pressed={nest == game.chosen} on.click={game.choose(nest)}>
-    <b>{game.name(nest)}</b>
+    <b>{name_of(nest)}</b>
     if not is_secret(nest) { " {doneness(piece.egg).name}" }
     if piece.is_just_tested and piece.reading is some(degrees) {
       " " <span class="creep">"reads {degrees}°"</span>

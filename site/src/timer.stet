@@ -2,6 +2,7 @@
 import widgets/toasts
 import ./doneness { Doneness, doneness_at }
 import ./game
+import ./names { name_of }
 import ./strip { StripTime, strip_seconds, time_after, time_at, time_before }
 import ./words
 
@@ -24,7 +25,7 @@ pub view Timer(seconds: Int) {
   </div>
 }
 
-live name = game.name(game.chosen)
+live name = name_of(game.chosen)
 live cooked = game.chosen_piece.egg.seconds_cooked()
 
 // A time that the mark has been moved to, and that hasn't been picked yet. If no pointer has hold

@@ -16,7 +16,7 @@ pub view Toolbar(on.keys) {
       class="ghost end"
       aria-pressed={secrets.shows_insides}
       disabled={not game.has(:seeing_inside)}
-      on.click={game.toggle_inside()}
+      on.click={secrets.toggle_inside()}
     >
       <Icon name={icons.scan_eye}/><span class="label">"See inside"</span>
     </button>

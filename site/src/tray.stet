@@ -8,6 +8,7 @@ import ./doneness { doneness }
 import ./draw/dishes { draw_dish }
 import ./draw/pen { paint }
 import ./game
+import ./names { name_of }
 import ./orders
 import ./words
 
@@ -53,7 +54,7 @@ fn standing() -> Text {
 fn report(serving: Serving) -> Text {
   dish = @round.deal.dishes[serving.dish].label.lower_ascii()
   time = words.clock_time(serving.egg.seconds_cooked())
-  found = "{game.name(serving.nest)} was {doneness(serving.egg).name}, cooked for {time}."
+  found = "{name_of(serving.nest)} was {doneness(serving.egg).name}, cooked for {time}."
   "{serving.verdict.label} for the {dish}. {found}"
 }
 
@@ -81,7 +82,7 @@ view Order(position: Size, dish: Dish) {
       // The second half of a double click on Next breakfast could land here.
       <button
         class="small"
-        aria-label="Serve {game.name(game.chosen)} to {words.dish_name(position, dish)}"
+        aria-label="Serve {name_of(game.chosen)} to {words.dish_name(position, dish)}"
         disabled={not @round.can_serve(game.chosen, position)}
         on.click={if event.click_count <= 1 { orders.serve(game.chosen, position) }}
       >

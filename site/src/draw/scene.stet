@@ -35,11 +35,11 @@ pub fn draw_scene(pen: Pen) {
 }
 
 pub fn draw_egg(pen: Pen, nest: Size, piece: Piece) {
-  draw_shadow(pen, piece, game.poses[nest])
+  draw_shadow(pen, piece, game.poses.of(nest))
   if secrets.shows_insides {
-    draw_inside(pen, piece.egg, game.poses[nest], cast.shell_color(nest))
+    draw_inside(pen, piece.egg, game.poses.of(nest), cast.shell_color(nest))
   } else {
-    draw_shell(pen, piece, game.poses[nest], cast.shell_color(nest))
+    draw_shell(pen, piece, game.poses.of(nest), cast.shell_color(nest))
   }
 }
 
@@ -52,7 +52,7 @@ fn draw_carried(pen: Pen, nest: Size, piece: Piece) {
 }
 
 fn draw_spinner(pen: Pen, nest: Size, piece: Piece) {
-  pose = game.poses[nest]
+  pose = game.poses.of(nest)
   draw_creep(pen, piece, pose)
   draw_streaks(pen, piece, pose)
   draw_egg(pen, nest, piece)
@@ -63,7 +63,7 @@ fn draw_spinner(pen: Pen, nest: Size, piece: Piece) {
 }
 
 fn draw_bather(pen: Pen, nest: Size, piece: Piece) {
-  pose = game.poses[nest]
+  pose = game.poses.of(nest)
   draw_ripples(pen, pose.center, pose.radius, clock.seconds + F64(nest))
   if not is_secret(nest) { draw_set_count(pen, piece, pose) }
   draw_egg(pen, nest, piece)
