@@ -125,7 +125,7 @@ pub fn Kitchen.take_hold(edit self, nest: Size, grip: Grip) {
 
 pub fn Kitchen.start_test(edit self, nest: Size) {
   spec was = old @pieces[nest]
-  claim (@pieces[nest].ticks_tested == 0) == was.is_on_board()
+  claim (@pieces[nest].ticks_tested() == 0) == was.is_on_board()
   claim if was.is_on_board() {
     @pieces[nest].egg.is_stilled_from(was.egg)
   } else {

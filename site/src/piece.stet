@@ -2,6 +2,8 @@
 import ./egg { Egg }
 import ./wheel { Way, degrees, ticks_a_second, turn_a_second }
 
+part trial
+
 pub const fastest_spin = 6 * turn_a_second
 
 pub type Spot = left | middle | right
@@ -15,61 +17,37 @@ pub const twirl = Grip { spin: 4 * turn_a_second, ticks_left: ticks_a_second / 2
 pub const touch = Grip { spin: 0, ticks_left: ticks_a_second / 8 }
 pub const long_press = Grip { spin: 0, ticks_left: 4 * ticks_a_second }
 
-// A test stills the egg. Then come a twirl, a second of spinning freely, a touch and two seconds of
-// creeping. These are counted in ticks from its start.
-const test_touches_at = twirl.ticks_left + ticks_a_second
-pub const test_length = test_touches_at + touch.ticks_left + 2 * ticks_a_second
-
 pub type Piece {
   pub readonly egg: Egg,
   pub readonly place: Place,
   pub readonly grip: Grip? = none,
-  // The shell's angle when a finger stopped it, until it's twirled or moved again.
-  pub readonly stopped_at: Int? = none,
   // Whatever last had hold of the shell kept it still, so any spin since then is from the liquid.
   pub readonly was_held_still: Bool = false,
   // How often it has gone into the spring, however briefly.
   pub readonly dip_count: Int = 0,
-  // How long the egg has been under test, if it is.
-  pub readonly ticks_tested: Int? = none,
+  trial: Trial = :by_hand(none),
   // How many degrees it crept in the last test that it finished.
   pub readonly reading: Int? = none,
-  // Nothing has been done to it since that test, but for touches that found it at rest.
-  pub readonly is_just_tested: Bool = false,
 }
-  claim @is_on_board() or (@grip is none and @stopped_at is none and @ticks_tested is none)
+  claim @is_on_board() or (@grip is none and @trial == :by_hand(none))
   // No hand but the test's own is ever on an egg that's under test.
-  claim if @ticks_tested is some(done) { @is_at_tick_of_test(done) }
+  claim @keeps_to_schedule()
   // Nor does any spin that the egg had before get into its reading.
-  claim if @ticks_tested == 0 { @egg.is_at_rest() }
+  claim if @ticks_tested() == 0 { @egg.is_at_rest() }
   // A reading never outlasts any cooking, which would make it a lie, or its egg's time in play.
   claim @place is not :spring | :served or @reading is none
-  // An egg that has just been tested has a reading to show, and no twirl or other test is on it.
-  claim if @is_just_tested {
-    @is_on_board() and @reading is not none and not @is_twirled() and @ticks_tested is none
-  }
-  // Its reading stays on its tag for as long as it's left where it is, with its shell at rest.
-  claim every method except [put] {
-    if old (@is_just_tested and @egg.shell.momentum == 0) { @is_just_tested or @is_twirled() }
-  }
-  // And a reading never gives way to the test's whole creep, which could pass for another egg's.
-  claim every method {
-    if old @is_just_tested and not @is_just_tested {
-      @stopped_at is none or @stopped_at == @egg.shell.angle
-    }
-  }
+  // An egg that has just been tested has a reading to show, and no twirl is on it.
+  claim if @is_just_tested() { @reading is not none and not @is_twirled() }
   // A hard egg is never shown as having crept: it's on its mark, and about to stop if it hasn't.
-  claim if @egg.liquid.is_empty() and @stopped_at is some(mark) {
+  claim if @egg.liquid.is_empty() and @mark() is some(mark) {
     @egg.shell.angle == mark and (@egg.shell.momentum == 0 or @ticks_gripped() > 0)
   }
   claim every method { @egg.stays_set_since(old @egg) }
-  // The mark that a creep is measured from lasts until the egg is moved, or a hand has turned it. A
-  // finished test's mark goes as soon as a twirl is asked for.
-  claim every method except [put] {
-    old (@stopped_at is none or @is_twirled())
-      or @stopped_at is not none
-      or (old @is_just_tested and @is_twirled())
-  }
+  // While an egg is left where it is, only a hand changes what its tag counts from.
+  claim every method except [put] { @keeps_figure_since(old self) }
+
+// What an egg's tag shows beside its name.
+pub type Figure = reading(degrees: Int) | creep(angle: Int)
 
 pub fn Piece.new(take egg: Egg, place: Place) -> Piece { Piece { egg, place } }
 
@@ -77,20 +55,38 @@ pub fn Piece.is_on_board(self) -> Bool { @place is :board(_) }
 
 pub fn Piece.is_twirled(self) -> Bool { @grip is some(grip) and grip.spin != 0 }
 
-// The angle that the shell has turned through by itself since a finger stopped it.
+// How long the egg has been under test, if it is.
+pub fn Piece.ticks_tested(self) -> Int? {
+  match @trial {
+    :spinning(ticks, _) | :creeping(ticks, _) => ticks
+    :by_hand(_) | :finished(_) => none
+  }
+}
+
+// The shell's angle when a touch stopped it, until it's twirled or moved again.
+pub fn Piece.mark(self) -> Int? { @trial.mark() }
+
+// The angle that the shell has turned through by itself since a touch stopped it.
 pub fn Piece.creep(self) -> Int? {
-  if @is_twirled() { none } else { @egg.shell.angle - (try @stopped_at) }
+  if @is_twirled() { none } else { @egg.shell.angle - (try @mark()) }
+}
+
+pub fn Piece.figure(self) -> Figure? {
+  claim (result is some(:reading(_))) == @is_just_tested()
+  claim if result is some(:reading(shown)) { @reading == shown }
+  claim if result is some(:creep(shown)) { @creep() == shown }
+
+  if @trial is :finished(_) { return :reading(try @reading) }
+  if @grip is none { :creep(try @creep()) } else { none }
 }
 
 pub fn Piece.put(edit self, place: Place) {
   claim @place == place and identical(@egg, old @egg)
-  claim @grip is none and @stopped_at is none and @ticks_tested is none and not @is_just_tested
+  claim @grip is none and @mark() is none and @ticks_tested() is none and not @is_just_tested()
   claim if place is :spring | :served { @reading is none } else { @reading == old @reading }
 
   @grip = none
-  @stopped_at = none
-  @ticks_tested = none
-  @is_just_tested = false
+  @trial = :by_hand(none)
   if place is :spring | :served { @reading = none }
   if place == :spring and @place != :spring { @dip_count += 1 }
   @place = place
@@ -106,28 +102,28 @@ pub fn Piece.take_hold(edit self, grip: Grip) {
   claim if @is_on_board() and grip.spin == 0 and @egg.shell.momentum != 0 { @creep() == 0 }
 
   // It cancels a test, with no new reading.
-  claim @ticks_tested is none and @reading == old @reading
+  claim @ticks_tested() is none and @reading == old @reading
 
   // Only a touch that finds the shell at rest leaves a reading on the tag.
-  claim @is_just_tested == (old @is_just_tested and grip.spin == 0 and @egg.shell.momentum == 0)
+  claim @is_just_tested() == (old @is_just_tested() and grip.spin == 0 and @egg.shell.momentum == 0)
 
   if not @is_on_board() { return }
-  @ticks_tested = none
   @grip = Grip { ..grip, spin: grip.spin.clamp(-fastest_spin, fastest_spin) }
-  if grip.spin != 0 {
-    // A test's mark goes with its reading, even if a resting finger then overrules this twirl.
-    if @is_just_tested { @stopped_at = none }
-    @is_just_tested = false
-  } else if @egg.shell.momentum != 0 {
-    @stopped_at = @egg.shell.angle
-    @is_just_tested = false
-  }
+  @trial = @trial.after(
+    if grip.spin != 0 {
+      :asks_for_twirl
+    } else if @egg.shell.momentum != 0 {
+      :stops(@egg.shell.angle)
+    } else {
+      :finds_at_rest
+    }
+  )
 }
 
 pub fn Piece.start_test(edit self) {
   claim @place == old @place and @reading == old @reading
   claim if @is_on_board() {
-    @ticks_tested == 0 and @egg.is_stilled_from(old @egg)
+    @ticks_tested() == 0 and @egg.is_stilled_from(old @egg)
   } else {
     identical(self, old self)
   }
@@ -135,7 +131,7 @@ pub fn Piece.start_test(edit self) {
   if not @is_on_board() { return }
   @egg.still()
   @take_hold(twirl)
-  @ticks_tested = 0
+  @trial = :spinning(0, @mark())
 }
 
 pub fn Piece.tick(edit self) {
@@ -171,46 +167,36 @@ pub fn Piece.tick(edit self) {
 
   // A test's creep is measured from where its touch stopped the shell, and read at its last tick.
   claim @follows_test(old self, 1)
-  claim if @ticks_tested == test_touches_at { @creep() == 0 }
-  claim if old @ticks_tested is some(done) and done >= test_touches_at {
-    @stopped_at == old @stopped_at
-  }
+  claim if @ticks_tested() == test_touches_at { @creep() == 0 }
+  claim if old @ticks_tested() is some(done) and done >= test_touches_at { @mark() == old @mark() }
 
-  claim if old @ticks_tested == test_length - 1 {
+  claim if old @ticks_tested() == test_length - 1 {
     @creep() is some(angle) and @reading == degrees(angle)
   }
 
-  tested = @ticks_tested.take()
   if @place == :spring { @egg.cook() }
 
-  // A spent grip lasts until the next tick begins, so that between frames an egg is either seen to
-  // be held, or has had its chance to start again.
-  if @grip?.ticks_left == 0 { @grip = none }
-
-  // The mark goes only now, since a resting finger can overrule a twirl before it has begun.
-  if @is_twirled() { @stopped_at = none }
-
-  if edit @grip is some(grip) {
-    @egg.drive(grip.spin)
-    @was_held_still = grip.spin == 0
-    grip.ticks_left -= 1
-  } else if @is_on_board() {
-    @egg.coast()
+  // Off the board, the straw, the net or the hand that's carrying it keeps the shell still.
+  held_at = if @is_on_board() { spend_tick(edit @grip) } else { some(0) }
+  if held_at is some(spin) {
+    @egg.drive(spin)
+    @was_held_still = spin == 0
+    if spin != 0 { @trial = @trial.after(:turns) }
   } else {
-    // The straw, the net or the hand that's carrying it keeps the shell still.
-    @egg.drive(0)
-    @was_held_still = true
+    @egg.coast()
   }
 
-  done = 1 + (tested else return)
-  if done < test_length { @ticks_tested = done }
-  if done == test_touches_at {
-    @grip = touch
-    @stopped_at = @egg.shell.angle
-  } else if done == test_length {
-    @reading = degrees(@egg.shell.angle - (@stopped_at else panic("the test's touch left no mark")))
-    @is_just_tested = true
-  }
+  @trial.tick(@egg.shell.angle, edit @grip, edit @reading)
+}
+
+// Returns the hand's spin for this tick, or none if it has let go. A spent grip lasts until the
+// next tick begins, so that between frames an egg is either seen to be held, or has had its chance
+// to start again.
+fn spend_tick(edit grip: Grip?) -> Int? {
+  if grip?.ticks_left == 0 { grip = none }
+  edit hand = grip else return none
+  hand.ticks_left -= 1
+  hand.spin
 }
 
 pub fn Piece.advance(edit self, ticks: Size) {
@@ -249,6 +235,9 @@ pub fn Piece.advance(edit self, ticks: Size) {
 }
 
 // The rest of this file defines the words that the claims use. The page runs none of it.
+//
+// It writes out a test's times on purpose, so that a slip in the constants can't hide in both. At
+// 240 ticks a second, a test twirls until 120, touches from 360 until 390, and is read at 870.
 
 // How many more ticks a hand will be on the egg.
 pub spec fn Piece.ticks_gripped(self) -> Int { @grip?.ticks_left else 0 }
@@ -268,36 +257,52 @@ pub spec fn Piece.obeys_grip(self, before: Piece, ticks: Int) -> Bool {
       and @egg.shell.angle == before.egg.shell.angle + grip.spin * ticks
       and (ticks == 0 or @egg.shell.momentum == grip.spin * @egg.shell.inertia)
   } else {
-    @grip is none or (@ticks_tested is some(done) and 360 <= done <= 390 and done - ticks < 360)
+    @grip is none or (@ticks_tested() is some(done) and 360 <= done <= 390 and done - ticks < 360)
   }
 }
 
-// At 240 ticks a second, a test has Twirl's grip until 120, and Touch's from 360 until 390.
-spec fn Piece.is_at_tick_of_test(self, done: Int) -> Bool {
-  if 0 <= done <= 120 {
-    @grip is some(grip) and grip.spin == twirl.spin and grip.ticks_left == twirl.ticks_left - done
-  } else if 360 <= done <= 390 {
-    @grip is some(grip)
-      and grip.spin == touch.spin
-      and grip.ticks_left == touch.ticks_left - (done - 360)
-      and @stopped_at is not none
+spec fn Piece.keeps_to_schedule(self) -> Bool {
+  match @trial {
+    :spinning(done, _) if 0 <= done <= 120 => @has_held_for(twirl, done)
+    :spinning(done, _) => 120 < done < 360 and @grip is none
+    :creeping(done, _) if 360 <= done <= 390 => @has_held_for(touch, done - 360)
+    :creeping(done, _) => 390 < done < 870 and @grip is none
+    :by_hand(_) | :finished(_) => true
+  }
+}
+
+spec fn Piece.has_held_for(self, asked: Grip, ticks: Int) -> Bool {
+  @grip is some(grip) and grip.spin == asked.spin and grip.ticks_left == asked.ticks_left - ticks
+}
+
+// Nothing has been done to the egg since its test, but for touches that found it at rest.
+pub spec fn Piece.is_just_tested(self) -> Bool { @trial is :finished(_) }
+
+spec fn Piece.keeps_figure_since(self, before: Piece) -> Bool {
+  if before.is_just_tested() {
+    // A reading goes for a twirl, or for a touch that stops the shell. It never gives way to the
+    // test's whole creep, which could pass for another egg's.
+    @trial == before.trial
+      or (@is_twirled() and @mark() is none)
+      or (before.egg.shell.momentum != 0 and @mark() == @egg.shell.angle)
   } else {
-    @grip is none and (120 < done < 360 or (390 < done < 870 and @stopped_at is not none))
+    // Any other mark lasts until a hand has turned the egg.
+    before.mark() is none or before.is_twirled() or @mark() is not none
   }
 }
 
 // A test keeps time, and ends with a reading after 870 ticks. Nothing else gives a new one, and
 // time alone doesn't take it off the egg's tag.
 pub spec fn Piece.follows_test(self, before: Piece, ticks: Int) -> Bool {
-  done = before.ticks_tested
-    else return @ticks_tested is none
+  done = before.ticks_tested()
+    else return @ticks_tested() is none
       and @reading == before.reading
-      and @is_just_tested == before.is_just_tested
+      and @is_just_tested() == before.is_just_tested()
 
   if done + ticks < 870 {
-    @ticks_tested is some(now) and now == done + ticks and @reading == before.reading
+    @ticks_tested() is some(now) and now == done + ticks and @reading == before.reading
   } else {
-    @ticks_tested is none and @reading is not none and @is_just_tested
+    @ticks_tested() is none and @reading is not none and @is_just_tested()
   }
 }
 

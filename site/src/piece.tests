@@ -14,7 +14,7 @@ test "a test takes 870 ticks, and reads from 515° for a raw egg down to 0° for
   piece.advance(869)
   expect piece.reading is none
   piece.advance(1)
-  expect piece.reading == reading and piece.ticks_tested is none
+  expect piece.reading == reading and piece.ticks_tested() is none
 
   // The egg creeps on, but its reading stands.
   piece.advance(500)
@@ -73,7 +73,7 @@ test "any other twirl, touch or move cancels a test, and leaves the last reading
   }
 
   piece.advance(870)
-  expect piece.ticks_tested is none and piece.reading == 103
+  expect piece.ticks_tested() is none and piece.reading == 103
 }
 
 test "the briefest dip takes a reading away" {

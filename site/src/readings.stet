@@ -22,7 +22,7 @@ pub view Readings() {
 }
 
 view Reading(nest: Size, piece: Piece) {
-  live percent = 100 * (piece.ticks_tested else 0) / test_length
+  live percent = 100 * (piece.ticks_tested() else 0) / test_length
 
   <li aria-atomic="true">
     <span class="who" style.color={cast.shell_color(nest)}>"{name_of(nest)} "</span>
@@ -40,7 +40,7 @@ view Reading(nest: Size, piece: Piece) {
         " {doneness(piece.egg).name} " <span>{secrets.clock_time(nest)}</span>
       </span>
     }
-    if piece.ticks_tested is not none {
+    if piece.ticks_tested() is not none {
       <span class="testing" style.width="{@percent}%"><span class="sr-only">" testing"</span></span>
     }
   </li>

@@ -36,7 +36,7 @@ fn solid_story(piece: Piece) -> Str {
     return "It turns as one solid piece. Now give it a quick touch."
   }
 
-  if piece.stopped_at is none {
+  if piece.mark() is none {
     return "Flick it round. With no liquid to drag on it, it spins well."
   }
 
@@ -57,7 +57,7 @@ fn liquid_story(piece: Piece) -> Str {
   }
 
   if piece.egg.shell.spin() == 0 { return resting_story(piece) }
-  if piece.stopped_at is not none {
+  if piece.mark() is not none {
     return "It's off again! The liquid kept its spin, and has handed some back to the shell."
   }
 

@@ -3,7 +3,7 @@ import ./doneness { doneness }
 import ./game
 import ./layout
 import ./names { name_of }
-import ./piece { Piece }
+import ./piece { Figure, Piece }
 import ./secrets { is_secret }
 import ./words
 
@@ -26,10 +26,13 @@ view NameTag(nest: Size, piece: Piece) {
   <button class="plain name-tag" aria-pressed={nest == game.chosen} on.click={game.choose(nest)}>
     <b>{name_of(nest)}</b>
     if not is_secret(nest) { " {doneness(piece.egg).name}" }
-    if piece.is_just_tested and piece.reading is some(degrees) {
-      " " <span class="creep">"reads {degrees}°"</span>
-    } else if piece.creep() is some(angle) and piece.grip is none {
-      " " <span class="creep">{words.creep(angle)}</span>
-    }
+    if piece.figure() is some(figure) { " " <span class="creep">{in_words(figure)}</span> }
   </button>
+}
+
+fn in_words(figure: Figure) -> Text {
+  match figure {
+    :reading(degrees) => "reads {degrees}°"
+    :creep(angle) => words.creep(angle)
+  }
 }

@@ -31,7 +31,7 @@ pub fn draw_landing(pen: Pen, place: Place) {
 // A line follows the egg's pointed end from where a finger stopped it. It spirals slowly inward,
 // so that whole turns can be counted.
 pub fn draw_creep(pen: Pen, piece: Piece, pose: Pose) {
-  start = radians(piece.stopped_at else return)
+  start = radians(piece.mark() else return)
   creep = turns(piece.creep() else return)
   steps = (creep.abs() * 48.0).to_int_clamped(1, 600)
   path = List.filled_by(steps + 1, step => {
