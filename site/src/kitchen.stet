@@ -156,7 +156,8 @@ pub fn Kitchen.advance(edit self, ticks: Size) {
   // An egg in the basket, in the spring or in the air doesn't turn.
   claim every i, was in old @pieces { was.is_on_board() or @pieces[i].is_kept_still(was, ticks) }
 
-  // A hard egg that's been touched doesn't turn in this frame, and so not in any later one.
+  // A hard egg that's been touched doesn't turn in this frame, and so not in any later one. If it
+  // did, it would pass for a soft one.
   claim every i, was in old @pieces {
     if was.is_stopped_for_good() {
       @pieces[i].is_kept_still(was, ticks) and @pieces[i].is_stopped_for_good()
@@ -166,13 +167,6 @@ pub fn Kitchen.advance(edit self, ticks: Size) {
   // A soft one starts again when it's let go, even in the middle of a frame.
   claim every i, was in old @pieces {
     every way: Way { @pieces[i].restarts(was, ticks, way) }
-  }
-
-  // The harm would be a hard egg that passes for a soft one, by moving after it's been stopped.
-  claim every i, was in old @pieces {
-    if was.egg.liquid.is_empty() and was.egg.shell.momentum == 0 and not was.is_twirled() {
-      @pieces[i].egg.shell.angle == was.egg.shell.angle
-    }
   }
 
   for edit piece in @pieces { piece.advance(ticks) }

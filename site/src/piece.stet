@@ -142,7 +142,6 @@ pub fn Piece.tick(edit self) {
 
   // Only a twirl adds spin to an egg, and a twirl never starts by itself.
   claim old @is_twirled() or (@egg.held() <= old @egg.held() and not @is_twirled())
-  claim if @egg.shell.momentum == 0 { @egg.shell.angle == old @egg.shell.angle }
 
   // Wherever the egg is, its shell and each runny layer move by their own spins.
   claim @egg.shell.angle == old @egg.shell.angle + @egg.shell.spin()
