@@ -5,14 +5,9 @@ import ./layout
 import ./mode { Mode }
 import ./piece { Grip, Piece, Place, touch }
 import ./point { Point }
+import ./press { Press }
 import ./swirl { Swirl }
 import ./wheel { ticks_a_second }
-
-// A press that moves less than either of these is still a touch or a tap. They're generous, because
-// a tap that counted as a twirl would look just like a hard egg starting again. The scene's units
-// shrink with the screen, and a finger doesn't.
-const wobble_units = 20.0
-const wobble_pixels = 19.0
 
 // A finger slips off an egg on the board when it's further than this from the center.
 const reach = layout.ring_radius + 26.0
@@ -24,7 +19,7 @@ const pick_up_delay = 200.0
 // A flick is over too soon to stir the liquid, so the shell is driven for a little longer.
 const follow_through_ticks = ticks_a_second * 3 / 10
 
-type Doing = pressing(from: Point) | twirling | slipped(left_board_at: F64?) | carrying
+type Doing = pressing(Press) | twirling | slipped(left_board_at: F64?) | carrying
 
 data Finger {
   id: Int,
@@ -34,8 +29,6 @@ data Finger {
   doing: Doing,
   swirl: Swirl,
   pixel: F64,
-  // Where it landed, until it has done more than wobble about that point.
-  landed_at: Point?,
 }
 
 pub type Hands { fingers: List<Finger>, mode: Mode }
@@ -70,17 +63,8 @@ pub fn Hands.press(edit self, edit kitchen: Kitchen, id: Int, at: Point, pixel: 
   if @fingers.any(finger => finger.nest == nest) { return none }
 
   origin = kitchen.pieces[nest].place
-  @fingers.push(Finger {
-    id,
-    nest,
-    origin,
-    at,
-    doing: :pressing(at),
-    swirl: Swirl(),
-    pixel,
-    landed_at: at,
-  })
-
+  doing = Doing.pressing(Press { rested_at: at, landed_at: at })
+  @fingers.push(Finger { id, nest, origin, at, doing, swirl: Swirl(), pixel })
   kitchen.take_hold(nest, touch)
   nest
 }
@@ -88,19 +72,19 @@ pub fn Hands.press(edit self, edit kitchen: Kitchen, id: Int, at: Point, pixel: 
 pub fn Hands.slide(edit self, edit kitchen: Kitchen, id: Int, to: Point, now: F64) {
   claim kitchen.has_same_eggs(old kitchen) and no_egg_is_dipped(old kitchen, kitchen)
 
-  // A finger twirls no egg but its own, and not while it only wobbles.
+  // A finger twirls no egg but its own, and not while it only skids.
   claim every nest, was in old kitchen.pieces {
     if kitchen.pieces[nest].is_twirled() and not was.is_twirled() {
       any finger in old @fingers {
-        finger.id == id and finger.nest == nest and not finger.only_wobbles(to)
+        finger.id == id and finger.nest == nest and not finger.only_skids(to)
       }
     }
   }
 
-  // A press that only skids leaves every egg as it was, and is still a press.
-  claim if every finger in old @fingers { finger.id != id or finger.only_skids(to) } {
+  // A press that stays near where it landed leaves every egg as it was, and is still a press.
+  claim if every finger in old @fingers { finger.id != id or finger.stays_where_it_landed(to) } {
     identical(kitchen, old kitchen)
-      and every finger in @fingers { finger.id != id or finger.only_skids(to) }
+      and every finger in @fingers { finger.id != id or finger.stays_where_it_landed(to) }
   }
 
   @drop_lost_eggs(kitchen)
@@ -242,18 +226,32 @@ fn Finger.hold(edit self, edit kitchen: Kitchen, now: F64, ticks: Size) {
   pace = @swirl.spin(now)
 
   // A finger that has come to rest is a fresh press, so it too may skid as it lifts.
-  if pace == 0 { @doing = :pressing(@at) }
+  if pace == 0 {
+    @doing = :pressing(Press { rested_at: @at, landed_at: @landed_at() })
+  }
 
   spin = if @doing is :twirling { pace } else { 0 }
   kitchen.take_hold(@nest, Grip { spin, ticks_left: max(ticks, 1) })
 }
 
+// Where the finger landed, if it has only skidded about that point ever since.
+fn Finger.landed_at(self) -> Point? {
+  if @doing is :pressing(press) { press.landed_at } else { none }
+}
+
 fn Finger.slide(edit self, edit kitchen: Kitchen, to: Point, now: F64, mode: Mode) {
-  if not @stays_put(to) { @landed_at = none }
+  if @doing is :pressing(press) {
+    if press.moved_to(to, @pixel) is some(skidded) {
+      @doing = :pressing(skidded)
+    } else if @origin is :board(_) {
+      @doing = :twirling
+    } else {
+      @pick_up(edit kitchen)
+    }
+  }
+
   if @origin is :board(spot) and @doing is not :carrying {
     @slide_on_board(edit kitchen, layout.spot_center(spot), to, now, mode)
-  } else if @doing is :pressing(_) and not @only_wobbles(to) {
-    @pick_up(edit kitchen)
   }
 
   @at = to
@@ -268,37 +266,27 @@ fn Finger.slide_on_board(
   mode: Mode,
 ) {
   // A tap at the edge of the ring doesn't slip off by skidding.
-  is_in_reach = center.distance_to(to) <= reach or @stays_put(to)
-  if is_in_reach or @doing is not :slipped(_) {
-    // A wobble is timed too, or a slow drift would later count as one quick stroke.
-    @swirl.add(@at - center, to - center, now)
-    if not @only_wobbles(to) { @doing = :twirling }
-    if is_in_reach { return }
-    if @doing is :twirling { @let_fly(edit kitchen, now) }
-  }
+  is_in_reach = center.distance_to(to) <= reach or @landed_at() is not none
+  if is_in_reach and @doing is :slipped(_) { @doing = :twirling }
 
-  // Breakfast's dishes lie beside the scene or below it, so there any edge leads off the board.
-  if to.y >= layout.board_top and (not mode.has(:dishes) or layout.is_in_scene(to)) {
+  // A skid is timed too, or a slow drift would later count as one quick stroke.
+  if @doing is not :slipped(_) { @swirl.add(@at - center, to - center, now) }
+  if not is_in_reach { @slip(edit kitchen, is_on_board(to, mode), now) }
+}
+
+// The finger is out of its egg's reach. A twirl ends there, as a flick.
+fn Finger.slip(edit self, edit kitchen: Kitchen, is_over_board: Bool, now: F64) {
+  if @doing is :twirling { @let_fly(edit kitchen, now) }
+  if is_over_board {
     @doing = :slipped(none)
   } else if @doing is not :slipped(some(_)) {
     @doing = :slipped(now)
   }
 }
 
-fn Finger.only_wobbles(self, to: Point) -> Bool {
-  // Any screen allows a skid of 19 pixels, and of 20 of the scene's units.
-  claim if @doing is :pressing(from) {
-    result or not (from.distance_to(to) < 19.0 * @pixel or from.distance_to(to) < 20.0)
-  }
-
-  @doing is :pressing(from) and (@is_near(from, to) or @stays_put(to))
-}
-
-fn Finger.stays_put(self, to: Point) -> Bool { @landed_at is some(from) and @is_near(from, to) }
-
-fn Finger.is_near(self, from: Point, to: Point) -> Bool {
-  distance = from.distance_to(to)
-  distance < wobble_units or distance < wobble_pixels * @pixel
+// Dishes lie beside the scene or below it, so where there are any, every edge leads off the board.
+fn is_on_board(point: Point, mode: Mode) -> Bool {
+  point.y >= layout.board_top and (layout.is_in_scene(point) or not mode.has(:dishes))
 }
 
 fn Finger.let_fly(self, edit kitchen: Kitchen, now: F64) {
@@ -362,7 +350,14 @@ spec fn Finger.dips(self, piece: Piece, mode: Mode) -> Bool {
 }
 
 spec fn Finger.only_skids(self, to: Point) -> Bool {
-  @doing is :pressing(_) and @landed_at is some(from) and from.distance_to(to) < 19.0 * @pixel
+  @doing is :pressing(press) and press.moved_to(to, @pixel) is not none
+}
+
+// The limit is written out on purpose, so that a slip in press.stet can't hide in both.
+spec fn Finger.stays_where_it_landed(self, to: Point) -> Bool {
+  @doing is :pressing(press)
+    and press.landed_at is some(from)
+    and from.distance_to(to) < 19.0 * @pixel
 }
 
 spec fn Finger.rests_on_egg(self, kitchen: Kitchen) -> Bool {
