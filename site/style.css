@@ -1,10 +1,28 @@
 @import "stet/look";
 
+/* Tailwind is here only to give these screens names, which any sheet can use as `@variant phone`.
+   The build turns them into plain media queries. None of its theme or its classes is used. */
+@import "tailwindcss/theme.css";
+@theme { --*: initial }
+
+@custom-variant sideways (@media (width >= 560px) and (height < 500px));
+
+@custom-variant phone {
+  @media (width < 480px) { @slot; }
+  @variant sideways { @slot; }
+}
+
 @palette { color: #f5a623; gray: cool }
 
 :root {
   --radius: 12px;
   --font-heading: "Iowan Old Style", "Palatino Linotype", Palatino, Georgia, serif;
+  --cream: #fbf0dc;
+  --amber: #ffc861;
+  --dark-brown: #3b2620;
+  --slate: #17222a;
+  --right-green: #86e0a8;
+  --wrong-red: #ff9d8c;
 }
 
 html {
@@ -52,7 +70,7 @@ body {
 
 h1 {
   margin: 0;
-  color: #fbf0dc;
+  color: var(--cream);
   font-size: 1.7rem;
   font-weight: 500;
 }
@@ -129,7 +147,7 @@ h1 {
 }
 
 /* On a phone held sideways, the scene is as tall as the window allows, with the panel beside it. */
-@media (width >= 560px) and (height < 500px) {
+@variant sideways {
   .page {
     gap: 4px;
     max-width: none;
@@ -151,19 +169,21 @@ h1 {
 }
 
 /* With touch, Stet's look has larger text and buttons. Where a phone's first screen has no room for
-   those, they have the size that they have with a mouse: in the tabs, and all through Breakfast. */
-@media (pointer: coarse) and ((width < 480px) or ((width >= 560px) and (height < 500px))) {
-  .page [role="tab"] {
-    min-height: 2.375rem;
-    font-size: 0.875rem;
-  }
+   those, they have the size that they have with a mouse: in the tabs, and in any view that asks. */
+@media (pointer: coarse) {
+  @variant phone {
+    .page [role="tab"] {
+      min-height: 2.375rem;
+      font-size: 0.875rem;
+    }
 
-  .page:has(.tray) {
-    font-size: 0.875rem;
-  }
+    .compact-text {
+      font-size: 0.875rem;
+    }
 
-  .page:has(.tray) :is(.toolbar, .tray footer, .actions) button {
-    min-height: 2rem;
-    font-size: inherit;
+    .compact-buttons button {
+      min-height: 2rem;
+      font-size: inherit;
+    }
   }
 }

@@ -12,7 +12,7 @@
   margin-inline-start: auto;
 }
 
-@media (width < 480px), (width >= 560px) and (height < 500px) {
+@variant phone {
   .actions {
     gap: 5px;
   }

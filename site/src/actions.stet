@@ -9,7 +9,7 @@ import ./piece { touch, twirl }
 pub view Actions() {
   live is_on_board = game.chosen_piece.is_on_board()
 
-  <div class="actions">
+  <div class="actions" class.compact-buttons={game.has(:dishes)}>
     if game.has(:dips) { <DipButton/> }
     if game.chosen_piece.place == :basket {
       <button on.click={game.move_to_board(game.chosen)}>"Onto the board"</button>

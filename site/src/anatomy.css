@@ -58,7 +58,7 @@
   text-align: right;
 }
 
-@media (width < 480px), (width >= 560px) and (height < 500px) {
+@variant phone {
   .anatomy {
     grid-template-columns: minmax(0, 1fr) 9rem;
     gap: 6px;
@@ -74,7 +74,7 @@
 }
 
 /* On a phone held sideways, the list goes below the cutaway unless there's room beside it. */
-@media (width >= 560px) and (height < 500px) {
+@variant sideways {
   .anatomy {
     display: flex;
     flex-wrap: wrap;

@@ -42,7 +42,7 @@ fn switch_to(wanted: Mode) {
 }
 
 view Page() {
-  <main class="page dark" on.keydown={keys.press(event)}>
+  <main class="page dark" class.compact-text={game.has(:dishes)} on.keydown={keys.press(event)}>
     <header>
       <h1>"Spinning the Breakfast Eggs"</h1>
       <tabs.Tabs

@@ -29,7 +29,7 @@ footer {
 
 h2 {
   margin: 0;
-  color: #fbf0dc;
+  color: var(--cream);
   font-family: var(--font-heading);
   font-size: 1.5rem;
   font-weight: 500;
@@ -101,8 +101,8 @@ input[type="radio"] {
 }
 
 label:has(:checked) {
-  background: #fbf0dc;
-  color: #3b2620;
+  background: var(--cream);
+  color: var(--dark-brown);
 }
 
 label:has(:focus-visible) {
@@ -113,10 +113,10 @@ label:has(:focus-visible) {
 .answer {
   min-height: 1lh;
   margin-top: 4px;
-  color: #86e0a8;
+  color: var(--right-green);
   text-align: center;
 }
 
 .answer.wrong {
-  color: #ff9d8c;
+  color: var(--wrong-red);
 }

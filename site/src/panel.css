@@ -5,7 +5,7 @@
   padding: 16px 18px;
   border: 1px solid rgb(255 255 255 / 0.07);
   border-radius: 18px;
-  background: #17222a;
+  background: var(--slate);
 }
 
 header {
@@ -17,7 +17,7 @@ header {
 
 h2 {
   margin: 0;
-  color: #fbf0dc;
+  color: var(--cream);
   font-size: 1.5rem;
   font-weight: 500;
 }
@@ -46,7 +46,7 @@ hgroup p {
   height: 33px;
   padding: 3px 0 0;
   border-radius: 50% / 60% 60% 42% 42%;
-  color: #3b2620;
+  color: var(--dark-brown);
   font-size: 0.8rem;
   font-weight: 600;
   text-align: center;
@@ -58,7 +58,7 @@ hgroup p {
 }
 
 .picker button[aria-pressed="true"] {
-  box-shadow: 0 0 0 2px #17222a, 0 0 0 4px var(--primary);
+  box-shadow: 0 0 0 2px var(--slate), 0 0 0 4px var(--primary);
   opacity: 1;
 }
 
@@ -66,7 +66,7 @@ hgroup p {
 .story {
   min-height: 2lh;
   margin: 0;
-  color: #fbf0dc;
+  color: var(--cream);
   font-family: var(--font-heading);
   font-size: 1.12rem;
   line-height: 1.3;
@@ -80,7 +80,7 @@ hgroup p {
 
 .clues h3 {
   margin: 0 0 12px;
-  color: #fbf0dc;
+  color: var(--cream);
   font-size: 1.15rem;
   font-weight: 500;
 }
@@ -94,7 +94,7 @@ hgroup p {
 }
 
 .clues dt {
-  color: #ffc861;
+  color: var(--amber);
   font-weight: 600;
 }
 
@@ -102,7 +102,7 @@ hgroup p {
   margin: 0;
 }
 
-@media (width < 480px), (width >= 560px) and (height < 500px) {
+@variant phone {
   .panel {
     padding: 12px;
   }
@@ -123,7 +123,7 @@ hgroup p {
 }
 
 /* On a phone held sideways, what's above the cutaway leaves it room on the first screen. */
-@media (width >= 560px) and (height < 500px) {
+@variant sideways {
   .panel {
     gap: 6px;
     padding: 8px;

@@ -23,23 +23,23 @@ li {
 }
 
 .reading {
-  color: #fbf0dc;
+  color: var(--cream);
   font-size: 1rem;
   font-variant-numeric: tabular-nums;
 }
 
 .verdict {
-  color: #86e0a8;
+  color: var(--right-green);
   line-height: 1.25rem;
 }
 
 .verdict.missed {
-  color: #ff9d8c;
+  color: var(--wrong-red);
 }
 
 .found {
   display: grid;
-  color: #fbf0dc;
+  color: var(--cream);
   font-size: 0.66rem;
 }
 
@@ -90,7 +90,7 @@ dl {
 }
 
 dt {
-  color: #ffc861;
+  color: var(--amber);
   font-size: inherit;
   font-weight: 600;
 }

@@ -35,7 +35,7 @@ figcaption > :first-child {
   aspect-ratio: 460 / 140;
 }
 
-@media (width < 480px), (width >= 560px) and (height < 500px) {
+@variant phone {
   figcaption > :first-child {
     width: 100%;
   }

@@ -29,13 +29,13 @@
   top: 14.2cqw;
   min-height: 0;
   background: rgb(255 246 228 / 0.75);
-  color: #3b2620;
+  color: var(--dark-brown);
   pointer-events: auto;
 }
 
 .name-tag[aria-pressed="true"] {
-  background: #3b2620;
-  color: #fbf0dc;
+  background: var(--dark-brown);
+  color: var(--cream);
 }
 
 .creep {

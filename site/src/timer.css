@@ -15,7 +15,7 @@ span {
 }
 
 .reached {
-  color: #fbf0dc;
+  color: var(--cream);
 }
 
 .stage-raw { border-color: #3f8fb0 }
@@ -29,7 +29,7 @@ i {
   top: -4px;
   width: 15px;
   height: 15px;
-  border: 3px solid #17222a;
+  border: 3px solid var(--slate);
   border-radius: 50%;
   background: white;
   translate: -50%;
@@ -68,7 +68,7 @@ i {
   width: 19px;
   height: 19px;
   border-color: var(--primary);
-  box-shadow: 0 0 0 2px #17222a;
+  box-shadow: 0 0 0 2px var(--slate);
   cursor: grab;
 }
 
@@ -76,7 +76,7 @@ i {
   position: absolute;
   right: 0;
   bottom: calc(100% + 5px);
-  color: #ffc861;
+  color: var(--amber);
   font-size: 0.72rem;
   line-height: 1.2;
   pointer-events: none;
@@ -93,8 +93,8 @@ i {
   bottom: calc(100% + 6px);
   padding: 1px 10px;
   border-radius: 1em;
-  background: #fbf0dc;
-  color: #3b2620;
+  background: var(--cream);
+  color: var(--dark-brown);
   font-size: 0.85rem;
   font-variant-numeric: tabular-nums;
   white-space: nowrap;
@@ -102,6 +102,6 @@ i {
 }
 
 /* On a phone held sideways, the strip is so short that "Raw" runs into the next stage. */
-@media (width >= 560px) and (height < 500px) {
+@variant sideways {
   .stage-underdone { padding-left: 13px }
 }

@@ -10,7 +10,7 @@
 
 .toolbar [aria-pressed="true"] {
   background: rgb(245 166 35 / 0.18);
-  color: #ffc861;
+  color: var(--amber);
 }
 
 .how {
@@ -29,7 +29,7 @@
 }
 
 .how b {
-  color: #ffc861;
+  color: var(--amber);
 }
 
 /* A narrow toolbar keeps to one row, and leaves these words for screen readers. */

@@ -7,7 +7,7 @@ import ./secrets
 import ./sound
 
 pub view Toolbar(on.keys) {
-  <div class="toolbar">
+  <div class="toolbar" class.compact-buttons={game.has(:dishes)}>
     <button class="primary" on.click={game.grip_all(twirl)}>
       <Icon name={icons.rotate_cw}/>"Twirl all"
     </button>

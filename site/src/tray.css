@@ -25,13 +25,13 @@ p {
 }
 
 #standing {
-  color: #fbf0dc;
+  color: var(--cream);
   font-family: var(--font-heading);
   font-size: 1.1rem;
 }
 
-#standing.won { color: #86e0a8 }
-#standing.lost { color: #ff9d8c }
+#standing.won { color: var(--right-green) }
+#standing.lost { color: var(--wrong-red) }
 
 /* There's room for a cut egg, so that serving one doesn't move the buttons below. */
 footer {
@@ -96,11 +96,11 @@ kbd {
 }
 
 b {
-  color: #fbf0dc;
+  color: var(--cream);
 }
 
 .wants {
-  color: #ffc861;
+  color: var(--amber);
 }
 
 li canvas {
@@ -132,7 +132,7 @@ li canvas {
   margin-top: 3px;
   padding: 0;
   background: none;
-  color: #86e0a8;
+  color: var(--right-green);
   rotate: none;
 }
 
@@ -148,7 +148,7 @@ li button:hover:enabled {
   background: rgb(255 225 190 / 0.26);
 }
 
-@media (width < 480px), (width >= 560px) and (height < 500px) {
+@variant phone {
   .tray {
     --dish-size: 58px;
     gap: 4px;

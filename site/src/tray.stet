@@ -25,7 +25,7 @@ pub view Tray() {
     <ol>
       for i, dish in @round.deal.dishes key i { <Order position={i} dish={dish}/> }
     </ol>
-    <footer>
+    <footer class="compact-buttons">
       if @round.servings.last() is some(serving) { <CutEgg nest={serving.nest} egg={serving.egg}/> }
       <p id="served" role="status">
         if @round.servings.last() is some(serving) {

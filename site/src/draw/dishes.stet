@@ -13,6 +13,7 @@ import ./shell { Mood, draw_face }
 // The drawing is this many units each way.
 pub const size = 100.0
 
+const cream = "#fbf0dc"
 const leaf_green = "#6fb24a"
 const nori_green = "#24402f"
 const rice_white = "#fffdf6"
@@ -101,7 +102,7 @@ fn draw_ramen(pen: Pen) {
   placed(pen, at(24.0, 42.0), -0.3, () => draw_block(pen, at(-10.0, -20.0), 20.0, 28.0, "#35634a"))
   trace_ellipse(pen, at(50.0, 50.0), 44.0, 13.0)
   fill(pen, "#d9963f")
-  stroke(pen, "#fbf0dc", 3.0)
+  stroke(pen, cream, 3.0)
 
   for (x, radius) in [
     (36.0, 16.0), (36.0, 11.0), (36.0, 6.0), (56.0, 19.0), (56.0, 14.0), (56.0, 9.0),
@@ -123,7 +124,7 @@ fn draw_ramen(pen: Pen) {
     stroke(pen, leaf_green, 2.0)
   }
 
-  draw_bowl(pen, 45.0, "#f58d6e", rim: "#fbf0dc")
+  draw_bowl(pen, 45.0, "#f58d6e", rim: cream)
 }
 
 fn draw_lunch_box(pen: Pen) {
@@ -153,7 +154,7 @@ fn draw_lunch_box(pen: Pen) {
   pen.round_rect(8, 51, 84, 40, 10)
   glaze(pen, "#a9dfc5")
   trace_line(pen, [at(8.0, 52.0), at(92.0, 52.0)])
-  stroke(pen, "#fbf0dc", 4.5)
+  stroke(pen, cream, 4.5)
 }
 
 fn draw_bowl(pen: Pen, half_width: F64, color: Str, rim: Str) {
