@@ -43,7 +43,7 @@ fn Trial.after(self, handling: Handling) -> Trial {
 
 // Ends a tick of any test that's running, which has left the shell at `angle`.
 fn Trial.tick(edit self, angle: Int, edit grip: Grip?, edit reading: Int?) {
-  match copy self {
+  match self {
     :spinning(ticks, mark) if ticks + 1 < test_touches_at => self = :spinning(ticks + 1, mark)
     :spinning(_, _) => {
       grip = touch
